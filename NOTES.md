@@ -1,0 +1,37 @@
+# Notes
+
+## Open questions
+- **Can a confirmed foursome be undone?** The brief says that each pair joins just one, so here it can't. If someone drops out after that, the other pair can't be matched again.
+- **Is any age gap too wide?** The brief only ranks by it, so there's no limit, and the coordinator decides.
+- **Who counts as an adult?** Here it's anyone from 18 to 120.
+
+## Rules that must always hold
+1. A foursome is confirmed only by a coordinator, and only after all four have said that their stranger is unknown to them.
+2. Nobody answers for someone else.
+3. Each pair of friends joins just one foursome. Nobody is in two that are proposed or confirmed, and a confirmed one never changes.
+4. A foursome is two pairs of friends, who stay paired and keep their names and ages while it's proposed or confirmed.
+5. Two volunteers are a pair only if both have said so, and nobody is in two pairs.
+6. Candidates are ranked by the largest of the four age gaps, smallest first. A volunteer's gap is between their stranger's age and their *friend's*, and not their own.
+7. Two people are never proposed as strangers once either has said that they know the other, or once they've been a pair.
+8. Only a volunteer enters their own age.
+9. No scans or health details are kept. There's no field for notes, and no upload.
+
+### Who may see and do what
+| Who | Sees | Does |
+|-|-|-|
+| A visitor | What the study is | Joins, or signs in |
+| A volunteer | Their own details, the name and address of anyone who names them as a friend, their friend's name, and their stranger's name. Never another's age or answer, or why a proposal was called off | Enters a name and an age, names or confirms a friend, pauses or ends their pair, answers about their stranger, and leaves |
+| A coordinator | Every volunteer's name, address, age, friend and answers | Proposes, confirms and calls off foursomes, sends reminders, pauses pairs, and invites or disables volunteers |
+| An admin | The same | The same, and gives out roles |
+
+## Other rules that a user would notice
+- Two pairs can exchange partners in two ways. The list has the better of those that rule 7 allows.
+- Candidates that tie go by the sum of their gaps, and then by whose pair has waited longest.
+- A friend is named by their email address, and needn't have joined yet. Nobody is told whether an address has an account.
+- "I know them" calls the foursome off at once, and both pairs wait again, without losing their place. It can't be taken back. "I don't know them" can be, until the foursome is confirmed.
+- Each proposal asks all four afresh, and has no deadline.
+- A paused pair is left out of the candidates. Either friend or a coordinator can pause it or resume it, unless it's in a foursome.
+- Ending a pair, leaving the study or being disabled calls off a proposed foursome. Once it's confirmed, nobody can end the pair or leave, and disabling them leaves it as it is.
+- Leaving, or being disabled, deletes a volunteer's age. Their account, their name, the foursomes that were called off and whom they know are kept.
+- Coordinators see everyone's answers, so they can't volunteer. A volunteer can only become one after leaving the study or being confirmed.
+- Volunteers are mailed when a foursome is proposed, confirmed or called off. A reminder goes to those who haven't answered, at most once in 24 hours. No mail has a name or an age in it.
