@@ -1,0 +1,43 @@
+// A volunteer's own name and age.
+import calls { Edit }
+import unicode
+import server/backend { Tx, User }
+import server/private_rows { Private }
+import ./access
+import ./account
+import ./state { Age, Profile, State, UserName }
+
+pub data Details { name: UserName, age: Age }
+
+// Gives none until the user has entered their age.
+export query mine(user: User, db: State) -> Details? {
+  profile = try access.own_profile(db, user)
+  details_of(db, user, profile)
+}
+
+export mutation enroll(user: User, edit db: State, edit tx: Tx, details: Details) {
+  access.check_may_volunteer(user)
+  if access.own_profile(db, user) is not none {
+    fail calls.invalid("You've already entered your details.")
+  }
+
+  member = tx.members.get(user.id) else panic("whoever is signed in has an account")
+  save(edit db, user, details, unicode.lower(member.name))
+}
+
+export mutation update(user: User, edit db: State, change: Edit<Details>) -> Details {
+  profile = access.volunteer(db, user)
+  details = change.over(details_of(db, user, profile))
+  save(edit db, user, details, profile.email)
+  details
+}
+
+fn details_of(db: State, user: User, profile: Profile) -> Details {
+  name = db.names.get(user.id) else panic("every account has a name")
+  Details { name, age: profile.age }
+}
+
+fn save(edit db: State, user: User, details: Details, email: Str) {
+  db.names.put(user.id, details.name)
+  db.profiles.put(user.id, Private(user.id, Profile { age: details.age, email }))
+}
