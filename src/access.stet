@@ -4,7 +4,7 @@ import calls
 import server/backend { User }
 import server/private_rows
 import ./roles
-import ./state { Profile, State }
+import ./state { FriendRequest, Profile, State }
 
 // Returns none if the user hasn't entered their age.
 pub fn own_profile(db: State, user: User) -> Profile? {
@@ -23,4 +23,24 @@ pub fn check_may_volunteer(user: User) {
   if roles.is_coordinator(user.role) {
     fail calls.forbidden("Coordinators see everyone's answers, so they can't volunteer.")
   }
+}
+
+// ## Friends
+
+// The requests that name this user as a friend, each after its sender's id.
+pub fn requests_to(db: State, user: User) -> List<(Text, FriendRequest)> {
+  profile = own_profile(db, user) else return []
+  db.requests.all_with_key(it => it.open_to, profile.email).to_list()
+}
+
+// A request that names someone else is refused as if there were none.
+pub fn request_from(db: State, user: User, asker_id: Str) -> FriendRequest {
+  email = volunteer(db, user).email
+  if db.requests.get(asker_id) is some(request)
+      and request.to == email
+      and not request.is_declined {
+    return request
+  }
+
+  fail calls.not_found("They're no longer asking you to confirm.")
 }

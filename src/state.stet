@@ -3,6 +3,7 @@
 part rules
 
 import server/members
+import server/private_rows
 import server/private_rows { Private }
 import server/saved_state
 import server/store
@@ -17,12 +18,54 @@ pub type Age = Int where 18 <= it <= 120, "The study is for adults. Enter an age
 // All that's kept about a volunteer, besides their name. `email` is in lower case.
 pub data Profile { age: Age, email: Text }
 
+// One volunteer's word that they signed up with whoever has the address `to`. That person may not
+// have joined yet. Both addresses are in lower case.
+pub data FriendRequest { from: Text, to: Text, is_declined: Bool = false }
+
+pub data RequestIndexes { open_to: store.Index<Text> }
+
+pub RequestIndexes is store.Indexes<Text, FriendRequest> {
+  fn add_keys(edit self, _id: Text, request: FriendRequest) {
+    if not request.is_declined { @open_to.add(request.to) }
+  }
+}
+
+// Two friends. `first` named `second`, who confirmed it.
+pub data Pair { first: Text, second: Text, since: Moment, is_paused: Bool = false }
+  where first != second
+
+pub fn Pair.friend_of(self, id: Str) -> Str {
+  if id == @first { @second } else { @first }
+}
+
+pub data PairIndexes { member: store.Index<Text> }
+
+pub PairIndexes is store.Indexes<Text, Pair> {
+  fn add_keys(edit self, _id: Text, pair: Pair) {
+    @member.add(pair.first)
+    @member.add(pair.second)
+  }
+}
+
 pub type State {
   pub names: store.Table<Text, UserName> = store.Table(),             // by user id
   pub profiles: store.Table<Text, Private<Profile>> = store.Table(),  // by user id
+
+  // By the id of the volunteer who is asking.
+  pub requests: store.Table<Text, FriendRequest, store.InMemory, RequestIndexes> = store.Table(),
+  pub pairs: store.Table<Text, Pair, store.InMemory, PairIndexes> = store.Table(),
 }
 
 pub State is store.Tables
+
+pub fn State.pair_count(self, volunteer_id: Str) -> Int {
+  @pairs.count_by(it => it.member, volunteer_id)
+}
+
+// Returns a volunteer's pair, after its id.
+pub fn State.pair_of(self, volunteer_id: Str) -> (Text, Pair)? {
+  @pairs.all_with_key(it => it.member, volunteer_id).to_list().first()
+}
 
 pub const database = saved_state.Database<State>.new()
 

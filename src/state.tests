@@ -32,3 +32,35 @@ test "only a volunteer enters their own age" {
   expect broken_rule(start, each("bo", "kim"), db => set_age(edit db, "ann", 31))
     .contains("own age")
 }
+
+fn name_friend(edit db: State, id: Str, friend_id: Str) {
+  db.requests.put(id, FriendRequest { from: "{id}@example.com", to: "{friend_id}@example.com" })
+}
+
+fn add_pair(edit db: State, first: Str, second: Str) {
+  db.pairs.put("{first}+{second}", Pair { first, second, since: Moment.epoch() })
+}
+
+test "nobody names a friend for someone else" {
+  var start = with_volunteers()
+  if each(true, false) { name_friend(edit start, "ann", "cy") }
+  expect broken_rule(start, "ann", db => name_friend(edit db, "ann", "bo")) == ""
+  expect broken_rule(start, "bo", db => name_friend(edit db, "ann", "bo"))
+    .contains("names a friend")
+}
+
+test "two are a pair only if both have said so" {
+  var start = with_volunteers()
+  name_friend(edit start, "ann", "bo")
+  expect broken_rule(start, "bo", db => add_pair(edit db, "ann", "bo")) == ""
+  (user_id, first, second) =
+    each(("ann", "ann", "bo"), ("kim", "ann", "bo"), ("cy", "ann", "cy"), ("bo", "cy", "bo"))
+  expect broken_rule(start, user_id, db => add_pair(edit db, first, second)).contains("both have")
+}
+
+test "nobody is in two pairs" {
+  var start = with_volunteers()
+  name_friend(edit start, "ann", "bo")
+  add_pair(edit start, "cy", each("ann", "bo"))
+  expect broken_rule(start, "bo", db => add_pair(edit db, "ann", "bo")) == "nobody is in two pairs"
+}

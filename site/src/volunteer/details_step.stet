@@ -26,6 +26,7 @@ pub view DetailsStep(name: Str, details: Details?) {
 }
 
 view EnrollForm(name: Str) {
+  // allow(unchecked-edit): the name is only a suggestion, and the server refuses a second enrollment.
   <form on.submit={await Server.profiles.enroll(form)}>
     <p class="muted">
       "Your stranger will see your name, so give the one that people know you by. Only coordinators see your age."

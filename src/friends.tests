@@ -1,0 +1,88 @@
+import tasks
+import server/scenarios { TestClient }
+import ./account { joined }
+import ./main { play }
+import ./profiles { enrolled }
+
+// Returns two friends who have confirmed each other.
+pub fn paired(name: Str, age: Int, friend_name: Str, friend_age: Int) -> (TestClient, TestClient) {
+  (first, second) = (enrolled(name, age), enrolled(friend_name, friend_age))
+  first.send(asking(friend_name))
+  second.send(asking(name))
+  (first, second)
+}
+
+pub fn asking(name: Str) -> calls.ExportCall<()> {
+  Server.friends.ask(Email.read("{name}@example.com") else panic("not an address"))
+}
+
+pub fn friend_of(volunteer: TestClient) -> Text? {
+  volunteer.send(Server.friends.mine()).pair?.friend_name
+}
+
+fn first_asker(volunteer: TestClient) -> Text {
+  copy volunteer.send(Server.friends.mine()).askers[0].id
+}
+
+test "a friend who joins later confirms, however their address was capitalized" with scenarios {
+  play(() => {
+    ann = enrolled("ann", 30)
+    ann.send(asking("bO"))
+    bo = enrolled("Bo", 31)
+    expect friend_of(ann) is none and friend_of(bo) is none
+    bo.send(Server.friends.confirm(first_asker(bo)))
+    expect friend_of(ann) == "Bo" and friend_of(bo) == "ann"
+  })
+}
+
+test "only the friend who was named can confirm or decline" with scenarios {
+  play(() => {
+    (ann, bo, cy) = (enrolled("ann", 30), enrolled("bo", 31), enrolled("cy", 32))
+    ann.send(asking("bo"))
+    ann_id = first_asker(bo)
+    for other in [ann, cy] {
+      expect other.send(Server.friends.confirm(ann_id)) fails e and e.kind is :not_found
+      expect other.send(Server.friends.decline(ann_id)) fails e and e.kind is :not_found
+    }
+  })
+}
+
+test "a request can't be confirmed once it's changed, stopped or declined" with scenarios {
+  play(() => {
+    (ann, bo) = (enrolled("ann", 30), enrolled("bo", 31))
+    ann.send(asking("bo"))
+    ann_id = first_asker(bo)
+    match each(1, 2, 3) {
+      1 => ann.send(asking("cy"))
+      2 => ann.send(Server.friends.stop_asking())
+      else => bo.send(Server.friends.decline(ann_id))
+    }
+
+    expect bo.send(Server.friends.confirm(ann_id)) fails e
+      and e.message.contains("no longer asking")
+  })
+}
+
+test "naming a friend takes an age, another's address, and no friend yet" with scenarios {
+  play(() => {
+    expect joined("di").send(asking("ann")) fails e and e.message == "Enter your age first."
+    expect enrolled("cy", 32).send(asking("CY")) fails e and e.message.contains("your own address")
+    (ann, _) = paired("ann", 30, "bo", 31)
+    expect ann.send(asking("cy")) fails e and e.message.contains("already paired")
+  })
+}
+
+test "when three name each other in a ring and all confirm at once, one pair is made"
+    with scenarios {
+  play(() => {
+    ring = ["ann", "bo", "cy"].map(name => enrolled(name, 30))
+    for i, name in ["bo", "cy", "ann"] { ring[i].send(asking(name)) }
+    confirmations = ring.map(it => Server.friends.confirm(first_asker(it)))
+    simulate(only: [], () => {
+      replies = tasks.map_index(3, i => ring[i].post_call(confirmations[i]))
+      expect replies.count(reply => reply.status() == 200) == 1
+      expect replies.all(reply => reply.status() < 500)
+      expect ring.count(it => friend_of(it) is not none) == 2
+    })
+  })
+}
