@@ -15,3 +15,10 @@ input.age { max-width: 7rem }
 .sign-in-again > .row { order: -1 }
 .sign-in-again::backdrop { background: var(--background) }
 fieldset[name=code] { display: contents }
+
+/* Something that a volunteer has to answer, and the person whom it's about. */
+.question { --gap: 0.85rem; padding: 1.1rem; border-radius: var(--radius); background: var(--selected) }
+.person { display: flex; align-items: center; gap: 0.75rem; min-width: 0 }
+.person > .avatar { flex: none; width: 2.75rem; height: 2.75rem; font-size: 1rem }
+.person strong { font-size: 1.15rem }
+.person small { display: block; color: var(--muted-foreground) }

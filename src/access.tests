@@ -5,7 +5,7 @@ import ./account { joined, signed_in }
 import ./friends { asking }
 import ./main { play }
 import ./people { invited }
-import ./profiles { enrolled }
+import ./profiles { Details, enrolled }
 
 // This fails if a user can see or change what's another's, or use what's only for staff. It finds
 // each export by itself.
@@ -29,6 +29,16 @@ test "only staff can tell what a member's email address is" with scenarios {
       () => admin.post_call(Server.people.invite("Ann", "ann@example.com", :volunteer)),
       () => admin.post_call(Server.people.invite("Ann", "amy@example.com", :volunteer)),
     )
+  })
+}
+
+test "naming a friend doesn't reveal whether they're a volunteer" with scenarios {
+  set_time_limit(5m)
+  two_worlds.run(play, worlds => {
+    (ann, bo) = (enrolled("ann", 30), joined("bo"))
+    enrolling = Server.profiles.enroll(Details { name: "bo", age: 31 })
+    _ = worlds.secretly(owner: bo, outsiders: [ann, anonymous()], () => bo.post_call(enrolling))
+    ann.send(asking("bo"))
   })
 }
 

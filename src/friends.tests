@@ -1,5 +1,6 @@
 import tasks
-import server/scenarios { TestClient }
+import test_tabs { css }
+import server/scenarios { TestClient, becomes_true }
 import ./account { joined }
 import ./main { play }
 import ./profiles { enrolled }
@@ -84,5 +85,38 @@ test "when three name each other in a ring and all confirm at once, one pair is 
       expect replies.all(reply => reply.status() < 500)
       expect ring.count(it => friend_of(it) is not none) == 2
     })
+  })
+}
+
+// ## Through the page
+
+test "one friend names the other, who confirms, and both screens follow" with scenarios, test_tabs {
+  play(() => {
+    (ann, bo) = (enrolled("ann", 30).open_tab("/"), enrolled("bo", 31).open_tab("/"))
+    ann.type("Your friend's email", "bo@example.com")
+    ann.click("Ask them to confirm")
+    expect ann.is_visible("Waiting for bo@example.com to confirm.")
+
+    expect becomes_true(15s, () => bo.is_visible("ann@example.com"))
+    bo.click("Yes, that's my friend")
+    expect bo.is_visible("You and ann have confirmed each other.")
+    expect becomes_true(15s, () => ann.is_visible("You and bo have confirmed each other."))
+  })
+}
+
+test "someone who named the wrong person is told, and can try again" with scenarios, test_tabs {
+  play(() => {
+    (ann, bo) = (enrolled("ann", 30), enrolled("bo", 31))
+    ann.send(asking("bo"))
+    bo.open_tab("/").click("No, it isn't")
+    expect bo.send(Server.friends.mine()).askers.is_empty()
+
+    tab = ann.open_tab("/")
+    expect tab.has_text(css(".alert"), "bo@example.com says that you didn't sign up together.")
+    tab.type("Your friend's email", "cy@example.com")
+    tab.click("Ask them to confirm")
+    expect tab.is_visible("Waiting for cy@example.com to confirm.")
+    tab.click("Use another address")
+    expect tab.is_visible("Your friend's email") and tab.count(css(".alert")) == 0
   })
 }

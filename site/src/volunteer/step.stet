@@ -3,6 +3,12 @@ import icons { Icon }
 
 pub type Progress = done | current | later
 
+pub table progress(is_reached: Bool, is_done: Bool) -> Progress {
+  _     | true => :done
+  true  | _    => :current
+  false | _    => :later
+}
+
 pub view Step(number: Int, title: Str, progress: Progress, children: view()) {
   <li class="step step-{progress.name}" aria-current={if progress is :current { "step" }}>
     <span class="marker" aria-hidden="true">
