@@ -41,3 +41,7 @@ pub fn Four.at<T>(self, seat: Seat) -> read T {
 pub fn for_each_seat<T: Owned>(value_at: fn(Seat) -> T) -> Four<T> {
   Four { a: value_at(:a), b: value_at(:b), c: value_at(:c), d: value_at(:d) }
 }
+
+pub fn Four.all<T>(self, test: fn(T) -> Bool) -> Bool {
+  test(@a) and test(@b) and test(@c) and test(@d)
+}

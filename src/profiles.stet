@@ -38,6 +38,10 @@ fn details_of(db: State, user: User, profile: Profile) -> Details {
 }
 
 fn save(edit db: State, user: User, details: Details, email: Str) {
+  if db.is_in_foursome(user.id) {
+    fail calls.invalid("Your details can't change while you're in a foursome.")
+  }
+
   db.names.put(user.id, details.name)
   db.profiles.put(user.id, Private(user.id, Profile { age: details.age, email }))
 }

@@ -8,50 +8,191 @@ pub State is saved_state.Stored {
   staff_role = Role.coordinator.rank()  // The lowest rank for an export that takes `Staff`.
 
   fn rules(before: State, after: State, edit tx: saved_state.Tx) {
-    // A new table won't compile until it's listed here.
-    State { names, profiles, requests, pairs } = after
-    by_coordinator = roles.is_coordinator(tx.role)
+    // A new table won't compile until it's listed here, as a reminder to give it rules.
+    State { names: _, profiles: _, requests: _, pairs: _, foursomes: _ } = after
+    (user_id, is_coordinator) = (copy tx.user_id, roles.is_coordinator(tx.role))
 
-    only_own_name = names.all_changes(before.names, (id, _, _) => id == tx.user_id)
-    tx.guard_rule("only a coordinator sets someone else's name", only_own_name or by_coordinator)
-
-    only_own_age = profiles.all_changes(before.profiles, (id, _, profile) => {
-      profile is none or (id == tx.user_id and profile?.owner == id)
-    })
-
-    kept_own_age = tx.keeps_rule("only a volunteer enters their own age", only_own_age)
-    proved require kept_own_age
-
-    only_own_request = requests.all_changes(before.requests, (id, old_request, request) => {
-      request is none or id == tx.user_id or request?.to == old_request?.to
-    })
-
-    kept_own_request = tx.keeps_rule("nobody names a friend for someone else", only_own_request)
-    proved require kept_own_request
-
-    both_agreed = pairs.all_new_values(
-      before.pairs,
-      pair => (pair.first, pair.second),
-      ((first, second)) => second == tx.user_id and before.has_named(first, second),
+    tx.guard_rule(
+      "only a coordinator sets someone else's name",
+      is_coordinator or sets_only_own_name(before, after, user_id),
     )
-    kept_both_agreed = tx.keeps_rule("two are a pair only if both have said so", both_agreed)
-    proved require kept_both_agreed
+    tx.guard_rule("a name doesn't change in a foursome", keeps_matched_names(before, after))
+
+    own_age = tx.keeps_rule(
+      "only a volunteer enters their own age",
+      sets_only_own_age(before, after, user_id),
+    )
+    proved require own_age
+
+    same_age =
+      tx.keeps_rule("an age doesn't change in a foursome", keeps_matched_ages(before, after))
+    proved require same_age
+
+    own_request = tx.keeps_rule(
+      "nobody names a friend for someone else",
+      asks_only_for_self(before, after, user_id),
+    )
+    proved require own_request
+
+    both_agreed = tx.keeps_rule(
+      "two are a pair only if both have said so",
+      pairs_only_the_willing(before, after, user_id),
+    )
+    proved require both_agreed
+
+    is_final = tx.keeps_rule(
+      "only a proposal changes, and it keeps its four people",
+      changes_only_proposals(before, after),
+    )
+    proved require is_final
+
+    own_answer = tx.keeps_rule(
+      "nobody answers for someone else",
+      answers_only_for_self(before, after, user_id),
+    )
+    proved require own_answer
+
+    all_answered = tx.keeps_rule(
+      "confirming waits for all four to say unknown",
+      confirms_only_strangers(before, after),
+    )
+    proved require all_answered
+
+    by_coordinator = tx.keeps_rule(
+      "only a coordinator proposes or confirms",
+      is_coordinator or proposes_and_confirms_nothing(before, after),
+    )
+    proved require by_coordinator
   }
 
   // These are also tested on all the rows that a new release starts with.
   fn invariants(before: State, after: State, edit checks: saved_state.Checks) {
-    one_pair_each = after.pairs.all_new_values(
-      before.pairs,
-      pair => (pair.first, pair.second),
-      ((first, second)) => after.pair_count(first) <= 1 and after.pair_count(second) <= 1,
-    )
-    kept_one_pair_each = checks.keeps_rule("nobody is in two pairs", one_pair_each)
-    proved require kept_one_pair_each
+    one_pair = checks.keeps_rule("nobody is in two pairs", has_one_pair_each(before, after))
+    proved require one_pair
+
+    one_foursome =
+      checks.keeps_rule("nobody is in two foursomes", has_one_foursome_each(before, after))
+    proved require one_foursome
+
+    // A reference takes two rules, since a change at either end can break it.
+    two_pairs =
+      checks.keeps_rule("a foursome is two pairs of friends", crosses_two_pairs(before, after))
+    proved require two_pairs
+
+    same_pairs =
+      checks.keeps_rule("friends in a foursome stay paired", keeps_matched_pairs(before, after))
+    proved require same_pairs
   }
+}
+
+// ## Volunteers
+
+fn sets_only_own_name(before: State, after: State, user_id: Str) -> Bool {
+  after.names.all_changes(before.names, (id, _, _) => id == user_id)
+}
+
+fn keeps_matched_names(before: State, after: State) -> Bool {
+  after.names.all_changes(before.names, (id, _, _) => not after.is_in_foursome(id))
+}
+
+fn sets_only_own_age(before: State, after: State, user_id: Str) -> Bool {
+  after.profiles.all_changes(before.profiles, (id, _, profile) => {
+    profile is none or (id == user_id and profile?.owner == id)
+  })
+}
+
+fn keeps_matched_ages(before: State, after: State) -> Bool {
+  after.profiles.all_changes(before.profiles, (id, _, _) => not after.is_in_foursome(id))
+}
+
+// ## Pairs
+
+fn asks_only_for_self(before: State, after: State, user_id: Str) -> Bool {
+  after.requests.all_changes(before.requests, (id, old_request, request) => {
+    request is none or id == user_id or request?.to == old_request?.to
+  })
+}
+
+fn pairs_only_the_willing(before: State, after: State, user_id: Str) -> Bool {
+  after.pairs.all_new_values(
+    before.pairs,
+    pair => (pair.first, pair.second),
+    ((first, second)) => second == user_id and before.has_named(first, second),
+  )
 }
 
 fn State.has_named(self, asker_id: Str, friend_id: Str) -> Bool {
   request = @requests.get(asker_id) else return false
   friend = @profiles.get(friend_id) else return false
   friend.read(private_rows.read_as(friend_id))?.email == request.to
+}
+
+fn has_one_pair_each(before: State, after: State) -> Bool {
+  after.pairs.all_new_values(
+    before.pairs,
+    pair => (pair.first, pair.second),
+    ((first, second)) => after.pair_count(first) <= 1 and after.pair_count(second) <= 1,
+  )
+}
+
+fn keeps_matched_pairs(before: State, after: State) -> Bool {
+  after.pairs.all_changes(before.pairs, (_, old_pair, pair) => {
+    Pair { first, second, .. } = old_pair else return true
+    (pair?.first == first and pair?.second == second) or not after.is_in_foursome(first)
+  })
+}
+
+// ## Foursomes
+
+fn changes_only_proposals(before: State, after: State) -> Bool {
+  after.foursomes.all_changes(before.foursomes, (_, old_one, new_one) => {
+    previous = old_one else return true
+    previous.status is :proposed and new_one?.volunteers == previous.volunteers
+  })
+}
+
+fn answers_only_for_self(before: State, after: State, user_id: Str) -> Bool {
+  after.foursomes.all_changes(before.foursomes, (_, old_one, new_one) => {
+    Foursome { volunteers, answers, .. } = new_one else return true
+    old_answers = old_one?.answers else no_answers
+    Seat.all.all(seat => answers.at(seat) == old_answers.at(seat) or volunteers.at(seat) == user_id)
+  })
+}
+
+fn confirms_only_strangers(before: State, after: State) -> Bool {
+  after.foursomes.all_changes(before.foursomes, (_, old_one, new_one) => {
+    new_one?.status != :confirmed or old_one?.answers == all_unknown
+  })
+}
+
+fn proposes_and_confirms_nothing(before: State, after: State) -> Bool {
+  after.foursomes.all_changes(before.foursomes, (_, old_one, new_one) => {
+    old_one is not none and new_one?.status != :confirmed
+  })
+}
+
+fn has_one_foursome_each(before: State, after: State) -> Bool {
+  after.foursomes.all_new_values(
+    before.foursomes,
+    it => (it.stands(), it.volunteers),
+    ((stands, ids)) => not stands or ids.all(id => after.foursome_count(id) <= 1),
+  )
+}
+
+fn crosses_two_pairs(before: State, after: State) -> Bool {
+  after.foursomes.all_new_values(
+    before.foursomes,
+    it => (it.stands(), it.upper_pair, it.lower_pair, it.volunteers),
+    ((stands, upper, lower, ids)) => {
+      not stands
+        or (upper != lower
+          and after.is_pair(upper, ids.a, ids.b)
+          and after.is_pair(lower, ids.c, ids.d))
+    },
+  )
+}
+
+fn State.is_pair(self, pair_id: Str, one: Str, other: Str) -> Bool {
+  Pair { first, second, .. } = @pairs.get(pair_id) else return false
+  (first == one and second == other) or (first == other and second == one)
 }

@@ -7,6 +7,8 @@ import server/private_rows
 import server/private_rows { Private }
 import server/saved_state
 import server/store
+import ../share/seats { Four, Seat }
+import ./foursome { Foursome, all_unknown, no_answers }
 import ./roles { Role }
 
 // A form shows the message that follows each `where`.
@@ -47,6 +49,22 @@ pub PairIndexes is store.Indexes<Text, Pair> {
   }
 }
 
+pub data FoursomeIndexes { standing: store.Index<Text>, member: store.Index<Text> }
+
+pub FoursomeIndexes is store.Indexes<Int, Foursome> {
+  fn add_keys(edit self, _number: Int, foursome: Foursome) {
+    add_four(edit @member, foursome.volunteers)
+    if foursome.stands() { add_four(edit @standing, foursome.volunteers) }
+  }
+}
+
+fn add_four(edit index: store.Index<Text>, ids: Four<Text>) {
+  index.add(ids.a)
+  index.add(ids.b)
+  index.add(ids.c)
+  index.add(ids.d)
+}
+
 pub type State {
   pub names: store.Table<Text, UserName> = store.Table(),             // by user id
   pub profiles: store.Table<Text, Private<Profile>> = store.Table(),  // by user id
@@ -54,6 +72,9 @@ pub type State {
   // By the id of the volunteer who is asking.
   pub requests: store.Table<Text, FriendRequest, store.InMemory, RequestIndexes> = store.Table(),
   pub pairs: store.Table<Text, Pair, store.InMemory, PairIndexes> = store.Table(),
+
+  // By number, from 1.
+  pub foursomes: store.Table<Int, Foursome, store.InMemory, FoursomeIndexes> = store.Table(),
 }
 
 pub State is store.Tables
@@ -65,6 +86,13 @@ pub fn State.pair_count(self, volunteer_id: Str) -> Int {
 // Returns a volunteer's pair, after its id.
 pub fn State.pair_of(self, volunteer_id: Str) -> (Text, Pair)? {
   @pairs.all_with_key(it => it.member, volunteer_id).to_list().first()
+}
+
+// Whether a volunteer is in a foursome that's proposed or confirmed.
+pub fn State.is_in_foursome(self, volunteer_id: Str) -> Bool { @foursome_count(volunteer_id) > 0 }
+
+fn State.foursome_count(self, volunteer_id: Str) -> Int {
+  @foursomes.count_by(it => it.standing, volunteer_id)
 }
 
 pub const database = saved_state.Database<State>.new()

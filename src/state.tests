@@ -1,5 +1,6 @@
 // These tests break each rule in rules.stet on purpose. The mutations never do, so nothing else
 // would notice if a rule were weakened or removed.
+import ./foursome { Answer, Status }
 
 // Returns the rule that stops this edit, or "" if there's none. Only "kim" is a coordinator.
 fn broken_rule(before: State, user_id: Str, make_edit: fn(edit State)) -> Text {
@@ -63,4 +64,92 @@ test "nobody is in two pairs" {
   name_friend(edit start, "ann", "bo")
   add_pair(edit start, "cy", each("ann", "bo"))
   expect broken_rule(start, "bo", db => add_pair(edit db, "ann", "bo")) == "nobody is in two pairs"
+}
+
+// Ann and Bo, Cy and Di, and Ed and Flo are pairs.
+fn with_pairs() -> State {
+  var db = with_volunteers()
+  for (first, second) in [("ann", "bo"), ("cy", "di"), ("ed", "flo")] {
+    add_pair(edit db, first, second)
+  }
+
+  db
+}
+
+fn crossed(a: Str, b: Str, c: Str, d: Str) -> Foursome {
+  Foursome {
+    upper_pair: "{a}+{b}",
+    lower_pair: "{c}+{d}",
+    volunteers: Four { a, b, c, d },
+    status_since: Moment.epoch(),
+  }
+}
+
+// The first two pairs are foursome 1.
+fn with_foursome(answers: Four<Answer> = no_answers, status: Status = :proposed) -> State {
+  var db = with_pairs()
+  db.foursomes.put(1, Foursome { ..crossed("ann", "bo", "cy", "di"), answers, status })
+  db
+}
+
+fn become(edit db: State, answers: Four<Answer>, status: Status) {
+  db.foursomes.put(1, Foursome { ..crossed("ann", "bo", "cy", "di"), answers, status })
+}
+
+test "only a coordinator proposes or confirms" {
+  (user_id, expected) = each(("kim", ""), ("ann", "only a coordinator proposes or confirms"))
+  expect broken_rule(with_pairs(), user_id, db => become(edit db, no_answers, :proposed))
+    == expected
+  ready = with_foursome(all_unknown)
+  expect broken_rule(ready, user_id, db => become(edit db, all_unknown, :confirmed)) == expected
+}
+
+test "confirming waits for all four to say unknown" {
+  start = with_foursome(Four { ..all_unknown, d: each(Answer.awaited, Answer.known) })
+  expect broken_rule(start, "di", db => become(edit db, all_unknown, :confirmed))
+    .contains("all four")
+}
+
+test "nobody answers for someone else" {
+  (start, answers) = (with_foursome(), Four { ..no_answers, c: Answer.unknown })
+  expect broken_rule(start, "cy", db => become(edit db, answers, :proposed)) == ""
+  expect broken_rule(start, each("ann", "di", "kim"), db => become(edit db, answers, :proposed))
+    .contains("nobody answers")
+  expect broken_rule(with_pairs(), "kim", db => become(edit db, answers, :proposed))
+    .contains("nobody answers")
+}
+
+test "only a proposal changes, and it keeps its four people" {
+  ended = with_foursome(all_unknown, each(Status.confirmed, Status.called_off(:pair_ended)))
+  rule = "only a proposal changes, and it keeps its four people"
+  expect broken_rule(ended, "kim", db => become(edit db, all_unknown, :proposed)) == rule
+  expect broken_rule(ended, "kim", db => db.foursomes.remove(1)) == rule
+  other = crossed("ann", "bo", "ed", "flo")
+  expect broken_rule(with_foursome(), "kim", db => db.foursomes.put(1, other)) == rule
+}
+
+test "nobody is in two foursomes" {
+  second = each(crossed("ann", "bo", "ed", "flo"), crossed("ed", "flo", "cy", "di"))
+  taken = with_foursome(all_unknown, each(Status.proposed, Status.confirmed))
+  expect broken_rule(taken, "kim", db => db.foursomes.put(2, second)).contains("two foursomes")
+  free = with_foursome(status: :called_off(:by_coordinator))
+  expect broken_rule(free, "kim", db => db.foursomes.put(2, second)) == ""
+}
+
+test "a foursome is two pairs of friends" {
+  wrong = each(crossed("ann", "bo", "ann", "bo"), crossed("ann", "cy", "bo", "di"), Foursome {
+    ..crossed("ann", "bo", "cy", "ed"),
+    lower_pair: "cy+di",
+  })
+
+  expect broken_rule(with_pairs(), "kim", db => db.foursomes.put(1, wrong)).contains("two pairs of")
+}
+
+test "friends in a foursome stay paired, and keep their names and ages" {
+  start = with_foursome()
+  expect broken_rule(start, "ann", db => db.pairs.remove("ann+bo")).contains("stay paired")
+  expect broken_rule(start, "di", db => db.names.put("di", "Di")).contains("a name doesn't change")
+  expect broken_rule(start, "di", db => set_age(edit db, "di", 31))
+    .contains("an age doesn't change")
+  expect broken_rule(start, "ed", db => db.pairs.remove("ed+flo")) == ""
 }

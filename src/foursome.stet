@@ -1,0 +1,29 @@
+// A foursome is two pairs of friends who exchange partners.
+import ../share/seats { Four, Seat }
+
+// What a volunteer has said about their stranger.
+pub type Answer = awaited | unknown | known
+
+pub type Reason = acquainted | by_coordinator | pair_ended
+pub type Status = proposed | confirmed | called_off(Reason)
+
+// The upper pair has seats a and b, and the lower has c and d. `status_since` is when it was
+// proposed, confirmed or called off.
+pub data Foursome {
+  upper_pair: Text,
+  lower_pair: Text,
+  volunteers: Four<Text>,
+  answers: Four<Answer> = no_answers,
+  status: Status = :proposed,
+  status_since: Moment,
+} where status != :confirmed or answers == all_unknown
+
+pub const no_answers: Four<Answer> = Four { a: :awaited, b: :awaited, c: :awaited, d: :awaited }
+pub const all_unknown: Four<Answer> = Four { a: :unknown, b: :unknown, c: :unknown, d: :unknown }
+
+// A foursome that's proposed or confirmed stands, and keeps its volunteers out of any other.
+pub fn Foursome.stands(self) -> Bool { @status is not :called_off(_) }
+
+pub fn Foursome.seat_of(self, volunteer_id: Str) -> Seat? {
+  Seat.all.first_where(seat => @volunteers.at(seat) == volunteer_id)
+}
