@@ -1,8 +1,9 @@
 // Who may see and do what. Queries and mutations get their rows from these functions, and don't
 // test the user themselves.
 import calls
-import server/backend { User }
+import server/backend { Staff, User }
 import server/private_rows
+import ../share/seats { Four }
 import ./roles
 import ./state { FriendRequest, Profile, State }
 
@@ -43,4 +44,20 @@ pub fn request_from(db: State, user: User, asker_id: Str) -> FriendRequest {
   }
 
   fail calls.not_found("They're no longer asking you to confirm.")
+}
+
+// ## For coordinators
+// Only the server library can make a `Staff`, and only for a coordinator or an admin.
+
+pub fn any_profile(db: State, _: Staff, id: Str) -> Profile? {
+  stored = try db.profiles.get(id)
+  copy try stored.read(private_rows.read_as(id))
+}
+
+pub fn known_to(db: State, _: Staff, id: Str) -> List<Text> { db.known_to(id) }
+
+pub fn check_all_strangers(db: State, _: Staff, ids: Four<Text>) {
+  if db.are_acquainted(ids.a, ids.c) or db.are_acquainted(ids.b, ids.d) {
+    fail calls.invalid("Two who would meet as strangers already know each other.")
+  }
 }

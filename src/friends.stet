@@ -69,6 +69,7 @@ fn pair_up(edit db: State, edit tx: Tx, user: User, asker_id: Str) {
   _ = access.request_from(db, user, asker_id)
   if db.pair_count(asker_id) > 0 { fail calls.invalid("They're already paired with a friend.") }
   db.pairs.insert(tx.new_id(), Pair { first: asker_id, second: user.id, since: tx.now })
+  db.note_acquaintance(asker_id, user.id, tx.now)
   db.requests.remove(asker_id)
   db.requests.remove(user.id)
 }

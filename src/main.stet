@@ -18,7 +18,15 @@ import ./routes
 import ./state { database }
 
 // Only these can look inside a saved profile. This doesn't cover a copy of what's in one.
-claim never uses private_rows.read_as except [access.own_profile, state.State.rules]
+claim never uses private_rows.read_as except [
+  access.own_profile,
+  access.any_profile,
+  state.State.rules,
+]
+
+// Only a coordinator's calls, and the rules, can look up who knows whom.
+claim never uses state.State.known_to except [access.known_to]
+claim never uses state.State.are_acquainted except [access.check_all_strangers, state.State.rules]
 
 fn main() {
   system.private_file_modes()  // so that this machine's other users can't read what it saves

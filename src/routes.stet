@@ -4,7 +4,9 @@ import server/http
 import ./account
 import ./account_mail
 import ./friends
+import ./pool
 import ./profiles
+import ./proposals
 import ./people
 import ./reset
 import ./state { database }
@@ -20,8 +22,10 @@ pub fn config() -> http.Config {
 pub fn add(edit router: backend.Router) {
   account.add_routes(edit router)
   friends.add_routes(edit router)
-  profiles.add_routes(edit router)
   people.add_routes(edit router)
+  pool.add_routes(edit router)
+  profiles.add_routes(edit router)
+  proposals.add_routes(edit router)
   reset.add_routes(edit router)
   backend.add_sign_out(edit router, database)
   router.background(() => account_mail.send_codes(database))

@@ -9,7 +9,7 @@ pub State is saved_state.Stored {
 
   fn rules(before: State, after: State, edit tx: saved_state.Tx) {
     // A new table won't compile until it's listed here, as a reminder to give it rules.
-    State { names: _, profiles: _, requests: _, pairs: _, foursomes: _ } = after
+    State { names: _, profiles: _, requests: _, pairs: _, foursomes: _, acquaintances: _ } = after
     (user_id, is_coordinator) = (copy tx.user_id, roles.is_coordinator(tx.role))
 
     tx.guard_rule(
@@ -63,6 +63,16 @@ pub State is saved_state.Stored {
       is_coordinator or proposes_and_confirms_nothing(before, after),
     )
     proved require by_coordinator
+
+    remembers =
+      tx.keeps_rule("who knows whom is remembered", remembers_acquaintances(before, after))
+    proved require remembers
+
+    only_strangers = tx.keeps_rule(
+      "people who know each other aren't proposed as strangers",
+      proposes_only_strangers(before, after),
+    )
+    proved require only_strangers
   }
 
   // These are also tested on all the rows that a new release starts with.
@@ -195,4 +205,35 @@ fn crosses_two_pairs(before: State, after: State) -> Bool {
 fn State.is_pair(self, pair_id: Str, one: Str, other: Str) -> Bool {
   Pair { first, second, .. } = @pairs.get(pair_id) else return false
   (first == one and second == other) or (first == other and second == one)
+}
+
+// ## Acquaintances
+
+fn remembers_acquaintances(before: State, after: State) -> Bool {
+  none_forgotten =
+    after.acquaintances.all_changes(before.acquaintances, (_, _, at) => at is not none)
+  friends_noted = after.pairs.all_new_values(
+    before.pairs,
+    pair => (pair.first, pair.second),
+    ((first, second)) => after.are_acquainted(first, second),
+  )
+  answers_noted = after.foursomes.all_changes(before.foursomes, (_, old_one, new_one) => {
+    Foursome { volunteers, answers, .. } = new_one else return true
+    old_answers = old_one?.answers else no_answers
+    Seat.all.all(seat => {
+      answers.at(seat) != :known
+        or old_answers.at(seat) == :known
+        or after.are_acquainted(volunteers.at(seat), volunteers.at(seat.stranger()))
+    })
+  })
+
+  none_forgotten and friends_noted and answers_noted
+}
+
+fn proposes_only_strangers(before: State, after: State) -> Bool {
+  after.foursomes.all_new_values(
+    before.foursomes,
+    it => it.volunteers,
+    ids => not after.are_acquainted(ids.a, ids.c) and not after.are_acquainted(ids.b, ids.d),
+  )
 }

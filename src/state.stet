@@ -40,6 +40,15 @@ pub fn Pair.friend_of(self, id: Str) -> Str {
   if id == @first { @second } else { @first }
 }
 
+// This pair takes seats a and b, and `lower` takes c and d.
+pub fn Pair.seated_with(self, lower: Pair, is_swapped: Bool) -> Four<Text> {
+  if is_swapped {
+    Four { a: @first, b: @second, c: lower.second, d: lower.first }
+  } else {
+    Four { a: @first, b: @second, c: lower.first, d: lower.second }
+  }
+}
+
 pub data PairIndexes { member: store.Index<Text> }
 
 pub PairIndexes is store.Indexes<Text, Pair> {
@@ -75,6 +84,10 @@ pub type State {
 
   // By number, from 1.
   pub foursomes: store.Table<Int, Foursome, store.InMemory, FoursomeIndexes> = store.Table(),
+
+  // When one volunteer was first found to know another, by their two ids. The keys are the secret,
+  // so the table itself is private, and main.stet lists who may ask about it.
+  acquaintances: store.Table<(Text, Text), Moment> = store.Table(),
 }
 
 pub State is store.Tables
@@ -93,6 +106,18 @@ pub fn State.is_in_foursome(self, volunteer_id: Str) -> Bool { @foursome_count(v
 
 fn State.foursome_count(self, volunteer_id: Str) -> Int {
   @foursomes.count_by(it => it.standing, volunteer_id)
+}
+
+pub fn State.note_acquaintance(edit self, id: Str, other_id: Str, now: Moment) {
+  if not @acquaintances.has((id, other_id)) { @acquaintances.put((id, other_id), now) }
+}
+
+pub fn State.known_to(self, id: Str) -> List<Text> {
+  @acquaintances.all().under(id).keys().map(((_, other_id)) => other_id)
+}
+
+pub fn State.are_acquainted(self, one: Str, other: Str) -> Bool {
+  @acquaintances.has((one, other)) or @acquaintances.has((other, one))
 }
 
 pub const database = saved_state.Database<State>.new()

@@ -40,6 +40,7 @@ fn name_friend(edit db: State, id: Str, friend_id: Str) {
 
 fn add_pair(edit db: State, first: Str, second: Str) {
   db.pairs.put("{first}+{second}", Pair { first, second, since: Moment.epoch() })
+  db.note_acquaintance(first, second, Moment.epoch())
 }
 
 test "nobody names a friend for someone else" {
@@ -137,7 +138,7 @@ test "nobody is in two foursomes" {
 }
 
 test "a foursome is two pairs of friends" {
-  wrong = each(crossed("ann", "bo", "ann", "bo"), crossed("ann", "cy", "bo", "di"), Foursome {
+  wrong = each(crossed("ann", "bo", "ann", "bo"), crossed("ann", "cy", "di", "bo"), Foursome {
     ..crossed("ann", "bo", "cy", "ed"),
     lower_pair: "cy+di",
   })
@@ -152,4 +153,23 @@ test "friends in a foursome stay paired, and keep their names and ages" {
   expect broken_rule(start, "di", db => set_age(edit db, "di", 31))
     .contains("an age doesn't change")
   expect broken_rule(start, "ed", db => db.pairs.remove("ed+flo")) == ""
+}
+
+test "who knows whom is remembered" {
+  var start = with_foursome()
+  name_friend(edit start, "gus", "hal")
+  set_age(edit start, "hal", 30)
+  (rule, knows_cy) = ("who knows whom is remembered", Four { ..no_answers, a: Answer.known })
+  pair = Pair { first: "gus", second: "hal", since: Moment.epoch() }
+  expect broken_rule(start, "hal", db => db.pairs.put("new", pair)) == rule
+  expect broken_rule(start, "ann", db => become(edit db, knows_cy, :proposed)) == rule
+  expect broken_rule(start, "kim", db => db.acquaintances.remove(("ann", "bo"))) == rule
+}
+
+test "people who know each other aren't proposed as strangers" {
+  var start = with_pairs()
+  (one, other) = each(("ann", "cy"), ("cy", "ann"), ("bo", "di"), ("di", "bo"))
+  start.note_acquaintance(one, other, Moment.epoch())
+  expect broken_rule(start, "kim", db => become(edit db, no_answers, :proposed))
+    .contains("strangers")
 }
