@@ -45,3 +45,7 @@ pub fn for_each_seat<T: Owned>(value_at: fn(Seat) -> T) -> Four<T> {
 pub fn Four.all<T>(self, test: fn(T) -> Bool) -> Bool {
   test(@a) and test(@b) and test(@c) and test(@d)
 }
+
+pub fn Four.replacing<T: Copy + Owned>(self, seat: Seat, value: T) -> Four<T> {
+  for_each_seat(other => if other == seat { copy value } else { copy @at(other) })
+}

@@ -3,7 +3,8 @@
 import calls
 import server/backend { Staff, User }
 import server/private_rows
-import ../share/seats { Four }
+import ../share/seats { Four, Seat }
+import ./foursome { Foursome }
 import ./roles
 import ./state { FriendRequest, Profile, State }
 
@@ -46,12 +47,36 @@ pub fn request_from(db: State, user: User, asker_id: Str) -> FriendRequest {
   fail calls.not_found("They're no longer asking you to confirm.")
 }
 
+// ## Foursomes
+
+// Returns the last foursome that the user's present pair was in, with its number and their seat.
+pub fn latest_foursome(db: State, user: User) -> (Int, Foursome, Seat)? {
+  (pair_id, _) = try db.pair_of(user.id)
+  (number, foursome) = try db.last_foursome_of(user.id)
+  if pair_id != foursome.upper_pair and pair_id != foursome.lower_pair { return none }
+  seat = try foursome.seat_of(user.id)
+  (number, foursome, seat)
+}
+
+// A foursome that the user isn't in is refused as if there were none.
+pub fn own_foursome(db: State, user: User, number: Int) -> (Foursome, Seat) {
+  claim if succeeds { result.0.volunteers.at(result.1) == user.id }
+
+  foursome = db.foursomes.get(number) else fail calls.not_found()
+  seat = foursome.seat_of(user.id) else fail calls.not_found()
+  (foursome, seat)
+}
+
 // ## For coordinators
 // Only the server library can make a `Staff`, and only for a coordinator or an admin.
 
 pub fn any_profile(db: State, _: Staff, id: Str) -> Profile? {
   stored = try db.profiles.get(id)
   copy try stored.read(private_rows.read_as(id))
+}
+
+pub fn any_foursome(db: State, _: Staff, number: Int) -> Foursome {
+  db.foursomes.get(number) else fail calls.not_found("There's no such foursome.")
 }
 
 pub fn known_to(db: State, _: Staff, id: Str) -> List<Text> { db.known_to(id) }

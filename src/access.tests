@@ -1,11 +1,16 @@
+import calls { Edit, Seen }
 import server/access_test { Customer }
 import server/scenarios { anonymous }
 import server/two_worlds
 import ./account { joined, signed_in }
-import ./friends { asking }
+import ./foursome { no_answers }
+import ./friends { asking, paired }
 import ./main { play }
 import ./people { invited }
+import ./pool { Cast, three_pairs }
 import ./profiles { Details, enrolled }
+import ./proposals { Progress, propose_best }
+import ./strangers { answering, proposed, say_unknown }
 
 // This fails if a user can see or change what's another's, or use what's only for staff. It finds
 // each export by itself.
@@ -42,6 +47,47 @@ test "naming a friend doesn't reveal whether they're a volunteer" with scenarios
   })
 }
 
+test "neither a friend nor a stranger can tell a volunteer's age" with scenarios {
+  set_time_limit(5m)
+  two_worlds.run(play, worlds => {
+    Cast { kim, bo, di, ann, .. } = three_pairs()
+    was = Details { name: "Ann", age: 20 }
+    _ = worlds.secretly_either(
+      owner: ann,
+      outsiders: [bo, di],
+      () => ann.post_call(Server.profiles.update(Edit.of(was, Details { ..was, age: 21 }))),
+      () => ann.post_call(Server.profiles.update(Edit.of(was, Details { ..was, age: 24 }))),
+    )
+    _ = propose_best(kim)
+    say_unknown([bo, di])
+  })
+}
+
+test "neither a friend nor a stranger can tell whether a volunteer has answered" with scenarios {
+  set_time_limit(5m)
+  two_worlds.run(play, worlds => {
+    Cast { ann, bo, di, .. } = proposed()
+    answer = answering(ann, is_known: false)
+    _ = worlds.secretly(owner: ann, outsiders: [bo, di], () => ann.post_call(answer))
+    say_unknown([bo, di])
+  })
+}
+
+test "a stranger can't tell that they were recognized" with scenarios {
+  set_time_limit(5m)
+  two_worlds.run(play, worlds => {
+    Cast { kim, ann, bo, di, .. } = proposed()
+    recognizing = answering(ann, is_known: true)
+    calling_off = Server.proposals.call_off(Seen.of(Progress { number: 1, answers: no_answers }))
+    _ = worlds.secretly_either(
+      owner: kim,
+      outsiders: [bo, di],
+      () => ann.post_call(recognizing),
+      () => kim.post_call(calling_off),
+    )
+  })
+}
+
 // List what a lower role may use after `except`, so that a route that's added later is refused too.
 const only_for_admins = """
   /_calls/people/* except /_calls/people/list /_calls/people/invite /_calls/people/withdraw
@@ -57,8 +103,13 @@ fn set_up_users(name: Str) -> Customer {
   expect signed_out.post("/_calls/sign_out", "").status() == 204
   ((clerk, _), (leaver, leaver_id)) =
     (invited("clerk-{name}", :coordinator), invited("left-{name}", :coordinator))
+  (matched, _) = paired("a-{name}", 30, "b-{name}", 40)
+  _ = paired("c-{name}", 31, "d-{name}", 41)
+  newcomer = joined("new-{name}")
+  _ = propose_best(admin)
+  say_unknown([matched])
   Customer {
-    people: [user, asker, joined("new-{name}")],
+    people: [user, asker, matched, newcomer],
     staff: [copy admin, copy clerk],  // They may see every user's data.
     staff_only: ["/_calls/people/*", "/_calls/pool/*", "/_calls/proposals/*"],
     refused: [(signed_out, "/_calls/account/my_name"), (clerk, only_for_admins)],

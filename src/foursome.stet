@@ -1,4 +1,5 @@
 // A foursome is two pairs of friends who exchange partners.
+import calls
 import ../share/seats { Four, Seat }
 
 // What a volunteer has said about their stranger.
@@ -26,4 +27,22 @@ pub fn Foursome.stands(self) -> Bool { @status is not :called_off(_) }
 
 pub fn Foursome.seat_of(self, volunteer_id: Str) -> Seat? {
   Seat.all.first_where(seat => @volunteers.at(seat) == volunteer_id)
+}
+
+pub fn Foursome.check_is_proposed(self) {
+  match @status {
+    :proposed => {}
+    :confirmed => fail calls.invalid("This foursome has already been confirmed.")
+    :called_off(_) => fail calls.invalid("This foursome has been called off.")
+  }
+}
+
+// The rules would all hold if nothing could be confirmed, so this claims exactly when it can.
+pub fn Foursome.check_can_confirm(self) {
+  claim succeeds == (@status is :proposed and every seat: Seat { @answers.at(seat) is :unknown })
+
+  @check_is_proposed()
+  if @answers != all_unknown {
+    fail calls.invalid("All four have to say that their stranger is unknown to them first.")
+  }
 }

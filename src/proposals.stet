@@ -1,9 +1,10 @@
 // What a coordinator does with a foursome.
 import calls { Seen }
 import server/backend { Staff, Tx }
+import ../share/seats { Four }
 import ./access
 import ./crossing { Crossing }
-import ./foursome { Foursome }
+import ./foursome { Answer, Foursome, Status }
 import ./state { Pair, State }
 
 // Asks each of the four whether they know their stranger, and returns the foursome's number.
@@ -27,4 +28,27 @@ fn free_pair(db: State, id: Str) -> Pair {
   }
 
   pair
+}
+
+// A foursome's people and ages can't change, so its number says all that's being confirmed.
+export mutation confirm(staff: Staff, edit db: State, edit tx: Tx, number: Int) {
+  foursome = access.any_foursome(db, staff, number)
+  foursome.check_can_confirm()
+  conclude(edit db, edit tx, number, foursome, :confirmed)
+}
+
+// A coordinator who is tired of waiting should first see an answer that has just come.
+pub data Progress { number: Int, answers: Four<Answer> }
+
+export mutation call_off(staff: Staff, edit db: State, edit tx: Tx, seen: Seen<Progress>) {
+  number = seen.value.number
+  foursome = access.any_foursome(db, staff, number)
+  foursome.check_is_proposed()
+  seen.check_unchanged(Progress { number, answers: foursome.answers })
+  conclude(edit db, edit tx, number, foursome, :called_off(:by_coordinator))
+}
+
+// Saves a proposal as confirmed or called off.
+pub fn conclude(edit db: State, edit tx: Tx, number: Int, foursome: Foursome, status: Status) {
+  db.foursomes.put(number, Foursome { ..foursome, status, status_since: tx.now })
 }

@@ -108,6 +108,11 @@ fn State.foursome_count(self, volunteer_id: Str) -> Int {
   @foursomes.count_by(it => it.standing, volunteer_id)
 }
 
+// Returns a volunteer's newest foursome, whatever became of it, after its number.
+pub fn State.last_foursome_of(self, volunteer_id: Str) -> (Int, Foursome)? {
+  @foursomes.all_with_key(it => it.member, volunteer_id).to_list().last()
+}
+
 pub fn State.note_acquaintance(edit self, id: Str, other_id: Str, now: Moment) {
   if not @acquaintances.has((id, other_id)) { @acquaintances.put((id, other_id), now) }
 }

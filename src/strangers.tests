@@ -1,0 +1,84 @@
+import server/scenarios { TestClient }
+import ./main { play }
+import ./pool { Cast, listed, three_pairs }
+import ./proposals { propose_best }
+
+pub fn introduction_of(volunteer: TestClient) -> Introduction {
+  match volunteer.send(Server.strangers.mine()) {
+    :asked(it) | :answered(it) | :confirmed(it) => copy it
+    else => panic("they have no stranger")
+  }
+}
+
+pub fn answering(volunteer: TestClient, is_known: Bool) -> calls.ExportCall<()> {
+  Server.strangers.answer(Seen.of(introduction_of(volunteer)), is_known)
+}
+
+pub fn say_unknown(volunteers: [TestClient]) {
+  for volunteer in volunteers { volunteer.send(answering(volunteer, is_known: false)) }
+}
+
+// Returns `three_pairs` with foursome 1 proposed, in which Ann meets Di and Bo meets Cy.
+pub fn proposed() -> Cast {
+  cast = three_pairs()
+  _ = propose_best(cast.kim)
+  cast
+}
+
+// The same, once all four have said that their stranger is unknown.
+pub fn ready() -> Cast {
+  cast = proposed()
+  say_unknown([cast.ann, cast.bo, cast.cy, cast.di])
+  cast
+}
+
+test "each of the four is asked about their own stranger, and nobody else is" with scenarios {
+  play(() => {
+    Cast { ann, bo, cy, di, ed, .. } = proposed()
+    expect [ann, bo, cy, di].map(it => introduction_of(it).stranger_name)
+      == ["Di", "Cy", "Bo", "Ann"]
+    expect ed.send(Server.strangers.mine()) is :none_yet
+  })
+}
+
+test "knowing a stranger frees both pairs, and those two aren't offered again" with scenarios {
+  play(() => {
+    Cast { kim, ann, bo, cy, di, .. } = if each(true, false) { proposed() } else { ready() }
+    speaker = [ann, bo, cy, di][each(0..4)]
+    speaker.send(answering(speaker, is_known: true))
+    expect [ann, bo, cy, di].all(it => it.send(Server.strangers.mine()) is :fell_through)
+    expect listed(kim) == ["Cy-Ed Di-Flo 7", "Ann-Ed Bo-Flo 9", "Ann-Cy Bo-Di 21"]
+  })
+}
+
+test "a coordinator whose list is out of date can't propose two who know each other"
+    with scenarios {
+  play(() => {
+    Cast { kim, cy, .. } = three_pairs()
+    stale = Server.proposals.propose(Seen.of(pool.candidates_of(kim)[0]))
+    _ = kim.send(stale)
+    cy.send(answering(cy, is_known: true))
+    expect kim.send(stale) fails e and e.message.contains("already know each other")
+  })
+}
+
+test "an outsider or a coordinator can't answer" with scenarios {
+  play(() => {
+    Cast { kim, ann, ed, .. } = proposed()
+    for other in [ed, kim] {
+      expect other.send(answering(ann, each(true, false))) fails e and e.kind is :not_found
+    }
+  })
+}
+
+test "an answer about an earlier stranger doesn't count for the next" with scenarios {
+  play(() => {
+    Cast { kim, ann, cy, .. } = proposed()
+    late = answering(cy, is_known: false)
+    ann.send(answering(ann, is_known: true))
+    _ = propose_best(kim)
+    expect cy.send(late) fails e and e.message == "This foursome has been called off."
+    expect cy.send(Server.strangers.mine())
+      == :asked(Introduction { number: 2, stranger_name: "Ed" })
+  })
+}
