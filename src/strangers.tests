@@ -1,4 +1,5 @@
-import server/scenarios { TestClient }
+import test_tabs { css }
+import server/scenarios { TestClient, becomes_true, wait }
 import ./main { play }
 import ./pool { Cast, listed, three_pairs }
 import ./proposals { propose_best }
@@ -80,5 +81,75 @@ test "an answer about an earlier stranger doesn't count for the next" with scena
     expect cy.send(late) fails e and e.message == "This foursome has been called off."
     expect cy.send(Server.strangers.mine())
       == :asked(Introduction { number: 2, stranger_name: "Ed" })
+  })
+}
+
+// ## Through the page
+
+const current_step = css("[aria-current=step] h2")
+
+test "a volunteer is asked, answers, and sees both conversations once it's confirmed"
+    with scenarios, test_tabs {
+  play(() => {
+    Cast { kim, ann, bo, cy, di, .. } = three_pairs()
+    tab = ann.open_tab("/")
+    expect tab.texts(current_step) == ["Your stranger"] and tab.is_visible("Edit your details")
+
+    _ = propose_best(kim)
+    expect becomes_true(15s, () => tab.is_visible("Di?"))
+    expect not tab.is_visible("Edit your details")
+    tab.click("No, they're a stranger")
+    expect tab.texts(current_step) == ["Confirmation"]
+
+    say_unknown([bo, cy, di])
+    kim.send(Server.proposals.confirm(1))
+    expect becomes_true(15s, () => tab.count(current_step) == 0)
+    expect tab.texts(css(".conversations small")) == ["With your friend", "With a stranger"]
+    expect tab.texts(css(".conversations strong")) == ["Bo", "Di"]
+  })
+}
+
+test "saying that you know your stranger asks first, even after an earlier answer"
+    with scenarios, test_tabs {
+  play(() => {
+    (ann, button) = if each(true, false) {
+      (proposed().ann, "Yes, I know them")
+    } else {
+      (ready().ann, "I do know them after all")
+    }
+
+    tab = ann.open_tab("/")
+    tab.click(button)
+    tab.click("Cancel")
+    expect ann.send(Server.strangers.mine()) is not :fell_through
+    tab.click(button)
+    tab.click("Yes, find someone else")
+    expect tab.is_visible("The last proposal didn't go ahead. You've kept your place.")
+  })
+}
+
+test "an answer is saved, whatever the network does" with scenarios, test_tabs {
+  play(() => {
+    tab = proposed().ann.open_tab("/")
+    tab.set_network(each(:lost_request(1), :lost_reply(1), :repeat(5s)))
+    tab.click("Yes, I know them")
+    tab.click("Yes, find someone else")
+    wait(45s)
+    expect tab.has_text(css("main"), "didn't go ahead")
+    expect not tab.has_text(css("body"), "has been called off")
+  })
+}
+
+test "a press isn't taken as an answer about a stranger who has just replaced the last"
+    with scenarios, test_tabs {
+  play(() => {
+    Cast { kim, ann, cy, .. } = proposed()
+    tab = cy.open_tab("/")
+    tab.hide()
+    ann.send(answering(ann, is_known: true))
+    _ = propose_best(kim)
+    tab.show()
+    tab.click("No, they're a stranger")
+    expect tab.is_visible("Ed?") and cy.send(Server.strangers.mine()) is :asked(_)
   })
 }

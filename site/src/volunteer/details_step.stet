@@ -4,7 +4,7 @@ import ../../../src/profiles { Details }
 import ../layout { Field }
 import ./step { Step }
 
-pub view DetailsStep(name: Str, details: Details?) {
+pub view DetailsStep(name: Str, details: Details?, may_edit: Bool) {
   var is_editing = false
 
   <Step number={1} title="Your details" progress={if details is none { :current } else { :done }}>
@@ -14,9 +14,11 @@ pub view DetailsStep(name: Str, details: Details?) {
       } else {
         <div class="row">
           <p class="details">"{saved.name}, {saved.age}"</p>
-          <button class="link" aria-label="Edit your details" on.click={@is_editing = true}>
-            "Edit"
-          </button>
+          if may_edit {
+            <button class="link" aria-label="Edit your details" on.click={@is_editing = true}>
+              "Edit"
+            </button>
+          }
         </div>
       }
     } else {

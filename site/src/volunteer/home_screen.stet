@@ -1,25 +1,38 @@
 // A volunteer's one screen, which takes them through the study a step at a time.
+import ../../../src/account
+import ../../../src/friends
+import ../../../src/profiles
+import ../../../src/strangers
 import ../layout { Shell }
 import ./details_step { DetailsStep }
 import ./friend_step { FriendStep }
-import ./step
-import ../../../src/account
-import ../../../src/profiles
-import ../../../src/friends
+import ./step { progress }
+import ./stranger_step { ConfirmationStep, StrangerStep }
 
 view HomeScreen() at "/" in Shell {
   live name = await Server.account.my_name()
   live details = await Server.profiles.mine()
   live friendship = await Server.friends.mine()
+  live own_match = await Server.strangers.mine()
+
   live has_details = @details is not none
   live has_pair = @friendship.pair is not none
+  live is_in_foursome = @own_match is :asked(_) | :answered(_) | :confirmed(_)
+  live has_answered = @own_match is :answered(_) | :confirmed(_)
+  live is_confirmed = @own_match is :confirmed(_)
 
   <hgroup>
     <h1>"Your two conversations"</h1>
-    <p>"You'll have one with your friend, and one with a stranger of about your friend's age."</p>
+    <p>"You'll have one with your friend, and one with a stranger who takes your friend's place."</p>
   </hgroup>
   <ol class="steps">
-    <DetailsStep name={@name} details={@details}/>
-    <FriendStep friendship={@friendship} progress={step.progress(@has_details, @has_pair)}/>
+    <DetailsStep name={@name} details={@details} may_edit={not @is_in_foursome}/>
+    <FriendStep friendship={@friendship} progress={progress(@has_details, @has_pair)}/>
+    <StrangerStep own_match={@own_match} progress={progress(@has_pair, @has_answered)}/>
+    <ConfirmationStep
+      own_match={@own_match}
+      friend_name={@friendship.pair?.friend_name else ""}
+      progress={progress(@has_answered, @is_confirmed)}
+    />
   </ol>
 }

@@ -1,0 +1,91 @@
+// The last two steps, in which a volunteer answers about their stranger and waits to be confirmed.
+import avatar { Avatar }
+import calls
+import widgets/dialog
+import ../../../src/strangers { Introduction, Match }
+import ./step { Progress, Step }
+
+pub view StrangerStep(own_match: Match, progress: Progress) {
+  <Step number={3} title="Your stranger" progress={progress}>
+    match own_match {
+      :none_yet if progress is :later => <p>"We'll propose someone, and ask if you know them."</p>
+      :none_yet => <Searching/>
+      :fell_through => {
+        <p class="alert">"The last proposal didn't go ahead. You've kept your place."</p>
+        <Searching/>
+      }
+      :asked(it) => <Question introduction={it} has_answered={false}/>
+      :answered(it) => <Question introduction={it} has_answered={true}/>
+      :confirmed(it) => <p>"You said that you don't know {it.stranger_name}."</p>
+    }
+  </Step>
+}
+
+view Searching() {
+  <p role="status">"We're looking for another pair of friends to exchange partners with you."</p>
+  <p class="muted">"There's nothing to do for now. We'll email you when there's someone to ask about."</p>
+}
+
+view Question(introduction: Introduction, has_answered: Bool) {
+  live name = introduction.stranger_name
+  live decision = calls.deciding_on(introduction)
+
+  // This can't be taken back, so it asks first.
+  fn say_known() {
+    detail = "We'll look for another stranger, and won't propose this one again. Only coordinators see your answer."
+    if await dialog.confirm("You know {@name}?", detail, accept: "Yes, find someone else") {
+      await Server.strangers.answer(@decision.seen, true)
+    }
+  }
+
+  if has_answered {
+    <div class="row">
+      <p>"You said that you don't know {@name}."</p>
+      <button class="link" on.click={await say_known()}>"I do know them after all"</button>
+    </div>
+  } else {
+    <div class="question stack">
+      <div class="person">
+        <Avatar name={@name}/>
+        <p><small>"Do you already know"</small><strong>"{@name}?"</strong></p>
+      </div>
+      <div class="row">
+        <button class="primary" on.click={await Server.strangers.answer(@decision.seen, false)}>
+          "No, they're a stranger"
+        </button>
+        <button on.click={await say_known()}>"Yes, I know them"</button>
+      </div>
+    </div>
+    <p class="muted">
+      "If you've ever met or talked, even online, say yes. Please don't look them up or get in touch."
+    </p>
+  }
+}
+
+pub view ConfirmationStep(own_match: Match, friend_name: Str, progress: Progress) {
+  <Step number={4} title="Confirmation" progress={progress}>
+    match own_match {
+      :confirmed(it) => {
+        <p role="status">
+          "You're in foursome {it.number}. The center will be in touch to arrange both conversations."
+        </p>
+        <ul class="conversations">
+          <Conversation label="With your friend" name={friend_name}/>
+          <Conversation label="With a stranger" name={it.stranger_name}/>
+        </ul>
+      }
+      :answered(_) => {
+        <p role="status">"Thank you. A coordinator will confirm once all four of you have answered."</p>
+        <p class="muted">"We'll email you either way."</p>
+      }
+      else => <p>"A coordinator confirms once all four of you have answered."</p>
+    }
+  </Step>
+}
+
+view Conversation(label: Str, name: Str) {
+  <li class="question person">
+    <Avatar name={name}/>
+    <p><small>{label}</small><strong>{name}</strong></p>
+  </li>
+}
