@@ -1,8 +1,8 @@
-// The four seats of a foursome. Friends sit side by side, and each faces their stranger:
+// The four seats of a foursome. Friends sit side by side, and each diagonal joins two strangers:
 //
 //     a ─ b
-//     │   │
-//     c ─ d
+//       ╳
+//     d ─ c
 pub type Seat = a | b | c | d
 
 pub table Seat.friend(self) -> Seat {

@@ -22,3 +22,8 @@ fieldset[name=code] { display: contents }
 .person > .avatar { flex: none; width: 2.75rem; height: 2.75rem; font-size: 1rem }
 .person strong { font-size: 1.15rem }
 .person small { display: block; color: var(--muted-foreground) }
+
+/* A grid of candidates or foursomes. */
+.cards { display: grid; grid-template-columns: repeat(auto-fill, minmax(min(23rem, 100%), 1fr)); gap: 1rem; margin: 0; padding: 0; list-style: none }
+.cards > .card { --gap: 0.75rem; align-content: start }
+.meetings { color: var(--muted-foreground); font-size: 0.875rem; overflow-wrap: anywhere }

@@ -1,8 +1,10 @@
-import server/scenarios { TestClient }
+import test_tabs { css }
+import server/scenarios { TestClient, becomes_true }
 import ./account { signed_in }
 import ./friends { paired }
 import ./main { play }
 import ../share/seats { Four }
+import ./strangers
 
 pub data Cast {
   kim: TestClient,
@@ -62,4 +64,68 @@ test "the pages follow on, and one that's out of range gives the nearest" with s
 
 fn ranks_on(kim: TestClient, page: Int) -> List<Int> {
   kim.send(Server.pool.overview(none, page)).candidates.map(it => it.rank)
+}
+
+// ## Through the page
+
+test "the matching screen draws each candidate's people, ages and gaps" with scenarios, test_tabs {
+  play(() => {
+    tab = three_pairs().kim.open_tab("/")
+    expect tab.address() == "/matching" and tab.is_visible("3 candidates")
+    expect tab.texts(css(".rank")) == ["#1", "#2", "#3"]
+    expect tab.texts(css(".cards h3"))
+      == ["Largest gap: 2 years", "Largest gap: 7 years", "Largest gap: 9 years"]
+
+    // Each person is drawn above the one who replaces them.
+    best = ".cards > li:first-child"
+    expect tab.texts(css("{best} .name")) == ["Ann", "Bo", "Cy", "Di"]
+    expect tab.texts(css("{best} .age")) == ["20", "40", "22", "41"]
+    expect tab.texts(css("{best} .gap")) == ["2 years apart", "1 year apart"]
+    expect tab.texts(css("{best} .meetings")) == ["Ann meets Di, and Bo meets Cy."]
+  })
+}
+
+test "waiting pairs are drawn on one scale, and each leads to its candidates"
+    with scenarios, test_tabs {
+  play(() => {
+    tab = three_pairs().kim.open_tab("/matching")
+    expect tab.texts(css(".names")) == ["Ann and Bo", "Cy and Di", "Ed and Flo"]
+    expect tab.texts(css(".younger")) == ["20", "22", "29"]
+    expect tab.texts(css(".older")) == ["40", "41", "46"]
+    expect tab.texts(css(".closest"))
+      == ["Best gap: 2 years", "Best gap: 2 years", "Best gap: 7 years"]
+
+    // The scale runs from 20 to 46, so 22 is 7% of the way along it, and 41 is 80%.
+    expect tab.attribute(css(".waiting li:nth-child(2) .span"), "style") == "left: 7%; right: 20%;"
+
+    tab.click(css(".names", text: "Ed and Flo"))
+    expect tab.is_visible("2 candidates for Ed and Flo") and tab.texts(css(".rank")) == ["#2", "#3"]
+    tab.click("Show all")
+    expect tab.is_visible("3 candidates")
+  })
+}
+
+test "a coordinator proposes a candidate, and another's screen follows" with scenarios, test_tabs {
+  play(() => {
+    Cast { kim, ed, .. } = three_pairs()
+    (tab, other) = (kim.open_tab("/matching"), kim.open_tab("/matching", browser: "other"))
+    tab.click("Propose candidate 2")
+    expect tab.has_text(css("dialog"), "Cy meets Ed, and Di meets Flo.")
+    tab.click("Ask all four")
+    expect tab.is_visible("Foursome 1 is proposed.")
+    expect strangers.introduction_of(ed).stranger_name == "Cy"
+
+    expect becomes_true(15s, () => other.is_visible("1 pair waiting"))
+    expect other.is_visible("It takes two waiting pairs to make a candidate.")
+    expect other.texts(css(".closest")) == ["No candidate yet"]
+  })
+}
+
+test "the matching screen starts empty, and is refused to a volunteer" with scenarios, test_tabs {
+  play(() => {
+    tab = signed_in("admin").open_tab("/matching")
+    expect tab.is_visible("0 candidates") and tab.is_visible("0 pairs waiting")
+    (ann, _) = paired("Ann", 20, "Bo", 40)
+    expect ann.open_tab("/matching").is_visible("Go to the start")
+  })
 }

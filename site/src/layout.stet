@@ -35,9 +35,10 @@ pub view Shell(children: view()) in Layout {
 
   <div class="shell">
     <header>
-      <a class="brand" href="/"><Icon name={icons.shuffle}/>{app_name}</a>
+      <a class="brand" href="/"><Icon name={icons.messages_square}/>{app_name}</a>
       if @is_coordinator {
         <nav>
+          <NavLink to="matching"><Icon name={icons.shuffle}/>"Matching"</NavLink>
           <NavLink to="people"><Icon name={icons.key_round}/>"Accounts"</NavLink>
         </nav>
       }

@@ -1,4 +1,5 @@
 // A volunteer's one screen, which takes them through the study a step at a time.
+import router
 import ../../../src/account
 import ../../../src/friends
 import ../../../src/profiles
@@ -11,6 +12,7 @@ import ./stranger_step { ConfirmationStep, StrangerStep }
 
 view HomeScreen() at "/" in Shell {
   live name = await Server.account.my_name()
+  live is_coordinator = await Server.account.is_coordinator()
   live details = await Server.profiles.mine()
   live friendship = await Server.friends.mine()
   live own_match = await Server.strangers.mine()
@@ -21,9 +23,18 @@ view HomeScreen() at "/" in Shell {
   live has_answered = @own_match is :answered(_) | :confirmed(_)
   live is_confirmed = @own_match is :confirmed(_)
 
+  task go_to_matching {
+    run while @is_coordinator
+
+    router.replace("/matching")
+  }
+
+  if @is_coordinator { return }
   <hgroup>
     <h1>"Your two conversations"</h1>
-    <p>"You'll have one with your friend, and one with a stranger who takes your friend's place."</p>
+    <p>
+      "You'll have one with your friend, and one with a stranger who takes your friend's place."
+    </p>
   </hgroup>
   <ol class="steps">
     <DetailsStep name={@name} details={@details} may_edit={not @is_in_foursome}/>

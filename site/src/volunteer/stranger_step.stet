@@ -23,7 +23,9 @@ pub view StrangerStep(own_match: Match, progress: Progress) {
 
 view Searching() {
   <p role="status">"We're looking for another pair of friends to exchange partners with you."</p>
-  <p class="muted">"There's nothing to do for now. We'll email you when there's someone to ask about."</p>
+  <p class="muted">
+    "There's nothing to do for now. We'll email you when there's someone to ask about."
+  </p>
 }
 
 view Question(introduction: Introduction, has_answered: Bool) {
@@ -75,7 +77,9 @@ pub view ConfirmationStep(own_match: Match, friend_name: Str, progress: Progress
         </ul>
       }
       :answered(_) => {
-        <p role="status">"Thank you. A coordinator will confirm once all four of you have answered."</p>
+        <p role="status">
+          "Thank you. A coordinator will confirm once all four of you have answered."
+        </p>
         <p class="muted">"We'll email you either way."</p>
       }
       else => <p>"A coordinator confirms once all four of you have answered."</p>
