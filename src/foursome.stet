@@ -37,9 +37,15 @@ pub fn Foursome.check_is_proposed(self) {
   }
 }
 
+pub fn Foursome.is_ready(self) -> Bool {
+  claim result == (@status is :proposed and every seat: Seat { @answers.at(seat) is :unknown })
+
+  @status is :proposed and @answers == all_unknown
+}
+
 // The rules would all hold if nothing could be confirmed, so this claims exactly when it can.
 pub fn Foursome.check_can_confirm(self) {
-  claim succeeds == (@status is :proposed and every seat: Seat { @answers.at(seat) is :unknown })
+  claim succeeds == @is_ready()
 
   @check_is_proposed()
   if @answers != all_unknown {

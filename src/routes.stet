@@ -3,6 +3,7 @@ import server/backend
 import server/http
 import ./account
 import ./account_mail
+import ./board
 import ./friends
 import ./pool
 import ./profiles
@@ -22,6 +23,7 @@ pub fn config() -> http.Config {
 // A file's add_routes serves its queries and mutations.
 pub fn add(edit router: backend.Router) {
   account.add_routes(edit router)
+  board.add_routes(edit router)
   friends.add_routes(edit router)
   people.add_routes(edit router)
   pool.add_routes(edit router)

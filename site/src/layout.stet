@@ -6,6 +6,7 @@ import widgets/dialog
 import widgets/toasts
 import ./sign_in { SignInAgain }
 import ../../src/account
+import ../../src/board
 
 pub const app_name = "A Friend and a Stranger"
 
@@ -36,12 +37,7 @@ pub view Shell(children: view()) in Layout {
   <div class="shell">
     <header>
       <a class="brand" href="/"><Icon name={icons.messages_square}/>{app_name}</a>
-      if @is_coordinator {
-        <nav>
-          <NavLink to="matching"><Icon name={icons.shuffle}/>"Matching"</NavLink>
-          <NavLink to="people"><Icon name={icons.key_round}/>"Accounts"</NavLink>
-        </nav>
-      }
+      if @is_coordinator { <CoordinatorNav/> }
       <div class="row end">
         <a class="own-account" href="/account" aria-label="Your account">
           <Avatar name={@name}/>
@@ -52,6 +48,22 @@ pub view Shell(children: view()) in Layout {
     </header>
     <main class="flow" class.narrow={not @is_coordinator}>children()</main>
   </div>
+}
+
+view CoordinatorNav() {
+  live ready_count = Server.board.ready_count()
+
+  <nav>
+    <NavLink to="matching"><Icon name={icons.shuffle}/>"Matching"</NavLink>
+    <NavLink to="foursomes">
+      <Icon name={icons.grid_2x2}/>
+      "Foursomes"
+      if @ready_count is some(count) and count > 0 {
+        <span class="badge success" title="Ready to confirm">"{count}"</span>
+      }
+    </NavLink>
+    <NavLink to="people"><Icon name={icons.key_round}/>"Accounts"</NavLink>
+  </nav>
 }
 
 view NavLink(to: Str, children: view()) {

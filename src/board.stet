@@ -1,0 +1,32 @@
+// What a coordinator sees of the foursomes.
+import server/backend { Staff }
+import ../share/seats { Four }
+import ./crossing { Crossing }
+import ./foursome { Answer, Foursome }
+import ./state { State }
+
+pub data Proposal {
+  key number: Int,
+  crossing: Crossing,
+  answers: Four<Answer>,
+  since: Moment,
+  is_ready: Bool,
+}
+
+// Those that are ready to confirm come first, and then the oldest.
+export query proposals(staff: Staff, db: State) -> List<Proposal> {
+  open = db.foursomes.all().to_list().filter(((_, it)) => it.status is :proposed)
+  open
+    .map(((number, it)) => Proposal {
+      number,
+      crossing: crossing.of(db, staff, it.upper_pair, it.lower_pair, it.volunteers),
+      answers: it.answers,
+      since: it.status_since,
+      is_ready: it.is_ready(),
+    })
+    .sorted_by(it => not it.is_ready)
+}
+
+export query ready_count(_: Staff, db: State) -> Int {
+  db.foursomes.all().values().count(it => it.is_ready())
+}
