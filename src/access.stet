@@ -6,7 +6,7 @@ import server/private_rows
 import ../share/seats { Four, Seat }
 import ./foursome { Foursome }
 import ./roles
-import ./state { FriendRequest, Profile, State }
+import ./state { FriendRequest, Pair, Profile, State }
 
 // Returns none if the user hasn't entered their age.
 pub fn own_profile(db: State, user: User) -> Profile? {
@@ -45,6 +45,16 @@ pub fn request_from(db: State, user: User, asker_id: Str) -> FriendRequest {
   }
 
   fail calls.not_found("They're no longer asking you to confirm.")
+}
+
+pub fn own_pair(db: State, user: User, pair_id: Str) -> Pair {
+  claim if succeeds { result.first == user.id or result.second == user.id }
+
+  if db.pairs.get(pair_id) is some(pair) and (pair.first == user.id or pair.second == user.id) {
+    return pair
+  }
+
+  fail calls.not_found("That pair has ended.")
 }
 
 // ## Foursomes

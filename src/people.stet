@@ -4,12 +4,14 @@
 //
 // Nothing here sets a password or an address, since whoever can do that can sign in as anyone, and
 // read what's private to them. People choose their own passwords, by a link that's mailed to them.
+import calls
 import server/backend { After, Staff, Tx }
 import server/members
 import server/password_reset
 import ./account
 import ./account { UserName }
 import ./account_mail
+import ./leaving
 import ./roles
 import ./roles { Role }
 import ./state { database, State }
@@ -74,21 +76,27 @@ export mutation withdraw(staff: Staff, edit db: State, edit tx: Tx, id: Text) {
   db.names.remove(id)
 }
 
-export mutation set_role(staff: Staff, edit _db: State, edit tx: Tx, id: Text, role: Role) {
+export mutation set_role(staff: Staff, edit db: State, edit tx: Tx, id: Text, role: Role) {
   roles.check_at_least(staff.role, :admin)
+  if role is not :volunteer and db.profiles.has(id) and not db.is_confirmed(id) {
+    fail calls.invalid("Coordinators can't volunteer, so they'd have to leave the study first.")
+  }
+
   members.set_role(edit tx, id, role.rank(), members.as_staff(staff), database)
 }
 
-// For someone who has left. They're signed out and can't sign in, and their rows stay.
+// They're signed out and can't sign in. Since they couldn't answer about a stranger, they leave the
+// study too, unless their foursome is confirmed.
 export mutation set_disabled(
   staff: Staff,
-  edit _db: State,
+  edit db: State,
   edit tx: Tx,
   id: Text,
   is_disabled: Bool,
 ) {
   if is_disabled {
     members.disable(edit tx, id, members.as_staff(staff), database)
+    if not db.is_confirmed(id) { leaving.remove_volunteer(edit db, edit tx, id) }
   } else {
     members.enable(edit tx, id, members.as_staff(staff), database)
   }

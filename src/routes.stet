@@ -5,6 +5,7 @@ import ./account
 import ./account_mail
 import ./board
 import ./friends
+import ./leaving
 import ./pool
 import ./profiles
 import ./proposals
@@ -25,6 +26,7 @@ pub fn add(edit router: backend.Router) {
   account.add_routes(edit router)
   board.add_routes(edit router)
   friends.add_routes(edit router)
+  leaving.add_routes(edit router)
   people.add_routes(edit router)
   pool.add_routes(edit router)
   profiles.add_routes(edit router)

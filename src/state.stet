@@ -113,6 +113,10 @@ pub fn State.last_foursome_of(self, volunteer_id: Str) -> (Int, Foursome)? {
   @foursomes.all_with_key(it => it.member, volunteer_id).to_list().last()
 }
 
+pub fn State.is_confirmed(self, volunteer_id: Str) -> Bool {
+  @last_foursome_of(volunteer_id) is some((_, foursome)) and foursome.status is :confirmed
+}
+
 pub fn State.note_acquaintance(edit self, id: Str, other_id: Str, now: Moment) {
   if not @acquaintances.has((id, other_id)) { @acquaintances.put((id, other_id), now) }
 }

@@ -7,6 +7,7 @@ import ../../../src/strangers
 import ../layout { Shell }
 import ./details_step { DetailsStep }
 import ./friend_step { FriendStep }
+import ./leaving_buttons { LeavingButtons }
 import ./step { progress }
 import ./stranger_step { ConfirmationStep, StrangerStep }
 
@@ -46,4 +47,5 @@ view HomeScreen() at "/" in Shell {
       progress={progress(@has_answered, @is_confirmed)}
     />
   </ol>
+  if @has_details and not @is_confirmed { <LeavingButtons pair={@friendship.pair}/> }
 }
