@@ -85,6 +85,10 @@ pub fn any_profile(db: State, _: Staff, id: Str) -> Profile? {
   copy try stored.read(private_rows.read_as(id))
 }
 
+pub fn any_pair(db: State, _: Staff, pair_id: Str) -> Pair {
+  db.pairs.get(pair_id) else fail calls.not_found("That pair has ended.")
+}
+
 pub fn any_foursome(db: State, _: Staff, number: Int) -> Foursome {
   db.foursomes.get(number) else fail calls.not_found("There's no such foursome.")
 }

@@ -11,7 +11,7 @@ import ./state { FriendRequest, Pair, State }
 pub data Asker { key id: Text, name: Text, email: Text }
 
 pub data Asked { email: Text, is_declined: Bool }
-pub data OwnPair { id: Text, friend_name: Text }
+pub data OwnPair { id: Text, friend_name: Text, is_paused: Bool }
 
 // `asked` and `askers` are empty once there's a pair.
 pub data Friendship { pair: OwnPair? = none, asked: Asked? = none, askers: List<Asker> = [] }
@@ -19,7 +19,7 @@ pub data Friendship { pair: OwnPair? = none, asked: Asked? = none, askers: List<
 export query mine(user: User, db: State) -> Friendship {
   if db.pair_of(user.id) is some((id, pair)) {
     friend_name = account.name_of(db, pair.friend_of(user.id))
-    return Friendship { pair: OwnPair { id, friend_name } }
+    return Friendship { pair: OwnPair { id, friend_name, is_paused: pair.is_paused } }
   }
 
   Friendship {

@@ -20,6 +20,7 @@ pub data RankedCrossing { rank: Int, crossing: Crossing }
 // `candidates` has one page of them, and `page` says which.
 pub data Overview {
   waiting: List<WaitingPair>,
+  paused: List<WaitingPair>,
   candidates: List<RankedCrossing>,
   candidate_count: Int,
   page: Size,
@@ -31,7 +32,8 @@ const page_size = 6
 // If `pair_id` is given, this has only the candidates that include that pair. A page that's past
 // the end gives the last one, since the list shrinks as pairs are matched.
 export query overview(staff: Staff, db: State, pair_id: Text?, page: Int) -> Overview {
-  pairs = db.pairs.all().to_list().filter(((_, pair)) => is_waiting(db, pair))
+  unmatched = db.pairs.all().to_list().filter(((_, pair)) => not db.is_in_foursome(pair.first))
+  pairs = unmatched.filter(((_, pair)) => not pair.is_paused)
   ranked = matching.ranked(pairs.map(((_, pair)) => friends_in(db, staff, pair)))
 
   var places = List<Size>()
@@ -46,6 +48,7 @@ export query overview(staff: Staff, db: State, pair_id: Text?, page: Int) -> Ove
   shown = places[(shown_page - 1) * page_size..min(shown_page * page_size, places.size)]
   Overview {
     waiting: describe_pairs(db, staff, pairs, ranked),
+    paused: describe_pairs(db, staff, unmatched.filter(((_, pair)) => pair.is_paused), []),
     candidates: shown.map(place => RankedCrossing {
       rank: place + 1,
       crossing: describe_candidate(db, staff, pairs, ranked[place]),
@@ -55,8 +58,6 @@ export query overview(staff: Staff, db: State, pair_id: Text?, page: Int) -> Ove
     page_count,
   }
 }
-
-fn is_waiting(db: State, pair: Pair) -> Bool { not db.is_in_foursome(pair.first) }
 
 fn friends_in(db: State, staff: Staff, pair: Pair) -> Friends {
   Friends { first: volunteer(db, staff, pair.first), second: volunteer(db, staff, pair.second) }

@@ -27,6 +27,7 @@ fn free_pair(db: State, id: Str) -> Pair {
     fail calls.invalid("One of those pairs is already in a foursome.")
   }
 
+  if pair.is_paused { fail calls.invalid("One of those pairs has been paused.") }
   pair
 }
 

@@ -9,6 +9,7 @@ import ./leaving
 import ./pool
 import ./profiles
 import ./proposals
+import ./pausing
 import ./people
 import ./reset
 import ./state { database }
@@ -27,6 +28,7 @@ pub fn add(edit router: backend.Router) {
   board.add_routes(edit router)
   friends.add_routes(edit router)
   leaving.add_routes(edit router)
+  pausing.add_routes(edit router)
   people.add_routes(edit router)
   pool.add_routes(edit router)
   profiles.add_routes(edit router)

@@ -8,7 +8,8 @@ import ../../../src/pool { Overview, RankedCrossing }
 import ../../../src/proposals
 import ../layout { Shell }
 import ./crossing_diagram { CrossingDiagram, meetings, years }
-import ./waiting_pairs { WaitingPairs }
+import ./waiting_pairs { PausedPairs, WaitingPairs, names_of }
+import ../../../src/pausing
 
 // If `pair` is given, only that pair's candidates are listed.
 view MatchingScreen(pair: Text? = none, edit page: Int = 1) at "/matching" in Shell {
@@ -38,7 +39,10 @@ view MatchingScreen(pair: Text? = none, edit page: Int = 1) at "/matching" in Sh
         />
       }
     </section>
-    <WaitingPairs pairs={@overview.waiting} chosen={pair}/>
+    <div class="stack">
+      <WaitingPairs pairs={@overview.waiting} chosen={pair}/>
+      if not @overview.paused.is_empty() { <PausedPairs pairs={@overview.paused}/> }
+    </div>
   </div>
 }
 
@@ -48,9 +52,22 @@ view CandidatesHeader(overview: Overview, pair_id: Str?) {
   <div class="row">
     <h2 id="candidates">
       {overview.candidate_count.with_noun("candidate", "candidates")}
-      if @chosen is some(chosen) { " for {chosen.first.name} and {chosen.second.name}" }
+      if @chosen is some(chosen) { " for {names_of(chosen)}" }
     </h2>
-    if pair_id is not none { <a class="end" href="/matching">"Show all"</a> }
+    <div class="row end">
+      if @chosen is some(chosen) {
+        <button
+          class="link"
+          on.click={
+            await Server.pausing.set_any(chosen.id, true)
+            router.replace("/matching")
+          }
+        >
+          "Pause this pair"
+        </button>
+      }
+      if pair_id is not none { <a href="/matching">"Show all"</a> }
+    </div>
   </div>
 }
 

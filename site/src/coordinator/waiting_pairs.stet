@@ -3,6 +3,7 @@
 import widgets/relative_time { RelativeTime }
 import ../../../src/pool { WaitingPair }
 import ./crossing_diagram { years }
+import ../../../src/pausing
 
 pub view WaitingPairs(pairs: [WaitingPair], chosen: Str?) {
   live scale = scale_for(pairs)
@@ -22,11 +23,9 @@ pub view WaitingPairs(pairs: [WaitingPair], chosen: Str?) {
 }
 
 view PairRow(pair: WaitingPair, scale: Scale, is_chosen: Bool) {
-  live names = "{pair.first.name} and {pair.second.name}"
-
   <li>
     <a href="/matching?pair={pair.id}" aria-current={if is_chosen { "true" }}>
-      <span class="names">{@names}</span>
+      <span class="names">{names_of(pair)}</span>
       <span class="track">
         <span
           class="span"
@@ -46,6 +45,28 @@ view PairRow(pair: WaitingPair, scale: Scale, is_chosen: Bool) {
     </a>
   </li>
 }
+
+pub view PausedPairs(pairs: [WaitingPair]) {
+  <section class="paused stack" aria-labelledby="paused">
+    <h2 id="paused">"{pairs.size.with_noun("pair", "pairs")} paused"</h2>
+    <ul class="list">
+      for pair in pairs {
+        <li>
+          <div>{names_of(pair)}</div>
+          <button
+            class="small"
+            aria-label="Resume {names_of(pair)}"
+            on.click={await Server.pausing.set_any(pair.id, false)}
+          >
+            "Resume"
+          </button>
+        </li>
+      }
+    </ul>
+  </section>
+}
+
+pub fn names_of(pair: WaitingPair) -> Text { "{pair.first.name} and {pair.second.name}" }
 
 fn younger(pair: WaitingPair) -> Int { min(pair.first.age, pair.second.age) }
 fn older(pair: WaitingPair) -> Int { max(pair.first.age, pair.second.age) }

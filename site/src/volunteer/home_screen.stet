@@ -40,7 +40,11 @@ view HomeScreen() at "/" in Shell {
   <ol class="steps">
     <DetailsStep name={@name} details={@details} may_edit={not @is_in_foursome}/>
     <FriendStep friendship={@friendship} progress={progress(@has_details, @has_pair)}/>
-    <StrangerStep own_match={@own_match} progress={progress(@has_pair, @has_answered)}/>
+    <StrangerStep
+      own_match={@own_match}
+      pair={@friendship.pair}
+      progress={progress(@has_pair, @has_answered)}
+    />
     <ConfirmationStep
       own_match={@own_match}
       friend_name={@friendship.pair?.friend_name else ""}

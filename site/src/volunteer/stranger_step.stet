@@ -2,17 +2,23 @@
 import avatar { Avatar }
 import calls
 import widgets/dialog
+import ../../../src/friends { OwnPair }
+import ../../../src/pausing
 import ../../../src/strangers { Introduction, Match }
 import ./step { Progress, Step }
 
-pub view StrangerStep(own_match: Match, progress: Progress) {
+pub view StrangerStep(own_match: Match, pair: OwnPair?, progress: Progress) {
   <Step number={3} title="Your stranger" progress={progress}>
     match own_match {
-      :none_yet if progress is :later => <p>"We'll propose someone, and ask if you know them."</p>
-      :none_yet => <Searching/>
-      :fell_through => {
-        <p class="alert">"The last proposal didn't go ahead. You've kept your place."</p>
-        <Searching/>
+      :none_yet | :fell_through => {
+        if own_match is :fell_through {
+          <p class="alert">"The last proposal didn't go ahead. You've kept your place."</p>
+        }
+        if pair is some(own) {
+          <Searching pair={own}/>
+        } else {
+          <p>"We'll propose someone, and ask if you know them."</p>
+        }
       }
       :asked(it) => <Question introduction={it} has_answered={false}/>
       :answered(it) => <Question introduction={it} has_answered={true}/>
@@ -21,11 +27,23 @@ pub view StrangerStep(own_match: Match, progress: Progress) {
   </Step>
 }
 
-view Searching() {
-  <p role="status">"We're looking for another pair of friends to exchange partners with you."</p>
-  <p class="muted">
-    "There's nothing to do for now. We'll email you when there's someone to ask about."
-  </p>
+view Searching(pair: OwnPair) {
+  if pair.is_paused {
+    <p role="status">"Your pair is paused, so we won't propose anyone for now."</p>
+    <div class="row">
+      <button class="primary" on.click={await Server.pausing.set_own(pair.id, false)}>
+        "We're ready again"
+      </button>
+    </div>
+  } else {
+    <p role="status">"We're looking for another pair of friends to exchange partners with you."</p>
+    <p class="muted">"There's nothing to do for now. We'll email you when we've found one."</p>
+    <div class="row">
+      <button on.click={await Server.pausing.set_own(pair.id, true)}>
+        "Pause while we're away"
+      </button>
+    </div>
+  }
 }
 
 view Question(introduction: Introduction, has_answered: Bool) {

@@ -1,0 +1,46 @@
+import calls { Seen }
+import test_tabs { css }
+import server/scenarios
+import ./leaving { pair_id_of }
+import ./main { play }
+import ./pool { Cast, candidates_of, listed, three_pairs }
+import ./strangers { proposed }
+import ./proposals
+
+test "one friend pauses their pair, and the other resumes it" with scenarios, test_tabs {
+  play(() => {
+    Cast { kim, ann, bo, .. } = three_pairs()
+    stale = Server.proposals.propose(Seen.of(candidates_of(kim)[0]))
+    ann.open_tab("/").click("Pause while we're away")
+    expect listed(kim) == ["Cy-Ed Di-Flo 7"]
+    expect kim.send(stale) fails e and e.message == "One of those pairs has been paused."
+
+    bo.open_tab("/").click("We're ready again")
+    expect listed(kim).size == 3
+  })
+}
+
+test "a coordinator pauses a pair, and resumes it" with scenarios, test_tabs {
+  play(() => {
+    tab = three_pairs().kim.open_tab("/matching")
+    tab.click(css(".names", text: "Cy and Di"))
+    tab.click("Pause this pair")
+    expect tab.is_visible("1 candidate") and tab.is_visible("2 pairs waiting")
+    expect tab.texts(css(".closest")) == ["Best gap: 9 years", "Best gap: 9 years"]
+    expect tab.texts(css(".paused li > div")) == ["Cy and Di"]
+
+    tab.click("Resume Cy and Di")
+    expect tab.is_visible("3 candidates") and tab.count(css(".paused")) == 0
+  })
+}
+
+test "a volunteer can't pause another pair, and nobody can pause one in a foursome" with scenarios {
+  play(() => {
+    Cast { kim, ann, ed, .. } = proposed()
+    (anns, eds) = (pair_id_of(ann), pair_id_of(ed))
+    expect ann.send(Server.pausing.set_own(eds, true)) fails e and e.kind is :not_found
+    expect ann.send(Server.pausing.set_any(eds, true)) fails e and e.kind is :forbidden
+    expect ann.send(Server.pausing.set_own(anns, true)) fails e and e.message.contains("a foursome")
+    expect kim.send(Server.pausing.set_any(anns, true)) fails e and e.message.contains("a foursome")
+  })
+}
