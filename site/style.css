@@ -27,3 +27,6 @@ fieldset[name=code] { display: contents }
 .cards { display: grid; grid-template-columns: repeat(auto-fill, minmax(min(23rem, 100%), 1fr)); gap: 1rem; margin: 0; padding: 0; list-style: none }
 .cards > .card { --gap: 0.75rem; align-content: start }
 .meetings { color: var(--muted-foreground); font-size: 0.875rem; overflow-wrap: anywhere }
+
+/* A second line in a table's cell. */
+.under { display: block; color: var(--muted-foreground); font-weight: 400 }

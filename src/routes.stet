@@ -1,6 +1,7 @@
 // The server's routes.
 import server/backend
 import server/http
+import server/verbs { Verbs }
 import ./account
 import ./account_mail
 import ./board
@@ -11,6 +12,7 @@ import ./profiles
 import ./proposals
 import ./pausing
 import ./people
+import ./records
 import ./reset
 import ./state { database }
 import ./strangers
@@ -33,6 +35,8 @@ pub fn add(edit router: backend.Router) {
   pool.add_routes(edit router)
   profiles.add_routes(edit router)
   proposals.add_routes(edit router)
+  records.add_routes(edit router)
+  router.read("GET /foursomes.csv", records.download)
   reset.add_routes(edit router)
   strangers.add_routes(edit router)
   backend.add_sign_out(edit router, database)

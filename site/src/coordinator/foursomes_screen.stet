@@ -1,20 +1,52 @@
-// The foursomes that have been proposed.
-import ../../../src/board
+// Every foursome that has been proposed, by what has become of it.
+import widgets/tabs
+import ../../../src/board { Proposal }
+import ../../../src/records
 import ../layout { Shell }
 import ./proposal_card { ProposalCard }
+import ./record_tables { CalledOffTable, ConfirmedTable }
 
-view FoursomesScreen() at "/foursomes" in Shell {
+type Tab = proposed | confirmed | called_off
+
+view FoursomesScreen(edit tab: Tab = :proposed) at "/foursomes" in Shell {
   live proposals = await Server.board.proposals()
+  live confirmed = await Server.records.confirmed()
+  live called_off = await Server.records.called_off()
 
   <title>"Foursomes"</title>
   <hgroup>
     <h1>"Foursomes"</h1>
     <p>"You can confirm one once all four say that their stranger is unknown to them."</p>
   </hgroup>
-  if @proposals.is_empty() {
+  <tabs.Tabs
+    id="status"
+    aria-label="Status"
+    items={Tab.all}
+    selected={@tab}
+    on.select={@tab = value}
+  >
+    view label(it) {
+      match it {
+        :proposed => "Proposed ({@proposals.size})"
+        :confirmed => "Confirmed ({@confirmed.size / 4})"
+        :called_off => "Called off ({@called_off.size})"
+      }
+    }
+  </tabs.Tabs>
+  <tabs.Panel id="status">
+    match @tab {
+      :proposed => <Proposals proposals={@proposals}/>
+      :confirmed => <ConfirmedTable rows={@confirmed}/>
+      :called_off => <CalledOffTable rows={@called_off}/>
+    }
+  </tabs.Panel>
+}
+
+view Proposals(proposals: [Proposal]) {
+  if proposals.is_empty() {
     <p class="empty">"Nothing is waiting. " <a href="/matching">"Propose a candidate"</a></p>
   }
   <ul class="cards">
-    for proposal in @proposals { <ProposalCard proposal={proposal}/> }
+    for proposal in proposals { <ProposalCard proposal={proposal}/> }
   </ul>
 }

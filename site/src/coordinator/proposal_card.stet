@@ -23,7 +23,10 @@ pub view ProposalCard(proposal: Proposal) {
   }
 
   fn call_off() {
-    (title, detail) = ("Call off foursome {@number}?", "Both pairs will wait for another match.")
+    (title, detail) = (
+      "Call off foursome {@number}?",
+      "Both pairs will wait again. If one doesn't answer, pause it on the Matching screen.",
+    )
     if await dialog.confirm(
       title,
       detail,

@@ -1,0 +1,52 @@
+// The tables of foursomes that have been confirmed or called off.
+import icons { Icon }
+import locale
+import extra/data_table { DataTable, column }
+import ../../../src/records { CalledOff, Conversations }
+import ./crossing_diagram { years }
+
+// Has a row for each volunteer, since that's what's needed to book their conversations.
+pub view ConfirmedTable(rows: List<Conversations>) {
+  live columns = [
+    column("foursome", "Foursome"),
+    column("name", "Volunteer", also_shows: ["email"]),
+    column("friend", "Talks with friend"),
+    column("stranger", "Talks with stranger"),
+    column("gap", "Age gap"),
+    column("confirmed_at", "Confirmed"),
+  ]
+
+  live table = data_table.table(rows, row => row.id, @columns, default_sort: "-foursome")
+
+  <DataTable table={@table} label="Confirmed foursomes" empty="No foursome has been confirmed yet.">
+    view buttons() {
+      <a class="button" href="/foursomes.csv" download="foursomes.csv">
+        <Icon name={icons.download}/>
+        "Download as a spreadsheet"
+      </a>
+    }
+    view cell(row, field) {
+      match field {
+        "name" => <div>"{row.name}, {row.age}" <small class="under">{row.email}</small></div>
+        "friend" => "{row.friend}, {row.friend_age}"
+        "stranger" => "{row.stranger}, {row.stranger_age}"
+        "gap" => "{years(row.gap)}"
+        "confirmed_at" => "{locale.date_time(row.confirmed_at)}"
+        else => "{@table.cell_text(row, field)}"
+      }
+    }
+  </DataTable>
+}
+
+pub view CalledOffTable(rows: List<CalledOff>) {
+  live columns = [
+    column("foursome", "Foursome"),
+    column("volunteers", "Volunteers", cell_class: "wrap"),
+    column("reason", "Why", cell_class: "wrap"),
+    column("called_off_at", "Called off"),
+  ]
+
+  live table = data_table.table(rows, row => "{row.foursome}", @columns, default_sort: "-foursome")
+
+  <DataTable table={@table} label="Called-off foursomes" empty="No foursome has been called off."/>
+}

@@ -1,0 +1,117 @@
+// The foursomes that have been confirmed or called off, for coordinators.
+import csv
+import fields
+import time
+import server/backend { Request, Staff }
+import server/http
+import server/sheets
+import ../share/seats { Seat }
+import ./access
+import ./account
+import ./crossing
+import ./foursome { Foursome, Reason }
+import ./state { database, State }
+
+// One volunteer's two conversations. `gap` is between their friend's age and their stranger's.
+pub data Conversations {
+  id: Text,
+  foursome: Int,
+  name: Text,
+  email: Text,
+  age: Int,
+  friend: Text,
+  friend_age: Int,
+  stranger: Text,
+  stranger_age: Int,
+  gap: Int,
+  confirmed_at: Moment,
+}
+
+pub Conversations is fields.Fields
+
+export query confirmed(staff: Staff, db: State) -> List<Conversations> {
+  all_conversations(db, staff)
+}
+
+// The volunteers' ages are left out, since they may have changed or been deleted since.
+pub data CalledOff { foursome: Int, volunteers: Text, reason: Text, called_off_at: Moment }
+
+pub CalledOff is fields.Fields
+
+export query called_off(_: Staff, db: State) -> List<CalledOff> {
+  db.foursomes.all().to_list().filter_map(((number, it)) => {
+    :called_off(reason) = it.status else return none
+    CalledOff {
+      foursome: number,
+      volunteers: Seat.all.map(seat => name_at(db, it, seat)).join(", "),
+      reason: explain(db, it, reason),
+      called_off_at: it.status_since,
+    }
+  })
+}
+
+// Serves the confirmed foursomes as a spreadsheet.
+pub fn download(staff: Staff, request: Request) -> http.Response {
+  database.read(request, db => {
+    var sheet = csv.Writer.for_people(',')
+    sheet.write_row(headings)
+    for it in all_conversations(db, staff) {
+      sheet.write_row([
+        "{it.foursome}", it.name, it.email, "{it.age}", it.friend, "{it.friend_age}", it.stranger,
+        "{it.stranger_age}", "{it.gap}", "{time.date(it.confirmed_at)}",
+      ])
+    }
+
+    sheets.download("foursomes.csv", sheet)
+  })
+}
+
+const headings: List<Text> = [
+  "Foursome", "Volunteer", "Email", "Age", "Friend", "Friend's age", "Stranger", "Stranger's age",
+  "Age gap", "Confirmed (UTC)",
+]
+
+fn all_conversations(db: State, staff: Staff) -> List<Conversations> {
+  db.foursomes.all()
+    .to_list()
+    .filter(((_, it)) => it.status is :confirmed)
+    .flat_map(((number, it)) => conversations_in(db, staff, number, it))
+}
+
+fn conversations_in(db: State, staff: Staff, number: Int, it: Foursome) -> List<Conversations> {
+  crossed = crossing.of(db, staff, it.upper_pair, it.lower_pair, it.volunteers)
+  Seat.all.map(seat => {
+    person = crossed.people.at(seat)
+    (friend, stranger) = (crossed.people.at(seat.friend()), crossed.people.at(seat.stranger()))
+    profile = access.any_profile(db, staff, person.id) else panic("they've just been described")
+    Conversations {
+      id: person.id,
+      foursome: number,
+      name: person.name,
+      email: profile.email,
+      age: person.age,
+      friend: friend.name,
+      friend_age: friend.age,
+      stranger: stranger.name,
+      stranger_age: stranger.age,
+      gap: crossed.gaps.at(seat),
+      confirmed_at: it.status_since,
+    }
+  })
+}
+
+fn explain(db: State, foursome: Foursome, reason: Reason) -> Text {
+  match reason {
+    :by_coordinator => "A coordinator called it off"
+    :pair_ended => "One of the pairs ended"
+    :acquainted => {
+      seat =
+        Seat.all.first_where(it => foursome.answers.at(it) is :known) else panic("someone said so")
+      "{name_at(db, foursome, seat)} knows {name_at(db, foursome, seat.stranger())}"
+    }
+  }
+}
+
+fn name_at(db: State, foursome: Foursome, seat: Seat) -> Text {
+  account.name_of(db, foursome.volunteers.at(seat))
+}

@@ -1,0 +1,73 @@
+import calls { Edit, Seen }
+import test_tabs { BrowserTab, css }
+import server/scenarios { anonymous }
+import ./foursome { no_answers }
+import ./main { play }
+import ./pool { Cast, three_pairs }
+import ./profiles { Details }
+import ./proposals { Progress, propose_best }
+import ./strangers { answering, proposed, ready, say_unknown }
+import ./leaving
+
+// The text of one column's cells, counting from 1.
+pub fn cells(tab: BrowserTab, column: Int) -> List<Text> {
+  tab.texts(css("tbody tr > :nth-child({column})"))
+}
+
+test "the confirmed table has each volunteer's friend, stranger and gap" with scenarios, test_tabs {
+  play(() => {
+    kim = ready().kim
+    tab = kim.open_tab("/foursomes?tab=confirmed")
+    expect tab.is_visible("No foursome has been confirmed yet.")
+    expect tab.texts(css("[role=tab]")) == ["Proposed (1)", "Confirmed (0)", "Called off (0)"]
+
+    kim.send(Server.proposals.confirm(1))
+    tab.reload()
+    expect tab.texts(css("[role=tab]")) == ["Proposed (0)", "Confirmed (1)", "Called off (0)"]
+    expect tab.texts(css(".under")) == ["ann", "bo", "di", "cy"].map(it => "{it}@example.com")
+    expect cells(tab, 2)[2].starts_with("Di, 41")
+    expect cells(tab, 3) == ["Bo, 40", "Ann, 20", "Cy, 22", "Di, 41"]
+    expect cells(tab, 4) == ["Di, 41", "Cy, 22", "Ann, 20", "Bo, 40"]
+    expect cells(tab, 5) == ["1 year", "2 years", "2 years", "1 year"]
+  })
+}
+
+test "the called-off table says why, newest first, even after someone has left"
+    with scenarios, test_tabs {
+  play(() => {
+    Cast { kim, di, ed, .. } = proposed()
+    di.send(answering(di, is_known: true))
+    number = propose_best(kim)
+    kim.send(Server.proposals.call_off(Seen.of(Progress { number, answers: no_answers })))
+    _ = propose_best(kim)
+    ed.send(Server.leaving.leave())
+
+    tab = kim.open_tab("/foursomes")
+    tab.click("Called off (3)")
+    expect cells(tab, 1) == ["3", "2", "1"]
+    expect cells(tab, 2) == ["Cy, Di, Ed, Flo", "Cy, Di, Ed, Flo", "Ann, Bo, Di, Cy"]
+    expect cells(tab, 3)
+      == ["One of the pairs ended", "A coordinator called it off", "Di knows Ann"]
+  })
+}
+
+test "only a coordinator gets the spreadsheet, and a name in it can't run as a formula"
+    with scenarios {
+  play(() => {
+    Cast { kim, ann, bo, cy, di, .. } = three_pairs()
+    was = Details { name: "Bo", age: 40 }
+    _ = bo.send(Server.profiles.update(Edit.of(was, Details { ..was, name: "=1+1" })))
+    _ = propose_best(kim)
+    say_unknown([ann, bo, cy, di])
+    kim.send(Server.proposals.confirm(1))
+
+    expect kim.get("/foursomes.csv").body.lines()[1..] == [
+      `"1","Ann","ann@example.com","20","'=1+1","40","Di","41","1","2027-03-01"`,
+      `"1","'=1+1","bo@example.com","40","Ann","20","Cy","22","2","2027-03-01"`,
+      `"1","Di","di@example.com","41","Cy","22","Ann","20","2","2027-03-01"`,
+      `"1","Cy","cy@example.com","22","Di","41","'=1+1","40","1","2027-03-01"`,
+    ]
+    expect ann.get("/foursomes.csv").status() == 403
+    expect anonymous().get("/foursomes.csv").status() == 401
+  })
+}
