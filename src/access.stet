@@ -2,10 +2,11 @@
 // test the user themselves.
 import calls
 import server/backend { Staff, User }
+import server/members { Member }
 import server/private_rows
 import ../share/seats { Four, Seat }
 import ./foursome { Foursome }
-import ./roles
+import ./roles { Role }
 import ./state { FriendRequest, Pair, Profile, State }
 
 // Returns none if the user hasn't entered their age.
@@ -99,4 +100,10 @@ pub fn check_all_strangers(db: State, _: Staff, ids: Four<Text>) {
   if db.are_acquainted(ids.a, ids.c) or db.are_acquainted(ids.b, ids.d) {
     fail calls.invalid("Two who would meet as strangers already know each other.")
   }
+}
+
+// The library refuses anything else, so this only tells the page what to offer.
+pub fn may_change_account(staff: Staff, member: Member) -> Bool {
+  member.role < staff.role
+    or (member.role == staff.role and staff.role >= Role.admin.rank() and member.id != staff.id)
 }

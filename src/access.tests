@@ -6,7 +6,7 @@ import ./account { joined, signed_in }
 import ./foursome { no_answers }
 import ./friends { asking, paired }
 import ./main { play }
-import ./people { invited }
+import ./people { id_of, invited }
 import ./pool { Cast, three_pairs }
 import ./profiles { Details, enrolled }
 import ./proposals { Progress, propose_best }
@@ -90,7 +90,7 @@ test "a stranger can't tell that they were recognized" with scenarios {
 
 // List what a lower role may use after `except`, so that a route that's added later is refused too.
 const only_for_admins = """
-  /_calls/people/* except /_calls/people/list /_calls/people/invite /_calls/people/withdraw
+  /_calls/people/* except /_calls/people/invite /_calls/people/withdraw
   /_calls/people/set_disabled
   """
 
@@ -103,9 +103,13 @@ fn set_up_users(name: Str) -> Customer {
   expect signed_out.post("/_calls/sign_out", "").status() == 204
   ((clerk, _), (leaver, leaver_id)) =
     (invited("clerk-{name}", :coordinator), invited("left-{name}", :coordinator))
-  (matched, _) = paired("a-{name}", 30, "b-{name}", 40)
-  _ = paired("c-{name}", 31, "d-{name}", 41)
+  admin.send(Server.people.set_role(id_of(admin, "old-{name}"), :coordinator))
   newcomer = joined("new-{name}")
+
+  // The two customers' ages are far apart, so each one's own pairs are the best candidate.
+  age = if name == access_test.names[0] { 30 } else { 70 }
+  (matched, _) = paired("a-{name}", age, "b-{name}", age + 10)
+  _ = paired("c-{name}", age + 1, "d-{name}", age + 11)
   _ = propose_best(admin)
   say_unknown([matched])
   Customer {
@@ -113,7 +117,7 @@ fn set_up_users(name: Str) -> Customer {
     staff: [copy admin, copy clerk],  // They may see every user's data.
     staff_only: [
       "/_calls/board/*", "/_calls/pausing/set_any", "/_calls/people/*", "/_calls/pool/*",
-      "/_calls/proposals/*", "/_calls/records/*", "/foursomes.csv",
+      "/_calls/proposals/*", "/_calls/records/*", "/_calls/roster/*", "/foursomes.csv",
     ],
     refused: [(signed_out, "/_calls/account/my_name"), (clerk, only_for_admins)],
     leavers: [(leaver, admin.new_call(Server.people.set_disabled(leaver_id, true)))],

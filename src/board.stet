@@ -10,6 +10,7 @@ pub data Proposal {
   crossing: Crossing,
   answers: Four<Answer>,
   since: Moment,
+  reminded_at: Moment?,
   is_ready: Bool,
 }
 
@@ -22,6 +23,7 @@ export query proposals(staff: Staff, db: State) -> List<Proposal> {
       crossing: crossing.of(db, staff, it.upper_pair, it.lower_pair, it.volunteers),
       answers: it.answers,
       since: it.status_since,
+      reminded_at: it.reminded_at,
       is_ready: it.is_ready(),
     })
     .sorted_by(it => not it.is_ready)

@@ -17,6 +17,7 @@ pub data Foursome {
   answers: Four<Answer> = no_answers,
   status: Status = :proposed,
   status_since: Moment,
+  reminded_at: Moment? = none,
 } where status != :confirmed or answers == all_unknown
 
 pub const no_answers: Four<Answer> = Four { a: :awaited, b: :awaited, c: :awaited, d: :awaited }

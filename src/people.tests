@@ -5,6 +5,7 @@ import ./main { play }
 import ./people
 import ./reset
 import ./roles { Role }
+import ./roster
 
 // Returns someone whom the admin has invited, and their account's id.
 pub fn invited(name: Str, role: Role = :volunteer) -> (TestClient, Text) {
@@ -15,7 +16,7 @@ pub fn invited(name: Str, role: Role = :volunteer) -> (TestClient, Text) {
 }
 
 pub fn id_of(staff: TestClient, name: Str) -> Text {
-  everyone = staff.send(Server.people.list())
+  everyone = staff.send(Server.roster.list())
   copy (everyone.first_where(it => it.email == "{name}@example.com") else panic("not listed")).id
 }
 
@@ -23,7 +24,8 @@ test "an admin invites someone as a coordinator, demotes them, and disables them
     with scenarios, test_tabs {
   play(() => {
     (office, since) = (signed_in("admin").open_tab("/account"), checkpoint())
-    office.click("Accounts")
+    office.click("People")
+    office.click("Invite someone")
     office.type("Their name", "ann")
     office.type("Their email", "ann@example.com")
     office.type("Their role", "coordinator")
@@ -31,11 +33,14 @@ test "an admin invites someone as a coordinator, demotes them, and disables them
     anonymous().send(Server.reset.set_password(mailed_code("ann", since), "a-password"))
 
     ann = signed_in("ann")
-    expect ann.send(Server.people.list()).size == 2
-    office.click("Make ann@example.com volunteer")
-    expect ann.send(Server.people.list()) fails e and e.kind is :forbidden
-    office.click("Disable ann@example.com")
-    expect ann.send(Server.people.list()) fails e and e.kind is :signed_out
+    expect ann.send(Server.roster.list()).size == 2
+    office.click("Change ann@example.com")
+    office.click("Make volunteer")
+    expect ann.send(Server.roster.list()) fails e and e.kind is :forbidden
+    office.click("Change ann@example.com")
+    office.click("Disable")
+    office.click("Disable the account")
+    expect ann.send(Server.roster.list()) fails e and e.kind is :signed_out
   })
 }
 
@@ -44,7 +49,7 @@ test "a coordinator can't give a role, or change an equal or an admin" with scen
     ((ann, _), _) = (invited("ann", :coordinator), invited("bo", :coordinator))
     inviting = Server.people.invite("cy", "cy@example.com", :coordinator)
     expect ann.send(inviting) fails e and e.kind is :forbidden
-    for person in ann.send(Server.people.list()) {
+    for person in ann.send(Server.roster.list()) {
       expect ann.send(Server.people.set_disabled(person.id, true)) fails e and e.kind is :forbidden
     }
   })
@@ -54,7 +59,7 @@ test "an admin can disable another, even the first, but not themselves" with sce
   play(() => {
     ((ann, ann_id), first) = (invited("ann", :admin), signed_in("admin"))
     ann.send(Server.people.set_disabled(id_of(ann, "admin"), true))
-    expect first.send(Server.people.list()) fails e and e.kind is :signed_out
+    expect first.send(Server.roster.list()) fails e and e.kind is :signed_out
     expect ann.send(Server.people.set_disabled(ann_id, true)) fails e and e.kind is :forbidden
   })
 }

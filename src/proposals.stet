@@ -1,10 +1,11 @@
 // What a coordinator does with a foursome.
 import calls { Seen }
 import server/backend { Staff, Tx }
-import ../share/seats { Four }
+import ../share/seats { Four, Seat }
 import ./access
 import ./crossing { Crossing }
 import ./foursome { Answer, Foursome, Status }
+import ./notices
 import ./state { Pair, State }
 
 // Asks each of the four whether they know their stranger, and returns the foursome's number.
@@ -18,6 +19,7 @@ export mutation propose(staff: Staff, edit db: State, edit tx: Tx, seen: Seen<Cr
 
   number = db.foursomes.size() + 1
   db.foursomes.insert(number, Foursome { upper_pair, lower_pair, volunteers, status_since: tx.now })
+  tell_all(edit tx, volunteers, :proposed)
   number
 }
 
@@ -29,6 +31,21 @@ fn free_pair(db: State, id: Str) -> Pair {
 
   if pair.is_paused { fail calls.invalid("One of those pairs has been paused.") }
   pair
+}
+
+// Mails those who haven't answered.
+export mutation remind(staff: Staff, edit db: State, edit tx: Tx, number: Int) {
+  foursome = access.any_foursome(db, staff, number)
+  foursome.check_is_proposed()
+  if foursome.is_ready() { fail calls.invalid("All four have answered.") }
+  if foursome.reminded_at is some(last) and tx.now < last + 24h {
+    fail calls.invalid("They've had a reminder in the last 24 hours.")
+  }
+
+  db.foursomes.put(number, Foursome { ..foursome, reminded_at: tx.now })
+  for seat in Seat.all.filter(it => foursome.answers.at(it) is :awaited) {
+    notices.queue(edit tx, foursome.volunteers.at(seat), :reminder)
+  }
 }
 
 // A foursome's people and ages can't change, so its number says all that's being confirmed.
@@ -49,7 +66,16 @@ export mutation call_off(staff: Staff, edit db: State, edit tx: Tx, seen: Seen<P
   conclude(edit db, edit tx, number, foursome, :called_off(:by_coordinator))
 }
 
-// Saves a proposal as confirmed or called off.
+// Saves a proposal as confirmed or called off, and tells the four.
 pub fn conclude(edit db: State, edit tx: Tx, number: Int, foursome: Foursome, status: Status) {
   db.foursomes.put(number, Foursome { ..foursome, status, status_since: tx.now })
+  tell_all(
+    edit tx,
+    foursome.volunteers,
+    if status is :confirmed { :confirmed } else { :called_off },
+  )
+}
+
+fn tell_all(edit tx: Tx, volunteers: Four<Text>, kind: notices.Kind) {
+  for seat in Seat.all { notices.queue(edit tx, volunteers.at(seat), kind) }
 }

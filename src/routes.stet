@@ -10,10 +10,12 @@ import ./leaving
 import ./pool
 import ./profiles
 import ./proposals
+import ./notices
 import ./pausing
 import ./people
 import ./records
 import ./reset
+import ./roster
 import ./state { database }
 import ./strangers
 
@@ -38,10 +40,12 @@ pub fn add(edit router: backend.Router) {
   records.add_routes(edit router)
   router.read("GET /foursomes.csv", records.download)
   reset.add_routes(edit router)
+  roster.add_routes(edit router)
   strangers.add_routes(edit router)
   backend.add_sign_out(edit router, database)
   router.background(() => account_mail.send_codes(database))
   router.background(() => account_mail.send_links(database))
+  router.background(() => notices.send_queued())
 }
 
 // Says who sent each request.

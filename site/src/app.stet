@@ -5,7 +5,7 @@ import ./layout { Layout }
 import ./account_screen
 import ./coordinator/foursomes_screen
 import ./coordinator/matching_screen
-import ./people_screen
+import ./coordinator/people_screen
 import ./reset_screens
 import ./sign_in { SignInForm }
 import ./volunteer/home_screen

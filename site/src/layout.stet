@@ -62,7 +62,7 @@ view CoordinatorNav() {
         <span class="badge success" title="Ready to confirm">"{count}"</span>
       }
     </NavLink>
-    <NavLink to="people"><Icon name={icons.key_round}/>"Accounts"</NavLink>
+    <NavLink to="people"><Icon name={icons.users}/>"People"</NavLink>
   </nav>
 }
 

@@ -22,6 +22,11 @@ pub view ProposalCard(proposal: Proposal) {
     toasts.show("Foursome {@number} is confirmed.", kind: :success)
   }
 
+  fn remind() {
+    await Server.proposals.remind(@number)
+    toasts.show("Those who haven't answered will get an email.", kind: :success)
+  }
+
   fn call_off() {
     (title, detail) = (
       "Call off foursome {@number}?",
@@ -59,11 +64,18 @@ pub view ProposalCard(proposal: Proposal) {
       "Largest gap: {years(proposal.crossing.largest_gap)}. Proposed "
       <RelativeTime at={proposal.since} is_past={true}/>
       "."
+      if proposal.reminded_at is some(at) {
+        " Reminded " <RelativeTime at={at} is_past={true}/> "."
+      }
     </p>
     <div class="row actions">
       if proposal.is_ready {
         <button class="primary" aria-label="Confirm foursome {@number}" on.click={await confirm()}>
           "Confirm"
+        </button>
+      } else {
+        <button aria-label="Send a reminder for foursome {@number}" on.click={await remind()}>
+          "Send a reminder"
         </button>
       }
       <button

@@ -1,0 +1,82 @@
+import test_tabs { css }
+import server/scenarios { Checkpoint, checkpoint, kill, last_as_reply, start, wait }
+import ./main { play }
+import ./pool { Cast, three_pairs }
+import ./proposals { propose_best }
+import ./strangers { answering, proposed, ready, say_unknown }
+import ./leaving
+
+// Returns a name for each mail of this kind that the cast has been sent.
+fn mailed(kind: Kind, since: Checkpoint) -> List<Text> {
+  wait(30s)
+  var names = List<Text>()
+  for name in ["Ann", "Bo", "Cy", "Di", "Ed", "Flo"] {
+    for sent in since.outgoing_calls("MAIL {name}@example.com") {
+      if last_as_reply([sent]).body.contains(kind.text) { names.push(name) }
+    }
+  }
+
+  names
+}
+
+test "the four are mailed a link when they're proposed, and when they're confirmed" with scenarios {
+  play(() => {
+    (Cast { kim, ann, bo, cy, di, .. }, since) = (three_pairs(), checkpoint())
+    _ = propose_best(kim)
+    expect mailed(:proposed, since) == ["Ann", "Bo", "Cy", "Di"]
+    expect last_as_reply(since.outgoing_calls("MAIL Ann@example.com")).body.lines()
+      == [Kind.proposed.text, "", "https://app.example"]
+
+    say_unknown([ann, bo, cy, di])
+    kim.send(Server.proposals.confirm(1))
+    expect mailed(:confirmed, since) == ["Ann", "Bo", "Cy", "Di"]
+    expect mailed(:called_off, since).is_empty()
+  })
+}
+
+// A mail that was being handed over at the crash may be sent again, so this doesn't count them.
+test "a crash loses no mail" with scenarios {
+  play(() => {
+    (kim, since) = (ready().kim, checkpoint())
+    kim.send(Server.proposals.confirm(1))
+    kill()
+    start([])
+    expect Set.of(mailed(:confirmed, since))
+      == Set.of(["Ann", "Bo", "Cy", "Di"].map(it => Text(it)))
+  })
+}
+
+test "those who are still in the study are told that it's called off" with scenarios {
+  play(() => {
+    (Cast { ann, .. }, since) = (ready(), checkpoint())
+    if each(true, false) {
+      ann.send(answering(ann, is_known: true))
+      expect mailed(:called_off, since) == ["Ann", "Bo", "Cy", "Di"]
+    } else {
+      ann.send(Server.leaving.leave())
+      expect mailed(:called_off, since) == ["Bo", "Cy", "Di"]
+    }
+  })
+}
+
+test "a reminder goes to those who haven't answered, at most once a day" with scenarios, test_tabs {
+  play(() => {
+    (Cast { kim, ann, bo, cy, di, .. }, since) = (proposed(), checkpoint())
+    say_unknown([ann, cy])
+    tab = kim.open_tab("/foursomes")
+    tab.click("Send a reminder for foursome 1")
+    expect tab.has_text(css(".cards"), "Reminded now.")
+    expect mailed(:reminder, since) == ["Bo", "Di"]
+    tab.close()
+
+    wait(23h + 58m)
+    expect kim.send(Server.proposals.remind(1)) fails e and e.message.contains("24 hours")
+    wait(2m)
+    say_unknown([bo])
+    kim.send(Server.proposals.remind(1))
+    expect mailed(:reminder, since) == ["Bo", "Di", "Di"]
+
+    say_unknown([di])
+    expect kim.send(Server.proposals.remind(1)) fails e and e.message == "All four have answered."
+  })
+}
