@@ -7,7 +7,7 @@ import widgets/toasts
 import ../../../src/pool { Overview, RankedCrossing }
 import ../../../src/proposals
 import ../layout { Shell }
-import ./crossing_diagram { CrossingDiagram, meetings, years }
+import ../crossing_diagram { CrossingDiagram, meetings, years }
 import ./waiting_pairs { PausedPairs, WaitingPairs, names_of }
 import ../../../src/pausing
 

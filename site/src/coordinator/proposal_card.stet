@@ -7,7 +7,7 @@ import widgets/toasts
 import ../../../share/seats { Seat }
 import ../../../src/board { Proposal }
 import ../../../src/proposals { Progress }
-import ./crossing_diagram { CrossingDiagram, meetings, years }
+import ../crossing_diagram { CrossingDiagram, meetings, years }
 
 pub view ProposalCard(proposal: Proposal) {
   live number = proposal.number

@@ -3,7 +3,7 @@ import icons { Icon }
 import locale
 import extra/data_table { DataTable, column }
 import ../../../src/records { CalledOff, Conversations }
-import ./crossing_diagram { years }
+import ../crossing_diagram { years }
 
 // Has a row for each volunteer, since that's what's needed to book their conversations.
 pub view ConfirmedTable(rows: List<Conversations>) {

@@ -2,7 +2,7 @@
 // to match, and what ages to recruit.
 import widgets/relative_time { RelativeTime }
 import ../../../src/pool { WaitingPair }
-import ./crossing_diagram { years }
+import ../crossing_diagram { years }
 import ../../../src/pausing
 
 pub view WaitingPairs(pairs: [WaitingPair], chosen: Str?) {

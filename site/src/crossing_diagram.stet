@@ -1,7 +1,7 @@
 // Draws a crossing. Friends are side by side, each diagonal joins two strangers, and each upright
 // joins someone to the person they replace, with the gap between their ages.
-import ../../../share/seats { Four, Seat }
-import ../../../src/crossing { Crossing, Person }
+import ../../share/seats { Four, Seat }
+import ../../src/crossing { Crossing, Person }
 
 pub fn years(gap: Int) -> Text { gap.with_noun("year", "years") }
 
