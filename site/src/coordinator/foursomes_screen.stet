@@ -16,7 +16,7 @@ view FoursomesScreen(edit tab: Tab = :proposed) at "/foursomes" in Shell {
   <title>"Foursomes"</title>
   <hgroup>
     <h1>"Foursomes"</h1>
-    <p>"You can confirm one once all four say that their stranger is unknown to them."</p>
+    <p>"A foursome can be confirmed once all four say that their stranger is unknown to them."</p>
   </hgroup>
   <tabs.Tabs
     id="status"
@@ -46,7 +46,7 @@ view Proposals(proposals: [Proposal]) {
   if proposals.is_empty() {
     <p class="empty">"Nothing is waiting. " <a href="/matching">"Propose a candidate"</a></p>
   }
-  <ul class="cards">
+  <ul class="cards proposals">
     for proposal in proposals { <ProposalCard proposal={proposal}/> }
   </ul>
 }

@@ -1,4 +1,4 @@
-.matching { display: grid; gap: 2rem; align-items: start }
+.matching { display: grid; gap: 2rem; align-items: start; margin-top: 1.5rem }
 .rank { color: var(--muted-foreground); font-weight: 600; font-variant-numeric: tabular-nums }
 
 @media (width >= 60rem) {

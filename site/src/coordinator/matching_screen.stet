@@ -18,9 +18,7 @@ view MatchingScreen(pair: Text? = none, edit page: Int = 1) at "/matching" in Sh
   <title>"Matching"</title>
   <hgroup>
     <h1>"Matching"</h1>
-    <p>
-      "Candidates are ranked by the largest age gap between a friend and the stranger who replaces them."
-    </p>
+    <p>"Ranked by the largest age gap between a friend and the stranger who replaces them."</p>
   </hgroup>
   <div class="matching">
     <section class="stack" aria-labelledby="candidates">
@@ -57,7 +55,7 @@ view CandidatesHeader(overview: Overview, pair_id: Str?) {
     <div class="row end">
       if @chosen is some(chosen) {
         <button
-          class="link"
+          class="small"
           on.click={
             await Server.pausing.set_any(chosen.id, true)
             router.replace("/matching")
@@ -66,7 +64,7 @@ view CandidatesHeader(overview: Overview, pair_id: Str?) {
           "Pause this pair"
         </button>
       }
-      if pair_id is not none { <a href="/matching">"Show all"</a> }
+      if pair_id is not none { <a class="button small" href="/matching">"Show all"</a> }
     </div>
   </div>
 }

@@ -56,7 +56,7 @@ view AskForm(declined_by: Str?, is_main: Bool) {
   <form on.submit={await Server.friends.ask(form)}>
     <p class="muted">
       if is_main { "Who did you sign up with?" } else { "Or did you sign up with someone else?" }
-      " They'll see your name and address, and be asked to confirm."
+      " They'll see your name and email, and be asked to confirm."
     </p>
     <Field
       label="Your friend's email"

@@ -19,7 +19,7 @@ pub view LeavingButtons(pair: OwnPair?) {
     }
   }
 
-  <section class="row" aria-label="Leaving">
+  <footer class="row">
     <p class="muted">"Taking part is up to you."</p>
     <div class="row end">
       if pair is some(own) {
@@ -27,5 +27,5 @@ pub view LeavingButtons(pair: OwnPair?) {
       }
       <button class="ghost" on.click={await leave()}>"Leave the study"</button>
     </div>
-  </section>
+  </footer>
 }

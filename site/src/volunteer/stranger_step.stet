@@ -69,8 +69,9 @@ view Question(introduction: Introduction, has_answered: Bool) {
         <Avatar name={@name}/>
         <p><small>"Do you already know"</small><strong>"{@name}?"</strong></p>
       </div>
+      // Neither answer stands out, so that the page doesn't lean toward one.
       <div class="row">
-        <button class="primary" on.click={await Server.strangers.answer(@decision.seen, false)}>
+        <button on.click={await Server.strangers.answer(@decision.seen, false)}>
           "No, they're a stranger"
         </button>
         <button on.click={await say_known()}>"Yes, I know them"</button>

@@ -1,0 +1,1 @@
+.proposals { --card-width: 28rem }
