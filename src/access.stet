@@ -30,6 +30,8 @@ pub fn check_may_volunteer(user: User) {
 
 // ## Friends
 
+pub fn own_request(db: State, user: User) -> FriendRequest? { db.requests.get(user.id) }
+
 // The requests that name this user as a friend, each after its sender's id.
 pub fn requests_to(db: State, user: User) -> List<(Text, FriendRequest)> {
   profile = own_profile(db, user) else return []
@@ -48,6 +50,9 @@ pub fn request_from(db: State, user: User, asker_id: Str) -> FriendRequest {
   fail calls.not_found("They're no longer asking you to confirm.")
 }
 
+// Returns the user's pair, after its id.
+pub fn present_pair(db: State, user: User) -> (Text, Pair)? { db.pair_of(user.id) }
+
 pub fn own_pair(db: State, user: User, pair_id: Str) -> Pair {
   claim if succeeds { result.first == user.id or result.second == user.id }
 
@@ -62,7 +67,7 @@ pub fn own_pair(db: State, user: User, pair_id: Str) -> Pair {
 
 // Returns the last foursome that the user's present pair was in, with its number and their seat.
 pub fn latest_foursome(db: State, user: User) -> (Int, Foursome, Seat)? {
-  (pair_id, _) = try db.pair_of(user.id)
+  (pair_id, _) = try present_pair(db, user)
   (number, foursome) = try db.last_foursome_of(user.id)
   if pair_id != foursome.upper_pair and pair_id != foursome.lower_pair { return none }
   seat = try foursome.seat_of(user.id)
@@ -85,6 +90,11 @@ pub fn any_profile(db: State, _: Staff, id: Str) -> Profile? {
   stored = try db.profiles.get(id)
   copy try stored.read(private_rows.read_as(id))
 }
+
+// The oldest come first, here and in `all_foursomes`.
+pub fn all_pairs(db: State, _: Staff) -> List<(Text, Pair)> { db.pairs.all().to_list() }
+
+pub fn all_foursomes(db: State, _: Staff) -> List<(Int, Foursome)> { db.foursomes.all().to_list() }
 
 pub fn any_pair(db: State, _: Staff, pair_id: Str) -> Pair {
   db.pairs.get(pair_id) else fail calls.not_found("That pair has ended.")

@@ -1,6 +1,7 @@
 // What a coordinator sees of the foursomes.
 import server/backend { Staff }
 import ../share/seats { Four }
+import ./access
 import ./crossing { Crossing }
 import ./foursome { Answer, Foursome }
 import ./state { State }
@@ -16,7 +17,7 @@ pub data Proposal {
 
 // Those that are ready to confirm come first, and then the oldest.
 export query proposals(staff: Staff, db: State) -> List<Proposal> {
-  open = db.foursomes.all().to_list().filter(((_, it)) => it.status is :proposed)
+  open = access.all_foursomes(db, staff).filter(((_, it)) => it.status is :proposed)
   open
     .map(((number, it)) => Proposal {
       number,
@@ -29,6 +30,6 @@ export query proposals(staff: Staff, db: State) -> List<Proposal> {
     .sorted_by(it => not it.is_ready)
 }
 
-export query ready_count(_: Staff, db: State) -> Int {
-  db.foursomes.all().values().count(it => it.is_ready())
+export query ready_count(staff: Staff, db: State) -> Int {
+  access.all_foursomes(db, staff).count(((_, it)) => it.is_ready())
 }

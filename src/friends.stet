@@ -17,13 +17,14 @@ pub data OwnPair { id: Text, friend_name: Text, is_paused: Bool }
 pub data Friendship { pair: OwnPair? = none, asked: Asked? = none, askers: List<Asker> = [] }
 
 export query mine(user: User, db: State) -> Friendship {
-  if db.pair_of(user.id) is some((id, pair)) {
+  if access.present_pair(db, user) is some((id, pair)) {
     friend_name = account.name_of(db, pair.friend_of(user.id))
     return Friendship { pair: OwnPair { id, friend_name, is_paused: pair.is_paused } }
   }
 
   Friendship {
-    asked: db.requests.get(user.id).map(it => Asked { email: it.to, is_declined: it.is_declined }),
+    asked: access.own_request(db, user)
+      .map(it => Asked { email: it.to, is_declined: it.is_declined }),
     askers: access.requests_to(db, user)
       .map(((id, request)) => Asker { id, name: account.name_of(db, id), email: request.from }),
   }

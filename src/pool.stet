@@ -32,7 +32,7 @@ const page_size = 6
 // If `pair_id` is given, this has only the candidates that include that pair. A page that's past
 // the end gives the last one, since the list shrinks as pairs are matched.
 export query overview(staff: Staff, db: State, pair_id: Text?, page: Int) -> Overview {
-  unmatched = db.pairs.all().to_list().filter(((_, pair)) => not db.is_in_foursome(pair.first))
+  unmatched = access.all_pairs(db, staff).filter(((_, pair)) => not db.is_in_foursome(pair.first))
   pairs = unmatched.filter(((_, pair)) => not pair.is_paused)
   ranked = matching.ranked(pairs.map(((_, pair)) => friends_in(db, staff, pair)))
 

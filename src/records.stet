@@ -38,8 +38,8 @@ pub data CalledOff { foursome: Int, volunteers: Text, reason: Text, called_off_a
 
 pub CalledOff is fields.Fields
 
-export query called_off(_: Staff, db: State) -> List<CalledOff> {
-  db.foursomes.all().to_list().filter_map(((number, it)) => {
+export query called_off(staff: Staff, db: State) -> List<CalledOff> {
+  access.all_foursomes(db, staff).filter_map(((number, it)) => {
     :called_off(reason) = it.status else return none
     CalledOff {
       foursome: number,
@@ -72,8 +72,7 @@ const headings: List<Text> = [
 ]
 
 fn all_conversations(db: State, staff: Staff) -> List<Conversations> {
-  db.foursomes.all()
-    .to_list()
+  access.all_foursomes(db, staff)
     .filter(((_, it)) => it.status is :confirmed)
     .flat_map(((number, it)) => conversations_in(db, staff, number, it))
 }
