@@ -237,3 +237,31 @@ fn proposes_only_strangers(before: State, after: State) -> Bool {
     ids => not after.are_acquainted(ids.a, ids.c) and not after.are_acquainted(ids.b, ids.d),
   )
 }
+
+// ## What the counts mean
+// The rules and the mutations both go by the indexes, so only these would notice a slip in one.
+
+pub proof fn a_second_foursome_is_counted(db: State, one: Int, other: Int, id: Text) {
+  claim if one != other and db.has_seat_for(one, id) and db.has_seat_for(other, id) {
+    db.foursome_count(id) > 1
+  }
+}
+
+spec fn State.has_seat_for(self, number: Int, id: Text) -> Bool {
+  @foursomes.row(number) is some(it)
+    and it.status is :proposed | :confirmed
+    and (it.volunteers.a == id
+      or it.volunteers.b == id
+      or it.volunteers.c == id
+      or it.volunteers.d == id)
+}
+
+pub proof fn a_second_pair_is_counted(db: State, one: Text, other: Text, id: Text) {
+  claim if one != other
+      and db.pairs.row(one) is some(first)
+      and db.pairs.row(other) is some(second)
+      and (first.first == id or first.second == id)
+      and (second.first == id or second.second == id) {
+    db.pair_count(id) > 1
+  }
+}

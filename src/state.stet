@@ -68,6 +68,11 @@ pub FoursomeIndexes is store.Indexes<Int, Foursome> {
 }
 
 fn add_four(edit index: store.Index<Text>, ids: Four<Text>) {
+  claim every id: Text {
+    index.has(id)
+      == ((old index).has(id) or id == ids.a or id == ids.b or id == ids.c or id == ids.d)
+  }
+
   index.add(ids.a)
   index.add(ids.b)
   index.add(ids.c)
