@@ -129,3 +129,16 @@ test "the matching screen starts empty, and is refused to a volunteer" with scen
     expect ann.open_tab("/matching").is_visible("Go to the start")
   })
 }
+
+test "the youngest pair is listed first, and the candidates come a page at a time"
+    with scenarios, test_tabs {
+  play(() => {
+    for n in 0..5 { _ = paired("a{n}", 50, "b{n}", 30 - n) }
+    tab = signed_in("admin").open_tab("/matching")
+    expect tab.texts(css(".younger")) == ["26", "27", "28", "29", "30"]
+    expect tab.is_visible("10 candidates") and tab.count(css(".rank")) == 6
+    tab.click(css("button", text: "2"))
+    expect tab.texts(css(".rank")) == ["#7", "#8", "#9", "#10"]
+    expect tab.texts(css(".cards h3")) == [2, 3, 3, 4].map(gap => "Largest gap: {gap} years")
+  })
+}

@@ -106,6 +106,7 @@ test "a volunteer is asked, answers, and sees both conversations once it's confi
     expect becomes_true(15s, () => tab.count(current_step) == 0)
     expect tab.texts(css(".conversations small")) == ["With your friend", "With a stranger"]
     expect tab.texts(css(".conversations strong")) == ["Bo", "Di"]
+    expect not tab.is_visible("Leave the study") and not tab.is_visible("I do know them after all")
   })
 }
 
