@@ -32,6 +32,6 @@
 - Each proposal asks all four afresh, and has no deadline.
 - A paused pair is left out of the candidates. Either friend or a coordinator can pause it or resume it, unless it's in a foursome.
 - Ending a pair, leaving the study or being disabled calls off a proposed foursome. Once it's confirmed, nobody can end the pair or leave, and disabling them leaves it as it is.
-- Leaving, or being disabled before then, deletes a volunteer's age. Their account, their name, the foursomes that were called off and whom they know are kept.
+- Leaving, or being disabled before then, deletes a volunteer's age, though the store's log and any backups hold it for longer. Their account, their name, the foursomes that were called off and whom they know are kept.
 - Coordinators see everyone's answers, so they can't volunteer. A volunteer can only become one after leaving the study or being confirmed.
 - Volunteers are mailed when a foursome is proposed, confirmed or called off. A reminder goes to those who haven't answered, at most once in 24 hours. No mail has a name or an age in it.

@@ -7,12 +7,12 @@ import ./account_mail
 import ./board
 import ./friends
 import ./leaving
-import ./pool
-import ./profiles
-import ./proposals
 import ./notices
 import ./pausing
 import ./people
+import ./pool
+import ./profiles
+import ./proposals
 import ./records
 import ./reset
 import ./roster

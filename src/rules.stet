@@ -238,10 +238,11 @@ fn proposes_only_strangers(before: State, after: State) -> Bool {
   )
 }
 
-// ## What the counts mean
-// The rules and the mutations both go by the indexes, so only these would notice a slip in one.
+// ## What the rules take for granted
+// The rules and the mutations share these lookups, so only these claims would notice a slip in one.
 
-pub proof fn a_second_foursome_is_counted(db: State, one: Int, other: Int, id: Text) {
+pub proof fn every_seat_is_counted(db: State, one: Int, other: Int, id: Text) {
+  claim if db.has_seat_for(one, id) { db.is_in_foursome(id) }
   claim if one != other and db.has_seat_for(one, id) and db.has_seat_for(other, id) {
     db.foursome_count(id) > 1
   }
@@ -264,4 +265,8 @@ pub proof fn a_second_pair_is_counted(db: State, one: Text, other: Text, id: Tex
       and (second.first == id or second.second == id) {
     db.pair_count(id) > 1
   }
+}
+
+pub proof fn acquaintance_is_mutual(db: State, one: Text, other: Text) {
+  claim db.are_acquainted(one, other) == db.are_acquainted(other, one)
 }
