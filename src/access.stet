@@ -22,8 +22,9 @@ pub fn volunteer(db: State, user: User) -> Profile {
   own_profile(db, user) else fail calls.forbidden("Enter your age first.")
 }
 
-pub fn check_may_volunteer(user: User) {
-  if roles.is_coordinator(user.role) {
+// This takes the saved account, since `user.role` is from when the request began.
+pub fn check_may_volunteer(member: Member) {
+  if roles.is_coordinator(member.role) {
     fail calls.forbidden("Coordinators see everyone's answers, so they can't volunteer.")
   }
 }

@@ -1,5 +1,6 @@
+import tasks
 import test_tabs { css }
-import server/scenarios { TestClient }
+import server/scenarios { TestClient, wait }
 import ./friends { asking, friend_of }
 import ./main { play }
 import ./people { id_of }
@@ -101,5 +102,24 @@ test "a volunteer ends their pair and then leaves" with scenarios, test_tabs {
     tab.click("Leave the study")
     tab.click("Leave")
     expect tab.value("Age in years") == "" and ann.send(Server.profiles.mine()) is none
+  })
+}
+
+test "someone who is made a coordinator while their age is on its way doesn't become both"
+    with scenarios {
+  play(() => {
+    (kim, ann) = (account.signed_in("admin"), account.joined("Ann"))
+    enrolling = Server.profiles.enroll(profiles.Details { name: "Ann", age: 30 })
+    promoting = Server.people.set_role(id_of(kim, "Ann"), :coordinator)
+    statuses = tasks.all(
+      () => ann.with_slow_body(2s).post_call(enrolling).status(),
+      () => {
+        wait(1s)
+        kim.post_call(promoting).status()
+      },
+    )
+
+    expect statuses == (403, 200)
+    expect ann.send(Server.profiles.mine()) is none
   })
 }

@@ -16,12 +16,12 @@ export query mine(user: User, db: State) -> Details? {
 }
 
 export mutation enroll(user: User, edit db: State, edit tx: Tx, details: Details) {
-  access.check_may_volunteer(user)
+  member = tx.members.get(user.id) else panic("whoever is signed in has an account")
+  access.check_may_volunteer(member)
   if access.own_profile(db, user) is not none {
     fail calls.invalid("You've already entered your details.")
   }
 
-  member = tx.members.get(user.id) else panic("whoever is signed in has an account")
   save(edit db, user, details, unicode.lower(member.name))
 }
 
