@@ -28,17 +28,41 @@ pub State is saved_state.Stored {
       tx.keeps_rule("an age doesn't change in a foursome", keeps_matched_ages(before, after))
     proved require same_age
 
+    own_leaving = tx.keeps_rule(
+      "only its owner or a coordinator deletes an age",
+      is_coordinator or deletes_only_own_age(before, after, user_id),
+    )
+    proved require own_leaving
+
     own_request = tx.keeps_rule(
       "nobody names a friend for someone else",
       asks_only_for_self(before, after, user_id),
     )
     proved require own_request
 
+    own_reply = tx.keeps_rule(
+      "only the two whom a request is about, or a coordinator, decline or remove it",
+      is_coordinator or settles_only_own_requests(before, after, user_id),
+    )
+    proved require own_reply
+
     both_agreed = tx.keeps_rule(
       "two are a pair only if both have said so",
       pairs_only_the_willing(before, after, user_id),
     )
     proved require both_agreed
+
+    own_pair = tx.keeps_rule(
+      "only its two friends or a coordinator end, pause or resume a pair",
+      is_coordinator or changes_only_own_pair(before, after, user_id),
+    )
+    proved require own_pair
+
+    // This isn't proved, since a proof doesn't know what `members.disable` does to an account.
+    tx.guard_rule(
+      "a coordinator deletes an age or ends a pair only by disabling someone",
+      removes_only_the_disabled(before, after, tx),
+    )
 
     is_final = tx.keeps_rule(
       "only a proposal changes, and it keeps its four people",
@@ -64,9 +88,26 @@ pub State is saved_state.Stored {
     )
     proved require by_coordinator
 
+    own_foursome = tx.keeps_rule(
+      "only its four people or a coordinator change a foursome",
+      is_coordinator or changes_only_own_foursome(before, after, user_id),
+    )
+    proved require own_foursome
+
+    tx.guard_rule(
+      "a proposal is called off only for the reason that's saved",
+      calls_off_only_for_cause(before, after, is_coordinator),
+    )
+
     remembers =
       tx.keeps_rule("who knows whom is remembered", remembers_acquaintances(before, after))
     proved require remembers
+
+    own_record = tx.keeps_rule(
+      "only one of the two puts them on record as knowing each other",
+      notes_only_own_acquaintances(before, after, user_id),
+    )
+    proved require own_record
 
     only_strangers = tx.keeps_rule(
       "people who know each other aren't proposed as strangers",
@@ -115,12 +156,42 @@ fn keeps_matched_ages(before: State, after: State) -> Bool {
   after.profiles.all_changes(before.profiles, (id, _, _) => not after.is_in_foursome(id))
 }
 
+fn deletes_only_own_age(before: State, after: State, user_id: Str) -> Bool {
+  after.profiles.all_changes(before.profiles, (id, _, profile) => {
+    profile is not none or id == user_id
+  })
+}
+
+fn removes_only_the_disabled(before: State, after: State, tx: saved_state.Tx) -> Bool {
+  after.profiles.all_changes(before.profiles, (id, _, profile) => {
+    profile is not none or is_self_or_disabled(tx, id)
+  })
+    and after.pairs.all_changes(before.pairs, (_, old_pair, pair) => {
+      Pair { first, second, .. } = old_pair else return true
+      pair is not none or is_self_or_disabled(tx, first) or is_self_or_disabled(tx, second)
+    })
+}
+
+fn is_self_or_disabled(tx: saved_state.Tx, id: Str) -> Bool {
+  id == tx.user_id or tx.members.get(id)?.disabled == true
+}
+
 // ## Pairs
 
 fn asks_only_for_self(before: State, after: State, user_id: Str) -> Bool {
   after.requests.all_changes(before.requests, (id, old_request, request) => {
     request is none or id == user_id or request?.to == old_request?.to
   })
+}
+
+fn settles_only_own_requests(before: State, after: State, user_id: Str) -> Bool {
+  after.requests.all_changes(before.requests, (id, _, _) => {
+    id == user_id or before.has_named(id, user_id)
+  })
+}
+
+fn changes_only_own_pair(before: State, after: State, user_id: Str) -> Bool {
+  after.pairs.all_old_rows(before.pairs, pair => pair.first == user_id or pair.second == user_id)
 }
 
 fn pairs_only_the_willing(before: State, after: State, user_id: Str) -> Bool {
@@ -181,6 +252,22 @@ fn proposes_and_confirms_nothing(before: State, after: State) -> Bool {
   })
 }
 
+fn changes_only_own_foursome(before: State, after: State, user_id: Str) -> Bool {
+  after.foursomes.all_old_rows(before.foursomes, it => not it.volunteers.all(id => id != user_id))
+}
+
+fn calls_off_only_for_cause(before: State, after: State, is_coordinator: Bool) -> Bool {
+  after.foursomes.all_changes(before.foursomes, (_, _, new_one) => {
+    Foursome { upper_pair, lower_pair, answers, status, .. } = new_one else return true
+    match status {
+      :called_off(:by_coordinator) => is_coordinator
+      :called_off(:acquainted) => not answers.all(answer => answer != :known)
+      :called_off(:pair_ended) => not after.pairs.has(upper_pair) or not after.pairs.has(lower_pair)
+      :proposed | :confirmed => true
+    }
+  })
+}
+
 fn has_one_foursome_each(before: State, after: State) -> Bool {
   after.foursomes.all_new_values(
     before.foursomes,
@@ -228,6 +315,12 @@ fn remembers_acquaintances(before: State, after: State) -> Bool {
   })
 
   none_forgotten and friends_noted and answers_noted
+}
+
+fn notes_only_own_acquaintances(before: State, after: State, user_id: Str) -> Bool {
+  after.acquaintances.all_changes(before.acquaintances, (ids, _, _) => {
+    ids.0 == user_id or ids.1 == user_id
+  })
 }
 
 fn proposes_only_strangers(before: State, after: State) -> Bool {

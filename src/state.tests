@@ -1,6 +1,6 @@
 // These tests break each rule in rules.stet on purpose. The mutations never do, so nothing else
 // would notice if a rule were weakened or removed.
-import ./foursome { Answer, Status }
+import ./foursome { Answer, Reason, Status }
 
 // Returns the rule that stops this edit, or "" if there's none. Only "kim" is a coordinator.
 fn broken_rule(before: State, user_id: Str, make_edit: fn(edit State)) -> Text {
@@ -34,6 +34,19 @@ test "only a volunteer enters their own age" {
     .contains("own age")
 }
 
+// leaving.tests shows that a coordinator can do it by disabling them.
+test "only its owner deletes an age, unless they're disabled" {
+  (user_id, expected) = each(
+    ("ann", ""),
+    ("bo", "only its owner or a coordinator deletes an age"),
+    ("kim", only_by_disabling),
+  )
+
+  expect broken_rule(with_volunteers(), user_id, db => db.profiles.remove("ann")) == expected
+}
+
+const only_by_disabling = "a coordinator deletes an age or ends a pair only by disabling someone"
+
 fn name_friend(edit db: State, id: Str, friend_id: Str) {
   db.requests.put(id, FriendRequest { from: "{id}@example.com", to: "{friend_id}@example.com" })
 }
@@ -49,6 +62,23 @@ test "nobody names a friend for someone else" {
   expect broken_rule(start, "ann", db => name_friend(edit db, "ann", "bo")) == ""
   expect broken_rule(start, "bo", db => name_friend(edit db, "ann", "bo"))
     .contains("names a friend")
+}
+
+test "an outsider can't decline or remove a request" {
+  var start = with_volunteers()
+  name_friend(edit start, "ann", "bo")
+  is_declined = each(true, false)
+  for user_id in ["ann", "bo", "kim", "cy"] {
+    rule = broken_rule(start, user_id, db => {
+      if is_declined {
+        _ = db.requests.update("ann", it => { it.is_declined = true })
+      } else {
+        db.requests.remove("ann")
+      }
+    })
+
+    expect if user_id == "cy" { rule.contains("decline or remove") } else { rule == "" }
+  }
 }
 
 test "two are a pair only if both have said so" {
@@ -75,6 +105,26 @@ fn with_pairs() -> State {
   }
 
   db
+}
+
+fn set_paused(edit db: State, pair_id: Str, is_paused: Bool) {
+  _ = db.pairs.update(pair_id, pair => { pair.is_paused = is_paused })
+}
+
+const only_own_pair = "only its two friends or a coordinator end, pause or resume a pair"
+
+test "only its two friends end a pair, unless one is disabled" {
+  (user_id, expected) =
+    each(("ann", ""), ("bo", ""), ("cy", only_own_pair), ("kim", only_by_disabling))
+  expect broken_rule(with_pairs(), user_id, db => db.pairs.remove("ann+bo")) == expected
+}
+
+test "only its two friends or a coordinator pause or resume a pair" {
+  var start = with_pairs()
+  is_paused = each(true, false)
+  set_paused(edit start, "ann+bo", not is_paused)
+  (user_id, expected) = each(("ann", ""), ("bo", ""), ("kim", ""), ("cy", only_own_pair))
+  expect broken_rule(start, user_id, db => set_paused(edit db, "ann+bo", is_paused)) == expected
 }
 
 fn crossed(a: Str, b: Str, c: Str, d: Str) -> Foursome {
@@ -129,6 +179,20 @@ test "only a proposal changes, and it keeps its four people" {
   expect broken_rule(with_foursome(), "kim", db => db.foursomes.put(1, other)) == rule
 }
 
+test "an outsider can't call off a proposal" {
+  reason = each(Reason.acquainted, Reason.by_coordinator, Reason.pair_ended)
+  expect broken_rule(with_foursome(), "ed", db => become(edit db, no_answers, :called_off(reason)))
+    == "only its four people or a coordinator change a foursome"
+}
+
+test "a proposal is called off only for the reason that's saved" {
+  (user_id, reason) = (each("ann", "kim"), each(Reason.acquainted, :by_coordinator, :pair_ended))
+  rule =
+    broken_rule(with_foursome(), user_id, db => become(edit db, no_answers, :called_off(reason)))
+  is_true = user_id == "kim" and reason is :by_coordinator
+  expect if is_true { rule == "" } else { rule.contains("the reason that's saved") }
+}
+
 test "nobody is in two foursomes" {
   second = each(crossed("ann", "bo", "ed", "flo"), crossed("ed", "flo", "cy", "di"))
   taken = with_foursome(all_unknown, each(Status.proposed, Status.confirmed))
@@ -164,6 +228,12 @@ test "who knows whom is remembered" {
   expect broken_rule(start, "hal", db => db.pairs.put("new", pair)) == rule
   expect broken_rule(start, "ann", db => become(edit db, knows_cy, :proposed)) == rule
   expect broken_rule(start, "kim", db => db.acquaintances.remove(("ann", "bo"))) == rule
+}
+
+test "only one of the two puts them on record as knowing each other" {
+  user_id = each("ann", "cy", "bo", "kim")
+  rule = broken_rule(with_pairs(), user_id, db => db.note_acquaintance("ann", "cy", Moment.epoch()))
+  expect if user_id is "ann" | "cy" { rule == "" } else { rule.contains("one of the two") }
 }
 
 test "people who know each other aren't proposed as strangers" {
