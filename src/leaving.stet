@@ -18,6 +18,10 @@ export mutation leave(user: User, edit db: State, edit tx: Tx) {
 
 pub fn remove_volunteer(edit db: State, edit tx: Tx, id: Str) {
   end_pair_of(edit db, edit tx, id)
+  prove if (old db).is_valid() {
+    every pair_id: Text { not db.is_in_pair(pair_id, id) }
+  }
+
   check_is_free(db, id)
   db.requests.remove(id)
   db.profiles.remove(id)
@@ -26,11 +30,18 @@ pub fn remove_volunteer(edit db: State, edit tx: Tx, id: Str) {
 fn end_pair_of(edit db: State, edit tx: Tx, id: Str) {
   (pair_id, pair) = db.pair_of(id) else return
   if db.last_foursome_of(id) is some((number, foursome)) and foursome.status is :proposed {
+    prove if db.is_valid() {
+      pair_id == foursome.upper_pair or pair_id == foursome.lower_pair
+    } by {
+      state.seated_with_own_pair(db, number, pair_id, id)
+    }
+
     proposals.conclude(edit db, edit tx, number, foursome, :called_off(:pair_ended))
   }
 
   check_is_free(db, pair.first)
   db.pairs.remove(pair_id)
+  prove if (old db).is_valid() { db.is_valid() }
 }
 
 fn check_is_free(db: State, id: Str) {

@@ -16,7 +16,9 @@ pub State is saved_state.Stored {
       "only a coordinator sets someone else's name",
       is_coordinator or sets_only_own_name(before, after, user_id),
     )
-    tx.guard_rule("a name doesn't change in a foursome", keeps_matched_names(before, after))
+
+    same_name = keeps_matched_names(before, after)
+    tx.guard_rule("a name doesn't change in a foursome", same_name)
 
     own_age = tx.keeps_rule(
       "only a volunteer enters their own age",
@@ -94,10 +96,8 @@ pub State is saved_state.Stored {
     )
     proved require own_foursome
 
-    tx.guard_rule(
-      "a proposal is called off only for the reason that's saved",
-      calls_off_only_for_cause(before, after, is_coordinator),
-    )
+    has_cause = calls_off_only_for_cause(before, after, is_coordinator)
+    tx.guard_rule("a proposal is called off only for the reason that's saved", has_cause)
 
     remembers =
       tx.keeps_rule("who knows whom is remembered", remembers_acquaintances(before, after))
@@ -114,6 +114,13 @@ pub State is saved_state.Stored {
       proposes_only_strangers(before, after),
     )
     proved require only_strangers
+
+    // These rest on what's true of all the rows, which valid.stet defines.
+    if not tx.skips_proof {
+      proved require if before.is_valid() { after.is_valid() }
+      proved require if before.is_valid() { same_name }
+      proved require if before.is_valid() { has_cause }
+    }
   }
 
   // These are also tested on all the rows that a new release starts with.
@@ -133,6 +140,17 @@ pub State is saved_state.Stored {
     same_pairs =
       checks.keeps_rule("friends in a foursome stay paired", keeps_matched_pairs(before, after))
     proved require same_pairs
+
+    // `rules` proves these two, as parts of `is_valid`.
+    checks.guard_rule("everyone in a pair has an age", friends_have_ages(before, after))
+    checks.guard_rule("a paused pair isn't in a foursome", matches_no_paused_pair(before, after))
+
+    // A start passes a `before` that has no rows.
+    checks.guard_rule(
+      "the saved rows agree with each other",
+      not before.has_no_rows() or after.has_valid_rows(),
+    )
+    proved require if before.is_valid() and checks.have_passed() { after.is_valid() }
   }
 }
 
@@ -215,6 +233,36 @@ fn has_one_pair_each(before: State, after: State) -> Bool {
     ((first, second)) => after.pair_count(first) <= 1 and after.pair_count(second) <= 1,
   )
 }
+
+fn friends_have_ages(before: State, after: State) -> Bool {
+  paired_with_ages = after.pairs.all_new_values(
+    before.pairs,
+    pair => (pair.first, pair.second),
+    ((first, second)) => after.profiles.has(first) and after.profiles.has(second),
+  )
+  none_deleted = after.profiles.all_changes(before.profiles, (id, _, profile) => {
+    profile is not none or after.pair_count(id) == 0
+  })
+
+  paired_with_ages and none_deleted
+}
+
+fn matches_no_paused_pair(before: State, after: State) -> Bool {
+  none_proposed = after.foursomes.all_new_values(
+    before.foursomes,
+    it => (it.stands(), it.upper_pair, it.lower_pair),
+    ((stands, upper, lower)) => not stands
+      or not (after.is_paused(upper) or after.is_paused(lower)),
+  )
+  none_paused = after.pairs.all_changes(before.pairs, (_, _, pair) => {
+    Pair { first, is_paused, .. } = pair else return true
+    not is_paused or not after.is_in_foursome(first)
+  })
+
+  none_proposed and none_paused
+}
+
+fn State.is_paused(self, pair_id: Str) -> Bool { @pairs.get(pair_id)?.is_paused == true }
 
 fn keeps_matched_pairs(before: State, after: State) -> Bool {
   after.pairs.all_changes(before.pairs, (_, old_pair, pair) => {
@@ -332,30 +380,21 @@ fn proposes_only_strangers(before: State, after: State) -> Bool {
 }
 
 // ## What the rules take for granted
-// The rules and the mutations share these lookups, so only these claims would notice a slip in one.
+// The rules and the mutations share these lookups, so only these claims, and those on the lookups
+// in state.stet, would notice a slip in one.
 
 pub proof fn every_seat_is_counted(db: State, one: Int, other: Int, id: Text) {
-  claim if db.has_seat_for(one, id) { db.is_in_foursome(id) }
+  about db.has_seat_for(one, id), db.has_seat_for(other, id)
+  claim if db.has_seat_for(one, id) { db.foursome_count(id) > 0 }
   claim if one != other and db.has_seat_for(one, id) and db.has_seat_for(other, id) {
     db.foursome_count(id) > 1
   }
 }
 
-spec fn State.has_seat_for(self, number: Int, id: Text) -> Bool {
-  @foursomes.row(number) is some(it)
-    and it.status is :proposed | :confirmed
-    and (it.volunteers.a == id
-      or it.volunteers.b == id
-      or it.volunteers.c == id
-      or it.volunteers.d == id)
-}
-
-pub proof fn a_second_pair_is_counted(db: State, one: Text, other: Text, id: Text) {
-  claim if one != other
-      and db.pairs.row(one) is some(first)
-      and db.pairs.row(other) is some(second)
-      and (first.first == id or first.second == id)
-      and (second.first == id or second.second == id) {
+pub proof fn every_pair_is_counted(db: State, one: Text, other: Text, id: Text) {
+  about db.is_in_pair(one, id), db.is_in_pair(other, id)
+  claim if db.is_in_pair(one, id) { db.pair_count(id) > 0 }
+  claim if one != other and db.is_in_pair(one, id) and db.is_in_pair(other, id) {
     db.pair_count(id) > 1
   }
 }

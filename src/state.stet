@@ -1,6 +1,8 @@
 // What the server saves. Rows are held in memory, and each change is synced to a log on disk before
-// the reply is sent. rules.stet has the rules that every change follows.
+// the reply is sent. rules.stet has the rules that every change follows, and valid.stet what they
+// keep true.
 part rules
+part valid
 
 import server/members
 import server/private_rows
@@ -103,11 +105,21 @@ pub fn State.pair_count(self, volunteer_id: Str) -> Int {
 
 // Returns a volunteer's pair, after its id.
 pub fn State.pair_of(self, volunteer_id: Str) -> (Text, Pair)? {
+  claim if result is some((id, pair)) {
+    @pairs.row(id) == pair and @is_in_pair(id, volunteer_id)
+  } else {
+    every id: Text { not @is_in_pair(id, volunteer_id) }
+  }
+
   @pairs.all_with_key(it => it.member, volunteer_id).to_list().first()
 }
 
 // Whether a volunteer is in a foursome that's proposed or confirmed.
-pub fn State.is_in_foursome(self, volunteer_id: Str) -> Bool { @foursome_count(volunteer_id) > 0 }
+pub fn State.is_in_foursome(self, volunteer_id: Str) -> Bool {
+  claim result == any number: Int { @has_seat_for(number, volunteer_id) }
+
+  @foursome_count(volunteer_id) > 0
+}
 
 fn State.foursome_count(self, volunteer_id: Str) -> Int {
   @foursomes.count_by(it => it.standing, volunteer_id)
@@ -115,6 +127,14 @@ fn State.foursome_count(self, volunteer_id: Str) -> Int {
 
 // Returns a volunteer's newest foursome, whatever became of it, after its number.
 pub fn State.last_foursome_of(self, volunteer_id: Str) -> (Int, Foursome)? {
+  claim if result is some((number, foursome)) {
+    @foursomes.row(number) == foursome and @was_seated_in(number, volunteer_id)
+  }
+
+  claim every number: Int {
+    if @was_seated_in(number, volunteer_id) { result is some((last, _)) and number <= last }
+  }
+
   @foursomes.all_with_key(it => it.member, volunteer_id).to_list().last()
 }
 

@@ -17,7 +17,11 @@ fn set_age(edit db: State, id: Str, age: Age) {
 
 fn with_volunteers() -> State {
   var db = State {}
-  for id in ["ann", "bo", "cy", "di", "ed", "flo"] { set_age(edit db, id, 30) }
+  for id in ["ann", "bo", "cy", "di", "ed", "flo"] {
+    db.names.put(id, "A volunteer")
+    set_age(edit db, id, 30)
+  }
+
   db
 }
 
@@ -127,6 +131,16 @@ test "only its two friends or a coordinator pause or resume a pair" {
   expect broken_rule(start, user_id, db => set_paused(edit db, "ann+bo", is_paused)) == expected
 }
 
+test "everyone in a pair has an age" {
+  rule = "everyone in a pair has an age"
+  id = each("ann", "bo")
+  expect broken_rule(with_pairs(), id, db => db.profiles.remove(id)) == rule
+
+  var start = with_volunteers()
+  name_friend(edit start, "gus", "ann")
+  expect broken_rule(start, "ann", db => add_pair(edit db, "gus", "ann")) == rule
+}
+
 fn crossed(a: Str, b: Str, c: Str, d: Str) -> Foursome {
   Foursome {
     upper_pair: "{a}+{b}",
@@ -210,6 +224,15 @@ test "a foursome is two pairs of friends" {
   expect broken_rule(with_pairs(), "kim", db => db.foursomes.put(1, wrong)).contains("two pairs of")
 }
 
+test "a paused pair isn't in a foursome" {
+  (rule, pair_id) = ("a paused pair isn't in a foursome", each("ann+bo", "cy+di"))
+  var start = with_pairs()
+  set_paused(edit start, pair_id, true)
+  expect broken_rule(start, "kim", db => become(edit db, no_answers, :proposed)) == rule
+  expect broken_rule(with_foursome(), "kim", db => set_paused(edit db, pair_id, true)) == rule
+  expect broken_rule(with_foursome(), "kim", db => set_paused(edit db, "ed+flo", true)) == ""
+}
+
 test "friends in a foursome stay paired, and keep their names and ages" {
   start = with_foursome()
   expect broken_rule(start, "ann", db => db.pairs.remove("ann+bo")).contains("stay paired")
@@ -242,4 +265,29 @@ test "people who know each other aren't proposed as strangers" {
   start.note_acquaintance(one, other, Moment.epoch())
   expect broken_rule(start, "kim", db => become(edit db, no_answers, :proposed))
     .contains("strangers")
+}
+
+// The proofs would allow this test to refuse every start.
+test "a release starts on rows that agree with each other, and on no others" {
+  var db = with_foursome(all_unknown, each(Status.proposed, :confirmed))
+  db.foursomes.put(2, Foursome {
+    ..crossed("ann", "bo", "ed", "flo"),
+    status: :called_off(:pair_ended),
+  })
+
+  set_paused(edit db, "ed+flo", true)
+  expect db.has_valid_rows()
+
+  match each(0..8) {
+    0 => db.names.remove("ed")
+    1 => db.profiles.remove("ed")
+    2 => name_friend(edit db, "gus", "ed")
+    3 => add_pair(edit db, "ed", "ann")
+    4 => db.pairs.remove("cy+di")
+    5 => set_paused(edit db, "cy+di", true)
+    6 => db.foursomes.put(3, crossed("cy", "di", "ann", "bo"))
+    else => db.profiles.put("ed", Private("flo", Profile { age: 30, email: "ed@example.com" }))
+  }
+
+  expect not db.has_valid_rows()
 }

@@ -1,0 +1,188 @@
+// What's true of all the saved rows at once. rules.stet proves that every change keeps it true, so
+// other proofs can rest on it.
+part of state
+
+pub spec fn State.is_valid(self) -> Bool {
+  @every_age_has_a_name()
+    and @every_asker_has_an_age()
+    and @every_friend_has_an_age()
+    and @nobody_is_in_two_pairs()
+    and @every_foursome_is_two_active_pairs()
+    and @nobody_is_in_two_foursomes()
+}
+
+spec fn State.every_age_has_a_name(self) -> Bool {
+  every id: Text {
+    if @profiles.row(id) is some(profile) { profile.owner == id and @names.row(id) is not none }
+  }
+}
+
+spec fn State.every_asker_has_an_age(self) -> Bool {
+  every id: Text {
+    if @requests.row(id) is not none { @profiles.row(id) is not none }
+  }
+}
+
+spec fn State.every_friend_has_an_age(self) -> Bool {
+  every id: Text {
+    if @pairs.row(id) is some(pair) {
+      @profiles.row(pair.first) is not none and @profiles.row(pair.second) is not none
+    }
+  }
+}
+
+spec fn State.nobody_is_in_two_pairs(self) -> Bool {
+  every one: Text {
+    every other: Text {
+      every id: Text {
+        if @is_in_pair(one, id) and @is_in_pair(other, id) { one == other }
+      }
+    }
+  }
+}
+
+spec fn State.nobody_is_in_two_foursomes(self) -> Bool {
+  every one: Int {
+    every other: Int {
+      every id: Text {
+        if @has_seat_for(one, id) and @has_seat_for(other, id) { one == other }
+      }
+    }
+  }
+}
+
+spec fn State.every_foursome_is_two_active_pairs(self) -> Bool {
+  every number: Int {
+    if @foursomes.row(number) is some(it) and it.status is :proposed | :confirmed {
+      @is_two_active_pairs(it)
+    }
+  }
+}
+
+spec fn State.is_two_active_pairs(self, it: Foursome) -> Bool {
+  it.upper_pair != it.lower_pair
+    and is_active_pair(@pairs.row(it.upper_pair), it.volunteers.a, it.volunteers.b)
+    and is_active_pair(@pairs.row(it.lower_pair), it.volunteers.c, it.volunteers.d)
+}
+
+spec fn is_active_pair(row: Pair?, one: Text, other: Text) -> Bool {
+  row is some(pair)
+    and not pair.is_paused
+    and ((pair.first == one and pair.second == other)
+      or (pair.first == other and pair.second == one))
+}
+
+pub spec fn State.is_in_pair(self, pair_id: Text, id: Text) -> Bool {
+  @pairs.row(pair_id) is some(pair) and (pair.first == id or pair.second == id)
+}
+
+// Whether they're one of the four, whatever became of the foursome.
+pub spec fn State.was_seated_in(self, number: Int, id: Text) -> Bool {
+  @foursomes.row(number) is some(it)
+    and (it.volunteers.a == id
+      or it.volunteers.b == id
+      or it.volunteers.c == id
+      or it.volunteers.d == id)
+}
+
+pub spec fn State.has_seat_for(self, number: Int, id: Text) -> Bool {
+  @was_seated_in(number, id) and @foursomes.row(number)?.status is some(:proposed | :confirmed)
+}
+
+// ## What follows from that
+
+pub proof fn a_new_study_is_valid() { claim State {}.is_valid() }
+
+pub proof fn seated_with_own_pair(db: State, number: Int, pair_id: Text, id: Text) {
+  claim if db.is_valid() and db.has_seat_for(number, id) and db.is_in_pair(pair_id, id) {
+    db.foursomes.row(number) is some(it) and (it.upper_pair == pair_id or it.lower_pair == pair_id)
+  }
+
+  if db.is_valid() and db.has_seat_for(number, id) and db.foursomes.row(number) is some(it) {
+    prove db.is_in_pair(it.upper_pair, id) or db.is_in_pair(it.lower_pair, id)
+  }
+}
+
+pub proof fn everyone_seated_has_an_age(db: State, number: Int, id: Text) {
+  about db.has_seat_for(number, id)
+  claim if db.is_valid() and db.has_seat_for(number, id) {
+    db.profiles.row(id) is not none and db.names.row(id) is not none
+  }
+}
+
+// ## Testing the rows that a release starts with
+// A proof learns nothing from an index that a rule looks in, so these don't use the indexes.
+
+fn State.has_no_rows(self) -> Bool {
+  @names.size() == 0
+    and @profiles.size() == 0
+    and @requests.size() == 0
+    and @pairs.size() == 0
+    and @foursomes.size() == 0
+}
+
+fn State.has_valid_rows(self) -> Bool {
+  claim if result { @is_valid() }
+
+  @has_valid_volunteers() and @has_valid_pairs() and @has_valid_foursomes()
+}
+
+fn State.has_valid_volunteers(self) -> Bool {
+  claim if result { @every_age_has_a_name() and @every_asker_has_an_age() }
+
+  @profiles.all().to_list().all(((id, profile)) => profile.owner == id and @names.has(id))
+    and @requests.all().to_list().all(((id, _)) => @profiles.has(id))
+}
+
+fn State.has_valid_pairs(self) -> Bool {
+  claim if result { @every_friend_has_an_age() }
+  claim if result { @nobody_is_in_two_pairs() }
+
+  pairs = @pairs.all().to_list()
+  var pair_ids = Map<Text, Text>()
+  for (id, pair) in pairs {
+    pair_ids[pair.first] = id
+    pair_ids[pair.second] = id
+  }
+
+  pairs.all(((id, pair)) => {
+    @profiles.has(pair.first)
+      and @profiles.has(pair.second)
+      and pair_ids.get(pair.first) == id
+      and pair_ids.get(pair.second) == id
+  })
+}
+
+fn State.has_valid_foursomes(self) -> Bool {
+  claim if result { @every_foursome_is_two_active_pairs() }
+  claim if result { @nobody_is_in_two_foursomes() }
+
+  foursomes = @foursomes.all().to_list()
+  var numbers = Map<Text, Int>()
+  for (number, it) in foursomes {
+    if not it.stands() { continue }
+    for seat in Seat.all { numbers[it.volunteers.at(seat)] = number }
+  }
+
+  for done, (number, it) in foursomes {
+    invariant every (n, earlier) in foursomes[..done] {
+      if earlier.stands() {
+        @is_two_active_pairs(earlier) and earlier.volunteers.all(id => numbers.get(id) == n)
+      }
+    }
+
+    if not it.stands() { continue }
+    ids = it.volunteers
+    if it.upper_pair == it.lower_pair or not ids.all(id => numbers.get(id) == number) {
+      return false
+    }
+
+    if not @is_pair(it.upper_pair, ids.a, ids.b) or not @is_pair(it.lower_pair, ids.c, ids.d) {
+      return false
+    }
+
+    if @is_paused(it.upper_pair) or @is_paused(it.lower_pair) { return false }
+  }
+
+  true
+}
