@@ -10,6 +10,7 @@ import server/compression
 import server/config
 import server/earlier_pages
 import server/http
+import server/members
 import server/private_rows
 import server/saved_state
 import ./access
@@ -26,7 +27,15 @@ claim never uses private_rows.read_as except [
 
 // Only a coordinator's calls, and the rules, can look up who knows whom.
 claim never uses state.State.known_to except [access.known_to]
-claim never uses state.State.are_acquainted except [access.check_all_strangers, state.State.rules]
+
+claim never uses state.State.are_acquainted except [
+  access.check_all_strangers,
+  state.State.rules,
+  state.State.invariants,
+]
+
+// A role is only given where it's proved that a coordinator isn't waiting or proposed.
+claim never uses members.set_role except [people.give_role]
 
 fn main() {
   system.private_file_modes()  // so that this machine's other users can't read what it saves

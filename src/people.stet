@@ -42,7 +42,7 @@ Invitation is backend.Change {
     if @role is not :volunteer { roles.check_at_least(staff.role, :admin) }
     member = password_reset.invite(edit tx, @email, members.as_staff(staff), database)
     assert_has_no_age(db, member.id)
-    members.set_role(edit tx, member.id, @role.rank(), members.as_staff(staff), database)
+    give_role(staff, db, edit tx, member.id, @role)
     db.names.put(member.id, @name)
   }
 }
@@ -61,6 +61,15 @@ fn assert_has_no_age(db: State, invited_id: Str) {
 
 export mutation set_role(staff: Staff, edit db: State, edit tx: Tx, id: Text, role: Role) {
   roles.check_at_least(staff.role, :admin)
+  give_role(staff, db, edit tx, id, role)
+}
+
+// main.stet claims that every role is given here.
+pub fn give_role(staff: Staff, db: State, edit tx: Tx, id: Str, role: Role) {
+  claim before members.set_role(_, member_id, rank, _, _) {
+    if rank > 0 and db.is_valid() { db.is_out_of_matching(member_id) }
+  }
+
   if role is not :volunteer and db.profiles.has(id) and not db.is_confirmed(id) {
     fail calls.invalid("Coordinators can't volunteer, so they'd have to leave the study first.")
   }

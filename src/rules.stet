@@ -36,6 +36,18 @@ pub State is saved_state.Stored {
     )
     proved require own_leaving
 
+    own_role = tx.keeps_rule(
+      "a coordinator doesn't enter an age",
+      enrolls_no_coordinator(before, after, tx.members),
+    )
+    proved require own_role
+
+    // A proof doesn't know that `new_roles` starts empty, so people.give_role has the claim.
+    tx.guard_rule(
+      "a volunteer is made a coordinator only after leaving or being confirmed",
+      promotes_no_volunteer(after, tx.members),
+    )
+
     own_request = tx.keeps_rule(
       "nobody names a friend for someone else",
       asks_only_for_self(before, after, user_id),
@@ -192,6 +204,20 @@ fn removes_only_the_disabled(before: State, after: State, tx: saved_state.Tx) ->
 
 fn is_self_or_disabled(tx: saved_state.Tx, id: Str) -> Bool {
   id == tx.user_id or tx.members.get(id)?.disabled == true
+}
+
+// Everyone in a pair has an age, so these two keep coordinators out of waiting pairs and proposals.
+fn enrolls_no_coordinator(before: State, after: State, accounts: members.Members) -> Bool {
+  after.profiles.all_changes(before.profiles, (id, old_profile, _) => {
+    old_profile is not none
+      or (accounts.get(id) is some(member) and not roles.is_coordinator(member.role))
+  })
+}
+
+fn promotes_no_volunteer(after: State, accounts: members.Members) -> Bool {
+  accounts.new_roles().all(it => {
+    not roles.is_coordinator(it.role) or not after.profiles.has(it.id) or after.is_confirmed(it.id)
+  })
 }
 
 // ## Pairs

@@ -7,6 +7,10 @@ fn broken_rule(before: State, user_id: Str, make_edit: fn(edit State)) -> Text {
   role = if user_id == "kim" { Role.coordinator } else { Role.volunteer }
   var after = copy before, tx = saved_state.fake_tx(user_id, Moment.epoch(), role.rank())
   make_edit(edit after)
+  first_broken(before, after, edit tx)
+}
+
+fn first_broken(before: State, after: State, edit tx: saved_state.Tx) -> Text {
   saved_state.run_rules(before, after, edit tx)
   if tx.broken_rule is some(rule) { "{rule.text()}" } else { "" }
 }
@@ -267,6 +271,38 @@ test "people who know each other aren't proposed as strangers" {
     .contains("strangers")
 }
 
+// Returns a change that makes an account with this role, and the account's id.
+fn giving_role(role: Role) -> (saved_state.Tx, Text) {
+  var tx = saved_state.fake_tx("kim", Moment.epoch(), Role.admin.rank())
+  id = members.add_account(edit tx, "gus@example.com", members.no_password(), database).id
+  members.set_role(edit tx, id, role.rank(), members.allowed_by_app(), database)
+  (tx, id)
+}
+
+test "a coordinator doesn't enter an age" {
+  role = each(Role.all)
+  var (tx, id) = giving_role(role)
+  saved_state.act_as(edit tx, id)
+  start = with_volunteers()
+  var after = copy start
+  after.names.put(id, "Gus")
+  set_age(edit after, id, 30)
+  expect first_broken(start, after, edit tx)
+    == if role is :volunteer { "" } else { "a coordinator doesn't enter an age" }
+}
+
+test "a volunteer is made a coordinator only after leaving or being confirmed" {
+  var (tx, id) = giving_role(each(Role.coordinator, :admin))
+  var db = with_pairs()
+  expect first_broken(db, db, edit tx) == ""
+
+  set_age(edit db, id, 30)
+  status = each(Status.proposed, :confirmed, :called_off(:by_coordinator))
+  db.foursomes.put(1, Foursome { ..crossed("ann", "bo", "cy", id), answers: all_unknown, status })
+  rule = first_broken(db, db, edit tx)
+  expect if status is :confirmed { rule == "" } else { rule.contains("only after leaving") }
+}
+
 // The proofs would allow this test to refuse every start.
 test "a release starts on rows that agree with each other, and on no others" {
   var db = with_foursome(all_unknown, each(Status.proposed, :confirmed))
@@ -278,7 +314,7 @@ test "a release starts on rows that agree with each other, and on no others" {
   set_paused(edit db, "ed+flo", true)
   expect db.has_valid_rows()
 
-  match each(0..8) {
+  match each(0..9) {
     0 => db.names.remove("ed")
     1 => db.profiles.remove("ed")
     2 => name_friend(edit db, "gus", "ed")
@@ -286,6 +322,7 @@ test "a release starts on rows that agree with each other, and on no others" {
     4 => db.pairs.remove("cy+di")
     5 => set_paused(edit db, "cy+di", true)
     6 => db.foursomes.put(3, crossed("cy", "di", "ann", "bo"))
+    7 => db.note_acquaintance("di", "bo", Moment.epoch())
     else => db.profiles.put("ed", Private("flo", Profile { age: 30, email: "ed@example.com" }))
   }
 

@@ -47,6 +47,11 @@ export mutation answer(
   if is_known {
     db.note_acquaintance(user.id, foursome.volunteers.at(seat.stranger()), tx.now)
     proposals.conclude(edit db, edit tx, number, answered, :called_off(:acquainted))
+    prove if (old db).is_valid() {
+      every other: Int { not db.has_seat_for(other, user.id) }
+    } by {
+      prove (old db).has_seat_for(number, user.id)
+    }
   } else {
     db.foursomes.put(number, answered)
   }

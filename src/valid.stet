@@ -9,6 +9,7 @@ pub spec fn State.is_valid(self) -> Bool {
     and @nobody_is_in_two_pairs()
     and @every_foursome_is_two_active_pairs()
     and @nobody_is_in_two_foursomes()
+    and @no_strangers_are_on_record()
 }
 
 spec fn State.every_age_has_a_name(self) -> Bool {
@@ -59,6 +60,22 @@ spec fn State.every_foursome_is_two_active_pairs(self) -> Bool {
   }
 }
 
+// The harm that the study fears most, whatever the order in which people answer, pair up or leave.
+spec fn State.no_strangers_are_on_record(self) -> Bool {
+  every number: Int {
+    if @foursomes.row(number) is some(it) and it.status is :proposed | :confirmed {
+      @has_no_record_of(it.volunteers)
+    }
+  }
+}
+
+spec fn State.has_no_record_of(self, ids: Four<Text>) -> Bool {
+  @acquaintances.row((ids.a, ids.c)) is none
+    and @acquaintances.row((ids.c, ids.a)) is none
+    and @acquaintances.row((ids.b, ids.d)) is none
+    and @acquaintances.row((ids.d, ids.b)) is none
+}
+
 spec fn State.is_two_active_pairs(self, it: Foursome) -> Bool {
   it.upper_pair != it.lower_pair
     and is_active_pair(@pairs.row(it.upper_pair), it.volunteers.a, it.volunteers.b)
@@ -87,6 +104,14 @@ pub spec fn State.was_seated_in(self, number: Int, id: Text) -> Bool {
 
 pub spec fn State.has_seat_for(self, number: Int, id: Text) -> Bool {
   @was_seated_in(number, id) and @foursomes.row(number)?.status is some(:proposed | :confirmed)
+}
+
+// They have no age and no pair, or else their foursome is confirmed, and that never changes.
+pub spec fn State.is_out_of_matching(self, id: Text) -> Bool {
+  (@profiles.row(id) is none and every pair_id: Text { not @is_in_pair(pair_id, id) })
+    or any number: Int {
+      @was_seated_in(number, id) and @foursomes.row(number)?.status == :confirmed
+    }
 }
 
 // ## What follows from that
@@ -156,6 +181,7 @@ fn State.has_valid_pairs(self) -> Bool {
 fn State.has_valid_foursomes(self) -> Bool {
   claim if result { @every_foursome_is_two_active_pairs() }
   claim if result { @nobody_is_in_two_foursomes() }
+  claim if result { @no_strangers_are_on_record() }
 
   foursomes = @foursomes.all().to_list()
   var numbers = Map<Text, Int>()
@@ -167,7 +193,9 @@ fn State.has_valid_foursomes(self) -> Bool {
   for done, (number, it) in foursomes {
     invariant every (n, earlier) in foursomes[..done] {
       if earlier.stands() {
-        @is_two_active_pairs(earlier) and earlier.volunteers.all(id => numbers.get(id) == n)
+        @is_two_active_pairs(earlier)
+          and @has_no_record_of(earlier.volunteers)
+          and earlier.volunteers.all(id => numbers.get(id) == n)
       }
     }
 
@@ -182,6 +210,7 @@ fn State.has_valid_foursomes(self) -> Bool {
     }
 
     if @is_paused(it.upper_pair) or @is_paused(it.lower_pair) { return false }
+    if @are_acquainted(ids.a, ids.c) or @are_acquainted(ids.b, ids.d) { return false }
   }
 
   true
