@@ -17,6 +17,8 @@ import ./access
 import ./people
 import ./routes
 import ./state { database }
+import ./foursome
+import ./strangers
 
 // Only these can look inside a saved profile. This doesn't cover a copy of what's in one.
 claim never uses private_rows.read_as except [
@@ -33,6 +35,9 @@ claim never uses state.State.are_acquainted except [
   state.State.rules,
   state.State.invariants,
 ]
+
+// An answer is only saved where it's proved to be what that volunteer said.
+claim never uses foursome.Foursome.with_answer except [strangers.answer]
 
 // A role is only given where it's proved that a coordinator isn't waiting or proposed.
 claim never uses members.set_role except [people.give_role]

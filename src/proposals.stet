@@ -18,7 +18,7 @@ export mutation propose(staff: Staff, edit db: State, edit tx: Tx, seen: Seen<Cr
   access.check_all_strangers(db, staff, volunteers)
 
   number = db.foursomes.size() + 1
-  db.foursomes.insert(number, Foursome { upper_pair, lower_pair, volunteers, status_since: tx.now })
+  db.foursomes.insert(number, Foursome(upper_pair, lower_pair, volunteers, tx.now))
   tell_all(edit tx, volunteers, :proposed)
   number
 }
@@ -42,7 +42,7 @@ export mutation remind(staff: Staff, edit db: State, edit tx: Tx, number: Int) {
     fail calls.invalid("They've had a reminder in the last 24 hours.")
   }
 
-  db.foursomes.put(number, Foursome { ..foursome, reminded_at: tx.now })
+  db.foursomes.put(number, foursome.with_reminder(tx.now))
   for seat in Seat.all.filter(it => foursome.answers.at(it) is :awaited) {
     notices.queue(edit tx, foursome.volunteers.at(seat), :reminder)
   }
@@ -68,7 +68,7 @@ export mutation call_off(staff: Staff, edit db: State, edit tx: Tx, seen: Seen<P
 
 // Saves a proposal as confirmed or called off, and tells the four.
 pub fn conclude(edit db: State, edit tx: Tx, number: Int, foursome: Foursome, status: Status) {
-  db.foursomes.put(number, Foursome { ..foursome, status, status_since: tx.now })
+  db.foursomes.put(number, foursome.with_status(status, tx.now))
   tell_all(
     edit tx,
     foursome.volunteers,

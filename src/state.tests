@@ -145,24 +145,28 @@ test "everyone in a pair has an age" {
   expect broken_rule(start, "ann", db => add_pair(edit db, "gus", "ann")) == rule
 }
 
-fn crossed(a: Str, b: Str, c: Str, d: Str) -> Foursome {
-  Foursome {
-    upper_pair: "{a}+{b}",
-    lower_pair: "{c}+{d}",
-    volunteers: Four { a, b, c, d },
-    status_since: Moment.epoch(),
-  }
+fn crossed(
+  a: Str,
+  b: Str,
+  c: Str,
+  d: Str,
+  answers: Four<Answer> = no_answers,
+  status: Status = :proposed,
+) -> Foursome {
+  var foursome = Foursome("{a}+{b}", "{c}+{d}", Four { a, b, c, d }, Moment.epoch())
+  for seat in Seat.all { foursome = foursome.with_answer(seat, answers.at(seat)) }
+  foursome.with_status(status, Moment.epoch())
 }
 
 // The first two pairs are foursome 1.
 fn with_foursome(answers: Four<Answer> = no_answers, status: Status = :proposed) -> State {
   var db = with_pairs()
-  db.foursomes.put(1, Foursome { ..crossed("ann", "bo", "cy", "di"), answers, status })
+  db.foursomes.put(1, crossed("ann", "bo", "cy", "di", answers: answers, status: status))
   db
 }
 
 fn become(edit db: State, answers: Four<Answer>, status: Status) {
-  db.foursomes.put(1, Foursome { ..crossed("ann", "bo", "cy", "di"), answers, status })
+  db.foursomes.put(1, crossed("ann", "bo", "cy", "di", answers: answers, status: status))
 }
 
 test "only a coordinator proposes or confirms" {
@@ -220,10 +224,11 @@ test "nobody is in two foursomes" {
 }
 
 test "a foursome is two pairs of friends" {
-  wrong = each(crossed("ann", "bo", "ann", "bo"), crossed("ann", "cy", "di", "bo"), Foursome {
-    ..crossed("ann", "bo", "cy", "ed"),
-    lower_pair: "cy+di",
-  })
+  wrong = each(
+    crossed("ann", "bo", "ann", "bo"),
+    crossed("ann", "cy", "di", "bo"),
+    Foursome("ann+bo", "cy+di", Four { a: "ann", b: "bo", c: "cy", d: "ed" }, Moment.epoch()),
+  )
 
   expect broken_rule(with_pairs(), "kim", db => db.foursomes.put(1, wrong)).contains("two pairs of")
 }
@@ -298,7 +303,7 @@ test "a volunteer is made a coordinator only after leaving or being confirmed" {
 
   set_age(edit db, id, 30)
   status = each(Status.proposed, :confirmed, :called_off(:by_coordinator))
-  db.foursomes.put(1, Foursome { ..crossed("ann", "bo", "cy", id), answers: all_unknown, status })
+  db.foursomes.put(1, crossed("ann", "bo", "cy", id, answers: all_unknown, status: status))
   rule = first_broken(db, db, edit tx)
   expect if status is :confirmed { rule == "" } else { rule.contains("only after leaving") }
 }
@@ -306,10 +311,7 @@ test "a volunteer is made a coordinator only after leaving or being confirmed" {
 // The proofs would allow this test to refuse every start.
 test "a release starts on rows that agree with each other, and on no others" {
   var db = with_foursome(all_unknown, each(Status.proposed, :confirmed))
-  db.foursomes.put(2, Foursome {
-    ..crossed("ann", "bo", "ed", "flo"),
-    status: :called_off(:pair_ended),
-  })
+  db.foursomes.put(2, crossed("ann", "bo", "ed", "flo", status: :called_off(:pair_ended)))
 
   set_paused(edit db, "ed+flo", true)
   expect db.has_valid_rows()

@@ -128,6 +128,23 @@ pub proof fn seated_with_own_pair(db: State, number: Int, pair_id: Text, id: Tex
   }
 }
 
+pub proof fn seats_four_people(db: State, number: Int) {
+  claim if db.is_valid() and db.foursomes.row(number) is some(it) and it.status is :proposed {
+    every one: Seat {
+      every other: Seat {
+        one == other or it.volunteers.at(one) != it.volunteers.at(other)
+      }
+    }
+  }
+
+  if db.is_valid() and db.foursomes.row(number) is some(it) and it.status is :proposed {
+    prove db.is_in_pair(it.upper_pair, it.volunteers.a)
+      and db.is_in_pair(it.upper_pair, it.volunteers.b)
+    prove db.is_in_pair(it.lower_pair, it.volunteers.c)
+      and db.is_in_pair(it.lower_pair, it.volunteers.d)
+  }
+}
+
 pub proof fn everyone_seated_has_an_age(db: State, number: Int, id: Text) {
   about db.has_seat_for(number, id)
   claim if db.is_valid() and db.has_seat_for(number, id) {
