@@ -28,23 +28,30 @@ pub fn largest_gap(ages: Four<Age>) -> Int {
 // with the pair that has waited longest, and the sort is stable, so that settles a tie.
 pub fn ranked(pool: [Friends]) -> List<Candidate> {
   claim every i in 1..result.size { result[i - 1].largest_gap <= result[i].largest_gap }
+  claim every i in 1..result.size { goes_before(result[i - 1], result[i]) }
   claim every candidate in result { is_sound(pool, candidate) }
 
-  // Nobody is overlooked.
+  // Nobody is overlooked, and no two pairs are listed twice.
   claim are_offered_before(pool, result, pool.size, 0)
+  claim result.all_distinct(it => (it.upper, it.lower))
 
   var candidates = List<Candidate>()
   for upper in 0..pool.size {
     invariant are_offered_before(pool, candidates, upper, 0)
+    invariant are_in_pool_order(candidates, upper, 0)
 
     for lower in upper + 1..pool.size {
       invariant are_offered_before(pool, candidates, upper, lower)
+      invariant are_in_pool_order(candidates, upper, lower)
 
       if better_crossing(pool, upper, lower) is some(candidate) { candidates.push(candidate) }
     }
   }
 
+  spec unsorted = candidates
+  prove unsorted.all_distinct(it => (it.upper, it.lower))
   candidates.sort_by(candidate => (candidate.largest_gap, candidate.total_gap))
+  proof permutation_distinct(candidates, unsorted, it => (it.upper, it.lower))
   candidates
 }
 
@@ -86,6 +93,26 @@ spec fn is_sound(pool: [Friends], it: Candidate) -> Bool {
   it.upper < it.lower < pool.size
     and are_all_strangers(pool[it.upper], pool[it.lower], it.is_swapped)
     and it.largest_gap == worst_gap(pool[it.upper], pool[it.lower], it.is_swapped)
+    and it.total_gap == summed_gaps(pool[it.upper], pool[it.lower], it.is_swapped)
+}
+
+// A tie goes to the smaller sum, and then to the pair that's earlier in the pool.
+spec fn goes_before(one: Candidate, other: Candidate) -> Bool {
+  if one.largest_gap != other.largest_gap { return one.largest_gap < other.largest_gap }
+  if one.total_gap != other.total_gap { return one.total_gap < other.total_gap }
+  is_before(one, other.upper, other.lower)
+}
+
+spec fn is_before(it: Candidate, row: Int, column: Int) -> Bool {
+  it.upper < row or (it.upper == row and it.lower < column)
+}
+
+spec fn are_in_pool_order(candidates: [Candidate], row: Int, column: Int) -> Bool {
+  every j in 0..candidates.size {
+    is_before(candidates[j], row, column) and every i in 0..j {
+      is_before(candidates[i], candidates[j].upper, candidates[j].lower)
+    }
+  }
 }
 
 // Each two pairs that come before (row, column), and can be crossed, have their best candidate.
@@ -127,6 +154,14 @@ spec fn worst_gap(upper: Friends, lower: Friends, is_swapped: Bool) -> Int {
     max((upper.first.age - lower.first.age).abs(), (upper.second.age - lower.second.age).abs())
   } else {
     max((upper.first.age - lower.second.age).abs(), (upper.second.age - lower.first.age).abs())
+  }
+}
+
+spec fn summed_gaps(upper: Friends, lower: Friends, is_swapped: Bool) -> Int {
+  if is_swapped {
+    2 * ((upper.first.age - lower.first.age).abs() + (upper.second.age - lower.second.age).abs())
+  } else {
+    2 * ((upper.first.age - lower.second.age).abs() + (upper.second.age - lower.first.age).abs())
   }
 }
 
