@@ -88,6 +88,8 @@ pub fn own_foursome(db: State, user: User, number: Int) -> (Foursome, Seat) {
 // Only the server library can make a `Staff`, and only for a coordinator or an admin.
 
 pub fn any_profile(db: State, _: Staff, id: Str) -> Profile? {
+  claim result?.age == db.age_of(id)
+
   stored = try db.profiles.get(id)
   copy try stored.read(private_rows.read_as(id))
 }

@@ -97,7 +97,7 @@ spec fn is_sound(pool: [Friends], it: Candidate) -> Bool {
 }
 
 // A tie goes to the smaller sum, and then to the pair that's earlier in the pool.
-spec fn goes_before(one: Candidate, other: Candidate) -> Bool {
+pub spec fn goes_before(one: Candidate, other: Candidate) -> Bool {
   if one.largest_gap != other.largest_gap { return one.largest_gap < other.largest_gap }
   if one.total_gap != other.total_gap { return one.total_gap < other.total_gap }
   is_before(one, other.upper, other.lower)

@@ -10,6 +10,11 @@ import ./state { Pair, State }
 
 // Asks each of the four whether they know their stranger, and returns the foursome's number.
 export mutation propose(staff: Staff, edit db: State, edit tx: Tx, seen: Seen<Crossing>) -> Int {
+  // The four are seated just as the coordinator saw them, and have the ages that were shown.
+  claim if succeeds {
+    db.foursomes.row(result)?.volunteers == seen.value.ids() and seen.value.is_true_to(db)
+  }
+
   Crossing { upper_pair, lower_pair, people, .. } = seen.value
   if upper_pair == lower_pair { fail calls.invalid("A foursome takes two different pairs.") }
   (upper, lower) = (free_pair(db, upper_pair), free_pair(db, lower_pair))
@@ -50,6 +55,9 @@ export mutation remind(staff: Staff, edit db: State, edit tx: Tx, number: Int) {
 
 // A foursome's people and ages can't change, so its number says all that's being confirmed.
 export mutation confirm(staff: Staff, edit db: State, edit tx: Tx, number: Int) {
+  claim succeeds == ((old db).foursomes.row(number) is some(it) and it.is_ready())
+  claim if succeeds { db.foursomes.row(number)?.status == :confirmed }
+
   foursome = access.any_foursome(db, staff, number)
   foursome.check_can_confirm()
   conclude(edit db, edit tx, number, foursome, :confirmed)

@@ -78,6 +78,9 @@ fn all_conversations(db: State, staff: Staff) -> List<Conversations> {
 }
 
 fn conversations_in(db: State, staff: Staff, number: Int, it: Foursome) -> List<Conversations> {
+  proved require db.foursomes.row(number) == it and it.status is :confirmed
+
+  proof state.all_four_have_ages(db, number)
   crossed = crossing.of(db, staff, it.upper_pair, it.lower_pair, it.volunteers)
   Seat.all.map(seat => {
     person = crossed.people.at(seat)

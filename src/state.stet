@@ -44,6 +44,10 @@ pub fn Pair.friend_of(self, id: Str) -> Str {
 
 // This pair takes seats a and b, and `lower` takes c and d.
 pub fn Pair.seated_with(self, lower: Pair, is_swapped: Bool) -> Four<Text> {
+  claim result.a == @first and result.b == @second
+  claim (result.c, result.d)
+    == if is_swapped { (lower.second, lower.first) } else { (lower.first, lower.second) }
+
   if is_swapped {
     Four { a: @first, b: @second, c: lower.second, d: lower.first }
   } else {
@@ -147,6 +151,8 @@ pub fn State.note_acquaintance(edit self, id: Str, other_id: Str, now: Moment) {
 }
 
 pub fn State.known_to(self, id: Str) -> List<Text> {
+  claim every other_id: Text { result.has(other_id) == @is_on_record(id, other_id) }
+
   @acquaintances.all().under(id).keys().map(((_, other_id)) => other_id)
 }
 

@@ -69,7 +69,7 @@ spec fn State.no_strangers_are_on_record(self) -> Bool {
   }
 }
 
-spec fn State.has_no_record_of(self, ids: Four<Text>) -> Bool {
+pub spec fn State.has_no_record_of(self, ids: Four<Text>) -> Bool {
   @acquaintances.row((ids.a, ids.c)) is none
     and @acquaintances.row((ids.c, ids.a)) is none
     and @acquaintances.row((ids.b, ids.d)) is none
@@ -104,6 +104,15 @@ pub spec fn State.was_seated_in(self, number: Int, id: Text) -> Bool {
 
 pub spec fn State.has_seat_for(self, number: Int, id: Text) -> Bool {
   @was_seated_in(number, id) and @foursomes.row(number)?.status is some(:proposed | :confirmed)
+}
+
+pub spec fn State.age_of(self, id: Text) -> Age? {
+  stored = try @profiles.row(id)
+  stored.read(private_rows.read_as(id))?.age
+}
+
+pub spec fn State.is_on_record(self, id: Text, other_id: Text) -> Bool {
+  @acquaintances.row((id, other_id)) is not none
 }
 
 // They have no age and no pair, or else their foursome is confirmed, and that never changes.
@@ -142,6 +151,12 @@ pub proof fn seats_four_people(db: State, number: Int) {
       and db.is_in_pair(it.upper_pair, it.volunteers.b)
     prove db.is_in_pair(it.lower_pair, it.volunteers.c)
       and db.is_in_pair(it.lower_pair, it.volunteers.d)
+  }
+}
+
+pub proof fn all_four_have_ages(db: State, number: Int) {
+  claim if db.is_valid() and db.foursomes.row(number) is some(it) and it.stands() {
+    every seat: Seat { db.age_of(it.volunteers.at(seat)) is not none }
   }
 }
 
