@@ -22,7 +22,7 @@ export mutation propose(staff: Staff, edit db: State, edit tx: Tx, seen: Seen<Cr
   seen.check_unchanged(crossing.of(db, staff, upper_pair, lower_pair, volunteers))
   access.check_all_strangers(db, staff, volunteers)
 
-  number = db.foursomes.size() + 1
+  number = (db.foursomes.all().keys().max() else 0) + 1
   db.foursomes.insert(number, Foursome(upper_pair, lower_pair, volunteers, tx.now))
   tell_all(edit tx, volunteers, :proposed)
   number
@@ -76,6 +76,9 @@ export mutation call_off(staff: Staff, edit db: State, edit tx: Tx, seen: Seen<P
 
 // Saves a proposal as confirmed or called off, and tells the four.
 pub fn conclude(edit db: State, edit tx: Tx, number: Int, foursome: Foursome, status: Status) {
+  claim db.foursomes.differs_only_at(old db.foursomes, number)
+  claim db.foursomes.row(number) == foursome.with_status(status, old tx.now)
+
   db.foursomes.put(number, foursome.with_status(status, tx.now))
   tell_all(
     edit tx,

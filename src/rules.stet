@@ -417,14 +417,6 @@ pub proof fn every_seat_is_counted(db: State, one: Int, other: Int, id: Text) {
   }
 }
 
-pub proof fn every_pair_is_counted(db: State, one: Text, other: Text, id: Text) {
-  about db.is_in_pair(one, id), db.is_in_pair(other, id)
-  claim if db.is_in_pair(one, id) { db.pair_count(id) > 0 }
-  claim if one != other and db.is_in_pair(one, id) and db.is_in_pair(other, id) {
-    db.pair_count(id) > 1
-  }
-}
-
 pub proof fn acquaintance_is_mutual(db: State, one: Text, other: Text) {
   claim db.are_acquainted(one, other) == db.are_acquainted(other, one)
 }

@@ -104,6 +104,15 @@ pub type State {
 pub State is store.Tables
 
 pub fn State.pair_count(self, volunteer_id: Str) -> Int {
+  claim (result > 0) == any id: Text { @is_in_pair(id, volunteer_id) }
+  claim every one: Text {
+    every other: Text {
+      if one != other and @is_in_pair(one, volunteer_id) and @is_in_pair(other, volunteer_id) {
+        result > 1
+      }
+    }
+  }
+
   @pairs.count_by(it => it.member, volunteer_id)
 }
 

@@ -311,12 +311,13 @@ test "a volunteer is made a coordinator only after leaving or being confirmed" {
 // The proofs would allow this test to refuse every start.
 test "a release starts on rows that agree with each other, and on no others" {
   var db = with_foursome(all_unknown, each(Status.proposed, :confirmed))
-  db.foursomes.put(2, crossed("ann", "bo", "ed", "flo", status: :called_off(:pair_ended)))
+  called_off = crossed("ann", "bo", "ed", "flo", status: :called_off(:pair_ended))
+  db.foursomes.put(0, called_off)
 
   set_paused(edit db, "ed+flo", true)
   expect db.has_valid_rows()
 
-  match each(0..9) {
+  match each(0..11) {
     0 => db.names.remove("ed")
     1 => db.profiles.remove("ed")
     2 => name_friend(edit db, "gus", "ed")
@@ -325,6 +326,8 @@ test "a release starts on rows that agree with each other, and on no others" {
     5 => set_paused(edit db, "cy+di", true)
     6 => db.foursomes.put(3, crossed("cy", "di", "ann", "bo"))
     7 => db.note_acquaintance("di", "bo", Moment.epoch())
+    8 => db.foursomes.put(2, called_off)
+    9 => name_friend(edit db, "ed", "ann")
     else => db.profiles.put("ed", Private("flo", Profile { age: 30, email: "ed@example.com" }))
   }
 

@@ -6,10 +6,12 @@ pub spec fn State.is_valid(self) -> Bool {
   @every_age_has_a_name()
     and @every_asker_has_an_age()
     and @every_friend_has_an_age()
+    and @no_friend_is_still_asking()
     and @nobody_is_in_two_pairs()
     and @every_foursome_is_two_active_pairs()
     and @nobody_is_in_two_foursomes()
     and @no_strangers_are_on_record()
+    and @nothing_hides_a_foursome()
 }
 
 spec fn State.every_age_has_a_name(self) -> Bool {
@@ -28,6 +30,14 @@ spec fn State.every_friend_has_an_age(self) -> Bool {
   every id: Text {
     if @pairs.row(id) is some(pair) {
       @profiles.row(pair.first) is not none and @profiles.row(pair.second) is not none
+    }
+  }
+}
+
+spec fn State.no_friend_is_still_asking(self) -> Bool {
+  every id: Text {
+    if @pairs.row(id) is some(pair) {
+      @requests.row(pair.first) is none and @requests.row(pair.second) is none
     }
   }
 }
@@ -56,6 +66,17 @@ spec fn State.every_foursome_is_two_active_pairs(self) -> Bool {
   every number: Int {
     if @foursomes.row(number) is some(it) and it.status is :proposed | :confirmed {
       @is_two_active_pairs(it)
+    }
+  }
+}
+
+// A volunteer is shown their newest foursome, so that has to be the one that they're in.
+spec fn State.nothing_hides_a_foursome(self) -> Bool {
+  every number: Int {
+    every later: Int {
+      every id: Text {
+        if number < later and @has_seat_for(number, id) { not @was_seated_in(later, id) }
+      }
     }
   }
 }
@@ -118,9 +139,13 @@ pub spec fn State.is_on_record(self, id: Text, other_id: Text) -> Bool {
 // They have no age and no pair, or else their foursome is confirmed, and that never changes.
 pub spec fn State.is_out_of_matching(self, id: Text) -> Bool {
   (@profiles.row(id) is none and every pair_id: Text { not @is_in_pair(pair_id, id) })
-    or any number: Int {
-      @was_seated_in(number, id) and @foursomes.row(number)?.status == :confirmed
-    }
+    or @is_in_confirmed_foursome(id)
+}
+
+pub spec fn State.is_in_confirmed_foursome(self, id: Text) -> Bool {
+  any number: Int {
+    @was_seated_in(number, id) and @foursomes.row(number)?.status == :confirmed
+  }
 }
 
 // ## What follows from that
@@ -134,6 +159,23 @@ pub proof fn seated_with_own_pair(db: State, number: Int, pair_id: Text, id: Tex
 
   if db.is_valid() and db.has_seat_for(number, id) and db.foursomes.row(number) is some(it) {
     prove db.is_in_pair(it.upper_pair, id) or db.is_in_pair(it.lower_pair, id)
+  }
+}
+
+pub proof fn friends_are_seated_together(db: State, pair_id: Text) {
+  claim if db.is_valid() and db.pairs.row(pair_id) is some(pair) {
+    every number: Int {
+      db.has_seat_for(number, pair.first) == db.has_seat_for(number, pair.second)
+    }
+  }
+
+  if db.is_valid() and db.pairs.row(pair_id) is some(pair) {
+    prove every number: Int {
+      db.has_seat_for(number, pair.first) == db.has_seat_for(number, pair.second)
+    } by {
+      seated_with_own_pair(db, number, pair_id, pair.first)
+      seated_with_own_pair(db, number, pair_id, pair.second)
+    }
   }
 }
 
@@ -192,7 +234,7 @@ fn State.has_valid_volunteers(self) -> Bool {
 }
 
 fn State.has_valid_pairs(self) -> Bool {
-  claim if result { @every_friend_has_an_age() }
+  claim if result { @every_friend_has_an_age() and @no_friend_is_still_asking() }
   claim if result { @nobody_is_in_two_pairs() }
 
   pairs = @pairs.all().to_list()
@@ -205,6 +247,8 @@ fn State.has_valid_pairs(self) -> Bool {
   pairs.all(((id, pair)) => {
     @profiles.has(pair.first)
       and @profiles.has(pair.second)
+      and not @requests.has(pair.first)
+      and not @requests.has(pair.second)
       and pair_ids.get(pair.first) == id
       and pair_ids.get(pair.second) == id
   })
@@ -214,6 +258,7 @@ fn State.has_valid_foursomes(self) -> Bool {
   claim if result { @every_foursome_is_two_active_pairs() }
   claim if result { @nobody_is_in_two_foursomes() }
   claim if result { @no_strangers_are_on_record() }
+  claim if result { @nothing_hides_a_foursome() }
 
   foursomes = @foursomes.all().to_list()
   var numbers = Map<Text, Int>()
@@ -221,6 +266,10 @@ fn State.has_valid_foursomes(self) -> Bool {
     if not it.stands() { continue }
     for seat in Seat.all { numbers[it.volunteers.at(seat)] = number }
   }
+
+  are_in_order = foursomes.all(((number, it)) => {
+    it.volunteers.all(id => number <= (numbers.get(id) else number))
+  })
 
   for done, (number, it) in foursomes {
     invariant every (n, earlier) in foursomes[..done] {
@@ -245,5 +294,5 @@ fn State.has_valid_foursomes(self) -> Bool {
     if @are_acquainted(ids.a, ids.c) or @are_acquainted(ids.b, ids.d) { return false }
   }
 
-  true
+  are_in_order
 }
