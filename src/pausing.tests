@@ -1,4 +1,5 @@
 import calls { Seen }
+import tasks
 import test_tabs { css }
 import server/scenarios
 import ./leaving { pair_id_of }
@@ -6,6 +7,7 @@ import ./main { play }
 import ./pool { Cast, candidates_of, listed, three_pairs }
 import ./strangers { proposed }
 import ./proposals
+import ./friends
 
 test "one friend pauses their pair, and the other resumes it" with scenarios, test_tabs {
   play(() => {
@@ -42,5 +44,22 @@ test "a volunteer can't pause another pair, and nobody can pause one in a fourso
     expect ann.send(Server.pausing.set_any(eds, true)) fails e and e.kind is :forbidden
     expect ann.send(Server.pausing.set_own(anns, true)) fails e and e.message.contains("a foursome")
     expect kim.send(Server.pausing.set_any(anns, true)) fails e and e.message.contains("a foursome")
+  })
+}
+
+test "if a pair pauses as it's proposed, just one of those happens" with scenarios {
+  play(() => {
+    Cast { kim, ann, .. } = three_pairs()
+    proposing = Server.proposals.propose(Seen.of(candidates_of(kim)[0]))
+    pausing_own = Server.pausing.set_own(pair_id_of(ann), true)
+    simulate(only: [], () => {
+      statuses = tasks.all(
+        () => kim.post_call(proposing).status(),
+        () => ann.post_call(pausing_own).status(),
+      )
+      is_proposed = ann.send(Server.strangers.mine()) is :asked(_)
+      expect statuses == if is_proposed { (200, 400) } else { (400, 200) }
+      expect ann.send(Server.friends.mine()).pair?.is_paused == not is_proposed
+    })
   })
 }

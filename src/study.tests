@@ -1,24 +1,32 @@
-// Lets eight volunteers and a coordinator do anything in any order, and checks after each step that
-// none of the harms in the brief has come about. It goes only by what it has seen them do, and by
-// what the server shows them.
-import calls { ExportCall, Seen }
-import server/scenarios { TestClient }
+// Lets eight volunteers and a coordinator do anything in any order. After each step, the server has
+// to agree with the plain model in model.tests. Apart from that, `check_confirmed` looks for the
+// harms in the brief, going only by what it has seen people do and by what the server shows them.
+import calls { Edit, ExportCall, Seen }
+import random
+import server/scenarios { TestClient, power_loss, start, start_build }
 import ./account { signed_in }
-import ./friends { asking, friend_of, paired }
+import ./friends { asking, paired }
 import ./main { play }
-import ./pool { candidates_of }
+import ./model { Model, Person, Who }
+import ./people { id_of }
+import ./pool { candidates_of, listed }
 import ./profiles { Details }
 import ./proposals { Progress }
-import ./strangers { answering, introduction_of }
+import ./roles { Role }
+import ./strangers { Introduction }
 import ./board
 import ./leaving
+import ./pausing
 import ./records
+import ./roster
+import ./state
 
 const names: List<Text> = ["Ann", "Bo", "Cy", "Di", "Ed", "Flo", "Gus", "Hal"]
 
-type Who = Int where 0 <= it < 8
+// The range is narrow, so that candidates often tie.
+type Years = Int where 20 <= it < 36
 
-// `others_say_unknown` makes it likelier that a run gets as far as confirming.
+// `others_say_unknown` and `start_over` make it likelier that a run gets as far as confirming.
 type Step =
   | propose(Who)
   | say_unknown(Who)
@@ -27,31 +35,99 @@ type Step =
   | confirm
   | call_off
   | start_over(Who, friend: Who)
+  | set_age(Who, Years)
+  | ask(Who, friend: Who)
+  | set_paused(Who, is_paused: Bool, by_coordinator: Bool)
+  | end_pair(Who)
+  | leave(Who)
+  | set_disabled(Who, Bool)
+  | set_role(Who, is_coordinator: Bool)
+  | restart(is_new_build: Bool)
 
 // The sets have the names of a volunteer and of whom they were asked about.
 data Study {
   kim: TestClient,
-  volunteers: List<TestClient>,
+  volunteers: List<TestClient> = [],
+  model: Model = Model {},
+  build: Int = 0,
   said_unknown: Set<(Int, Text, Text)> = Set(),  // after the foursome's number
   said_known: Set<(Text, Text)> = Set(),
   confirmed: Map<Text, Int> = Map(),  // each volunteer's foursome
+  events: Set<Text> = Set(),          // what has been done or refused
 }
 
 test "whatever people do, nobody is confirmed twice, or with someone they know" (steps: [Step; 24])
     with scenarios {
   set_time_limit(2m)
-  play(() => {
-    var study = Study { kim: signed_in("admin"), volunteers: [] }
-    for n in 0..4 {
-      (first, second) = paired(names[2 * n], 20 + n, names[2 * n + 1], 30 + 2 * n)
-      study.volunteers.extend([first, second])
-    }
+  play(() => { _ = run_study(steps) })
+}
 
-    for step in steps {
-      study.take_step(step)
-      study.check_confirmed()
-    }
-  })
+// Generated steps may seldom get far, so this draws its own, and counts the runs that do.
+test "most of 20 weighted runs confirm a foursome, and they reach every kind of step"
+    with scenarios {
+  set_time_limit(5m)
+  var runs_with = Map<Text, Int>()
+  for seed in 0..20 {
+    var rng = random.new(u64(seed))
+    steps = List.filled_by(50, _ => draw_step(edit rng))
+    play(() => {
+      for event in run_study(steps) { runs_with.get_or_insert(event, 0) += 1 }
+    })
+  }
+
+  expect (runs_with.get("confirm done") else 0) > 10
+  refusable = [
+    "ask", "confirm", "end pair", "leave", "pause", "promote", "say known", "say unknown",
+    "set age",
+  ]
+  for action in refusable {
+    expect runs_with.has("{action} done") and runs_with.has("{action} refused")
+  }
+
+  for action in ["call off", "demote", "disable", "restart", "resume"] {
+    expect runs_with.has("{action} done")
+  }
+}
+
+fn draw_step(edit rng: random.Rng) -> Step {
+  (who, other, coin) = (Who(rng.below(8)), Who(rng.below(8)), rng.below(2) == 0)
+  match rng.below(60) {
+    0..=9 => :propose(who)
+    10..=12 => :say_unknown(who)
+    13..=24 => :others_say_unknown(who)
+    25..=26 => :say_known(who)
+    27..=36 => :confirm
+    37 => :call_off
+    38..=39 => :start_over(who, friend: if coin { other } else { Who(who ^ 1) })
+    40..=42 => :set_age(who, Years(20 + rng.below(16)))
+    43..=44 => :ask(who, friend: other)
+    45..=49 => :set_paused(who, is_paused: rng.below(2) == 0, by_coordinator: coin)
+    50 => :end_pair(who)
+    51 => :leave(who)
+    52..=54 => :set_disabled(who, rng.below(3) == 0)
+    55..=58 => :set_role(who, is_coordinator: coin)
+    else => :restart(is_new_build: coin)
+  }
+}
+
+// Returns the events that came about.
+fn run_study(steps: [Step]) -> Set<Text> {
+  var study = Study { kim: signed_in("admin") }
+  for n in 0..4 {
+    (first, second) = paired(names[2 * n], 20 + n, names[2 * n + 1], 30 + 2 * n)
+    study.volunteers.extend([first, second])
+    study.model.people.extend([Person { age: 20 + n }, Person { age: 30 + 2 * n }])
+    _ = study.model.ask(Who(2 * n), Who(2 * n + 1))
+    _ = study.model.ask(Who(2 * n + 1), Who(2 * n))
+  }
+
+  for step in steps {
+    study.take_step(step)
+    study.check_confirmed()
+    study.compare_with_model()
+  }
+
+  study.events
 }
 
 fn Study.take_step(edit self, step: Step) {
@@ -59,37 +135,109 @@ fn Study.take_step(edit self, step: Step) {
     :propose(place) => {
       candidates = candidates_of(@kim)
       if candidates.is_empty() { return }
-      _ = @kim.send(Server.proposals.propose(Seen.of(candidates[place % candidates.size])))
+      at = place % candidates.size
+      @model.propose(copy @model.candidates()[at].1)
+      expect @kim.send(Server.proposals.propose(Seen.of(candidates[at]))) == @model.proposal_count
     }
     :say_unknown(who) => @answer(who, is_known: false)
     :others_say_unknown(who) => for other in 0..8 {
-      if other != who { @answer(other, is_known: false) }
+      if other != who { @answer(Who(other), is_known: false) }
     }
     :say_known(who) => @answer(who, is_known: true)
     :confirm => for it in @kim.send(Server.board.proposals()) {
-      expect works(@kim, Server.proposals.confirm(it.number)) == it.is_ready
+      is_done = works(@kim, Server.proposals.confirm(it.number))
+      expect is_done == it.is_ready
+      @compare("confirm", is_done, @model.confirm(it.number))
     }
     :call_off => if @kim.send(Server.board.proposals()).first() is some(it) {
-      @kim.send(Server.proposals.call_off(Seen.of(Progress {
-        number: it.number,
-        answers: it.answers,
-      })))
+      progress = Progress { number: it.number, answers: it.answers }
+      @kim.send(Server.proposals.call_off(Seen.of(progress)))
+      @model.call_off(it.number)
+      @events.add("call off done")
     }
-    :start_over(who, friend) => {
-      for (one, other) in [(who, friend), (friend, who)] {
-        _ = works(@volunteers[one], Server.leaving.leave())
-        _ = works(@volunteers[one], Server.profiles.enroll(Details { name: names[one], age: 25 }))
-        _ = works(@volunteers[one], asking(names[other]))
+    :start_over(who, friend) => for (one, other) in [(who, friend), (friend, who)] {
+      for part in [Step.leave(one), :set_age(one, 25), :ask(one, friend: other)] {
+        @take_step(part)
       }
+    }
+    :set_age(who, age) => @compare("set age", @enter_age(who, age), @model.set_age(who, age))
+    :ask(who, friend) =>
+      @compare("ask", works(@volunteers[who], asking(names[friend])), @model.ask(who, friend))
+    :set_paused(who, is_paused, by_coordinator) => {
+      pair_id = @pair_id(who) else return
+      is_done = if by_coordinator {
+        works(@kim, Server.pausing.set_any(pair_id, is_paused))
+      } else {
+        works(@volunteers[who], Server.pausing.set_own(pair_id, is_paused))
+      }
+
+      @compare(
+        if is_paused { "pause" } else { "resume" },
+        is_done,
+        @model.set_paused(who, is_paused),
+      )
+    }
+    :end_pair(who) => {
+      ending = Server.leaving.end_pair(@pair_id(who) else return)
+      @compare("end pair", works(@volunteers[who], ending), @model.end_pair(who))
+    }
+    :leave(who) =>
+      @compare("leave", works(@volunteers[who], Server.leaving.leave()), @model.leave(who))
+    :set_disabled(who, is_disabled) => {
+      was_disabled = @model.people[who].is_disabled
+      @kim.send(Server.people.set_disabled(id_of(@kim, names[who]), is_disabled))
+      @model.set_disabled(who, is_disabled)
+      if was_disabled and not is_disabled { @volunteers[who] = signed_in(names[who]) }
+      if is_disabled { @events.add("disable done") }
+    }
+    :set_role(who, is_coordinator) => {
+      role = if is_coordinator { Role.coordinator } else { Role.volunteer }
+      is_done = works(@kim, Server.people.set_role(id_of(@kim, names[who]), role))
+      @compare(
+        if is_coordinator { "promote" } else { "demote" },
+        is_done,
+        @model.set_role(who, is_coordinator),
+      )
+    }
+    :restart(is_new_build) => {
+      power_loss()
+      if is_new_build { @build += 1 }
+      start_build(@build, [])
+      @events.add("restart done")
     }
   }
 }
 
-fn Study.answer(edit self, who: Int, is_known: Bool) {
+fn Study.compare(edit self, action: Str, is_done: Bool, is_allowed: Bool) {
+  expect (action, is_done) == (action, is_allowed)
+  @events.add("{action} {if is_done { "done" } else { "refused" }}")
+}
+
+// Returns none if they have no pair, or can't sign in to see it.
+fn Study.pair_id(self, who: Who) -> Text? {
+  if @model.people[who].is_disabled { return none }
+  @volunteers[who].send(Server.friends.mine()).pair?.id
+}
+
+fn Study.enter_age(self, who: Who, age: state.Age) -> Bool {
+  details = Details { name: names[who], age }
+  was = @model.people[who].age else return works(@volunteers[who], Server.profiles.enroll(details))
+  change = Edit.of(Details { name: names[who], age: was }, details)
+  works(@volunteers[who], Server.profiles.update(change))
+}
+
+fn Study.answer(edit self, who: Who, is_known: Bool) {
+  if @model.people[who].is_disabled { return }
   volunteer = copy @volunteers[who]
-  if volunteer.send(Server.strangers.mine()) is not :asked(_) | :answered(_) { return }
-  asked = introduction_of(volunteer)
-  volunteer.send(answering(volunteer, is_known))
+  (:asked(asked) | :answered(asked) | :confirmed(asked)) =
+    volunteer.send(Server.strangers.mine()) else return
+  is_done = works(volunteer, Server.strangers.answer(Seen.of(asked), is_known))
+  @compare(
+    if is_known { "say known" } else { "say unknown" },
+    is_done,
+    @model.answer(who, is_known),
+  )
+  if not is_done { return }
   if is_known {
     @said_known.add((names[who], asked.stranger_name))
   } else {
@@ -99,18 +247,51 @@ fn Study.answer(edit self, who: Int, is_known: Bool) {
 
 fn Study.check_confirmed(edit self) {
   rows = @kim.send(Server.records.confirmed())
+  everyone = @kim.send(Server.roster.list())
   for row in rows {
     expect @confirmed.get_or_insert(row.name, row.foursome) == row.foursome
     expect @said_unknown.has((row.foursome, row.name, row.stranger))
     expect not @said_known.has((row.name, row.stranger))
-    expect friend_of(@volunteers[names.find(row.name) else panic("a stray name")]) == row.friend
+    expect everyone.first_where(it => it.name == row.name)?.friend == row.friend
   }
 
   expect rows.size == @confirmed.size
 }
 
+fn Study.compare_with_model(self) {
+  expect listed(@kim) == @model.candidates().map(((gap, four)) => {
+    "{names[four[0]]}-{names[four[2]]} {names[four[1]]}-{names[four[3]]} {gap}"
+  })
+
+  everyone = @kim.send(Server.roster.list())
+  for n, person in @model.people {
+    who = Who(n)
+    entry = everyone.first_where(it => it.name == names[who]) else panic("they aren't listed")
+    friend = @model.friend_of(who).map(it => copy names[it])
+    expect entry.age == person.age and entry.friend == friend
+    if person.is_disabled { continue }
+
+    expect friends.friend_of(@volunteers[who]) == friend
+    shown = @volunteers[who].send(Server.strangers.mine())
+    group = @model.group_of(who) else {
+      expect shown is :none_yet | :fell_through
+      continue
+    }
+
+    it = Introduction { number: group.number, stranger_name: names[group.stranger_of(who)] }
+    expect shown
+      == if group.is_confirmed {
+        :confirmed(it)
+      } else if group.said_unknown.has(who) {
+        :answered(it)
+      } else {
+        :asked(it)
+      }
+  }
+}
+
 // A call may be refused, but never by a broken rule or a panic.
-fn works(client: TestClient, call: ExportCall<()>) -> Bool {
+fn works<T: Owned>(client: TestClient, call: ExportCall<T>) -> Bool {
   status = client.post_call(call).status()
   expect status < 500
   status == 200

@@ -1,0 +1,161 @@
+// A plain model of the study, written from SPEC.md and NOTES.md, for study.tests to compare the
+// server with. It shares no code with it. Each method that acts returns whether that's allowed.
+
+pub type Who = Int where 0 <= it < 8
+
+pub data Person {
+  age: Int?,
+  asking: Who? = none,
+  is_coordinator: Bool = false,
+  is_disabled: Bool = false,
+}
+
+pub data Friends { first: Who, second: Who, is_paused: Bool = false }
+
+// The first meets the third, and the second meets the fourth.
+pub data Group {
+  number: Int,
+  people: List<Who>,
+  said_unknown: List<Who> = [],
+  is_confirmed: Bool = false,
+}
+
+// `groups` has the foursomes that are proposed or confirmed.
+pub data Model {
+  people: List<Person> = [],
+  pairs: List<Friends> = [],
+  groups: List<Group> = [],
+  known: List<(Who, Who)> = [],
+  proposal_count: Int = 0,
+}
+
+pub fn Model.friend_of(self, who: Who) -> Who? {
+  pair = @pairs[try @pair_at(who)]
+  if pair.first == who { pair.second } else { pair.first }
+}
+
+pub fn Model.pair_at(self, who: Who) -> Size? {
+  @pairs.find_where(it => it.first == who or it.second == who)
+}
+
+pub fn Model.group_of(self, who: Who) -> Group? {
+  copy try @groups.first_where(it => it.people.has(who))
+}
+
+pub fn Group.stranger_of(self, who: Who) -> Who {
+  @people[((@people.find(who) else panic("they aren't in it")) + 2) % 4]
+}
+
+fn Model.is_confirmed(self, who: Who) -> Bool { @group_of(who)?.is_confirmed == true }
+
+// Returns each candidate's largest gap and its four people, with the best first.
+pub fn Model.candidates(self) -> List<(Int, List<Who>)> {
+  waiting = @pairs.filter(it => not it.is_paused and @group_of(it.first) is none)
+  var found = List<(Int, Int, List<Who>)>()
+  for i, upper in waiting {
+    for lower in waiting[i + 1..] {
+      ways = [(lower.first, lower.second), (lower.second, lower.first)].filter_map(
+        ((c, d)) => @crossing(upper.first, upper.second, c, d)
+      )
+      if ways.min_by(it => (it.0, it.1)) is some(best) { found.push(best) }
+    }
+  }
+
+  found.sorted_by(it => (it.0, it.1)).map(it => (it.0, copy it.2))
+}
+
+fn Model.crossing(self, a: Who, b: Who, c: Who, d: Who) -> (Int, Int, List<Who>)? {
+  meetings = [(a, c), (c, a), (b, d), (d, b)]
+  if meetings.any(it => @known.has(it)) { return none }
+  gaps = meetings.map(((who, stranger)) => {
+    (@age_of(stranger) - @age_of(@friend_of(who) else panic("no friend"))).abs()
+  })
+
+  (gaps.max() else 0, gaps.sum(), [a, b, c, d])
+}
+
+fn Model.age_of(self, who: Who) -> Int { @people[who].age else panic("a friend has no age") }
+
+// ## What volunteers do
+
+pub fn Model.set_age(edit self, who: Who, age: Int) -> Bool {
+  Person { is_coordinator, is_disabled, .. } = @people[who]
+  if is_coordinator or is_disabled or @group_of(who) is not none { return false }
+  @people[who].age = age
+  true
+}
+
+pub fn Model.ask(edit self, who: Who, friend: Who) -> Bool {
+  if who == friend or @people[who].age is none or @pair_at(who) is not none { return false }
+  if @people[friend].asking == who {
+    @pairs.push(Friends { first: friend, second: who })
+    @known.push((friend, who))
+    @people[friend].asking = none
+    @people[who].asking = none
+  } else {
+    @people[who].asking = friend
+  }
+
+  true
+}
+
+pub fn Model.set_paused(edit self, who: Who, is_paused: Bool) -> Bool {
+  at = @pair_at(who) else return false
+  if is_paused and @group_of(who) is not none { return false }
+  @pairs[at].is_paused = is_paused
+  true
+}
+
+pub fn Model.answer(edit self, who: Who, is_known: Bool) -> Bool {
+  at = @groups.find_where(it => it.people.has(who) and not it.is_confirmed) else return false
+  if is_known {
+    @known.push((who, @groups.remove(at).stranger_of(who)))
+  } else if not @groups[at].said_unknown.has(who) {
+    @groups[at].said_unknown.push(who)
+  }
+
+  true
+}
+
+pub fn Model.end_pair(edit self, who: Who) -> Bool {
+  at = @pair_at(who) else return false
+  if @is_confirmed(who) { return false }
+  @groups.retain(it => not it.people.has(who))
+  _ = @pairs.remove(at)
+  true
+}
+
+pub fn Model.leave(edit self, who: Who) -> Bool {
+  if @people[who].is_disabled or @is_confirmed(who) { return false }
+  _ = @end_pair(who)
+  @people[who].age = none
+  @people[who].asking = none
+  true
+}
+
+// ## What coordinators do
+
+pub fn Model.propose(edit self, people: [Who]) {
+  @proposal_count += 1
+  @groups.push(Group { number: @proposal_count, people: copy people })
+}
+
+pub fn Model.confirm(edit self, number: Int) -> Bool {
+  at = @groups.find_where(it => it.number == number and not it.is_confirmed) else return false
+  if @groups[at].said_unknown.size < 4 { return false }
+  @groups[at].is_confirmed = true
+  true
+}
+
+pub fn Model.call_off(edit self, number: Int) { @groups.retain(it => it.number != number) }
+
+pub fn Model.set_disabled(edit self, who: Who, is_disabled: Bool) {
+  if is_disabled { _ = @leave(who) }
+  @people[who].is_disabled = is_disabled
+}
+
+pub fn Model.set_role(edit self, who: Who, is_coordinator: Bool) -> Bool {
+  if is_coordinator and @people[who].age is not none and not @is_confirmed(who) { return false }
+  @people[who].is_coordinator = is_coordinator
+  true
+}
