@@ -35,6 +35,7 @@ export query overview(staff: Staff, db: State, pair_id: Text?, page: Int) -> Ove
   claim if succeeds {
     any ranking.of(_, _) returned all {
       (every it in result.candidates { is_in_place(db, all, it) })
+        and result.waiting.map(it => it.id) == all.pairs.map(it => it.0)
         and (if 1 <= page <= result.page_count { result.page == page })
         and (if pair_id is none { has_whole_page(result, all.candidates.size) })
     }
@@ -87,6 +88,7 @@ fn describe_pairs(
   ranked: [Candidate],
 ) -> List<WaitingPair> {
   proved require are_saved(db, pairs)
+  claim result.map(it => it.id) == pairs.map(it => it.0)
 
   var waiting = pairs.map(((id, pair)) => WaitingPair {
     id,
@@ -97,6 +99,9 @@ fn describe_pairs(
 
   // The best come last here, so theirs are the gaps that stay.
   for it in reverse ranked {
+    invariant waiting.size == pairs.size
+      and every i in 0..pairs.size { waiting[i].id == pairs[i].0 }
+
     waiting[it.upper].closest_gap = it.largest_gap
     waiting[it.lower].closest_gap = it.largest_gap
   }
