@@ -4,6 +4,7 @@
 - **Can a confirmed foursome be undone?** The brief says that each pair joins just one, so here it can't. If someone drops out after that, the other pair can't be matched again.
 - **Is any age gap too wide?** The brief only ranks by it, so there's no limit, and the coordinator decides.
 - **Who counts as an adult?** Here it's anyone from 18 to 120.
+- **Is a name enough to recognize someone by?** It's all that a volunteer is shown of their stranger, and two volunteers may have the same one.
 
 ## Rules that must always hold
 1. A foursome is confirmed only by a coordinator, and only after all four have said that their stranger is unknown to them.
@@ -15,6 +16,10 @@
 7. Two people are never proposed as strangers once either has said that they know the other, or once they've been a pair.
 8. Only a volunteer enters their own age.
 9. No scans or health details are kept. There's no field for notes, and no upload.
+10. Everyone in a pair has an age.
+11. A paused pair is never in a foursome that's proposed or confirmed.
+12. A coordinator is never in a waiting pair or a proposal.
+13. No volunteer ends or pauses another's pair, calls off another's proposal, or deletes another's age. A coordinator ends a pair or deletes an age only by disabling someone.
 
 ### Who may see and do what
 | Who | Sees | Does |
@@ -29,6 +34,7 @@
 - Candidates that tie go by the sum of their gaps, and then by whose pair has waited longest.
 - A friend is named by their email address, and needn't have joined yet. Nobody is told whether an address has an account.
 - "I know them" calls the foursome off at once, and both pairs wait again, without losing their place. It can't be taken back. "I don't know them" can be, until the foursome is confirmed.
+- An answer that arrives after the proposal was called off is refused, and isn't remembered.
 - Each proposal asks all four afresh, and has no deadline.
 - A paused pair is left out of the candidates. Either friend or a coordinator can pause it or resume it, unless it's in a foursome.
 - Ending a pair, leaving the study or being disabled calls off a proposed foursome. Once it's confirmed, nobody can end the pair or leave, and disabling them leaves it as it is.
