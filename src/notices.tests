@@ -1,3 +1,4 @@
+import calls
 import test_tabs { css }
 import server/scenarios { Checkpoint, checkpoint, kill, last_as_reply, start, wait }
 import ./main { play }
@@ -5,6 +6,7 @@ import ./pool { Cast, three_pairs }
 import ./proposals { propose_best }
 import ./strangers { answering, proposed, ready, say_unknown }
 import ./leaving
+import ./foursome
 
 // Returns a name for each mail of this kind that the cast has been sent.
 fn mailed(kind: Kind, since: Checkpoint) -> List<Text> {
@@ -56,6 +58,24 @@ test "those who are still in the study are told that it's called off" with scena
       ann.send(Server.leaving.leave())
       expect mailed(:called_off, since) == ["Bo", "Cy", "Di"]
     }
+  })
+}
+
+test "the mail is the same, whoever called it off and why" with scenarios {
+  play(() => {
+    (Cast { kim, ann, .. }, since) = (proposed(), checkpoint())
+    progress = proposals.Progress { number: 1, answers: foursome.no_answers }
+    match each(1, 2, 3) {
+      1 => ann.send(answering(ann, is_known: true))
+      2 => ann.send(Server.leaving.leave())
+      else => kim.send(Server.proposals.call_off(calls.Seen.of(progress)))
+    }
+
+    wait(30s)
+    sent = last_as_reply(since.outgoing_calls("MAIL Di@example.com"))
+    expect sent.header("subject") == "Your foursome isn't going ahead"
+    expect sent.body.lines()
+      == ["The foursome that we proposed for you has been called off.", "", "https://app.example"]
   })
 }
 

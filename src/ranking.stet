@@ -85,6 +85,7 @@ pub spec fn Ranking.is_sound(self, db: State, it: Candidate) -> Bool {
   it.upper < it.lower < @pairs.size
     and db.has_no_record_of(@seating(it.upper, it.lower, it.is_swapped))
     and it.largest_gap == largest_gap(db, @seating(it.upper, it.lower, it.is_swapped))
+    and it.total_gap == total_gap(db, @seating(it.upper, it.lower, it.is_swapped))
 }
 
 // However two waiting pairs could be crossed, they have a candidate that's at least as good.
@@ -113,6 +114,10 @@ pub spec fn Ranking.seating(self, upper: Int, lower: Int, is_swapped: Bool) -> F
 // Since a meets c and b meets d, c replaces b and d replaces a, and the other way round.
 pub spec fn largest_gap(db: State, ids: Four<Text>) -> Int {
   max(years_apart(db, ids.c, ids.b), years_apart(db, ids.d, ids.a))
+}
+
+spec fn total_gap(db: State, ids: Four<Text>) -> Int {
+  2 * (years_apart(db, ids.c, ids.b) + years_apart(db, ids.d, ids.a))
 }
 
 spec fn years_apart(db: State, id: Text, other_id: Text) -> Int {
