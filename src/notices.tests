@@ -1,6 +1,6 @@
 import calls
 import test_tabs { css }
-import server/scenarios { Checkpoint, checkpoint, kill, last_as_reply, start, wait }
+import server/scenarios { Checkpoint, checkpoint, kill, last_as_reply, set_peer, start, wait }
 import ./main { play }
 import ./pool { Cast, three_pairs }
 import ./proposals { propose_best }
@@ -45,6 +45,27 @@ test "a crash loses no mail" with scenarios {
     start([])
     expect Set.of(mailed(:confirmed, since))
       == Set.of(["Ann", "Bo", "Cy", "Di"].map(it => Text(it)))
+  })
+}
+
+test "after the relay was down, a confirmed volunteer isn't told that it's called off"
+    with scenarios {
+  play(() => {
+    Cast { kim, ann, bo, cy, di, .. } = proposed()
+    wait(1m)
+    set_peer("smtp", :down)
+    progress = proposals.Progress { number: 1, answers: foursome.no_answers }
+    kim.send(Server.proposals.call_off(calls.Seen.of(progress)))
+    wait(20m)
+    number = propose_best(kim)
+    say_unknown([ann, bo, cy, di])
+
+    since = checkpoint()
+    set_peer("smtp", :ok)
+    kim.send(Server.proposals.confirm(number))
+    wait(30m)
+    expect since.outgoing_calls("MAIL Ann@example.com").map(it => it.header("subject"))
+      == ["Your foursome is confirmed"]
   })
 }
 
