@@ -3,9 +3,11 @@
 
 pub type Who = Int where 0 <= it < 8
 
+// `was_proposed` counts from when they last joined the study.
 pub data Person {
   age: Int?,
   asking: Who? = none,
+  was_proposed: Bool = false,
   is_coordinator: Bool = false,
   is_disabled: Bool = false,
 }
@@ -76,6 +78,15 @@ fn Model.crossing(self, a: Who, b: Who, c: Who, d: Who) -> (Int, Int, List<Who>)
 
 fn Model.age_of(self, who: Who) -> Int { @people[who].age else panic("a friend has no age") }
 
+// Returns the subjects of the mails that it would be true to send them now.
+pub fn Model.news_for(self, who: Who) -> List<Text> {
+  if @people[who].age is none { return [] }
+  group = @group_of(who) else return ["Your foursome isn't going ahead"]
+  if group.is_confirmed { return ["Your foursome is confirmed"] }
+  if group.said_unknown.has(who) { return [] }
+  ["Do you know this person?", "We still need your answer"]
+}
+
 // ## What volunteers do
 
 pub fn Model.set_age(edit self, who: Who, age: Int) -> Bool {
@@ -129,6 +140,7 @@ pub fn Model.leave(edit self, who: Who) -> Bool {
   if @people[who].is_disabled or @is_confirmed(who) { return false }
   _ = @end_pair(who)
   @people[who].age = none
+  @people[who].was_proposed = false
   @people[who].asking = none
   true
 }
@@ -137,6 +149,7 @@ pub fn Model.leave(edit self, who: Who) -> Bool {
 
 pub fn Model.propose(edit self, people: [Who]) {
   @proposal_count += 1
+  for who in people { @people[who].was_proposed = true }
   @groups.push(Group { number: @proposal_count, people: copy people })
 }
 

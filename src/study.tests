@@ -3,7 +3,7 @@
 // harms in the brief, going only by what it has seen people do and by what the server shows them.
 import calls { Edit, ExportCall, Seen }
 import random
-import server/scenarios { TestClient, power_loss, start, start_build }
+import server/scenarios { TestClient, checkpoint, power_loss, set_peer, start, start_build, wait }
 import ./account { signed_in }
 import ./friends { asking, paired }
 import ./main { play }
@@ -16,6 +16,7 @@ import ./roles { Role }
 import ./strangers { Introduction }
 import ./board
 import ./leaving
+import ./notices
 import ./pausing
 import ./records
 import ./roster
@@ -89,6 +90,45 @@ test "most of 20 weighted runs confirm a foursome, and they reach every kind of 
   }
 }
 
+test "whatever happened while the relay was down, each volunteer gets just the mail that's still true"
+    with scenarios {
+  set_time_limit(2m)
+  var subjects = Set<Text>()
+  for seed in 0..20 {
+    var rng = random.new(u64(seed))
+    steps = [Step.propose(0)] + List.filled_by(seed, _ => draw_step(edit rng))
+    play(() => {
+      for subject in run_without_relay(steps) { subjects.add(subject) }
+    })
+  }
+
+  expect subjects.size == notices.Kind.all.size
+}
+
+// Returns the subjects of the mails that go out once the relay is back.
+fn run_without_relay(steps: [Step]) -> List<Text> {
+  var study = new_study()
+  set_peer("smtp", :down)
+  for step in steps {
+    study.take_step(step)
+    if step is :propose(_) {
+      _ = works(study.kim, Server.proposals.remind(study.model.proposal_count))
+    }
+  }
+
+  since = checkpoint()
+  set_peer("smtp", :ok)
+  wait(15m)
+  for n, person in study.model.people {
+    sent = since.outgoing_calls("MAIL {names[n]}@example.com").map(it => it.header("subject"))
+    news = study.model.news_for(Who(n))
+    expect sent.filter(it => not news.has(it)) == []
+    if person.was_proposed { expect news.filter(it => not sent.has(it)) == [] }
+  }
+
+  since.outgoing_calls("MAIL").map(it => it.header("subject"))
+}
+
 fn draw_step(edit rng: random.Rng) -> Step {
   (who, other, coin) = (Who(rng.below(8)), Who(rng.below(8)), rng.below(2) == 0)
   match rng.below(60) {
@@ -110,8 +150,8 @@ fn draw_step(edit rng: random.Rng) -> Step {
   }
 }
 
-// Returns the events that came about.
-fn run_study(steps: [Step]) -> Set<Text> {
+// The eight start as four pairs.
+fn new_study() -> Study {
   var study = Study { kim: signed_in("admin") }
   for n in 0..4 {
     (first, second) = paired(names[2 * n], 20 + n, names[2 * n + 1], 30 + 2 * n)
@@ -121,6 +161,12 @@ fn run_study(steps: [Step]) -> Set<Text> {
     _ = study.model.ask(Who(2 * n + 1), Who(2 * n))
   }
 
+  study
+}
+
+// Returns the events that came about.
+fn run_study(steps: [Step]) -> Set<Text> {
+  var study = new_study()
   for step in steps {
     study.take_step(step)
     study.check_confirmed()
