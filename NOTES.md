@@ -41,3 +41,4 @@
 - Leaving, or being disabled before then, deletes a volunteer's age, though the store's log and any backups hold it for longer. Their account, their name, the foursomes that were called off and whom they know are kept.
 - Coordinators see everyone's answers, so they can't volunteer. A volunteer can only become one after leaving the study or being confirmed.
 - Volunteers are mailed when a foursome is proposed, confirmed or called off. A reminder goes to those who haven't answered, at most once in 24 hours. No mail has a name or an age in it.
+- A mail that has been held up is dropped if it's no longer true of the volunteer's newest foursome, or asks for an answer that they've given.

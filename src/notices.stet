@@ -7,7 +7,7 @@ import server/backend { Tx }
 import server/jobs
 import server/mail
 import ./mail_settings { Mailer }
-import ./state { database }
+import ./state { database, State }
 
 pub table Kind | subject: Str                      | text: Str {
   proposed     | "Do you know this person?"        | "We may have found your stranger. Please tell us if you already know them."
@@ -43,7 +43,7 @@ pub fn send_queued() {
 
 fn send(mailer: Mailer, site_url: Href, job: jobs.Job<Notice>) {
   Notice { volunteer_id, kind } = job.value
-  if not database.state().profiles.has(volunteer_id) { return }  // They've left the study.
+  if not is_still_true(database.state(), volunteer_id, kind) { return }
   member = database.members().get(volunteer_id) else return
   address = smtp.Address.parse_international(member.name)
     else fail jobs.give_up(error.other("a volunteer's address can't be mailed"))
@@ -56,4 +56,17 @@ fn send(mailer: Mailer, site_url: Href, job: jobs.Job<Notice>) {
   }
 
   jobs.require_sent(mail.try_send_smtp(mailer.relay, job.idempotency_key, message))
+}
+
+// Mail that the relay has held up goes out in any order, and doesn't say which foursome it's about.
+// So each has to be true of their newest one.
+fn is_still_true(db: State, volunteer_id: Str, kind: Kind) -> Bool {
+  if not db.profiles.has(volunteer_id) { return false }  // They've left the study.
+  (_, foursome) = db.last_foursome_of(volunteer_id) else panic("mail is only about a foursome")
+  seat = foursome.seat_of(volunteer_id) else panic("it's their foursome")
+  match kind {
+    :proposed | :reminder => foursome.status is :proposed and foursome.answers.at(seat) is :awaited
+    :confirmed => foursome.status is :confirmed
+    :called_off => foursome.status is :called_off(_)
+  }
 }
