@@ -1,8 +1,9 @@
 import test_tabs { css }
 import server/scenarios { TestClient, becomes_true, wait }
+import ./foursome { no_answers }
 import ./main { play }
 import ./pool { Cast, listed, three_pairs }
-import ./proposals { propose_best }
+import ./proposals { Progress, propose_best }
 
 pub fn introduction_of(volunteer: TestClient) -> Introduction {
   match volunteer.send(Server.strangers.mine()) {
@@ -81,6 +82,18 @@ test "an answer about an earlier stranger doesn't count for the next" with scena
     expect cy.send(late) fails e and e.message == "This foursome has been called off."
     expect cy.send(Server.strangers.mine())
       == :asked(Introduction { number: 2, stranger_name: "Ed" })
+  })
+}
+
+test "knowing a stranger counts even if it arrives just after the proposal was called off"
+    with scenarios {
+  play(() => {
+    Cast { kim, ann, .. } = proposed()
+    late = answering(ann, is_known: true)
+    kim.send(Server.proposals.call_off(Seen.of(Progress { number: 1, answers: no_answers })))
+    status = ann.post_call(late).status()
+    expect listed(kim) == ["Cy-Ed Di-Flo 7", "Ann-Ed Bo-Flo 9", "Ann-Cy Bo-Di 21"]
+    expect status == 200
   })
 }
 
