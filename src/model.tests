@@ -22,13 +22,13 @@ pub data Group {
   is_confirmed: Bool = false,
 }
 
-// `groups` has the foursomes that are proposed or confirmed.
+// `groups` has the foursomes that are proposed or confirmed, and `proposed` has all there have been.
 pub data Model {
   people: List<Person> = [],
   pairs: List<Friends> = [],
   groups: List<Group> = [],
   known: List<(Who, Who)> = [],
-  proposal_count: Int = 0,
+  proposed: List<Group> = [],
 }
 
 pub fn Model.friend_of(self, who: Who) -> Who? {
@@ -128,6 +128,14 @@ pub fn Model.answer(edit self, who: Who, is_known: Bool) -> Bool {
   true
 }
 
+// Not knowing someone only counts for the proposal that asked. Knowing them counts for good.
+pub fn Model.answer_late(edit self, who: Who, stranger: Who, is_known: Bool) -> Bool {
+  if not is_known { return false }
+  if @group_of(who)?.stranger_of(who) == stranger { return @answer(who, is_known: true) }
+  @known.push((who, stranger))
+  true
+}
+
 pub fn Model.end_pair(edit self, who: Who) -> Bool {
   at = @pair_at(who) else return false
   if @is_confirmed(who) { return false }
@@ -148,9 +156,10 @@ pub fn Model.leave(edit self, who: Who) -> Bool {
 // ## What coordinators do
 
 pub fn Model.propose(edit self, people: [Who]) {
-  @proposal_count += 1
   for who in people { @people[who].was_proposed = true }
-  @groups.push(Group { number: @proposal_count, people: copy people })
+  group = Group { number: @proposed.size + 1, people: copy people }
+  @proposed.push(group)
+  @groups.push(group)
 }
 
 pub fn Model.confirm(edit self, number: Int) -> Bool {

@@ -71,6 +71,15 @@ export mutation answer(
 
   claim if succeeds { is_open(db, seen.value.number) == not is_known }
 
+  // Knowing a stranger goes on record however late it's said, unless the two have been confirmed.
+  claim if is_known
+      and (old db).is_valid()
+      and stranger_in(old db, seen.value.number, user.id) is some(stranger_id)
+      and (introduces(old db, user.id, seen.value) or not is_open(old db, seen.value.number)) {
+    (succeeds and db.is_on_record(user.id, stranger_id))
+      or are_confirmed_strangers(old db, user.id, stranger_id)
+  }
+
   number = seen.value.number
   (foursome, seat) = access.own_foursome(db, user, number)
   foursome.check_is_proposed()
@@ -103,6 +112,16 @@ spec fn introduces(db: State, id: Text, shown: Introduction) -> Bool {
   db.foursomes.row(shown.number) is some(foursome)
     and stranger_of(foursome.volunteers, id) is some(stranger_id)
     and (db.names.row(stranger_id) else "") == shown.stranger_name
+}
+
+spec fn stranger_in(db: State, number: Int, id: Text) -> Text? {
+  stranger_of((try db.foursomes.row(number)).volunteers, id)
+}
+
+spec fn are_confirmed_strangers(db: State, id: Text, other_id: Text) -> Bool {
+  any number: Int {
+    db.foursomes.row(number)?.status == :confirmed and stranger_in(db, number, id) == other_id
+  }
 }
 
 spec fn stranger_of(ids: Four<Text>, id: Text) -> Text? {

@@ -33,6 +33,7 @@ type Step =
   | say_unknown(Who)
   | others_say_unknown(Who)
   | say_known(Who)
+  | answer_late(Who, is_known: Bool)
   | confirm
   | call_off
   | start_over(Who, friend: Who)
@@ -78,8 +79,8 @@ test "most of 20 weighted runs confirm a foursome, and they reach every kind of 
 
   expect (runs_with.get("confirm done") else 0) > 10
   refusable = [
-    "ask", "confirm", "end pair", "leave", "pause", "promote", "say known", "say unknown",
-    "set age",
+    "answer late", "ask", "confirm", "end pair", "leave", "pause", "promote", "say known",
+    "say unknown", "set age",
   ]
   for action in refusable {
     expect runs_with.has("{action} done") and runs_with.has("{action} refused")
@@ -112,7 +113,7 @@ fn run_without_relay(steps: [Step]) -> List<Text> {
   for step in steps {
     study.take_step(step)
     if step is :propose(_) {
-      _ = works(study.kim, Server.proposals.remind(study.model.proposal_count))
+      _ = works(study.kim, Server.proposals.remind(study.model.proposed.size))
     }
   }
 
@@ -131,7 +132,7 @@ fn run_without_relay(steps: [Step]) -> List<Text> {
 
 fn draw_step(edit rng: random.Rng) -> Step {
   (who, other, coin) = (Who(rng.below(8)), Who(rng.below(8)), rng.below(2) == 0)
-  match rng.below(60) {
+  match rng.below(64) {
     0..=9 => :propose(who)
     10..=12 => :say_unknown(who)
     13..=24 => :others_say_unknown(who)
@@ -146,6 +147,7 @@ fn draw_step(edit rng: random.Rng) -> Step {
     51 => :leave(who)
     52..=54 => :set_disabled(who, rng.below(3) == 0)
     55..=58 => :set_role(who, is_coordinator: coin)
+    59..=62 => :answer_late(who, is_known: coin)
     else => :restart(is_new_build: coin)
   }
 }
@@ -183,13 +185,14 @@ fn Study.take_step(edit self, step: Step) {
       if candidates.is_empty() { return }
       at = place % candidates.size
       @model.propose(copy @model.candidates()[at].1)
-      expect @kim.send(Server.proposals.propose(Seen.of(candidates[at]))) == @model.proposal_count
+      expect @kim.send(Server.proposals.propose(Seen.of(candidates[at]))) == @model.proposed.size
     }
     :say_unknown(who) => @answer(who, is_known: false)
     :others_say_unknown(who) => for other in 0..8 {
       if other != who { @answer(Who(other), is_known: false) }
     }
     :say_known(who) => @answer(who, is_known: true)
+    :answer_late(who, is_known) => @answer_late(who, is_known)
     :confirm => for it in @kim.send(Server.board.proposals()) {
       is_done = works(@kim, Server.proposals.confirm(it.number))
       expect is_done == it.is_ready
@@ -289,6 +292,19 @@ fn Study.answer(edit self, who: Who, is_known: Bool) {
   } else {
     @said_unknown.add((asked.number, names[who], asked.stranger_name))
   }
+}
+
+// Answers about their last foursome that was called off, as a screen that's out of date would.
+fn Study.answer_late(edit self, who: Who, is_known: Bool) {
+  if @model.people[who].is_disabled { return }
+  standing = @model.group_of(who)?.number
+  group =
+    copy @model.proposed.last_where(it => it.people.has(who) and it.number != standing) else return
+  stranger = group.stranger_of(who)
+  seen = Seen.of(Introduction { number: group.number, stranger_name: names[stranger] })
+  is_done = works(@volunteers[who], Server.strangers.answer(seen, is_known))
+  @compare("answer late", is_done, @model.answer_late(who, stranger, is_known))
+  if is_done { @said_known.add((names[who], names[stranger])) }
 }
 
 fn Study.check_confirmed(edit self) {
