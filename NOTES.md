@@ -34,7 +34,7 @@
 - Candidates that tie go by the sum of their gaps, and then by whose pair has waited longest.
 - A friend is named by their email address, and needn't have joined yet. Nobody is told whether an address has an account.
 - "I know them" calls the foursome off at once, and both pairs wait again, without losing their place. It can't be taken back. "I don't know them" can be, until the foursome is confirmed.
-- An answer that arrives after the proposal was called off is refused, and isn't remembered.
+- "I know them" still counts if it arrives after the proposal was called off, and it calls off a newer one with the same stranger. It's refused only once the two are confirmed together. A late "I don't know them" is refused.
 - Each proposal asks all four afresh, and has no deadline.
 - A paused pair is left out of the candidates. Either friend or a coordinator can pause it or resume it, unless it's in a foursome.
 - Ending a pair, leaving the study or being disabled calls off a proposed foursome. Once it's confirmed, nobody can end the pair or leave, and disabling them leaves it as it is.

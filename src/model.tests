@@ -22,7 +22,8 @@ pub data Group {
   is_confirmed: Bool = false,
 }
 
-// `groups` has the foursomes that are proposed or confirmed, and `proposed` has all there have been.
+// `groups` has the foursomes that are proposed or confirmed, and `proposed` has all there have
+// been.
 pub data Model {
   people: List<Person> = [],
   pairs: List<Friends> = [],

@@ -41,35 +41,26 @@ export mutation answer(
   seen: Seen<Introduction>,
   is_known: Bool,
 ) {
-  // It's taken exactly when it's about their stranger, by name, in a foursome that's proposed.
-  claim if succeeds {
+  // "Unknown" is taken exactly when it's about their stranger, by name, in a foursome that's
+  // proposed. "Known" is taken then too.
+  claim if succeeds and (not is_known or is_open(old db, seen.value.number)) {
     is_open(old db, seen.value.number) and introduces(old db, user.id, seen.value)
   }
 
   claim if (old db).is_valid()
       and is_open(old db, seen.value.number)
       and introduces(old db, user.id, seen.value) {
-    succeeds
+    succeeds and saves_answer(old db, db, seen.value.number, user.id, is_known)
   }
 
-  // What they said is saved in their seat, and no other answer changes.
-  claim if succeeds and (old db).is_valid() {
-    db.foursomes.differs_only_at(old db.foursomes, seen.value.number)
-      and (old db).foursomes.row(seen.value.number) is some(was)
-      and db.foursomes.row(seen.value.number) is some(it)
-      and every seat: Seat {
-        it.answers.at(seat)
-          == if was.volunteers.at(seat) != user.id {
-            was.answers.at(seat)
-          } else if is_known {
-            :known
-          } else {
-            :unknown
-          }
-      }
+  // One that's late changes no foursome, unless the same two have been proposed again.
+  claim if succeeds and (old db).is_valid() and not is_open(old db, seen.value.number) {
+    every number: Int {
+      db.foursomes.row(number) == (old db).foursomes.row(number)
+        or (stranger_in(old db, number, user.id) == stranger_in(old db, seen.value.number, user.id)
+          and saves_answer(old db, db, number, user.id, is_known: true))
+    }
   }
-
-  claim if succeeds { is_open(db, seen.value.number) == not is_known }
 
   // Knowing a stranger goes on record however late it's said, unless the two have been confirmed.
   claim if is_known
@@ -80,10 +71,62 @@ export mutation answer(
       or are_confirmed_strangers(old db, user.id, stranger_id)
   }
 
+  // Nothing else goes on record.
+  claim every one: Text {
+    every other: Text {
+      if db.is_on_record(one, other) and not (old db).is_on_record(one, other) {
+        is_known and one == user.id and other == stranger_in(old db, seen.value.number, user.id)
+      }
+    }
+  }
+
   number = seen.value.number
   (foursome, seat) = access.own_foursome(db, user, number)
+  if is_known and not foursome.stands() {
+    return recognize_late(edit db, edit tx, user, foursome.volunteers.at(seat.stranger()))
+  }
+
   foursome.check_is_proposed()
   seen.check_unchanged(introduce(db, number, foursome, seat))
+  save_answer(edit db, edit tx, user, number, foursome, seat, is_known)
+}
+
+// The proposal that they were asked about has been called off, but they still know that person.
+inline fn recognize_late(edit db: State, edit tx: Tx, user: User, stranger_id: Str) {
+  if db.last_foursome_of(user.id) is some((number, foursome))
+      and foursome.stands()
+      and foursome.seat_of(user.id) is some(seat)
+      and foursome.volunteers.at(seat.stranger()) == stranger_id {
+    foursome.check_is_proposed()
+    save_answer(edit db, edit tx, user, number, foursome, seat, is_known: true)
+  } else {
+    prove every number: Int {
+      if db.is_valid() and db.foursomes.row(number) is some(it) and it.stands() {
+        not are_strangers_in(it.volunteers, user.id, stranger_id)
+      }
+    } by {
+      prove if db.foursomes.row(number) is some(it) and it.stands() {
+        db.has_seat_for(number, user.id) == not it.volunteers.all(id => id != user.id)
+      }
+
+      state.seats_four_people(db, number)
+    }
+
+    db.note_acquaintance(user.id, stranger_id, tx.now)
+  }
+}
+
+inline fn save_answer(
+  edit db: State,
+  edit tx: Tx,
+  user: User,
+  number: Int,
+  foursome: Foursome,
+  seat: Seat,
+  is_known: Bool,
+) {
+  proved require db.foursomes.row(number) == foursome and foursome.status is :proposed
+  proved require foursome.volunteers.at(seat) == user.id
 
   proof state.seats_four_people(db, number)
   answered = foursome.with_answer(seat, if is_known { :known } else { :unknown })
@@ -114,6 +157,24 @@ spec fn introduces(db: State, id: Text, shown: Introduction) -> Bool {
     and (db.names.row(stranger_id) else "") == shown.stranger_name
 }
 
+// What they said is saved in their seat, no other answer changes, and "known" calls it off.
+spec fn saves_answer(before: State, after: State, number: Int, id: Text, is_known: Bool) -> Bool {
+  after.foursomes.differs_only_at(before.foursomes, number)
+    and before.foursomes.row(number) is some(was)
+    and after.foursomes.row(number) is some(it)
+    and is_open(after, number) == not is_known
+    and every seat: Seat {
+      it.answers.at(seat)
+        == if was.volunteers.at(seat) != id {
+          was.answers.at(seat)
+        } else if is_known {
+          :known
+        } else {
+          :unknown
+        }
+    }
+}
+
 spec fn stranger_in(db: State, number: Int, id: Text) -> Text? {
   stranger_of((try db.foursomes.row(number)).volunteers, id)
 }
@@ -122,6 +183,13 @@ spec fn are_confirmed_strangers(db: State, id: Text, other_id: Text) -> Bool {
   any number: Int {
     db.foursomes.row(number)?.status == :confirmed and stranger_in(db, number, id) == other_id
   }
+}
+
+spec fn are_strangers_in(ids: Four<Text>, one: Text, other: Text) -> Bool {
+  (ids.a == one and ids.c == other)
+    or (ids.c == one and ids.a == other)
+    or (ids.b == one and ids.d == other)
+    or (ids.d == one and ids.b == other)
 }
 
 spec fn stranger_of(ids: Four<Text>, id: Text) -> Text? {

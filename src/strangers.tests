@@ -97,6 +97,24 @@ test "knowing a stranger counts even if it arrives just after the proposal was c
   })
 }
 
+test "if the same two have been proposed again, it calls that off too, unless it's confirmed"
+    with scenarios {
+  play(() => {
+    Cast { kim, ann, bo, cy, di, .. } = proposed()
+    late = answering(ann, is_known: true)
+    kim.send(Server.proposals.call_off(Seen.of(Progress { number: 1, answers: no_answers })))
+    number = propose_best(kim)
+    say_unknown([ann, bo, cy, di])
+    if each(true, false) {
+      ann.send(late)
+      expect di.send(Server.strangers.mine()) is :fell_through
+    } else {
+      kim.send(Server.proposals.confirm(number))
+      expect ann.send(late) fails e and e.message.contains("already been confirmed")
+    }
+  })
+}
+
 // ## Through the page
 
 const current_step = css("[aria-current=step] h2")

@@ -180,7 +180,7 @@ pub proof fn friends_are_seated_together(db: State, pair_id: Text) {
 }
 
 pub proof fn seats_four_people(db: State, number: Int) {
-  claim if db.is_valid() and db.foursomes.row(number) is some(it) and it.status is :proposed {
+  claim if db.is_valid() and db.foursomes.row(number) is some(it) and it.stands() {
     every one: Seat {
       every other: Seat {
         one == other or it.volunteers.at(one) != it.volunteers.at(other)
@@ -188,7 +188,7 @@ pub proof fn seats_four_people(db: State, number: Int) {
     }
   }
 
-  if db.is_valid() and db.foursomes.row(number) is some(it) and it.status is :proposed {
+  if db.is_valid() and db.foursomes.row(number) is some(it) and it.stands() {
     prove db.is_in_pair(it.upper_pair, it.volunteers.a)
       and db.is_in_pair(it.upper_pair, it.volunteers.b)
     prove db.is_in_pair(it.lower_pair, it.volunteers.c)
