@@ -36,6 +36,19 @@ test "a friend who joins later confirms, however their address was capitalized" 
   })
 }
 
+test "two friends whose addresses have an accent can pair up" with scenarios {
+  play(() => {
+    (zoe, rene) = (enrolled("zoë", 30), enrolled("rené", 31))
+    expect ask_for(zoe, "rené@example.com").status() == 200
+    expect ask_for(rene, "zoë@example.com").status() == 200
+    expect friend_of(zoe) == "rené"
+  })
+}
+
+fn ask_for(volunteer: TestClient, address: Str) -> scenarios.Reply {
+  volunteer.post("/_calls/friends/ask", "\{\"friend_email\": \"{address}\"\}")
+}
+
 test "only the friend who was named can confirm or decline" with scenarios {
   play(() => {
     (ann, bo, cy) = (enrolled("ann", 30), enrolled("bo", 31), enrolled("cy", 32))
