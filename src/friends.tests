@@ -1,6 +1,6 @@
 import tasks
 import test_tabs { css }
-import server/scenarios { TestClient, becomes_true }
+import server/scenarios { TestClient, anonymous, as_user, becomes_true, checkpoint, last_as_reply }
 import ./account { joined }
 import ./main { play }
 import ./profiles { enrolled }
@@ -43,6 +43,53 @@ test "two friends whose addresses have an accent can pair up" with scenarios {
     expect ask_for(rene, "zoë@example.com").status() == 200
     expect friend_of(zoe) == "rené"
   })
+}
+
+test "whoever can join can be named, in either case and by either form of their domain"
+    with scenarios {
+  set_time_limit(1m)
+  play(() => {
+    ann = enrolled("ann", 30)
+    var spellings: List<(Text, Text)> = [
+      ("zoë@example.com", "ZOË@example.com"),
+      ("Дима@пример.рф", "дима@пример.рф"),
+      ("bo@müller.de", "bo@xn--mller-kva.de"),
+      ("cy@xn--mller-kva.de", "Cy@Müller.de"),
+      ("di@10.0.0.5", "DI@10.0.0.5"),
+    ]
+    for code in 33..127 {
+      spellings.push(
+        ("x{code}{Char(u8(code))}y@example.com", "X{code}{Char(u8(code))}Y@Example.com")
+      )
+    }
+
+    var named_count = 0
+    for (own, typed) in spellings {
+      friend = enrolled_at(own) else continue
+      expect (typed, ask_for(ann, typed).status()) == (typed, 200)
+      expect friend.send(Server.friends.mine()).askers.map(it => it.name) == ["ann"]
+      named_count += 1
+    }
+
+    // Those five, the letters and digits, a dot, and the 17 other marks that mail allows.
+    expect named_count == 5 + 62 + 1 + 17
+  })
+}
+
+// Returns none if nobody can join with that address.
+fn enrolled_at(address: Str) -> TestClient? {
+  since = checkpoint()
+  if anonymous().post_call(Server.account.join("Friend", address, "a-password", none)).status()
+      == 400 {
+    return none
+  }
+
+  expect becomes_true(20s, () => not since.outgoing_calls("MAIL").is_empty())
+  code: Text = last_as_reply(since.outgoing_calls("MAIL")).body.lines()[0]
+  joining = Server.account.join("Friend", address, "a-password", code)
+  friend = as_user(address).with_login(anonymous().post_call(joining))
+  friend.send(Server.profiles.enroll(profiles.Details { name: "Friend", age: 30 }))
+  friend
 }
 
 fn ask_for(volunteer: TestClient, address: Str) -> scenarios.Reply {
