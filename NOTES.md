@@ -32,7 +32,7 @@
 ## Other rules that a user would notice
 - Two pairs can exchange partners in two ways. The list has the better of those that rule 7 allows.
 - Candidates that tie go by the sum of their gaps, and then by whose pair has waited longest.
-- A friend is named by their email address, and needn't have joined yet. Nobody is told whether an address has an account.
+- A friend is named by their email address, in capitals or not, and needn't have joined yet. Nobody is told whether an address has an account.
 - "I know them" calls the foursome off at once, and both pairs wait again, without losing their place. It can't be taken back. "I don't know them" can be, until the foursome is confirmed.
 - "I know them" still counts if it arrives after the proposal was called off, and it calls off a newer one with the same stranger. It's refused only once the two are confirmed together. A late "I don't know them" is refused.
 - Each proposal asks all four afresh, and has no deadline.

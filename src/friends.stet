@@ -1,9 +1,9 @@
 // How two volunteers become a pair: one names the other by email address, and the other confirms.
 import calls
-import email { Email }
 import server/backend { Tx, User }
 import ./access
 import ./account
+import ./addresses
 import ./state { FriendRequest, Pair, State }
 
 // Someone who says that they signed up with the user. Anyone can type any name, so this has their
@@ -32,9 +32,13 @@ export query mine(user: User, db: State) -> Friendship {
 
 // This works in the same way whether or not the address has an account, so it can't be used to look
 // for volunteers.
-export mutation ask(user: User, edit db: State, edit tx: Tx, friend_email: Email) {
-  (from, to) = (access.volunteer(db, user).email, "{friend_email}")
+export mutation ask(user: User, edit db: State, edit tx: Tx, friend_email: Text) {
+  (from, to) = (access.volunteer(db, user).email, addresses.canonical(friend_email))
   check_unpaired(db, user)
+  if not addresses.is_valid(friend_email) {
+    fail calls.invalid("That isn't a valid email address.", field: "friend_email")
+  }
+
   if to == from {
     fail calls.invalid("That's your own address. Enter your friend's.", field: "friend_email")
   }

@@ -13,9 +13,7 @@ pub fn paired(name: Str, age: Int, friend_name: Str, friend_age: Int) -> (TestCl
   (first, second)
 }
 
-pub fn asking(name: Str) -> calls.ExportCall<()> {
-  Server.friends.ask(Email.read("{name}@example.com") else panic("not an address"))
-}
+pub fn asking(name: Str) -> calls.ExportCall<()> { Server.friends.ask("{name}@example.com") }
 
 pub fn friend_of(volunteer: TestClient) -> Text? {
   volunteer.send(Server.friends.mine()).pair?.friend_name
@@ -37,12 +35,7 @@ test "a friend who joins later confirms, however their address was capitalized" 
 }
 
 test "two friends whose addresses have an accent can pair up" with scenarios {
-  play(() => {
-    (zoe, rene) = (enrolled("zoë", 30), enrolled("rené", 31))
-    expect ask_for(zoe, "rené@example.com").status() == 200
-    expect ask_for(rene, "zoë@example.com").status() == 200
-    expect friend_of(zoe) == "rené"
-  })
+  play(() => { expect friend_of(paired("zoë", 30, "rené", 31).0) == "rené" })
 }
 
 test "whoever can join can be named, in either case and by either form of their domain"
@@ -66,7 +59,7 @@ test "whoever can join can be named, in either case and by either form of their 
     var named_count = 0
     for (own, typed) in spellings {
       friend = enrolled_at(own) else continue
-      expect (typed, ask_for(ann, typed).status()) == (typed, 200)
+      expect (typed, ann.post_call(Server.friends.ask(typed)).status()) == (typed, 200)
       expect friend.send(Server.friends.mine()).askers.map(it => it.name) == ["ann"]
       named_count += 1
     }
@@ -90,10 +83,6 @@ fn enrolled_at(address: Str) -> TestClient? {
   friend = as_user(address).with_login(anonymous().post_call(joining))
   friend.send(Server.profiles.enroll(profiles.Details { name: "Friend", age: 30 }))
   friend
-}
-
-fn ask_for(volunteer: TestClient, address: Str) -> scenarios.Reply {
-  volunteer.post("/_calls/friends/ask", "\{\"friend_email\": \"{address}\"\}")
 }
 
 test "only the friend who was named can confirm or decline" with scenarios {
@@ -130,6 +119,13 @@ test "naming a friend takes an age, another's address, and no friend yet" with s
     expect enrolled("cy", 32).send(asking("CY")) fails e and e.message.contains("your own address")
     (ann, _) = paired("ann", 30, "bo", 31)
     expect ann.send(asking("cy")) fails e and e.message.contains("already paired")
+  })
+}
+
+test "a friend can't be named by what isn't an address" with scenarios {
+  play(() => {
+    typed = each("", "Bo", "bo@example", "bo @example.com", "b".repeat(9000) + "@example.com")
+    expect enrolled("ann", 30).send(Server.friends.ask(typed)) fails e and e.field == "friend_email"
   })
 }
 

@@ -2,7 +2,6 @@
 // Each function makes the same call in two studies that differ in those, and compares the replies.
 // Nothing runs this code. privacy.tests fails if a volunteer can call an export that isn't here.
 import calls { Edit, Seen }
-import email { Email }
 import server/backend { Tx, User }
 import ../share/seats { Seat }
 import ./account
@@ -133,7 +132,7 @@ pub fn asking(
   edit other: State,
   edit tx: Tx,
   edit other_tx: Tx,
-  friend_email: Email,
+  friend_email: Text,
 ) -> ProofOnly<Bool> fails nothing {
   claim if old look_alike(one, other, user.id) and old identical(tx, other_tx) { result }
   claim if old look_alike(one, other, user.id) and old identical(tx, other_tx) {

@@ -1,10 +1,10 @@
 // A volunteer's own name and age.
 import calls { Edit }
-import unicode
 import server/backend { Tx, User }
 import server/private_rows { Private }
 import ./access
 import ./account
+import ./addresses
 import ./state { Age, Profile, State, UserName }
 
 pub data Details { name: UserName, age: Age }
@@ -22,7 +22,7 @@ export mutation enroll(user: User, edit db: State, edit tx: Tx, details: Details
     fail calls.invalid("You've already entered your details.")
   }
 
-  save(edit db, user, details, unicode.lower(member.name))
+  save(edit db, user, details, addresses.canonical(member.name))
 }
 
 export mutation update(user: User, edit db: State, change: Edit<Details>) -> Details {

@@ -19,11 +19,11 @@ pub type UserName = Text
 
 pub type Age = Int where 18 <= it <= 120, "The study is for adults. Enter an age from 18 to 120."
 
-// All that's kept about a volunteer, besides their name. `email` is in lower case.
+// All that's kept about a volunteer, besides their name. `email` is `addresses.canonical`.
 pub data Profile { age: Age, email: Text }
 
 // One volunteer's word that they signed up with whoever has the address `to`. That person may not
-// have joined yet. Both addresses are in lower case.
+// have joined yet. Both are `addresses.canonical`.
 pub data FriendRequest { from: Text, to: Text, is_declined: Bool = false }
 
 pub data RequestIndexes { open_to: store.Index<Text> }
