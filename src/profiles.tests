@@ -38,6 +38,21 @@ test "only adults can volunteer" with scenarios, test_tabs {
   })
 }
 
+test "a name that nobody could recognize, since it has no letter to read, is refused"
+    with scenarios {
+  play(() => {
+    // The first four are drawn as nothing: a soft hyphen, a direction mark and two kinds of filler.
+    details = Details {
+      name: each("\u{ad}", "\u{200e}", "\u{3164}", "\u{2800}", ".", "30"),
+      age: 30,
+    }
+
+    expect joined("ann").send(Server.profiles.enroll(details)) fails e and e.kind is :invalid
+    renaming = Server.profiles.update(Edit.of(Details { name: "bo", age: 30 }, details))
+    expect enrolled("bo", 30).send(renaming) fails e and e.kind is :invalid
+  })
+}
+
 test "a form that's out of date doesn't overwrite an age" with scenarios {
   play(() => {
     (ann, stale) = (enrolled("ann", 30), Details { name: "ann", age: 29 })
