@@ -20,6 +20,9 @@ pub State is saved_state.Stored {
     same_name = keeps_matched_names(before, after)
     tx.guard_rule("a name doesn't change in a foursome", same_name)
 
+    has_letter = gives_only_readable_names(before, after)
+    tx.guard_rule("a volunteer's name has a letter that can be read", has_letter)
+
     own_age = tx.keeps_rule(
       "only a volunteer enters their own age",
       sets_only_own_age(before, after, user_id),
@@ -131,6 +134,7 @@ pub State is saved_state.Stored {
     if not tx.skips_proof {
       proved require if before.is_valid() { after.is_valid() }
       proved require if before.is_valid() { same_name }
+      proved require if before.is_valid() { has_letter }
       proved require if before.is_valid() { has_cause }
     }
   }
@@ -174,6 +178,16 @@ fn sets_only_own_name(before: State, after: State, user_id: Str) -> Bool {
 
 fn keeps_matched_names(before: State, after: State) -> Bool {
   after.names.all_changes(before.names, (id, _, _) => not after.is_in_foursome(id))
+}
+
+fn gives_only_readable_names(before: State, after: State) -> Bool {
+  after.names.all_changes(before.names, (id, _, _) => after.is_recognizable(id))
+    and after.profiles.all_changes(before.profiles, (id, _, _) => after.is_recognizable(id))
+}
+
+// Someone who has no age isn't shown to any volunteer.
+fn State.is_recognizable(self, id: Str) -> Bool {
+  not @profiles.has(id) or (@names.get(id) is some(name) and is_readable(name))
 }
 
 fn sets_only_own_age(before: State, after: State, user_id: Str) -> Bool {

@@ -4,6 +4,7 @@
 part rules
 part valid
 
+import unicode
 import server/members
 import server/private_rows
 import server/private_rows { Private }
@@ -16,6 +17,12 @@ import ./roles { Role }
 // A form shows the message that follows each `where`.
 pub type UserName = Text
   where not it.is_blank() and it.char_count() <= 100, "Enter a name of up to 100 characters."
+
+// A stranger is recognized by their name alone. A few letters, such as U+3164, are drawn as
+// nothing.
+pub fn is_readable(name: Str) -> Bool {
+  name.chars.any(it => unicode.is_letter(it) and not unicode.is_default_ignorable(it))
+}
 
 pub type Age = Int where 18 <= it <= 120, "The study is for adults. Enter an age from 18 to 120."
 

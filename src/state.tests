@@ -35,6 +35,20 @@ test "only a coordinator sets someone else's name" {
   expect broken_rule(start, "bo", db => db.names.put("ann", "Ann")).contains("else's name")
 }
 
+test "a volunteer's name has a letter that can be read, in any script" {
+  (name, expected) = each(
+    ("O'Neil-Ray Jr.", ""),
+    ("李", ""),
+    ("علی\u{200c}رضا", ""),
+    ("\u{3164}\u{301}.", "a volunteer's name has a letter that can be read"),
+  )
+
+  var start = with_volunteers()
+  expect broken_rule(start, "ann", db => db.names.put("ann", name)) == expected
+  start.names.put("ann", name)
+  expect broken_rule(start, "ann", db => set_age(edit db, "ann", 31)) == expected
+}
+
 test "only a volunteer enters their own age" {
   start = with_volunteers()
   expect broken_rule(start, "ann", db => set_age(edit db, "ann", 31)) == ""
