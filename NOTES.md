@@ -20,6 +20,7 @@
 11. A paused pair is never in a foursome that's proposed or confirmed.
 12. A coordinator is never in a waiting pair or a proposal.
 13. No volunteer ends or pauses another's pair, calls off another's proposal, or deletes another's age. A coordinator ends a pair or deletes an age only by disabling someone.
+14. A volunteer can only give a name that has a letter which can be read, in any script.
 
 ### Who may see and do what
 | Who | Sees | Does |

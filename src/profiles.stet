@@ -42,6 +42,10 @@ fn save(edit db: State, user: User, details: Details, email: Str) {
     fail calls.invalid("Your details can't change while you're in a foursome.")
   }
 
+  if not state.is_readable(details.name) {
+    fail calls.invalid("Enter the name that people know you by.", field: "name")
+  }
+
   db.names.put(user.id, details.name)
   db.profiles.put(user.id, Private(user.id, Profile { age: details.age, email }))
 }

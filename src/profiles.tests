@@ -53,6 +53,23 @@ test "a name that nobody could recognize, since it has no letter to read, is ref
   })
 }
 
+test "both forms say why such a name is refused" with scenarios, test_tabs {
+  play(() => {
+    (tab, refusal) = (joined("ann").open_tab("/"), "Enter the name that people know you by.")
+    tab.type("Full name", ".")
+    tab.type("Age in years", "30")
+    tab.click("Continue")
+    expect tab.is_visible(refusal)
+    tab.type("Full name", "李")
+    tab.click("Continue")
+
+    tab.click("Edit your details")
+    tab.type("Full name", ".")
+    tab.click("Save")
+    expect tab.is_visible(refusal)
+  })
+}
+
 test "a form that's out of date doesn't overwrite an age" with scenarios {
   play(() => {
     (ann, stale) = (enrolled("ann", 30), Details { name: "ann", age: 29 })
