@@ -15,15 +15,24 @@ const others = """
   reset/send_link reset/set_password live session sign_out /* /assets/* /healthz
   """
 
+// These take `Staff`. A refusal alone wouldn't show that, since a volunteer's route may refuse too.
+const for_staff = """
+  board/proposals board/ready_count pausing/set_any people/invite people/set_disabled
+  people/set_role people/withdraw pool/overview proposals/call_off proposals/confirm
+  proposals/propose proposals/remind records/called_off records/confirmed roster/list
+  /foursomes.csv
+  """
+
 test "each route that's open to a volunteer has a proof, or has nothing to leak" with scenarios {
   play(() => {
-    var open = List<Text>()
+    var open = List<Text>(), refused = List<Text>()
     for n, (method, path) in served_routes() {
-      if enrolled("v{n}", 30).call(method, path, `{}`).status() != 403 {
-        open.push(path.strip_prefix("/_calls/") else path)
-      }
+      name = path.strip_prefix("/_calls/") else path
+      status = enrolled("v{n}", 30).call(method, path, `{}`).status()
+      if status == 403 { refused.push(name) } else { open.push(name) }
     }
 
     expect open.sorted() == "{with_proofs} {others}".words().map(it => Text(it)).sorted()
+    expect refused.sorted() == for_staff.words().map(it => Text(it)).sorted()
   })
 }
