@@ -33,6 +33,12 @@ export query mine(user: User, db: State) -> Friendship {
 // This works in the same way whether or not the address has an account, so it can't be used to look
 // for volunteers.
 export mutation ask(user: User, edit db: State, edit tx: Tx, friend_email: Text) {
+  claim every asker_id: Text {
+    if joins_pair(old db, db, asker_id) and asker_id != user.id {
+      (old db).requests.row(asker_id)?.from == addresses.canonical(friend_email)
+    }
+  }
+
   (from, to) = (access.volunteer(db, user).email, addresses.canonical(friend_email))
   check_unpaired(db, user)
   if not addresses.is_valid(friend_email) {
@@ -57,6 +63,10 @@ export mutation stop_asking(user: User, edit db: State) {
 }
 
 export mutation confirm(user: User, edit db: State, edit tx: Tx, asker_id: Text) {
+  claim every id: Text {
+    if joins_pair(old db, db, id) { id == user.id or id == asker_id }
+  }
+
   check_unpaired(db, user)
   pair_up(edit db, edit tx, user, asker_id)
 }
@@ -70,6 +80,7 @@ fn check_unpaired(db: State, user: User) {
   if db.pair_count(user.id) > 0 { fail calls.invalid("You're already paired with a friend.") }
 }
 
+// main.stet claims that only `ask` and `confirm` call this.
 fn pair_up(edit db: State, edit tx: Tx, user: User, asker_id: Str) {
   _ = access.request_from(db, user, asker_id)
   if db.pair_count(asker_id) > 0 { fail calls.invalid("They're already paired with a friend.") }
@@ -77,4 +88,12 @@ fn pair_up(edit db: State, edit tx: Tx, user: User, asker_id: Str) {
   db.note_acquaintance(asker_id, user.id, tx.now)
   db.requests.remove(asker_id)
   db.requests.remove(user.id)
+}
+
+// The rules say that a pair's first friend named the second. The claims here say that the second
+// chose the first, and not just anyone who was asking.
+spec fn joins_pair(before: State, after: State, id: Text) -> Bool {
+  any pair_id: Text {
+    after.is_in_pair(pair_id, id) and not before.is_in_pair(pair_id, id)
+  }
 }

@@ -19,6 +19,7 @@ import ./privacy
 import ./routes
 import ./state { database }
 import ./foursome
+import ./friends
 import ./strangers
 
 // Only these can look inside a saved profile. This doesn't cover a copy of what's in one.
@@ -36,6 +37,9 @@ claim never uses state.State.are_acquainted except [
   state.State.rules,
   state.State.invariants,
 ]
+
+// A pair is only made where it's proved to be with the friend whom that volunteer chose.
+claim never uses friends.pair_up except [friends.ask, friends.confirm]
 
 // An answer is only saved where it's proved to be what that volunteer said.
 claim never uses foursome.Foursome.with_answer except [strangers.answer]

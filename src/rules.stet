@@ -51,6 +51,15 @@ pub State is saved_state.Stored {
       promotes_no_volunteer(after, tx.members),
     )
 
+    own_address = keeps_account_addresses(before, after, tx.members)
+    tx.guard_rule("a volunteer goes by their account's address", own_address)
+
+    own_sender = tx.keeps_rule(
+      "a request shows its sender's own address",
+      asks_only_from_own_address(before, after),
+    )
+    proved require own_sender
+
     own_request = tx.keeps_rule(
       "nobody names a friend for someone else",
       asks_only_for_self(before, after, user_id),
@@ -135,6 +144,7 @@ pub State is saved_state.Stored {
       proved require if before.is_valid() { after.is_valid() }
       proved require if before.is_valid() { same_name }
       proved require if before.is_valid() { has_letter }
+      proved require if before.is_valid() { own_address }
       proved require if before.is_valid() { has_cause }
     }
   }
@@ -236,6 +246,21 @@ fn promotes_no_volunteer(after: State, accounts: members.Members) -> Bool {
 
 // ## Pairs
 
+// Otherwise someone could take a request that's meant for another, or pass for their friend.
+fn keeps_account_addresses(before: State, after: State, accounts: members.Members) -> Bool {
+  after.profiles.all_changes(before.profiles, (id, old_profile, profile) => {
+    if profile is none { return true }
+    if old_profile is not none { return after.address_of(id) == before.address_of(id) }
+    accounts.get(id) is some(member) and after.address_of(id) == addresses.canonical(member.name)
+  })
+}
+
+fn asks_only_from_own_address(before: State, after: State) -> Bool {
+  after.requests.all_changes(before.requests, (id, old_request, request) => {
+    request is none or request?.from == old_request?.from or request?.from == after.address_of(id)
+  })
+}
+
 fn asks_only_for_self(before: State, after: State, user_id: Str) -> Bool {
   after.requests.all_changes(before.requests, (id, old_request, request) => {
     request is none or id == user_id or request?.to == old_request?.to
@@ -262,8 +287,12 @@ fn pairs_only_the_willing(before: State, after: State, user_id: Str) -> Bool {
 
 fn State.has_named(self, asker_id: Str, friend_id: Str) -> Bool {
   request = @requests.get(asker_id) else return false
-  friend = @profiles.get(friend_id) else return false
-  friend.read(private_rows.read_as(friend_id))?.email == request.to
+  @address_of(friend_id) == request.to
+}
+
+fn State.address_of(self, id: Str) -> Text? {
+  stored = try @profiles.get(id)
+  copy (try stored.read(private_rows.read_as(id))).email
 }
 
 fn has_one_pair_each(before: State, after: State) -> Bool {

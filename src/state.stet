@@ -11,6 +11,7 @@ import server/private_rows { Private }
 import server/saved_state
 import server/store
 import ../share/seats { Four, Seat }
+import ./addresses
 import ./foursome { Foursome, all_unknown, no_answers }
 import ./roles { Role }
 

@@ -86,6 +86,12 @@ test "nobody names a friend for someone else" {
     .contains("names a friend")
 }
 
+test "a request shows its sender's own address" {
+  request = FriendRequest { from: "cy@example.com", to: "bo@example.com" }
+  expect broken_rule(with_volunteers(), "ann", db => db.requests.put("ann", request))
+    .contains("sender's own address")
+}
+
 test "an outsider can't decline or remove a request" {
   var start = with_volunteers()
   name_friend(edit start, "ann", "bo")
@@ -305,9 +311,23 @@ test "a coordinator doesn't enter an age" {
   start = with_volunteers()
   var after = copy start
   after.names.put(id, "Gus")
-  set_age(edit after, id, 30)
+  after.profiles.put(id, Private(id, Profile { age: 30, email: "gus@example.com" }))
   expect first_broken(start, after, edit tx)
     == if role is :volunteer { "" } else { "a coordinator doesn't enter an age" }
+}
+
+test "a volunteer goes by their account's address, from the start and ever after" {
+  var (tx, id) = giving_role(:volunteer)
+  saved_state.act_as(edit tx, id)
+  var start = with_volunteers()
+  start.names.put(id, "Gus")
+  if each(true, false) {
+    start.profiles.put(id, Private(id, Profile { age: 30, email: "gus@example.com" }))
+  }
+
+  var after = copy start
+  after.profiles.put(id, Private(id, Profile { age: 30, email: "ann@example.com" }))
+  expect first_broken(start, after, edit tx) == "a volunteer goes by their account's address"
 }
 
 test "a volunteer is made a coordinator only after leaving or being confirmed" {
