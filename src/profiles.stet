@@ -16,6 +16,8 @@ export query mine(user: User, db: State) -> Details? {
 }
 
 export mutation enroll(user: User, edit db: State, edit tx: Tx, details: Details) {
+  claim if succeeds { is_saved(db, user.id, details) }
+
   member = tx.members.get(user.id) else panic("whoever is signed in has an account")
   access.check_may_volunteer(member)
   if access.own_profile(db, user) is not none {
@@ -26,6 +28,8 @@ export mutation enroll(user: User, edit db: State, edit tx: Tx, details: Details
 }
 
 export mutation update(user: User, edit db: State, change: Edit<Details>) -> Details {
+  claim if succeeds { is_saved(db, user.id, result) }
+
   profile = access.volunteer(db, user)
   details = change.over(details_of(db, user, profile))
   save(edit db, user, details, profile.email)
@@ -48,4 +52,9 @@ fn save(edit db: State, user: User, details: Details, email: Str) {
 
   db.names.put(user.id, details.name)
   db.profiles.put(user.id, Private(user.id, Profile { age: details.age, email }))
+}
+
+// The ranking's claims start from the saved ages, so these tie those to what was entered.
+spec fn is_saved(db: State, id: Text, details: Details) -> Bool {
+  db.age_of(id) == details.age and db.names.row(id) == details.name
 }

@@ -57,6 +57,7 @@ export mutation remind(staff: Staff, edit db: State, edit tx: Tx, number: Int) {
 export mutation confirm(staff: Staff, edit db: State, edit tx: Tx, number: Int) {
   claim succeeds == ((old db).foursomes.row(number) is some(it) and it.is_ready())
   claim if succeeds { db.foursomes.row(number)?.status == :confirmed }
+  claim db.foursomes.differs_only_at(old db.foursomes, number)
 
   foursome = access.any_foursome(db, staff, number)
   foursome.check_can_confirm()
@@ -67,6 +68,12 @@ export mutation confirm(staff: Staff, edit db: State, edit tx: Tx, number: Int) 
 pub data Progress { number: Int, answers: Four<Answer> }
 
 export mutation call_off(staff: Staff, edit db: State, edit tx: Tx, seen: Seen<Progress>) {
+  claim if succeeds {
+    db.foursomes.row(seen.value.number)?.status == :called_off(:by_coordinator)
+  }
+
+  claim db.foursomes.differs_only_at(old db.foursomes, seen.value.number)
+
   number = seen.value.number
   foursome = access.any_foursome(db, staff, number)
   foursome.check_is_proposed()
