@@ -1,10 +1,14 @@
 # Notes
 
 ## Open questions
-- **Can a confirmed foursome be undone?** The brief says that each pair joins just one, so here it can't. If someone drops out after that, the other pair can't be matched again.
+- **Can a confirmed foursome be undone?** The brief says that each pair joins just one, so here it can't. If someone drops out after that, the other pair can't be matched again. A volunteer who recognizes their stranger too late is refused, and no coordinator is told. Someone who has been disabled stays in the spreadsheet, unmarked.
 - **Is any age gap too wide?** The brief only ranks by it, so there's no limit, and the coordinator decides.
 - **Who counts as an adult?** Here it's anyone from 18 to 120.
-- **Is a name enough to recognize someone by?** It's all that a volunteer is shown of their stranger, and two volunteers may have the same one.
+- **Is a name enough to recognize someone by?** It's all that a volunteer is shown of their stranger, and two volunteers may have the same one. Nothing checks that it's their own, or their full name.
+- **Should anyone be able to join?** Here they can, and nothing checks an age or stops one person from using several addresses. So someone could take part twice, or make enough pairs to stop the Matching screen (README.md has the limit). With `anyone_may_join` off, coordinators would invite everyone.
+- **Does naming someone as a friend count as knowing them?** Here it doesn't unless they confirm, since the address may be a slip. So of three who sign up together, two may be proposed as strangers, though they're still asked.
+- **Should a coordinator be able to rule a candidate out?** Here only a volunteer's own answer does that. A foursome that a coordinator calls off, perhaps after a phone call, goes back to its place in the list.
+- **Should a volunteer be mailed when their waiting pair is ended or paused?** Here they aren't, though their screen has told them to wait for a mail.
 
 ## Rules that must always hold
 1. A foursome is confirmed only by a coordinator, and only after all four have said that their stranger is unknown to them.
@@ -39,7 +43,7 @@
 - Each proposal asks all four afresh, and has no deadline.
 - A paused pair is left out of the candidates. Either friend or a coordinator can pause it or resume it, unless it's in a foursome.
 - Ending a pair, leaving the study or being disabled calls off a proposed foursome. Once it's confirmed, nobody can end the pair or leave, and disabling them leaves it as it is.
-- Leaving, or being disabled before then, deletes a volunteer's age, though the store's log and any backups hold it for longer. Their account, their name, the foursomes that were called off and whom they know are kept.
+- Leaving, or being disabled before then, deletes a volunteer's age, though the store's log and any backups hold it for longer, and the store keeps the reply to a correction for a day. Their account, their name, the foursomes that were called off and whom they know are kept.
 - Coordinators see everyone's answers, so they can't volunteer. A volunteer can only become one after leaving the study or being confirmed.
 - Volunteers are mailed when a foursome is proposed, confirmed or called off. A reminder goes to those who haven't answered, at most once in 24 hours. No mail has a name or an age in it.
 - A mail that has been held up is dropped if it's no longer true of the volunteer's newest foursome, or asks for an answer that they've given.
