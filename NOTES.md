@@ -2,12 +2,6 @@
 
 ## Open questions
 - **Can a confirmed foursome be undone?** The brief says that each pair joins just one, so here it can't. If someone drops out after that, the other pair can't be matched again. A volunteer who recognizes their stranger too late is refused, and no coordinator is told. Someone who has been disabled stays in the spreadsheet, unmarked.
-- **Is any age gap too wide?** The brief only ranks by it, so there's no limit, and the coordinator decides.
-- **Who counts as an adult?** Here it's anyone from 18 to 120.
-- **Is a name enough to recognize someone by?** It's all that a volunteer is shown of their stranger, and two volunteers may have the same one. Nothing checks that it's their own, or their full name.
-- **Should anyone be able to join?** Here they can, and nothing checks an age or stops one person from using several addresses. So someone could take part twice, or make enough pairs to stop the Matching screen (README.md has the limit). With `anyone_may_join` off, coordinators would invite everyone.
-- **Does naming someone as a friend count as knowing them?** Here it doesn't unless they confirm, since the address may be a slip. So of three who sign up together, two may be proposed as strangers, though they're still asked.
-- **Should a coordinator be able to rule a candidate out?** Here only a volunteer's own answer does that. A foursome that a coordinator calls off, perhaps after a phone call, goes back to its place in the list.
 - **Should a volunteer be mailed when their waiting pair is ended or paused?** Here they aren't, though their screen has told them to wait for a mail.
 
 ## Rules that must always hold
@@ -35,6 +29,10 @@
 | An admin | The same | The same, and gives out roles |
 
 ## Other rules that a user would notice
+- Anyone may join. An adult is anyone from 18 to 120.
+- No age gap is too wide, and a coordinator can't rule a candidate out. One that they call off goes back to its place in the list.
+- A name is all that a volunteer is shown of their stranger.
+- Naming a friend who never confirms doesn't count as knowing them.
 - Two pairs can exchange partners in two ways. The list has the better of those that rule 7 allows.
 - Candidates that tie go by the sum of their gaps, and then by whose pair has waited longest.
 - A friend is named by their email address, in capitals or not, and needn't have joined yet. Nobody is told whether an address has an account.
