@@ -21,6 +21,14 @@ fn mailed(kind: Kind, since: Checkpoint) -> List<Text> {
   names
 }
 
+// Returns all the mail that the cast has been sent, as in "Ann: Your foursome is confirmed".
+pub fn mail_since(since: Checkpoint) -> List<Text> {
+  wait(30s)
+  ["admin", "lee", "Ann", "Bo", "Cy", "Di", "Ed", "Flo"].flat_map(name => {
+    since.outgoing_calls("MAIL {name}@example.com").map(it => "{name}: {it.header("subject")}")
+  })
+}
+
 test "the four are mailed a link when they're proposed, and when they're confirmed" with scenarios {
   play(() => {
     (Cast { kim, ann, bo, cy, di, .. }, since) = (three_pairs(), checkpoint())

@@ -1,0 +1,88 @@
+// What can still happen once a foursome is confirmed.
+import test_tabs { css }
+import server/scenarios { TestClient, becomes_true, checkpoint, wait }
+import ./account { signed_in }
+import ./friends { paired }
+import ./main { play }
+import ./notices { mail_since }
+import ./people { invited }
+import ./pool { Cast }
+import ./proposals { propose_best }
+import ./strangers { answering, ready, say_unknown }
+import ./leaving
+import ./records
+
+// Returns three pairs and the admin Kim, and then a coordinator, Lee. Foursome 1 is confirmed, and
+// its mail has gone. In it Ann meets Cy, and Bo meets Di.
+pub fn one_confirmed() -> (Cast, TestClient) {
+  (ann, bo) = paired("Ann", 30, "Bo", 40)
+  (cy, di) = paired("Cy", 41, "Di", 32)
+  (ed, flo) = paired("Ed", 44, "Flo", 35)
+  (kim, (lee, _)) = (signed_in("admin"), invited("lee", :coordinator))
+  _ = propose_best(kim)
+  say_unknown([ann, bo, cy, di])
+  kim.send(Server.proposals.confirm(1))
+  wait(30s)
+  (Cast { kim, ann, bo, cy, di, ed, flo }, lee)
+}
+
+// ## Recognizing a stranger
+
+const both_told: List<Text> = [
+  "admin: A volunteer knows their stranger",
+  "lee: A volunteer knows their stranger",
+]
+
+test "a late \"I know them\" tells each coordinator once, and the other three see nothing"
+    with scenarios, test_tabs {
+  play(() => {
+    ((Cast { ann, bo, cy, di, .. }, lee), since) = (one_confirmed(), checkpoint())
+    screens = [bo, cy, di].map(it => it.open_tab("/").screen())
+    recognizing = answering(ann, is_known: true)
+    for _ in 0..2 {
+      ann.send(recognizing)
+      expect mail_since(since) == both_told
+    }
+
+    expect lee.send(Server.records.confirmed()).size == 4
+    expect [bo, cy, di].map(it => it.open_tab("/").screen()) == screens
+  })
+}
+
+const told = "You said that you know Cy. The coordinators have been told."
+
+test "the confirmed screen offers it, asks first, and says that the coordinators have been told"
+    with scenarios, test_tabs {
+  play(() => {
+    tab = one_confirmed().0.ann.open_tab("/")
+    tab.click("I do know them after all")
+    tab.click("Cancel")
+    expect not tab.is_visible(told)
+    tab.click("I do know them after all")
+    tab.click("Yes, tell the coordinators")
+    expect tab.is_visible(told) and tab.has_text(css("main"), "You're in foursome 1.")
+    expect tab.count(css("main button")) == 0
+  })
+}
+
+test "someone who is saying so as it's confirmed or called off can finish"
+    with scenarios, test_tabs {
+  play(() => {
+    Cast { kim, ann, bo, .. } = ready()
+    tab = ann.open_tab("/")
+    tab.click("I do know them after all")
+    if each(true, false) {
+      kim.send(Server.proposals.confirm(1))
+      wait(15s)
+      tab.click("Yes, find someone else")
+      expect tab.has_text(css("main"), "The coordinators have been told.")
+    } else {
+      bo.send(Server.leaving.end_pair(leaving.pair_id_of(bo)))
+      wait(15s)
+      tab.click("Yes, find someone else")
+      ann.send(friends.asking("Bo"))
+      bo.send(friends.asking("Ann"))
+      expect pool.listed(kim) == ["Cy-Ed Di-Flo 7", "Ed-Ann Flo-Bo 9", "Cy-Ann Di-Bo 21"]
+    }
+  })
+}
