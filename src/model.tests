@@ -3,14 +3,18 @@
 
 pub type Who = Int where 0 <= it < 8
 
-// `was_proposed` counts from when they last joined the study.
+// `was_proposed` counts from when they last joined the study. `alerts` is how many times someone has
+// recognized a confirmed stranger while this person was a coordinator who could sign in.
 pub data Person {
   age: Int?,
   asking: Who? = none,
   was_proposed: Bool = false,
   is_coordinator: Bool = false,
   is_disabled: Bool = false,
+  alerts: Int = 0,
 }
+
+pub fn Person.is_on_duty(self) -> Bool { @is_coordinator and not @is_disabled }
 
 pub data Friends { first: Who, second: Who, is_paused: Bool = false }
 
@@ -20,6 +24,7 @@ pub data Group {
   people: List<Who>,
   said_unknown: List<Who> = [],
   is_confirmed: Bool = false,
+  recognized: List<Who> = [],  // those who have said "known" since it was confirmed
 }
 
 // `groups` has the foursomes that are proposed or confirmed, and `proposed` has all there have
@@ -30,6 +35,7 @@ pub data Model {
   groups: List<Group> = [],
   known: List<(Who, Who)> = [],
   proposed: List<Group> = [],
+  admin_alerts: Int = 0,
 }
 
 pub fn Model.friend_of(self, who: Who) -> Who? {
@@ -119,7 +125,12 @@ pub fn Model.set_paused(edit self, who: Who, is_paused: Bool) -> Bool {
 }
 
 pub fn Model.answer(edit self, who: Who, is_known: Bool) -> Bool {
-  at = @groups.find_where(it => it.people.has(who) and not it.is_confirmed) else return false
+  at = @groups.find_where(it => it.people.has(who)) else return false
+  if @groups[at].is_confirmed {
+    if is_known { @recognize(at, who) }
+    return is_known
+  }
+
   if is_known {
     @known.push((who, @groups.remove(at).stranger_of(who)))
   } else if not @groups[at].said_unknown.has(who) {
@@ -127,6 +138,16 @@ pub fn Model.answer(edit self, who: Who, is_known: Bool) -> Bool {
   }
 
   true
+}
+
+fn Model.recognize(edit self, at: Size, who: Who) {
+  if @groups[at].recognized.has(who) { return }
+  @groups[at].recognized.push(who)
+  @known.push((who, @groups[at].stranger_of(who)))
+  @admin_alerts += 1
+  for edit person in @people {
+    if person.is_on_duty() { person.alerts += 1 }
+  }
 }
 
 // Not knowing someone only counts for the proposal that asked. Knowing them counts for good.

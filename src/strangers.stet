@@ -62,13 +62,12 @@ export mutation answer(
     }
   }
 
-  // Knowing a stranger goes on record however late it's said, unless the two have been confirmed.
+  // Knowing a stranger goes on record however late it's said.
   claim if is_known
       and (old db).is_valid()
       and stranger_in(old db, seen.value.number, user.id) is some(stranger_id)
       and (introduces(old db, user.id, seen.value) or not is_open(old db, seen.value.number)) {
-    (succeeds and db.is_on_record(user.id, stranger_id))
-      or are_confirmed_strangers(old db, user.id, stranger_id)
+    succeeds and db.is_on_record(user.id, stranger_id)
   }
 
   // Nothing else goes on record.
@@ -177,12 +176,6 @@ spec fn saves_answer(before: State, after: State, number: Int, id: Text, is_know
 
 spec fn stranger_in(db: State, number: Int, id: Text) -> Text? {
   stranger_of((try db.foursomes.row(number)).volunteers, id)
-}
-
-spec fn are_confirmed_strangers(db: State, id: Text, other_id: Text) -> Bool {
-  any number: Int {
-    db.foursomes.row(number)?.status == :confirmed and stranger_in(db, number, id) == other_id
-  }
 }
 
 spec fn are_strangers_in(ids: Four<Text>, one: Text, other: Text) -> Bool {

@@ -79,14 +79,14 @@ test "most of 20 weighted runs confirm a foursome, and they reach every kind of 
 
   expect (runs_with.get("confirm done") else 0) > 10
   refusable = [
-    "answer late", "ask", "confirm", "end pair", "leave", "pause", "promote", "say known",
+    "answer late", "ask", "confirm", "end pair", "leave", "pause", "promote",
     "say unknown", "set age",
   ]
   for action in refusable {
     expect runs_with.has("{action} done") and runs_with.has("{action} refused")
   }
 
-  for action in ["call off", "demote", "disable", "restart", "resume"] {
+  for action in ["call off", "demote", "disable", "restart", "resume", "say known"] {
     expect runs_with.has("{action} done")
   }
 }
@@ -95,9 +95,12 @@ test "whatever happened while the relay was down, each volunteer gets just the m
     with scenarios {
   set_time_limit(2m)
   var subjects = Set<Text>()
-  for seed in 0..20 {
+  proposing: List<Step> = [:propose(0)]
+  confirming = proposing + [Step.others_say_unknown(0), :say_unknown(0), :confirm]
+  for seed in 0..40 {
     var rng = random.new(u64(seed))
-    steps = [Step.propose(0)] + List.filled_by(seed, _ => draw_step(edit rng))
+    opening = if seed < 20 { proposing } else { confirming }
+    steps = opening + List.filled_by(seed, _ => draw_step(edit rng))
     play(() => {
       for subject in run_without_relay(steps) { subjects.add(subject) }
     })
@@ -123,12 +126,18 @@ fn run_without_relay(steps: [Step]) -> List<Text> {
   for n, person in study.model.people {
     sent = since.outgoing_calls("MAIL {names[n]}@example.com").map(it => it.header("subject"))
     news = study.model.news_for(Who(n))
-    expect sent.filter(it => not news.has(it)) == []
+    expect sent.filter(it => not news.has(it))
+      == List.filled(if person.is_on_duty() { person.alerts } else { 0 }, alert)
     if person.was_proposed { expect news.filter(it => not sent.has(it)) == [] }
   }
 
+  expect since.outgoing_calls("MAIL admin@example.com").map(it => it.header("subject"))
+    == List.filled(study.model.admin_alerts, alert)
+
   since.outgoing_calls("MAIL").map(it => it.header("subject"))
 }
+
+const alert: Text = "A volunteer knows their stranger"
 
 fn draw_step(edit rng: random.Rng) -> Step {
   (who, other, coin) = (Who(rng.below(8)), Who(rng.below(8)), rng.below(2) == 0)
@@ -311,9 +320,9 @@ fn Study.check_confirmed(edit self) {
   rows = @kim.send(Server.records.confirmed())
   everyone = @kim.send(Server.roster.list())
   for row in rows {
+    if not @confirmed.has(row.name) { expect not @said_known.has((row.name, row.stranger)) }
     expect @confirmed.get_or_insert(row.name, row.foursome) == row.foursome
     expect @said_unknown.has((row.foursome, row.name, row.stranger))
-    expect not @said_known.has((row.name, row.stranger))
     expect everyone.first_where(it => it.name == row.name)?.friend == row.friend
   }
 
