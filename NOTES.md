@@ -1,17 +1,17 @@
 # Notes
 
 ## Open questions
-- **Can a confirmed foursome be undone?** The brief says that each pair joins just one, so here it can't. If someone drops out after that, the other pair can't be matched again. A volunteer who recognizes their stranger too late is refused, and no coordinator is told. Someone who has been disabled stays in the spreadsheet, unmarked.
+- **Can a confirmed foursome be undone?** The brief says that each pair joins just one, so here it can't. If someone drops out after that, the other pair can't be matched again. Someone who has been disabled stays in the spreadsheet, unmarked.
 - **Should a volunteer be mailed when their waiting pair is ended or paused?** Here they aren't, though their screen has told them to wait for a mail.
 
 ## Rules that must always hold
 1. A foursome is confirmed only by a coordinator, and only after all four have said that their stranger is unknown to them.
 2. Nobody answers for someone else.
-3. Each pair of friends joins just one foursome. Nobody is in two that are proposed or confirmed, and a confirmed one never changes.
+3. Each pair of friends joins just one foursome. Nobody is in two that are proposed or confirmed, and a confirmed one changes only by an "I know them".
 4. A foursome is two pairs of friends, who stay paired and keep their names and ages while it's proposed or confirmed.
 5. Two volunteers are a pair only if both have said so, and nobody is in two pairs.
 6. Candidates are ranked by the largest of the four age gaps, smallest first. A volunteer's gap is between their stranger's age and their *friend's*, and not their own.
-7. Two people are never proposed as strangers once either has said that they know the other, or once they've been a pair.
+7. Two people are never newly proposed or confirmed as strangers once either has said that they know the other, or once they've been a pair.
 8. Only a volunteer enters their own age.
 9. No scans or health details are kept. There's no field for notes, and no upload.
 10. Everyone in a pair has an age.
@@ -36,8 +36,9 @@
 - Two pairs can exchange partners in two ways. The list has the better of those that rule 7 allows.
 - Candidates that tie go by the sum of their gaps, and then by whose pair has waited longest.
 - A friend is named by their email address, in capitals or not, and needn't have joined yet. Nobody is told whether an address has an account.
-- "I know them" calls the foursome off at once, and both pairs wait again, without losing their place. It can't be taken back. "I don't know them" can be, until the foursome is confirmed.
-- "I know them" still counts if it arrives after the proposal was called off, and it calls off a newer one with the same stranger. It's refused only once the two are confirmed together. A late "I don't know them" is refused.
+- "I know them" calls a proposal off at once, and both pairs wait again, without losing their place. It can't be taken back. "I don't know them" can be.
+- "I know them" still counts if it arrives after the proposal was called off, and it calls off a newer one with the same stranger. A late "I don't know them" is refused.
+- If the two are confirmed together, "I know them" leaves the foursome confirmed, and the other three notice nothing. The first time that a volunteer says it, each coordinator or admin who can sign in gets a mail. That leaves out anyone who is disabled or only invited, or is demoted before it goes.
 - Each proposal asks all four afresh, and has no deadline.
 - A paused pair is left out of the candidates. Either friend or a coordinator can pause it or resume it, unless it's in a foursome.
 - Ending a pair, leaving the study or being disabled calls off a proposed foursome. Once it's confirmed, nobody can end the pair or leave, and disabling them leaves it as it is.

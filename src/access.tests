@@ -3,6 +3,7 @@ import server/access_test { Customer }
 import server/scenarios { anonymous }
 import server/two_worlds
 import ./account { joined, signed_in }
+import ./after_confirmation { one_confirmed }
 import ./foursome { no_answers }
 import ./friends { asking, paired }
 import ./main { play }
@@ -85,6 +86,17 @@ test "a stranger can't tell that they were recognized" with scenarios {
       () => ann.post_call(recognizing),
       () => kim.post_call(calling_off),
     )
+  })
+}
+
+test "the other three can't tell that someone has recognized their confirmed stranger"
+    with scenarios {
+  set_time_limit(5m)
+  two_worlds.run(play, worlds => {
+    (Cast { ann, bo, cy, di, .. }, _) = one_confirmed()
+    recognizing = answering(ann, is_known: true)
+    _ = worlds.secretly(owner: ann, outsiders: [bo, cy, di], () => ann.post_call(recognizing))
+    cy.send(answering(cy, is_known: true))
   })
 }
 

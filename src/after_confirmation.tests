@@ -1,11 +1,11 @@
 // What can still happen once a foursome is confirmed.
 import test_tabs { css }
-import server/scenarios { TestClient, becomes_true, checkpoint, wait }
+import server/scenarios { TestClient, becomes_true, checkpoint, set_peer, wait }
 import ./account { signed_in }
 import ./friends { paired }
 import ./main { play }
 import ./notices { mail_since }
-import ./people { invited }
+import ./people { id_of, invited }
 import ./pool { Cast }
 import ./proposals { propose_best }
 import ./strangers { answering, ready, say_unknown }
@@ -49,6 +49,27 @@ test "a late \"I know them\" tells each coordinator once, and the other three se
   })
 }
 
+test "a coordinator who can't sign in isn't told, and nor is one who is demoted before the mail goes"
+    with scenarios {
+  play(() => {
+    (Cast { kim, ann, .. }, _) = one_confirmed()
+    kim.send(Server.people.invite("Mo", "mo@example.com", :coordinator))
+    is_disabled = each(true, false)
+    kim.send(Server.people.set_disabled(id_of(kim, "lee"), is_disabled))
+    wait(30s)
+    set_peer("smtp", :down)
+    ann.send(answering(ann, is_known: true))
+    if not is_disabled {
+      kim.send(Server.people.set_role(id_of(kim, "lee"), :volunteer))
+    }
+
+    since = checkpoint()
+    set_peer("smtp", :ok)
+    wait(15m)
+    expect mail_since(since) == both_told[..1] and since.outgoing_calls("MAIL").size == 1
+  })
+}
+
 const told = "You said that you know Cy. The coordinators have been told."
 
 test "the confirmed screen offers it, asks first, and says that the coordinators have been told"
@@ -74,7 +95,7 @@ test "someone who is saying so as it's confirmed or called off can finish"
     if each(true, false) {
       kim.send(Server.proposals.confirm(1))
       wait(15s)
-      tab.click("Yes, find someone else")
+      tab.click("Yes, tell the coordinators")
       expect tab.has_text(css("main"), "The coordinators have been told.")
     } else {
       bo.send(Server.leaving.end_pair(leaving.pair_id_of(bo)))

@@ -3,7 +3,7 @@ import calls
 import server/store
 import ../share/seats { Four, Seat }
 
-// What a volunteer has said about their stranger.
+// What a volunteer has said about their stranger. In a confirmed foursome, `known` came afterwards.
 pub type Answer = awaited | unknown | known
 
 pub type Reason = acquainted | by_coordinator | pair_ended
@@ -19,7 +19,7 @@ pub type Foursome {
   pub readonly status: Status = :proposed,
   pub readonly status_since: Moment,
   pub readonly reminded_at: Moment? = none,
-} where status != :confirmed or answers == all_unknown
+} where status != :confirmed or answers.all(answer => answer != :awaited)
 
 pub Foursome is store.Row
 

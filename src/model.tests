@@ -3,8 +3,8 @@
 
 pub type Who = Int where 0 <= it < 8
 
-// `was_proposed` counts from when they last joined the study. `alerts` is how many times someone has
-// recognized a confirmed stranger while this person was a coordinator who could sign in.
+// `was_proposed` counts from when they last joined the study. `alerts` is how many times someone
+// has recognized a confirmed stranger while this person was a coordinator who could sign in.
 pub data Person {
   age: Int?,
   asking: Who? = none,

@@ -1,4 +1,4 @@
-// The mail that tells a volunteer to look at their screen. It has no names or ages, so it gives
+// The mail that tells someone to look at their screen. It has no names or ages, so it gives
 // nothing away if it's forwarded or read over a shoulder.
 import error
 import json { Json }
@@ -6,21 +6,28 @@ import smtp
 import server/backend { Tx }
 import server/jobs
 import server/mail
+import server/members { Member }
+import ./foursome { Foursome }
 import ./mail_settings { Mailer }
+import ./roles
 import ./state { database, State }
 
-pub table Kind | subject: Str                      | text: Str {
-  proposed     | "Do you know this person?"        | "We may have found your stranger. Please tell us if you already know them."
-  reminder     | "We still need your answer"       | "Please tell us if you already know the stranger we've proposed."
-  confirmed    | "Your foursome is confirmed"      | "The center will be in touch to arrange your two conversations."
-  called_off   | "Your foursome isn't going ahead" | "The foursome that we proposed for you has been called off."
+pub table Kind | subject: Str                       | text: Str {
+  proposed     | "Do you know this person?"         | "We may have found your stranger. Please tell us if you already know them."
+  reminder     | "We still need your answer"        | "Please tell us if you already know the stranger we've proposed."
+  confirmed    | "Your foursome is confirmed"       | "The center will be in touch to arrange your two conversations."
+  called_off   | "Your foursome isn't going ahead"  | "The foursome that we proposed for you has been called off."
+  recognized   | "A volunteer knows their stranger" | "A volunteer said so after their foursome was confirmed. Please look at the Foursomes screen."
 }
 
 Kind is Json { is_saved = true }
 
-data Notice { volunteer_id: Text, kind: Kind }
+data Notice { recipient_id: Text, kind: Kind }
 
-Notice is Json { is_saved = true }
+Notice is Json {
+  is_saved = true
+  recipient_id as "volunteer_id"
+}
 
 data Notices {}
 
@@ -30,8 +37,19 @@ Notices is jobs.Queue {
 }
 
 // The mail is saved with the change that causes it, so a crash can't lose it.
-pub fn queue(edit tx: Tx, volunteer_id: Str, kind: Kind) {
-  Notices {}.add(edit tx, volunteer_id, Notice { volunteer_id, kind })
+pub fn queue(edit tx: Tx, recipient_id: Str, kind: Kind) {
+  Notices {}.add(edit tx, recipient_id, Notice { recipient_id, kind })
+}
+
+pub fn alert_coordinators(edit tx: Tx) {
+  for member in tx.members.list().items.filter(is_active_coordinator) {
+    queue(edit tx, member.id, :recognized)
+  }
+}
+
+// Someone who is only invited can't sign in yet.
+fn is_active_coordinator(member: Member) -> Bool {
+  roles.is_coordinator(member.role) and not member.disabled and not member.invited
 }
 
 // Sends the mail until the server stops. account_mail.stet logs what's wrong with the settings.
@@ -42,11 +60,11 @@ pub fn send_queued() {
 }
 
 fn send(mailer: Mailer, site_url: Href, job: jobs.Job<Notice>) {
-  Notice { volunteer_id, kind } = job.value
-  if not is_still_true(database.state(), volunteer_id, kind) { return }
-  member = database.members().get(volunteer_id) else return
+  Notice { recipient_id, kind } = job.value
+  member = database.members().get(recipient_id) else return
+  if not is_still_due(database.state(), member, kind) { return }
   address = smtp.Address.parse_international(member.name)
-    else fail jobs.give_up(error.other("a volunteer's address can't be mailed"))
+    else fail jobs.give_up(error.other("a member's address can't be mailed"))
 
   message = smtp.Mail {
     sender: smtp.Mailbox { name: "A Friend and a Stranger", address: mailer.sender },
@@ -59,14 +77,21 @@ fn send(mailer: Mailer, site_url: Href, job: jobs.Job<Notice>) {
 }
 
 // Mail that the relay has held up goes out in any order, and doesn't say which foursome it's about.
-// So each has to be true of their newest one.
-fn is_still_true(db: State, volunteer_id: Str, kind: Kind) -> Bool {
-  if not db.profiles.has(volunteer_id) { return false }  // They've left the study.
-  (_, foursome) = db.last_foursome_of(volunteer_id) else panic("mail is only about a foursome")
-  seat = foursome.seat_of(volunteer_id) else panic("it's their foursome")
+// So a volunteer's has to be true of their newest one.
+fn is_still_due(db: State, member: Member, kind: Kind) -> Bool {
+  if kind is not :recognized and not db.profiles.has(member.id) { return false }  // They've left.
   match kind {
-    :proposed | :reminder => foursome.status is :proposed and foursome.answers.at(seat) is :awaited
-    :confirmed => foursome.status is :confirmed
-    :called_off => foursome.status is :called_off(_)
+    :proposed | :reminder => {
+      foursome = newest_foursome(db, member.id)
+      seat = foursome.seat_of(member.id) else panic("it's their foursome")
+      foursome.status is :proposed and foursome.answers.at(seat) is :awaited
+    }
+    :confirmed => newest_foursome(db, member.id).status is :confirmed
+    :called_off => newest_foursome(db, member.id).status is :called_off(_)
+    :recognized => is_active_coordinator(member)
   }
+}
+
+fn newest_foursome(db: State, volunteer_id: Str) -> Foursome {
+  (db.last_foursome_of(volunteer_id) else panic("this mail is about a foursome of theirs")).1
 }

@@ -86,7 +86,7 @@ test "a confirmed foursome is final, even after a restart" with scenarios {
     calling_off = Server.proposals.call_off(Seen.of(Progress { number: 1, answers: all_unknown }))
     expect kim.send(calling_off) fails e and e.message.contains("already been confirmed")
     expect kim.send(Server.proposals.confirm(1)) fails e and e.message.contains("already been")
-    expect ann.send(answering(ann, is_known: true)) fails e and e.message.contains("already been")
+    expect ann.send(answering(ann, is_known: false)) fails e and e.message.contains("already been")
     expect listed(kim).is_empty()
   })
 }
@@ -109,7 +109,7 @@ test "calling off frees both pairs, but not if an answer has just come" with sce
   })
 }
 
-test "if someone recognizes their stranger as it's confirmed, just one of those happens"
+test "if someone recognizes their stranger as it's confirmed, it's called off or the coordinators are told"
     with scenarios {
   play(() => {
     Cast { kim, ann, bo, .. } = ready()
@@ -117,7 +117,8 @@ test "if someone recognizes their stranger as it's confirmed, just one of those 
     simulate(only: [], () => {
       statuses = tasks.map_index(2, i => racers[i].0.post_call(racers[i].1).status())
       match bo.send(Server.strangers.mine()) {
-        :confirmed(_) => expect statuses == [200, 400]
+        :confirmed(_) =>
+          expect statuses == [200, 200] and ann.send(Server.strangers.mine()) is :recognized(_)
         outcome => expect outcome is :fell_through and statuses == [400, 200]
       }
     })

@@ -91,8 +91,8 @@ pub State is saved_state.Stored {
     )
 
     is_final = tx.keeps_rule(
-      "only a proposal changes, and it keeps its four people",
-      changes_only_proposals(before, after),
+      "a foursome keeps its four people, and never goes back",
+      changes_only_forward(before, after),
     )
     proved require is_final
 
@@ -139,6 +139,9 @@ pub State is saved_state.Stored {
     )
     proved require only_strangers
 
+    still_strangers = confirms_no_acquaintances(before, after)
+    tx.guard_rule("people who know each other aren't confirmed as strangers", still_strangers)
+
     // These rest on what's true of all the rows, which valid.stet defines.
     if not tx.skips_proof {
       proved require if before.is_valid() { after.is_valid() }
@@ -146,6 +149,7 @@ pub State is saved_state.Stored {
       proved require if before.is_valid() { has_letter }
       proved require if before.is_valid() { own_address }
       proved require if before.is_valid() { has_cause }
+      proved require if before.is_valid() { still_strangers }
     }
   }
 
@@ -342,11 +346,27 @@ fn keeps_matched_pairs(before: State, after: State) -> Bool {
 
 // ## Foursomes
 
-fn changes_only_proposals(before: State, after: State) -> Bool {
+fn changes_only_forward(before: State, after: State) -> Bool {
   after.foursomes.all_changes(before.foursomes, (_, old_one, new_one) => {
     previous = old_one else return true
-    previous.status is :proposed and new_one?.volunteers == previous.volunteers
+    next = new_one else return false
+    next.volunteers == previous.volunteers and match previous.status {
+      :proposed => true
+      :confirmed => only_recognizes(previous, next)
+      :called_off(_) => false
+    }
   })
+}
+
+fn only_recognizes(previous: Foursome, next: Foursome) -> Bool {
+  next.status == previous.status
+    and next.status_since == previous.status_since
+    and next.reminded_at == previous.reminded_at
+    and next.upper_pair == previous.upper_pair
+    and next.lower_pair == previous.lower_pair
+    and Seat.all.all(
+      seat => next.answers.at(seat) == previous.answers.at(seat) or next.answers.at(seat) is :known
+    )
 }
 
 fn answers_only_for_self(before: State, after: State, user_id: Str) -> Bool {
@@ -357,15 +377,20 @@ fn answers_only_for_self(before: State, after: State, user_id: Str) -> Bool {
   })
 }
 
+fn is_confirming(old_one: Foursome?, new_one: Foursome?) -> Bool {
+  old_one?.status != :confirmed and new_one?.status == :confirmed
+}
+
 fn confirms_only_strangers(before: State, after: State) -> Bool {
   after.foursomes.all_changes(before.foursomes, (_, old_one, new_one) => {
-    new_one?.status != :confirmed or old_one?.answers == all_unknown
+    not is_confirming(old_one, new_one)
+      or (old_one?.answers == all_unknown and new_one?.answers == all_unknown)
   })
 }
 
 fn proposes_and_confirms_nothing(before: State, after: State) -> Bool {
   after.foursomes.all_changes(before.foursomes, (_, old_one, new_one) => {
-    old_one is not none and new_one?.status != :confirmed
+    old_one is not none and not is_confirming(old_one, new_one)
   })
 }
 
@@ -446,6 +471,14 @@ fn proposes_only_strangers(before: State, after: State) -> Bool {
     it => it.volunteers,
     ids => not after.are_acquainted(ids.a, ids.c) and not after.are_acquainted(ids.b, ids.d),
   )
+}
+
+fn confirms_no_acquaintances(before: State, after: State) -> Bool {
+  after.foursomes.all_changes(before.foursomes, (_, old_one, new_one) => {
+    ids = new_one?.volunteers else return true
+    not is_confirming(old_one, new_one)
+      or (not after.are_acquainted(ids.a, ids.c) and not after.are_acquainted(ids.b, ids.d))
+  })
 }
 
 // ## What the rules take for granted

@@ -212,13 +212,28 @@ test "nobody answers for someone else" {
     .contains("nobody answers")
 }
 
-test "only a proposal changes, and it keeps its four people" {
+test "a foursome keeps its four people, and never goes back" {
   ended = with_foursome(all_unknown, each(Status.confirmed, Status.called_off(:pair_ended)))
-  rule = "only a proposal changes, and it keeps its four people"
+  rule = "a foursome keeps its four people, and never goes back"
   expect broken_rule(ended, "kim", db => become(edit db, all_unknown, :proposed)) == rule
   expect broken_rule(ended, "kim", db => db.foursomes.remove(1)) == rule
   other = crossed("ann", "bo", "ed", "flo")
   expect broken_rule(with_foursome(), "kim", db => db.foursomes.put(1, other)) == rule
+}
+
+test "an answer in a confirmed foursome can only become known, and stays so" {
+  knows_cy = Four { ..all_unknown, a: Answer.known }
+  (start, recognized) =
+    (with_foursome(all_unknown, :confirmed), with_foursome(knows_cy, :confirmed))
+  (user_id, expected) = each(("ann", ""), ("kim", "nobody answers for someone else"))
+  rule = broken_rule(start, user_id, db => {
+    db.note_acquaintance("ann", "cy", Moment.epoch())
+    become(edit db, knows_cy, :confirmed)
+  })
+
+  expect rule == expected
+  expect broken_rule(recognized, user_id, db => become(edit db, all_unknown, :confirmed))
+    .contains("never goes back")
 }
 
 test "an outsider can't call off a proposal" {
@@ -288,12 +303,16 @@ test "only one of the two puts them on record as knowing each other" {
   expect if user_id is "ann" | "cy" { rule == "" } else { rule.contains("one of the two") }
 }
 
-test "people who know each other aren't proposed as strangers" {
+test "people who know each other aren't proposed or confirmed as strangers" {
   var start = with_pairs()
   (one, other) = each(("ann", "cy"), ("cy", "ann"), ("bo", "di"), ("di", "bo"))
   start.note_acquaintance(one, other, Moment.epoch())
   expect broken_rule(start, "kim", db => become(edit db, no_answers, :proposed))
-    .contains("strangers")
+    .contains("proposed as strangers")
+
+  become(edit start, all_unknown, :proposed)
+  expect broken_rule(start, "kim", db => become(edit db, all_unknown, :confirmed))
+    .contains("confirmed as strangers")
 }
 
 // Returns a change that makes an account with this role, and the account's id.

@@ -6,21 +6,24 @@ import ../share/seats { Four, Seat }
 import ./access
 import ./account
 import ./foursome { Foursome }
+import ./notices
 import ./proposals
 import ./state { State }
 
 pub data Introduction { number: Int, stranger_name: Text }
 
-// `fell_through` means that their pair's last proposal was called off.
+// `fell_through` means that their pair's last foursome was called off. `recognized` means that it's
+// confirmed, and they've since said that they know their stranger.
 pub type Match =
   | none_yet
   | fell_through
   | asked(Introduction)
   | answered(Introduction)
   | confirmed(Introduction)
+  | recognized(Introduction)
 
 export query mine(user: User, db: State) -> Match {
-  claim if succeeds and result is :asked(it) | :answered(it) | :confirmed(it) {
+  claim if succeeds and result is :asked(it) | :answered(it) | :confirmed(it) | :recognized(it) {
     introduces(db, user.id, it)
   }
 
@@ -28,6 +31,7 @@ export query mine(user: User, db: State) -> Match {
   introduction = introduce(db, number, foursome, seat)
   match foursome.status {
     :called_off(_) => :fell_through
+    :confirmed if foursome.answers.at(seat) is :known => :recognized(introduction)
     :confirmed => :confirmed(introduction)
     :proposed if foursome.answers.at(seat) is :awaited => :asked(introduction)
     :proposed => :answered(introduction)
@@ -53,7 +57,7 @@ export mutation answer(
     succeeds and saves_answer(old db, db, seen.value.number, user.id, is_known)
   }
 
-  // One that's late changes no foursome, unless the same two have been proposed again.
+  // One that's late changes no foursome, apart from one in which the same two are strangers now.
   claim if succeeds and (old db).is_valid() and not is_open(old db, seen.value.number) {
     every number: Int {
       db.foursomes.row(number) == (old db).foursomes.row(number)
@@ -81,7 +85,7 @@ export mutation answer(
 
   number = seen.value.number
   (foursome, seat) = access.own_foursome(db, user, number)
-  if is_known and not foursome.stands() {
+  if is_known and foursome.status is not :proposed {
     return recognize_late(edit db, edit tx, user, foursome.volunteers.at(seat.stranger()))
   }
 
@@ -90,14 +94,17 @@ export mutation answer(
   save_answer(edit db, edit tx, user, number, foursome, seat, is_known)
 }
 
-// The proposal that they were asked about has been called off, but they still know that person.
+// The proposal that they were asked about has been settled, but they still know that person.
 inline fn recognize_late(edit db: State, edit tx: Tx, user: User, stranger_id: Str) {
   if db.last_foursome_of(user.id) is some((number, foursome))
       and foursome.stands()
       and foursome.seat_of(user.id) is some(seat)
       and foursome.volunteers.at(seat.stranger()) == stranger_id {
-    foursome.check_is_proposed()
-    save_answer(edit db, edit tx, user, number, foursome, seat, is_known: true)
+    if foursome.status is :proposed {
+      save_answer(edit db, edit tx, user, number, foursome, seat, is_known: true)
+    } else {
+      recognize_confirmed(edit db, edit tx, user, number, foursome, seat)
+    }
   } else {
     prove every number: Int {
       if db.is_valid() and db.foursomes.row(number) is some(it) and it.stands() {
@@ -113,6 +120,21 @@ inline fn recognize_late(edit db: State, edit tx: Tx, user: User, stranger_id: S
 
     db.note_acquaintance(user.id, stranger_id, tx.now)
   }
+}
+
+// The foursome stays confirmed, since the two may only have met through the study.
+inline fn recognize_confirmed(
+  edit db: State,
+  edit tx: Tx,
+  user: User,
+  number: Int,
+  foursome: Foursome,
+  seat: Seat,
+) {
+  proof state.seats_four_people(db, number)
+  db.note_acquaintance(user.id, foursome.volunteers.at(seat.stranger()), tx.now)
+  db.foursomes.put(number, foursome.with_answer(seat, :known))
+  if foursome.answers.at(seat) is not :known { notices.alert_coordinators(edit tx) }
 }
 
 inline fn save_answer(
@@ -156,12 +178,14 @@ spec fn introduces(db: State, id: Text, shown: Introduction) -> Bool {
     and (db.names.row(stranger_id) else "") == shown.stranger_name
 }
 
-// What they said is saved in their seat, no other answer changes, and "known" calls it off.
+// What they said is saved in their seat, and no other answer changes. "Known" calls off a proposal,
+// and leaves a confirmed foursome confirmed.
 spec fn saves_answer(before: State, after: State, number: Int, id: Text, is_known: Bool) -> Bool {
   after.foursomes.differs_only_at(before.foursomes, number)
     and before.foursomes.row(number) is some(was)
     and after.foursomes.row(number) is some(it)
     and is_open(after, number) == not is_known
+    and (it.status is :confirmed) == (was.status is :confirmed)
     and every seat: Seat {
       it.answers.at(seat)
         == if was.volunteers.at(seat) != id {

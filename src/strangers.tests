@@ -7,7 +7,7 @@ import ./proposals { Progress, propose_best }
 
 pub fn introduction_of(volunteer: TestClient) -> Introduction {
   match volunteer.send(Server.strangers.mine()) {
-    :asked(it) | :answered(it) | :confirmed(it) => copy it
+    :asked(it) | :answered(it) | :confirmed(it) | :recognized(it) => copy it
     else => panic("they have no stranger")
   }
 }
@@ -110,7 +110,10 @@ test "if the same two have been proposed again, it calls that off too, unless it
       expect di.send(Server.strangers.mine()) is :fell_through
     } else {
       kim.send(Server.proposals.confirm(number))
-      expect ann.send(late) fails e and e.message.contains("already been confirmed")
+      ann.send(late)
+      expect ann.send(Server.strangers.mine())
+        == :recognized(Introduction { number, stranger_name: "Di" })
+      expect di.send(Server.strangers.mine()) is :confirmed(_)
     }
   })
 }
@@ -137,7 +140,7 @@ test "a volunteer is asked, answers, and sees both conversations once it's confi
     expect becomes_true(15s, () => tab.count(current_step) == 0)
     expect tab.texts(css(".conversations small")) == ["With your friend", "With a stranger"]
     expect tab.texts(css(".conversations strong")) == ["Bo", "Di"]
-    expect not tab.is_visible("Leave the study") and not tab.is_visible("I do know them after all")
+    expect not tab.is_visible("Leave the study") and tab.is_visible("I do know them after all")
   })
 }
 

@@ -287,7 +287,7 @@ fn Study.enter_age(self, who: Who, age: state.Age) -> Bool {
 fn Study.answer(edit self, who: Who, is_known: Bool) {
   if @model.people[who].is_disabled { return }
   volunteer = copy @volunteers[who]
-  (:asked(asked) | :answered(asked) | :confirmed(asked)) =
+  (:asked(asked) | :answered(asked) | :confirmed(asked) | :recognized(asked)) =
     volunteer.send(Server.strangers.mine()) else return
   is_done = works(volunteer, Server.strangers.answer(Seen.of(asked), is_known))
   @compare(
@@ -351,7 +351,9 @@ fn Study.compare_with_model(self) {
 
     it = Introduction { number: group.number, stranger_name: names[group.stranger_of(who)] }
     expect shown
-      == if group.is_confirmed {
+      == if group.recognized.has(who) {
+        :recognized(it)
+      } else if group.is_confirmed {
         :confirmed(it)
       } else if group.said_unknown.has(who) {
         :answered(it)

@@ -10,7 +10,7 @@ pub spec fn State.is_valid(self) -> Bool {
     and @nobody_is_in_two_pairs()
     and @every_foursome_is_two_active_pairs()
     and @nobody_is_in_two_foursomes()
-    and @no_strangers_are_on_record()
+    and @no_acquaintance_is_hidden()
     and @nothing_hides_a_foursome()
 }
 
@@ -82,12 +82,22 @@ spec fn State.nothing_hides_a_foursome(self) -> Bool {
 }
 
 // The harm that the study fears most, whatever the order in which people answer, pair up or leave.
-spec fn State.no_strangers_are_on_record(self) -> Bool {
+// Two strangers are on record only if their foursome is confirmed, and has an answer that says so.
+spec fn State.no_acquaintance_is_hidden(self) -> Bool {
   every number: Int {
     if @foursomes.row(number) is some(it) and it.status is :proposed | :confirmed {
-      @has_no_record_of(it.volunteers)
+      @shows_its_records(it)
     }
   }
+}
+
+spec fn State.shows_its_records(self, it: Foursome) -> Bool {
+  ids = it.volunteers
+  (it.status is :confirmed or @has_no_record_of(ids))
+    and (it.answers.a is :known or not @is_on_record(ids.a, ids.c))
+    and (it.answers.b is :known or not @is_on_record(ids.b, ids.d))
+    and (it.answers.c is :known or not @is_on_record(ids.c, ids.a))
+    and (it.answers.d is :known or not @is_on_record(ids.d, ids.b))
 }
 
 pub spec fn State.has_no_record_of(self, ids: Four<Text>) -> Bool {
@@ -257,7 +267,7 @@ fn State.has_valid_pairs(self) -> Bool {
 fn State.has_valid_foursomes(self) -> Bool {
   claim if result { @every_foursome_is_two_active_pairs() }
   claim if result { @nobody_is_in_two_foursomes() }
-  claim if result { @no_strangers_are_on_record() }
+  claim if result { @no_acquaintance_is_hidden() }
   claim if result { @nothing_hides_a_foursome() }
 
   foursomes = @foursomes.all().to_list()
@@ -275,7 +285,7 @@ fn State.has_valid_foursomes(self) -> Bool {
     invariant every (n, earlier) in foursomes[..done] {
       if earlier.stands() {
         @is_two_active_pairs(earlier)
-          and @has_no_record_of(earlier.volunteers)
+          and @shows_its_records(earlier)
           and earlier.volunteers.all(id => numbers.get(id) == n)
       }
     }
@@ -291,8 +301,13 @@ fn State.has_valid_foursomes(self) -> Bool {
     }
 
     if @is_paused(it.upper_pair) or @is_paused(it.lower_pair) { return false }
-    if @are_acquainted(ids.a, ids.c) or @are_acquainted(ids.b, ids.d) { return false }
+    if Seat.all.any(seat => @hides_record(it, seat)) { return false }
   }
 
   are_in_order
+}
+
+fn State.hides_record(self, it: Foursome, seat: Seat) -> Bool {
+  @acquaintances.has((it.volunteers.at(seat), it.volunteers.at(seat.stranger())))
+    and not (it.status is :confirmed and it.answers.at(seat) is :known)
 }

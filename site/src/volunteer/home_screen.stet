@@ -20,9 +20,9 @@ view HomeScreen() at "/" in Shell {
 
   live has_details = @details is not none
   live has_pair = @friendship.pair is not none
-  live is_in_foursome = @own_match is :asked(_) | :answered(_) | :confirmed(_)
-  live has_answered = @own_match is :answered(_) | :confirmed(_)
-  live is_confirmed = @own_match is :confirmed(_)
+  live is_confirmed = @own_match is :confirmed(_) | :recognized(_)
+  live has_answered = @is_confirmed or @own_match is :answered(_)
+  live is_in_foursome = @has_answered or @own_match is :asked(_)
 
   task go_to_matching {
     run while @is_coordinator

@@ -1,6 +1,6 @@
 // The last two steps, in which a volunteer answers about their stranger and waits to be confirmed.
 import avatar { Avatar }
-import calls
+import calls { Seen }
 import widgets/dialog
 import ../../../src/friends { OwnPair }
 import ../../../src/pausing
@@ -8,6 +8,9 @@ import ../../../src/strangers { Introduction, Match }
 import ./step { Progress, Step }
 
 pub view StrangerStep(own_match: Match, pair: OwnPair?, progress: Progress) {
+  // They know that person whatever becomes of the foursome, so the dialog outlasts its button.
+  var recognizing: Introduction? = none
+
   <Step number={3} title="Your stranger" progress={progress}>
     match own_match {
       :none_yet | :fell_through => {
@@ -20,11 +23,53 @@ pub view StrangerStep(own_match: Match, pair: OwnPair?, progress: Progress) {
           <p>"We'll propose someone, and ask if you know them."</p>
         }
       }
-      :asked(it) => <Question introduction={it} has_answered={false}/>
-      :answered(it) => <Question introduction={it} has_answered={true}/>
-      :confirmed(it) => <p>"You said that you don't know {it.stranger_name}."</p>
+      :asked(it) => <Question introduction={it} on.known={@recognizing = it}/>
+      :answered(it) | :confirmed(it) => <div class="row">
+        <p>"You said that you don't know {it.stranger_name}."</p>
+        <button class="link" on.click={@recognizing = it}>"I do know them after all"</button>
+      </div>
+      :recognized(it) => <p role="status">
+        "You said that you know {it.stranger_name}. The coordinators have been told."
+      </p>
+    }
+    if @recognizing is some(it) {
+      <KnownDialog
+        introduction={it}
+        is_confirmed={own_match is :confirmed(_) | :recognized(_)}
+        on.close={@recognizing = none}
+      />
     }
   </Step>
+}
+
+view KnownDialog(introduction: Introduction, is_confirmed: Bool, on.close) {
+  live title = "You know {introduction.stranger_name}?"
+
+  <dialog.Dialog aria-label={@title} on.close={on.close()}>
+    <form
+      on.submit={
+        // allow(unchecked-edit): it's a copy from when the dialog opened, which no refresh changes.
+        await Server.strangers.answer(Seen.of(introduction), true)
+        on.close()
+      }
+    >
+      <h2>{@title}</h2>
+      <p>
+        if is_confirmed {
+          "We'll tell the coordinators, and your foursome stays confirmed."
+        } else {
+          "We'll look for another stranger, and won't propose this one again."
+        }
+        " Only coordinators see your answer, and you can't take it back."
+      </p>
+      <footer>
+        <button class="primary">
+          if is_confirmed { "Yes, tell the coordinators" } else { "Yes, find someone else" }
+        </button>
+        <button type="button" on.click={on.close()}>"Cancel"</button>
+      </footer>
+    </form>
+  </dialog.Dialog>
 }
 
 view Searching(pair: OwnPair) {
@@ -46,47 +91,32 @@ view Searching(pair: OwnPair) {
   }
 }
 
-view Question(introduction: Introduction, has_answered: Bool) {
+view Question(introduction: Introduction, on.known) {
   live name = introduction.stranger_name
   live decision = calls.deciding_on(introduction)
 
-  // This can't be taken back, so it asks first.
-  fn say_known() {
-    detail = "We'll look for another stranger, and won't propose this one again. Only coordinators see your answer."
-    if await dialog.confirm("You know {@name}?", detail, accept: "Yes, find someone else") {
-      await Server.strangers.answer(@decision.seen, true)
-    }
-  }
-
-  if has_answered {
+  <div class="question stack">
+    <div class="person">
+      <Avatar name={@name}/>
+      <p><small>"Do you already know"</small><strong>"{@name}?"</strong></p>
+    </div>
+    // Neither answer stands out, so that the page doesn't lean toward one.
     <div class="row">
-      <p>"You said that you don't know {@name}."</p>
-      <button class="link" on.click={await say_known()}>"I do know them after all"</button>
+      <button on.click={await Server.strangers.answer(@decision.seen, false)}>
+        "No, they're a stranger"
+      </button>
+      <button on.click={on.known()}>"Yes, I know them"</button>
     </div>
-  } else {
-    <div class="question stack">
-      <div class="person">
-        <Avatar name={@name}/>
-        <p><small>"Do you already know"</small><strong>"{@name}?"</strong></p>
-      </div>
-      // Neither answer stands out, so that the page doesn't lean toward one.
-      <div class="row">
-        <button on.click={await Server.strangers.answer(@decision.seen, false)}>
-          "No, they're a stranger"
-        </button>
-        <button on.click={await say_known()}>"Yes, I know them"</button>
-      </div>
-    </div>
-    <p class="muted">
-      "If you've ever met or talked, even online, say yes. Please don't look them up or get in touch."
-    </p>
-  }
+  </div>
+  <p class="muted">
+    "If you've ever met or talked, even online, say yes. Please don't look them up or get in touch."
+  </p>
 }
 
 pub view ConfirmationStep(own_match: Match, friend_name: Str, progress: Progress) {
   <Step number={4} title="Confirmation" progress={progress}>
     match own_match {
-      :confirmed(it) => {
+      :confirmed(it) | :recognized(it) => {
         <p role="status">
           "You're in foursome {it.number}. The center will be in touch to arrange both conversations."
         </p>
