@@ -10,7 +10,7 @@ import ./pool { Cast }
 import ./proposals { propose_best }
 import ./strangers { answering, ready, say_unknown }
 import ./leaving
-import ./records
+import ./records { warnings_in_sheet }
 
 // Returns three pairs and the admin Kim, and then a coordinator, Lee. Foursome 1 is confirmed, and
 // its mail has gone. In it Ann meets Cy, and Bo meets Di.
@@ -105,5 +105,49 @@ test "someone who is saying so as it's confirmed or called off can finish"
       bo.send(friends.asking("Ann"))
       expect pool.listed(kim) == ["Cy-Ed Di-Flo 7", "Ed-Ann Flo-Bo 9", "Cy-Ann Di-Bo 21"]
     }
+  })
+}
+
+// ## Warnings
+
+test "a volunteer's own row in the spreadsheet has their warning, for as long as it's true"
+    with scenarios {
+  play(() => {
+    (Cast { di, .. }, lee) = one_confirmed()
+    (is_known, while_disabled, otherwise) = each(
+      (false, "Disabled", ""),
+      (true, "Knows their stranger; Disabled", "Knows their stranger"),
+    )
+
+    if is_known { di.send(answering(di, is_known: true)) }
+    for (is_disabled, warning) in [(true, while_disabled), (false, otherwise)] {
+      lee.send(Server.people.set_disabled(id_of(lee, "Di"), is_disabled))
+      expect warnings_in_sheet(lee)
+        == [("Volunteer", "Warning"), ("Ann", ""), ("Bo", ""), ("Cy", ""), ("Di", warning)]
+    }
+  })
+}
+
+test "the Foursomes screen says which have a warning, whichever tab is open"
+    with scenarios, test_tabs {
+  play(() => {
+    (Cast { ann, ed, flo, .. }, lee) = one_confirmed()
+    (gus, hal) = paired("Gus", 35, "Hal", 44)
+    number = propose_best(lee)
+    say_unknown([ed, flo, gus, hal])
+    lee.send(Server.proposals.confirm(number))
+    (tab, notice) = (lee.open_tab("/foursomes"), css(".alert p"))
+    expect tab.count(notice) == 0
+
+    ann.send(answering(ann, is_known: true))
+    expect becomes_true(15s, () => tab.texts(notice) == ["Foursome 1 has a warning."])
+    tab.click("See the warnings")
+    expect tab.has_text(css("thead th:last-child"), "Warning")
+    expect tab.texts(css("tbody td:last-child")) == ["Knows their stranger", "", "", ""]
+
+    lee.send(Server.people.set_disabled(id_of(lee, "Flo"), true))
+    expect becomes_true(15s, () => tab.texts(notice) == ["Foursomes 1 and 2 have a warning."])
+    expect tab.texts(css("tbody td:last-child"))
+      == ["", "Disabled", "", "", "Knows their stranger", "", "", ""]
   })
 }

@@ -1,6 +1,6 @@
 import calls { Edit, Seen }
 import test_tabs { BrowserTab, css }
-import server/scenarios { anonymous }
+import server/scenarios { TestClient, anonymous }
 import ./foursome { no_answers }
 import ./main { play }
 import ./pool { Cast, three_pairs }
@@ -12,6 +12,14 @@ import ./leaving
 // The text of one column's cells, counting from 1.
 pub fn cells(tab: BrowserTab, column: Int) -> List<Text> {
   tab.texts(css("tbody tr > :nth-child({column})"))
+}
+
+// Returns the spreadsheet's names with its last column, starting with their headings.
+pub fn warnings_in_sheet(staff: TestClient) -> List<(Text, Text)> {
+  staff.get("/foursomes.csv").body.lines().map(line => {
+    values = line.replace(`"`, "").split(',').map(it => Text(it))
+    (copy values[1], copy values[values.size - 1])
+  })
 }
 
 test "the confirmed table has each volunteer's friend, stranger and gap" with scenarios, test_tabs {
