@@ -55,7 +55,7 @@ data Study {
   said_unknown: Set<(Int, Text, Text)> = Set(),  // after the foursome's number
   said_known: Set<(Text, Text)> = Set(),
   confirmed: Map<Text, Int> = Map(),  // each volunteer's foursome
-  events: Set<Text> = Set(),          // what has been done or refused
+  events: Set<Text> = Set(),          // what has been done, refused or warned of
 }
 
 test "whatever people do, nobody is confirmed twice, or with someone they know" (steps: [Step; 24])
@@ -89,6 +89,8 @@ test "most of 20 weighted runs confirm a foursome, and they reach every kind of 
   for action in ["call off", "demote", "disable", "restart", "resume", "say known"] {
     expect runs_with.has("{action} done")
   }
+
+  expect runs_with.has("Knows their stranger") and runs_with.has("Disabled")
 }
 
 test "whatever happened while the relay was down, each volunteer gets just the mail that's still true"
@@ -327,6 +329,14 @@ fn Study.check_confirmed(edit self) {
   }
 
   expect rows.size == @confirmed.size
+  sheet = records.warnings_in_sheet(@kim)
+  for (_, warning) in sheet { @events.add(warning) }
+  expect sheet[1..] == rows.map(row => {
+    var warnings = List<Text>()
+    if @said_known.has((row.name, row.stranger)) { warnings.push("Knows their stranger") }
+    if everyone.any(it => it.id == row.id and it.stage is :disabled) { warnings.push("Disabled") }
+    (copy row.name, warnings.join("; "))
+  })
 }
 
 fn Study.compare_with_model(self) {
