@@ -1,7 +1,7 @@
 # Notes
 
 ## Open questions
-- **Can a confirmed foursome be undone?** The brief says that each pair joins just one, so here it can't. If someone drops out after that, the other pair can't be matched again. Someone who has been disabled stays in the spreadsheet, unmarked.
+- **Can a confirmed foursome be undone?** The brief says that each pair joins just one, so here it can't. If someone drops out after that, the other pair can't be matched again.
 - **Should a volunteer be mailed when their waiting pair is ended or paused?** Here they aren't, though their screen has told them to wait for a mail.
 
 ## Rules that must always hold
@@ -39,6 +39,7 @@
 - "I know them" calls a proposal off at once, and both pairs wait again, without losing their place. It can't be taken back. "I don't know them" can be.
 - "I know them" still counts if it arrives after the proposal was called off, and it calls off a newer one with the same stranger. A late "I don't know them" is refused.
 - If the two are confirmed together, "I know them" leaves the foursome confirmed, and the other three notice nothing. The first time that a volunteer says it, each coordinator or admin who can sign in gets a mail. That leaves out anyone who is disabled or only invited, or is demoted before it goes.
+- The table of confirmed foursomes and the spreadsheet end with each volunteer's own "Warning". It's "Knows their stranger" if they've said so, "Disabled" while they are, both, or empty. The top of the Foursomes screen lists the foursomes that have one.
 - Each proposal asks all four afresh, and has no deadline.
 - A paused pair is left out of the candidates. Either friend or a coordinator can pause it or resume it, unless it's in a foursome.
 - Ending a pair, leaving the study or being disabled calls off a proposed foursome. Once it's confirmed, nobody can end the pair or leave, and disabling them leaves it as it is.

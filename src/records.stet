@@ -4,6 +4,7 @@ import fields
 import time
 import server/backend { Request, Staff }
 import server/http
+import server/members { Members }
 import server/sheets
 import ../share/seats { Seat }
 import ./access
@@ -25,12 +26,13 @@ pub data Conversations {
   stranger_age: Int,
   gap: Int,
   confirmed_at: Moment,
+  warning: Text,
 }
 
 pub Conversations is fields.Fields
 
-export query confirmed(staff: Staff, db: State) -> List<Conversations> {
-  all_conversations(db, staff)
+export query confirmed(staff: Staff) -> List<Conversations> {
+  all_conversations(database.state(), database.members(), staff)
 }
 
 // The volunteers' ages are left out, since they may have changed or been deleted since.
@@ -52,13 +54,14 @@ export query called_off(staff: Staff, db: State) -> List<CalledOff> {
 
 // Serves the confirmed foursomes as a spreadsheet.
 pub fn download(staff: Staff, request: Request) -> http.Response {
+  accounts = database.members()
   database.read(request, db => {
     var sheet = csv.Writer.for_people(',')
     sheet.write_row(headings)
-    for it in all_conversations(db, staff) {
+    for it in all_conversations(db, accounts, staff) {
       sheet.write_row([
         "{it.foursome}", it.name, it.email, "{it.age}", it.friend, "{it.friend_age}", it.stranger,
-        "{it.stranger_age}", "{it.gap}", "{time.date(it.confirmed_at)}",
+        "{it.stranger_age}", "{it.gap}", "{time.date(it.confirmed_at)}", it.warning,
       ])
     }
 
@@ -68,16 +71,22 @@ pub fn download(staff: Staff, request: Request) -> http.Response {
 
 const headings: List<Text> = [
   "Foursome", "Volunteer", "Email", "Age", "Friend", "Friend's age", "Stranger", "Stranger's age",
-  "Age gap", "Confirmed (UTC)",
+  "Age gap", "Confirmed (UTC)", "Warning",
 ]
 
-fn all_conversations(db: State, staff: Staff) -> List<Conversations> {
+fn all_conversations(db: State, accounts: Members, staff: Staff) -> List<Conversations> {
   access.all_foursomes(db, staff)
     .filter(((_, it)) => it.status is :confirmed)
-    .flat_map(((number, it)) => conversations_in(db, staff, number, it))
+    .flat_map(((number, it)) => conversations_in(db, accounts, staff, number, it))
 }
 
-fn conversations_in(db: State, staff: Staff, number: Int, it: Foursome) -> List<Conversations> {
+fn conversations_in(
+  db: State,
+  accounts: Members,
+  staff: Staff,
+  number: Int,
+  it: Foursome,
+) -> List<Conversations> {
   proved require db.foursomes.row(number) == it and it.status is :confirmed
 
   proof state.all_four_have_ages(db, number)
@@ -98,8 +107,16 @@ fn conversations_in(db: State, staff: Staff, number: Int, it: Foursome) -> List<
       stranger_age: stranger.age,
       gap: crossed.gaps.at(seat),
       confirmed_at: it.status_since,
+      warning: warning(it.answers.at(seat) is :known, accounts.get(person.id)?.disabled == true),
     }
   })
+}
+
+table warning(knows_stranger: Bool, is_disabled: Bool) -> Str {
+  false | false => ""
+  true  | false => "Knows their stranger"
+  false | true  => "Disabled"
+  true  | true  => "Knows their stranger; Disabled"
 }
 
 fn explain(db: State, foursome: Foursome, reason: Reason) -> Text {

@@ -6,7 +6,8 @@ import ../../../src/records { CalledOff, Conversations }
 import ../crossing_diagram { years }
 
 // Has a row for each volunteer, since that's what's needed to book their conversations.
-pub view ConfirmedTable(rows: List<Conversations>) {
+// `warned` has the numbers of the foursomes that have a warning.
+pub view ConfirmedTable(rows: List<Conversations>, warned: Set<Int>, edit only_warned: Bool) {
   live columns = [
     column("foursome", "Foursome"),
     column("name", "Volunteer", also_shows: ["email"]),
@@ -14,11 +15,28 @@ pub view ConfirmedTable(rows: List<Conversations>) {
     column("stranger", "Talks with stranger"),
     column("gap", "Age gap"),
     column("confirmed_at", "Confirmed"),
+    column("warning", "Warning", cell_class: "wrap"),
   ]
 
-  live table = data_table.table(rows, row => row.id, @columns, default_sort: "-foursome")
+  live shown = rows.filter(row => not @only_warned or warned.has(row.foursome))
+  live table = data_table.table(@shown, row => row.id, @columns, default_sort: "-foursome")
 
-  <DataTable table={@table} label="Confirmed foursomes" empty="No foursome has been confirmed yet.">
+  <DataTable
+    table={@table}
+    label="Confirmed foursomes"
+    empty={
+      if rows.is_empty() {
+        "No foursome has been confirmed yet."
+      } else {
+        "No foursome has a warning."
+      }
+    }
+  >
+    view filters() {
+      <label>
+        <input type="checkbox" checked={edit @only_warned}/>"Only foursomes with a warning"
+      </label>
+    }
     view buttons() {
       <a class="button" href="/foursomes.csv" download="foursomes.csv">
         <Icon name={icons.download}/>
@@ -32,6 +50,9 @@ pub view ConfirmedTable(rows: List<Conversations>) {
         "stranger" => "{row.stranger}, {row.stranger_age}"
         "gap" => "{years(row.gap)}"
         "confirmed_at" => "{locale.date_time(row.confirmed_at)}"
+        "warning" => if not row.warning.is_empty() {
+          <strong class="warning">{row.warning}</strong>
+        }
         else => "{@table.cell_text(row, field)}"
       }
     }
