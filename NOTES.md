@@ -1,13 +1,12 @@
 # Notes
 
 ## Open questions
-- **Can a confirmed foursome be undone?** The brief says that each pair joins just one, so here it can't. If someone drops out after that, the other pair can't be matched again.
-- **Should a volunteer be mailed when their waiting pair is ended or paused?** Here they aren't, though their screen has told them to wait for a mail.
+None.
 
 ## Rules that must always hold
 1. A foursome is confirmed only by a coordinator, and only after all four have said that their stranger is unknown to them.
 2. Nobody answers for someone else.
-3. Each pair of friends joins just one foursome. Nobody is in two that are proposed or confirmed, and a confirmed one changes only by an "I know them".
+3. Each pair of friends joins just one foursome. Nobody is in two that are proposed or confirmed, and one that's called off never comes back. A confirmed one changes only when one of its four says "I know them", or a coordinator calls it off.
 4. A foursome is two pairs of friends, who stay paired and keep their names and ages while it's proposed or confirmed.
 5. Two volunteers are a pair only if both have said so, and nobody is in two pairs.
 6. Candidates are ranked by the largest of the four age gaps, smallest first. A volunteer's gap is between their stranger's age and their *friend's*, and not their own.
@@ -17,14 +16,15 @@
 10. Everyone in a pair has an age.
 11. A paused pair is never in a foursome that's proposed or confirmed.
 12. A coordinator is never in a waiting pair or a proposal.
-13. No volunteer ends or pauses another's pair, calls off another's proposal, or deletes another's age. A coordinator ends a pair or deletes an age only by disabling someone.
+13. No volunteer ends or pauses another's pair, calls off another's proposal, or deletes another's age. A coordinator ends a pair or deletes an age only by disabling someone, or by calling off the confirmed foursome of someone who is by then disabled, a coordinator or an admin.
 14. A volunteer can only give a name that has a letter which can be read, in any script.
+15. No volunteer learns another's age, answer or warning, or why a foursome was called off.
 
 ### Who may see and do what
 | Who | Sees | Does |
 |-|-|-|
 | A visitor | What the study is | Joins, or signs in |
-| A volunteer | Their own details, the name and address of anyone who names them as a friend, their friend's name, and their stranger's name. Never another's age or answer, or why a proposal was called off | Enters a name and an age, names or confirms a friend, pauses or ends their pair, answers about their stranger, and leaves |
+| A volunteer | Their own details, the name and address of anyone who names them as a friend, their friend's name, and their stranger's name. Never what rule 15 hides | Enters a name and an age, names or confirms a friend, pauses or ends their pair, answers about their stranger, and leaves |
 | A coordinator | Every volunteer's name, address, age, friend and answers | Proposes, confirms and calls off foursomes, sends reminders, pauses pairs, and invites or disables volunteers |
 | An admin | The same | The same, and gives out roles |
 
@@ -42,8 +42,11 @@
 - The table of confirmed foursomes and the spreadsheet end with each volunteer's own "Warning". It's "Knows their stranger" if they've said so, "Disabled" while they are, both, or empty. The top of the Foursomes screen lists the foursomes that have one.
 - Each proposal asks all four afresh, and has no deadline.
 - A paused pair is left out of the candidates. Either friend or a coordinator can pause it or resume it, unless it's in a foursome.
-- Ending a pair, leaving the study or being disabled calls off a proposed foursome. Once it's confirmed, nobody can end the pair or leave, and disabling them leaves it as it is.
-- Leaving, or being disabled before then, deletes a volunteer's age, though the store's log and any backups hold it for longer, and the store keeps the reply to a correction for a day. Their account, their name, the foursomes that were called off and whom they know are kept.
+- Ending a pair, leaving the study or being disabled calls off a proposed foursome. While it's confirmed, nobody can end the pair or leave, and disabling them only gives them a warning.
+- A coordinator can call off a confirmed foursome, with or without a warning. A dialog first says that it's only for one whose conversations haven't begun. "Call off" from a screen that still shows it as proposed is refused.
+- That takes it out of the spreadsheet, and both pairs wait again in their old places. But any of the four who is by then disabled, a coordinator or an admin leaves the study, which ends their pair. The others are told just as for a proposal.
+- Leaving, or being disabled outside a confirmed foursome, deletes a volunteer's age, though the store's log and any backups hold it for longer, and the store keeps the reply to a correction for a day. Their account, their name, the foursomes that were called off and whom they know are kept.
 - Coordinators see everyone's answers, so they can't volunteer. A volunteer can only become one after leaving the study or being confirmed.
 - Volunteers are mailed when a foursome is proposed, confirmed or called off. A reminder goes to those who haven't answered, at most once in 24 hours. No mail has a name or an age in it.
-- A mail that has been held up is dropped if it's no longer true of the volunteer's newest foursome, or asks for an answer that they've given.
+- When a pair that's in no foursome is ended or paused, each friend who didn't do it and is still in the study is mailed, without a reason. Resuming sends nothing, and nor does pausing a paused pair.
+- A mail that has been held up is dropped if it's no longer true of the volunteer's pair or newest foursome, or asks for an answer that they've given.
