@@ -1,15 +1,19 @@
 // What can still happen once a foursome is confirmed.
+import calls { Seen }
+import tasks
 import test_tabs { css }
 import server/scenarios { TestClient, becomes_true, checkpoint, set_peer, wait }
 import ./account { signed_in }
-import ./friends { paired }
+import ./foursome { all_unknown }
+import ./friends { asking, paired }
 import ./main { play }
 import ./notices { mail_since }
 import ./people { id_of, invited }
-import ./pool { Cast }
-import ./proposals { propose_best }
+import ./pool { Cast, listed }
+import ./proposals { Progress, propose_best }
 import ./strangers { answering, ready, say_unknown }
-import ./leaving
+import ./leaving { pair_id_of }
+import ./roster
 import ./records { warnings_in_sheet }
 
 // Returns three pairs and the admin Kim, and then a coordinator, Lee. Foursome 1 is confirmed, and
@@ -98,12 +102,12 @@ test "someone who is saying so as it's confirmed or called off can finish"
       tab.click("Yes, tell the coordinators")
       expect tab.has_text(css("main"), "The coordinators have been told.")
     } else {
-      bo.send(Server.leaving.end_pair(leaving.pair_id_of(bo)))
+      bo.send(Server.leaving.end_pair(pair_id_of(bo)))
       wait(15s)
       tab.click("Yes, find someone else")
-      ann.send(friends.asking("Bo"))
-      bo.send(friends.asking("Ann"))
-      expect pool.listed(kim) == ["Cy-Ed Di-Flo 7", "Ed-Ann Flo-Bo 9", "Cy-Ann Di-Bo 21"]
+      ann.send(asking("Bo"))
+      bo.send(asking("Ann"))
+      expect listed(kim) == ["Cy-Ed Di-Flo 7", "Ed-Ann Flo-Bo 9", "Cy-Ann Di-Bo 21"]
     }
   })
 }
@@ -149,5 +153,94 @@ test "the Foursomes screen says which have a warning, whichever tab is open"
     expect becomes_true(15s, () => tab.texts(notice) == ["Foursomes 1 and 2 have a warning."])
     expect tab.texts(css("tbody td:last-child"))
       == ["", "Disabled", "", "", "Knows their stranger", "", "", ""]
+  })
+}
+
+// ## Calling it off
+
+fn not_going_ahead(names: [Str]) -> List<Text> {
+  names.map(name => "{name}: Your foursome isn't going ahead")
+}
+
+test "after a warning and a call-off, both pairs wait again, and those two aren't offered"
+    with scenarios {
+  play(() => {
+    (Cast { ann, .. }, lee) = one_confirmed()
+    ann.send(answering(ann, is_known: true))
+    wait(30s)
+    since = checkpoint()
+    lee.send(Server.proposals.call_off_confirmed(1))
+    expect mail_since(since) == not_going_ahead(["Ann", "Bo", "Cy", "Di"])
+    expect warnings_in_sheet(lee) == [("Volunteer", "Warning")]
+    expect listed(lee) == ["Cy-Flo Di-Ed 3", "Ann-Ed Bo-Flo 5", "Ann-Di Bo-Cy 11"]
+    expect lee.send(Server.records.called_off()).map(it => it.reason)
+      == ["A coordinator called it off after confirmation"]
+  })
+}
+
+test "one that's called off never comes back, and the same four are asked afresh" with scenarios {
+  play(() => {
+    (Cast { ann, bo, cy, di, .. }, lee) = one_confirmed()
+    lee.send(Server.proposals.call_off_confirmed(1))
+    expect listed(lee) == ["Ann-Cy Bo-Di 2", "Cy-Flo Di-Ed 3", "Ann-Ed Bo-Flo 5"]
+    expect lee.send(Server.proposals.confirm(1)) fails e and e.message.contains("called off")
+
+    expect propose_best(lee) == 2
+    for volunteer in [ann, bo, cy, di] {
+      expect lee.send(Server.proposals.confirm(2)) fails e and e.message.contains("All four")
+      say_unknown([volunteer])
+    }
+
+    lee.send(Server.proposals.confirm(2))
+  })
+}
+
+test "whoever is by then disabled or a coordinator leaves the study, and their friend gets one mail"
+    with scenarios {
+  play(() => {
+    ((Cast { kim, bo, .. }, lee), since) = (one_confirmed(), checkpoint())
+    lee.send(Server.people.set_disabled(id_of(lee, "Di"), true))
+    kim.send(Server.people.set_role(id_of(kim, "Bo"), each(:coordinator, :admin)))
+    [lee, bo][each(0, 1)].send(Server.proposals.call_off_confirmed(1))
+
+    in_study =
+      lee.send(Server.roster.list()).filter(it => it.age is not none or it.friend is not none)
+    expect in_study.map(it => "{it.name} {it.age else 0} {it.stage.name}").sorted()
+      == ["Ann 30 no_friend", "Cy 41 no_friend", "Ed 44 waiting", "Flo 35 waiting"]
+    expect mail_since(since) == not_going_ahead(["Ann", "Cy"])
+  })
+}
+
+test "neither a volunteer nor a screen that still shows a proposal can undo it" with scenarios {
+  play(() => {
+    (Cast { ann, .. }, lee) = one_confirmed()
+    expect ann.send(Server.proposals.call_off_confirmed(1)) fails e and e.kind is :forbidden
+    for call in [Server.leaving.end_pair(pair_id_of(ann)), Server.leaving.leave()] {
+      expect ann.send(call) fails e and e.message.contains("Your foursome is confirmed")
+    }
+
+    stale = Seen.of(Progress { number: 1, answers: all_unknown })
+    expect lee.send(Server.proposals.call_off(stale)) fails e
+      and e.message.contains("already been confirmed")
+    expect ann.send(Server.strangers.mine()) is :confirmed(_)
+  })
+}
+
+test "two call-offs, a recognition and a disabling at once come to the same in any order"
+    with scenarios {
+  play(() => {
+    (Cast { kim, ann, cy, .. }, lee) = one_confirmed()
+    racers = [
+      (kim, Server.proposals.call_off_confirmed(1)),
+      (lee, Server.proposals.call_off_confirmed(1)),
+      (ann, answering(ann, is_known: true)),
+      (lee, Server.people.set_disabled(id_of(lee, "Di"), true)),
+    ]
+
+    simulate(only: [], () => {
+      statuses = tasks.map_index(4, i => racers[i].0.post_call(racers[i].1).status())
+      expect statuses[..2].sorted() == [200, 400] and statuses[2..] == [200, 200]
+      expect listed(kim) == ["Ann-Ed Bo-Flo 5"] and friends.friend_of(cy) is none
+    })
   })
 }

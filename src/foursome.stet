@@ -6,7 +6,7 @@ import ../share/seats { Four, Seat }
 // What a volunteer has said about their stranger. In a confirmed foursome, `known` came afterwards.
 pub type Answer = awaited | unknown | known
 
-pub type Reason = acquainted | by_coordinator | pair_ended
+pub type Reason = acquainted | by_coordinator | pair_ended | after_confirmation
 pub type Status = proposed | confirmed | called_off(Reason)
 
 // The upper pair has seats a and b, and the lower has c and d. `status_since` is when it was
@@ -69,6 +69,14 @@ pub fn Foursome.check_is_proposed(self) {
   match @status {
     :proposed => {}
     :confirmed => fail calls.invalid("This foursome has already been confirmed.")
+    :called_off(_) => fail calls.invalid("This foursome has been called off.")
+  }
+}
+
+pub fn Foursome.check_is_confirmed(self) {
+  match @status {
+    :proposed => fail calls.invalid("This foursome hasn't been confirmed.")
+    :confirmed => {}
     :called_off(_) => fail calls.invalid("This foursome has been called off.")
   }
 }

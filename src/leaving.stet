@@ -1,9 +1,11 @@
-// Ending a pair, and leaving the study. Either calls off a proposal, and neither is possible once a
-// foursome is confirmed.
+// Ending a pair, and leaving the study. Either calls off a proposal, and neither is possible while
+// a foursome is confirmed.
 import calls
 import server/backend { Tx, User }
+import server/members { Members }
 import ./access
 import ./proposals
+import ./roles
 import ./state { State }
 
 // Both friends stay in the study, and can each pair up again.
@@ -22,6 +24,34 @@ pub inline fn remove_volunteer(edit db: State, edit tx: Tx, id: Str) {
     every pair_id: Text { not db.is_in_pair(pair_id, id) }
   }
 
+  delete_age(edit db, id)
+}
+
+// Those of the four who are disabled or coordinators can't wait again. Their friends have been told
+// that the foursome is called off, and get no other mail.
+pub fn remove_unable(edit db: State, accounts: Members, ids: [Text]) {
+  claim if (old db).is_valid() and are_free(old db, ids) {
+    succeeds and db.is_valid() and removes_just_the_unable(old db, db, accounts, ids)
+  }
+
+  for done, id in ids {
+    invariant if (old db).is_valid() and are_free(old db, ids) {
+      db.is_valid() and removes_just_the_unable(old db, db, accounts, ids[..done])
+    }
+
+    member = accounts.get(id) else panic("a volunteer has an account")
+    if not member.disabled and not roles.is_coordinator(member.role) { continue }
+    if db.pair_of(id) is some((pair_id, pair)) {
+      proof state.friends_are_seated_together(db, pair_id)
+      check_is_free(db, pair.first)
+      db.pairs.remove(pair_id)
+    }
+
+    delete_age(edit db, id)
+  }
+}
+
+inline fn delete_age(edit db: State, id: Str) {
   check_is_free(db, id)
   db.requests.remove(id)
   db.profiles.remove(id)
@@ -79,4 +109,35 @@ spec fn ends_only_theirs(before: State, after: State, id: Text) -> Bool {
         after.foursomes.row(number) == before.foursomes.row(number)
       }
     }
+}
+
+pub spec fn are_free(db: State, ids: [Text]) -> Bool {
+  every id in ids {
+    every number: Int { not db.has_seat_for(number, id) }
+  }
+}
+
+// Their ages and pairs have gone. All the others are as they were, so each pair keeps its place.
+pub spec fn removes_just_the_unable(
+  before: State,
+  after: State,
+  accounts: Members,
+  ids: [Text],
+) -> Bool {
+  (every id: Text {
+    after.age_of(id) == if is_unable(accounts, ids, id) { none } else { before.age_of(id) }
+  })
+    and every id: Text {
+      after.pairs.row(id)
+        == if before.pairs.row(id) is some(pair)
+            and (is_unable(accounts, ids, pair.first) or is_unable(accounts, ids, pair.second)) {
+              none
+            } else {
+              before.pairs.row(id)
+            }
+    }
+}
+
+spec fn is_unable(accounts: Members, ids: [Text], id: Text) -> Bool {
+  ids.has(id) and accounts.get(id) is some(member) and (member.disabled or member.role > 0)
 }

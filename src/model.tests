@@ -168,11 +168,15 @@ pub fn Model.end_pair(edit self, who: Who) -> Bool {
 
 pub fn Model.leave(edit self, who: Who) -> Bool {
   if @people[who].is_disabled or @is_confirmed(who) { return false }
+  @remove(who)
+  true
+}
+
+fn Model.remove(edit self, who: Who) {
   _ = @end_pair(who)
   @people[who].age = none
   @people[who].was_proposed = false
   @people[who].asking = none
-  true
 }
 
 // ## What coordinators do
@@ -192,6 +196,15 @@ pub fn Model.confirm(edit self, number: Int) -> Bool {
 }
 
 pub fn Model.call_off(edit self, number: Int) { @groups.retain(it => it.number != number) }
+
+pub fn Model.call_off_confirmed(edit self, number: Int) -> Bool {
+  at = @groups.find_where(it => it.number == number and it.is_confirmed) else return false
+  for who in @groups.remove(at).people {
+    if @people[who].is_disabled or @people[who].is_coordinator { @remove(who) }
+  }
+
+  true
+}
 
 pub fn Model.set_disabled(edit self, who: Who, is_disabled: Bool) {
   if is_disabled { _ = @leave(who) }

@@ -5,6 +5,7 @@ import ../share/seats { Four, Seat }
 import ./access
 import ./crossing { Crossing }
 import ./foursome { Answer, Foursome, Status }
+import ./leaving
 import ./notices
 import ./state { Pair, State }
 
@@ -81,7 +82,33 @@ export mutation call_off(staff: Staff, edit db: State, edit tx: Tx, seen: Seen<P
   conclude(edit db, edit tx, number, foursome, :called_off(:by_coordinator))
 }
 
-// Saves a proposal as confirmed or called off, and tells the four.
+// This is apart from `call_off`, so that a screen which still shows a proposal can't do it.
+export mutation call_off_confirmed(staff: Staff, edit db: State, edit tx: Tx, number: Int) {
+  claim if (old db).is_valid() {
+    succeeds == ((old db).foursomes.row(number)?.status == :confirmed)
+  }
+
+  claim if succeeds {
+    db.foursomes.row(number)?.status == :called_off(:after_confirmation)
+  }
+
+  claim db.foursomes.differs_only_at(old db.foursomes, number)
+  claim if succeeds and (old db).is_valid() {
+    (old db).foursomes.row(number)?.volunteers is some(ids)
+      and leaving.removes_just_the_unable(old db, db, old tx.members, [ids.a, ids.b, ids.c, ids.d])
+  }
+
+  foursome = access.any_foursome(db, staff, number)
+  foursome.check_is_confirmed()
+  conclude(edit db, edit tx, number, foursome, :called_off(:after_confirmation))
+  Four { a, b, c, d } = foursome.volunteers
+  prove if (old db).is_valid() { db.is_valid() }
+  prove every id in [a, b, c, d] { (old db).has_seat_for(number, id) }
+  prove if (old db).is_valid() { leaving.are_free(db, [a, b, c, d]) }
+  leaving.remove_unable(edit db, tx.members, [a, b, c, d])
+}
+
+// Saves a foursome as confirmed or called off, and tells the four.
 pub fn conclude(edit db: State, edit tx: Tx, number: Int, foursome: Foursome, status: Status) {
   claim db.foursomes.differs_only_at(old db.foursomes, number)
   claim db.foursomes.row(number) == foursome.with_status(status, old tx.now)

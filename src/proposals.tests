@@ -77,7 +77,7 @@ test "a foursome is confirmed only once the last of the four has answered" with 
   })
 }
 
-test "a confirmed foursome is final, even after a restart" with scenarios {
+test "a confirmed foursome is no longer a proposal, even after a restart" with scenarios {
   play(() => {
     Cast { kim, ann, .. } = ready()
     kim.send(Server.proposals.confirm(1))

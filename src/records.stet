@@ -122,6 +122,7 @@ table warning(knows_stranger: Bool, is_disabled: Bool) -> Str {
 fn explain(db: State, foursome: Foursome, reason: Reason) -> Text {
   match reason {
     :by_coordinator => "A coordinator called it off"
+    :after_confirmation => "A coordinator called it off after confirmation"
     :pair_ended => "One of the pairs ended"
     :acquainted => {
       seat =

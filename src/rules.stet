@@ -86,8 +86,8 @@ pub State is saved_state.Stored {
 
     // This isn't proved, since a proof doesn't know what `members.disable` does to an account.
     tx.guard_rule(
-      "a coordinator deletes an age or ends a pair only by disabling someone",
-      removes_only_the_disabled(before, after, tx),
+      "a coordinator deletes an age or ends a pair only for someone who can't take part",
+      removes_only_the_unable(before, after, tx),
     )
 
     is_final = tx.keeps_rule(
@@ -121,7 +121,13 @@ pub State is saved_state.Stored {
     proved require own_foursome
 
     has_cause = calls_off_only_for_cause(before, after, is_coordinator)
-    tx.guard_rule("a proposal is called off only for the reason that's saved", has_cause)
+    tx.guard_rule("a foursome is called off only for the reason that's saved", has_cause)
+
+    may_wait = tx.keeps_rule(
+      "a call-off leaves nobody waiting who is disabled or a coordinator",
+      frees_only_volunteers(before, after, tx.members),
+    )
+    proved require may_wait
 
     remembers =
       tx.keeps_rule("who knows whom is remembered", remembers_acquaintances(before, after))
@@ -220,21 +226,25 @@ fn deletes_only_own_age(before: State, after: State, user_id: Str) -> Bool {
   })
 }
 
-fn removes_only_the_disabled(before: State, after: State, tx: saved_state.Tx) -> Bool {
+fn removes_only_the_unable(before: State, after: State, tx: saved_state.Tx) -> Bool {
   after.profiles.all_changes(before.profiles, (id, _, profile) => {
-    profile is not none or is_self_or_disabled(tx, id)
+    profile is not none or may_remove(before, tx, id)
   })
     and after.pairs.all_changes(before.pairs, (_, old_pair, pair) => {
       Pair { first, second, .. } = old_pair else return true
-      pair is not none or is_self_or_disabled(tx, first) or is_self_or_disabled(tx, second)
+      pair is not none or may_remove(before, tx, first) or may_remove(before, tx, second)
     })
 }
 
-fn is_self_or_disabled(tx: saved_state.Tx, id: Str) -> Bool {
-  id == tx.user_id or tx.members.get(id)?.disabled == true
+// Other rules keep anyone from being removed while their foursome stands.
+fn may_remove(before: State, tx: saved_state.Tx, id: Str) -> Bool {
+  if id == tx.user_id { return true }
+  member = tx.members.get(id) else return false
+  member.disabled or (roles.is_coordinator(member.role) and before.is_confirmed(id))
 }
 
-// Everyone in a pair has an age, so these two keep coordinators out of waiting pairs and proposals.
+// Everyone in a pair has an age, so these three keep coordinators out of waiting pairs and
+// proposals.
 fn enrolls_no_coordinator(before: State, after: State, accounts: members.Members) -> Bool {
   after.profiles.all_changes(before.profiles, (id, old_profile, _) => {
     old_profile is not none
@@ -245,6 +255,18 @@ fn enrolls_no_coordinator(before: State, after: State, accounts: members.Members
 fn promotes_no_volunteer(after: State, accounts: members.Members) -> Bool {
   accounts.new_roles().all(it => {
     not roles.is_coordinator(it.role) or not after.profiles.has(it.id) or after.is_confirmed(it.id)
+  })
+}
+
+fn frees_only_volunteers(before: State, after: State, accounts: members.Members) -> Bool {
+  after.foursomes.all_changes(before.foursomes, (_, _, new_one) => {
+    Foursome { volunteers, status, .. } = new_one else return true
+    status is not :called_off(:after_confirmation) or volunteers.all(id => {
+      not after.profiles.has(id)
+        or (accounts.get(id) is some(member)
+          and not member.disabled
+          and not roles.is_coordinator(member.role))
+    })
   })
 }
 
@@ -352,7 +374,8 @@ fn changes_only_forward(before: State, after: State) -> Bool {
     next = new_one else return false
     next.volunteers == previous.volunteers and match previous.status {
       :proposed => true
-      :confirmed => only_recognizes(previous, next)
+      :confirmed =>
+        only_recognizes(previous, next) or next.status is :called_off(:after_confirmation)
       :called_off(_) => false
     }
   })
@@ -399,10 +422,11 @@ fn changes_only_own_foursome(before: State, after: State, user_id: Str) -> Bool 
 }
 
 fn calls_off_only_for_cause(before: State, after: State, is_coordinator: Bool) -> Bool {
-  after.foursomes.all_changes(before.foursomes, (_, _, new_one) => {
+  after.foursomes.all_changes(before.foursomes, (_, old_one, new_one) => {
     Foursome { upper_pair, lower_pair, answers, status, .. } = new_one else return true
     match status {
       :called_off(:by_coordinator) => is_coordinator
+      :called_off(:after_confirmation) => is_coordinator and old_one?.status == :confirmed
       :called_off(:acquainted) => not answers.all(answer => answer != :known)
       :called_off(:pair_ended) => not after.pairs.has(upper_pair) or not after.pairs.has(lower_pair)
       :proposed | :confirmed => true

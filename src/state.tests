@@ -1,5 +1,6 @@
 // These tests break each rule in rules.stet on purpose. The mutations never do, so nothing else
 // would notice if a rule were weakened or removed.
+import error
 import ./foursome { Answer, Reason, Status }
 
 // Returns the rule that stops this edit, or "" if there's none. Only "kim" is a coordinator.
@@ -67,7 +68,8 @@ test "only its owner deletes an age, unless they're disabled" {
   expect broken_rule(with_volunteers(), user_id, db => db.profiles.remove("ann")) == expected
 }
 
-const only_by_disabling = "a coordinator deletes an age or ends a pair only by disabling someone"
+const only_by_disabling =
+  "a coordinator deletes an age or ends a pair only for someone who can't take part"
 
 fn name_friend(edit db: State, id: Str, friend_id: Str) {
   db.requests.put(id, FriendRequest { from: "{id}@example.com", to: "{friend_id}@example.com" })
@@ -242,12 +244,54 @@ test "an outsider can't call off a proposal" {
     == "only its four people or a coordinator change a foursome"
 }
 
-test "a proposal is called off only for the reason that's saved" {
-  (user_id, reason) = (each("ann", "kim"), each(Reason.acquainted, :by_coordinator, :pair_ended))
+test "a foursome is called off only for the reason that's saved" {
+  (user_id, reason) =
+    (each("ann", "kim"), each(Reason.acquainted, :by_coordinator, :pair_ended, :after_confirmation))
   rule =
     broken_rule(with_foursome(), user_id, db => become(edit db, no_answers, :called_off(reason)))
   is_true = user_id == "kim" and reason is :by_coordinator
   expect if is_true { rule == "" } else { rule.contains("the reason that's saved") }
+}
+
+// Returns what stops this call-off of a confirmed foursome. Its four have accounts, and
+// `change_first` is given the first one's id.
+fn rule_against_call_off(
+  by: Role,
+  reason: Reason,
+  change_first: fn(edit saved_state.Tx, Str) fails error.Error,
+) -> Text {
+  var tx = saved_state.fake_tx("kim", Moment.epoch(), by.rank())
+  var start = State {}
+  var ids = List<Text>()
+  for name in ["ann", "bo", "cy", "di"] {
+    id = members.add_account(edit tx, "{name}@example.com", members.no_password(), database).id
+    set_age(edit start, id, 30)
+    ids.push(id)
+  }
+
+  change_first(edit tx, ids[0])
+  if by is :volunteer { saved_state.act_as(edit tx, ids[0]) }
+  confirmed = crossed(ids[0], ids[1], ids[2], ids[3], answers: all_unknown, status: :confirmed)
+  start.foursomes.put(1, confirmed)
+  var after = copy start
+  after.foursomes.put(1, confirmed.with_status(:called_off(reason), Moment.epoch()))
+  first_broken(start, after, edit tx)
+}
+
+test "only a coordinator calls off a confirmed foursome, and never as if it were a proposal" {
+  expect rule_against_call_off(:coordinator, :after_confirmation, (_, _) => {}) == ""
+  expect rule_against_call_off(:volunteer, :after_confirmation, (_, _) => {})
+    .contains("the reason that's saved")
+  reason = each(Reason.acquainted, :by_coordinator, :pair_ended)
+  expect rule_against_call_off(each(Role.all), reason, (_, _) => {}).contains("never goes back")
+}
+
+test "a call-off leaves nobody waiting who is disabled" {
+  rule = rule_against_call_off(:coordinator, :after_confirmation, (tx, id) => {
+    members.disable(edit tx, id, members.allowed_by_app(), database)
+  })
+
+  expect rule.contains("leaves nobody waiting")
 }
 
 test "nobody is in two foursomes" {

@@ -36,6 +36,7 @@ type Step =
   | answer_late(Who, is_known: Bool)
   | confirm
   | call_off
+  | call_off_confirmed(Who)
   | start_over(Who, friend: Who)
   | set_age(Who, Years)
   | ask(Who, friend: Who)
@@ -54,12 +55,13 @@ data Study {
   build: Int = 0,
   said_unknown: Set<(Int, Text, Text)> = Set(),  // after the foursome's number
   said_known: Set<(Text, Text)> = Set(),
-  confirmed: Map<Text, Int> = Map(),  // each volunteer's foursome
+  confirmed: Map<Text, Int> = Map(),  // each volunteer's foursome, until it's called off
   events: Set<Text> = Set(),          // what has been done, refused or warned of
 }
 
-test "whatever people do, nobody is confirmed twice, or with someone they know" (steps: [Step; 24])
-    with scenarios {
+test "whatever people do, nobody is confirmed in two foursomes, or with someone they know" (
+  steps: [Step; 24],
+) with scenarios {
   set_time_limit(2m)
   play(() => { _ = run_study(steps) })
 }
@@ -79,7 +81,7 @@ test "most of 20 weighted runs confirm a foursome, and they reach every kind of 
 
   expect (runs_with.get("confirm done") else 0) > 10
   refusable = [
-    "answer late", "ask", "confirm", "end pair", "leave", "pause", "promote",
+    "answer late", "ask", "call off confirmed", "confirm", "end pair", "leave", "pause", "promote",
     "say unknown", "set age",
   ]
   for action in refusable {
@@ -143,7 +145,7 @@ const alert: Text = "A volunteer knows their stranger"
 
 fn draw_step(edit rng: random.Rng) -> Step {
   (who, other, coin) = (Who(rng.below(8)), Who(rng.below(8)), rng.below(2) == 0)
-  match rng.below(64) {
+  match rng.below(68) {
     0..=9 => :propose(who)
     10..=12 => :say_unknown(who)
     13..=24 => :others_say_unknown(who)
@@ -159,6 +161,7 @@ fn draw_step(edit rng: random.Rng) -> Step {
     52..=54 => :set_disabled(who, rng.below(3) == 0)
     55..=58 => :set_role(who, is_coordinator: coin)
     59..=62 => :answer_late(who, is_known: coin)
+    63..=66 => :call_off_confirmed(who)
     else => :restart(is_new_build: coin)
   }
 }
@@ -214,6 +217,12 @@ fn Study.take_step(edit self, step: Step) {
       @kim.send(Server.proposals.call_off(Seen.of(progress)))
       @model.call_off(it.number)
       @events.add("call off done")
+    }
+    :call_off_confirmed(who) => {
+      number = @model.proposed.last_where(it => it.people.has(who))?.number else return
+      is_done = works(@kim, Server.proposals.call_off_confirmed(number))
+      @compare("call off confirmed", is_done, @model.call_off_confirmed(number))
+      if is_done { @confirmed.retain((_, it) => it != number) }
     }
     :start_over(who, friend) => for (one, other) in [(who, friend), (friend, who)] {
       for part in [Step.leave(one), :set_age(one, 25), :ask(one, friend: other)] {

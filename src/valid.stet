@@ -146,7 +146,7 @@ pub spec fn State.is_on_record(self, id: Text, other_id: Text) -> Bool {
   @acquaintances.row((id, other_id)) is not none
 }
 
-// They have no age and no pair, or else their foursome is confirmed, and that never changes.
+// They have no age and no pair, or else their foursome is confirmed.
 pub spec fn State.is_out_of_matching(self, id: Text) -> Bool {
   (@profiles.row(id) is none and every pair_id: Text { not @is_in_pair(pair_id, id) })
     or @is_in_confirmed_foursome(id)
