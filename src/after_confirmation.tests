@@ -226,6 +226,28 @@ test "neither a volunteer nor a screen that still shows a proposal can undo it" 
   })
 }
 
+test "the table has one Call off for a foursome, which first says what it's for"
+    with scenarios, test_tabs {
+  play(() => {
+    (Cast { ann, .. }, lee) = one_confirmed()
+    tab = lee.open_tab("/foursomes?tab=confirmed")
+    tab.type(css("input[type=search]"), each("", "di@"))
+    wait(1s)
+    tab.click("Call off foursome 1")
+    expect tab.has_text(css("dialog"), "only for a foursome whose conversations haven't begun")
+    tab.click("Keep it")
+    expect ann.send(Server.strangers.mine()) is :confirmed(_)
+
+    tab.click("Call off foursome 1")
+    tab.click("Call it off")
+    expect tab.texts(css("[role=tab]")) == ["Proposed (0)", "Confirmed (0)", "Called off (1)"]
+    tab.click("Called off (1)")
+    expect records.cells(tab, 3) == ["A coordinator called it off after confirmation"]
+    expect ann.open_tab("/")
+      .is_visible("The last proposal didn't go ahead. You've kept your place.")
+  })
+}
+
 test "two call-offs, a recognition and a disabling at once come to the same in any order"
     with scenarios {
   play(() => {

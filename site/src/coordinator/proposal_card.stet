@@ -16,7 +16,7 @@ pub view ProposalCard(proposal: Proposal) {
 
   fn confirm() {
     detail =
-      "{meetings(proposal.crossing.people)}. This is final, and neither pair can join another."
+      "{meetings(proposal.crossing.people)}. All four will be told, and neither pair can join another."
     if not await dialog.confirm("Confirm foursome {@number}?", detail, accept: "Confirm") { return }
     await Server.proposals.confirm(@number)
     toasts.show("Foursome {@number} is confirmed.", kind: :success)

@@ -1,7 +1,10 @@
 // The tables of foursomes that have been confirmed or called off.
 import icons { Icon }
 import locale
+import widgets/dialog
+import widgets/toasts
 import extra/data_table { DataTable, column }
+import ../../../src/proposals
 import ../../../src/records { CalledOff, Conversations }
 import ../crossing_diagram { years }
 
@@ -20,6 +23,9 @@ pub view ConfirmedTable(rows: List<Conversations>, warned: Set<Int>, edit only_w
 
   live shown = rows.filter(row => not @only_warned or warned.has(row.foursome))
   live table = data_table.table(@shown, row => row.id, @columns, default_sort: "-foursome")
+
+  // A foursome's button goes in the first of its rows on this page, however they're sorted.
+  live leading_ids = Map.of(@table.page.reversed(), row => (row.record.foursome, row.id))
 
   <DataTable
     table={@table}
@@ -45,6 +51,12 @@ pub view ConfirmedTable(rows: List<Conversations>, warned: Set<Int>, edit only_w
     }
     view cell(row, field) {
       match field {
+        "foursome" => <div class="row foursome">
+          <span>"{row.foursome}"</span>
+          if @leading_ids.get(row.foursome) == row.id {
+            <button class="small" aria-label="Call off foursome {row.foursome}" on.click={await call_off(row.foursome)}>"Call off"</button>
+          }
+        </div>
         "name" => <div>"{row.name}, {row.age}" <small class="under">{row.email}</small></div>
         "friend" => "{row.friend}, {row.friend_age}"
         "stranger" => "{row.stranger}, {row.stranger_age}"
@@ -57,6 +69,15 @@ pub view ConfirmedTable(rows: List<Conversations>, warned: Set<Int>, edit only_w
       }
     }
   </DataTable>
+}
+
+fn call_off(number: Int) {
+  title = "Call off confirmed foursome {number}?"
+  detail = "This is only for a foursome whose conversations haven't begun, and it can't be undone. Both pairs will wait again, but anyone who is disabled, a coordinator or an admin will leave the study, which ends their pair."
+  if await dialog.confirm(title, detail, accept: "Call it off", decline: "Keep it", is_destructive: true) {
+    await Server.proposals.call_off_confirmed(number)
+    toasts.show("Foursome {number} is called off.", kind: :success)
+  }
 }
 
 pub view CalledOffTable(rows: List<CalledOff>) {

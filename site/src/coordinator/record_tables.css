@@ -1,0 +1,1 @@
+.foursome { flex: 1; flex-wrap: nowrap; justify-content: space-between }
