@@ -5,6 +5,7 @@ import ./access
 import ./account
 import ./addresses
 import ./state { FriendRequest, Pair, State }
+import ./notices
 
 // Someone who says that they signed up with the user. Anyone can type any name, so this has their
 // address too.
@@ -84,10 +85,12 @@ fn check_unpaired(db: State, user: User) {
 fn pair_up(edit db: State, edit tx: Tx, user: User, asker_id: Str) {
   _ = access.request_from(db, user, asker_id)
   if db.pair_count(asker_id) > 0 { fail calls.invalid("They're already paired with a friend.") }
-  db.pairs.insert(tx.new_id(), Pair { first: asker_id, second: user.id, since: tx.now })
+  pair = Pair { first: asker_id, second: user.id, since: tx.now }
+  db.pairs.insert(tx.new_id(), pair)
   db.note_acquaintance(asker_id, user.id, tx.now)
   db.requests.remove(asker_id)
   db.requests.remove(user.id)
+  notices.drop_pair_news(edit tx, pair)
 }
 
 // The rules say that a pair's first friend named the second. The claims here say that the second

@@ -4,6 +4,7 @@ import calls
 import server/backend { Tx, User }
 import server/members { Members }
 import ./access
+import ./notices
 import ./proposals
 import ./roles
 import ./state { State }
@@ -67,6 +68,10 @@ fn end_pair_of(edit db: State, edit tx: Tx, id: Str) {
   claim if (old db).is_valid() and succeeds { ends_only_theirs(old db, db, id) }
 
   (pair_id, pair) = db.pair_of(id) else return
+  if not db.is_in_foursome(id) {
+    notices.queue_pair_news(edit tx, pair.friend_of(id), :pair_ended)
+  }
+
   proof state.friends_are_seated_together(db, pair_id)
   if db.last_foursome_of(id) is some((number, foursome)) and foursome.status is :proposed {
     prove if db.is_valid() {

@@ -12,9 +12,10 @@ pub data Person {
   is_coordinator: Bool = false,
   is_disabled: Bool = false,
   alerts: Int = 0,
+  pair_news: Text? = none,  // the subject of a mail about their pair that has stayed true
 }
 
-pub fn Person.is_on_duty(self) -> Bool { @is_coordinator and not @is_disabled }
+fn Person.is_on_duty(self) -> Bool { @is_coordinator and not @is_disabled }
 
 pub data Friends { first: Who, second: Who, is_paused: Bool = false }
 
@@ -85,13 +86,22 @@ fn Model.crossing(self, a: Who, b: Who, c: Who, d: Who) -> (Int, Int, List<Who>)
 
 fn Model.age_of(self, who: Who) -> Int { @people[who].age else panic("a friend has no age") }
 
-// Returns the subjects of the mails that it would be true to send them now.
+// Returns the subjects of the mails about a foursome that it would be true to send them now.
 pub fn Model.news_for(self, who: Who) -> List<Text> {
   if @people[who].age is none { return [] }
   group = @group_of(who) else return ["Your foursome isn't going ahead"]
   if group.is_confirmed { return ["Your foursome is confirmed"] }
   if group.said_unknown.has(who) { return [] }
   ["Do you know this person?", "We still need your answer"]
+}
+
+pub const alert: Text = "A volunteer knows their stranger"
+
+// Returns the subjects of all the other mails that are due, if none has been sent yet.
+pub fn Person.other_mail(self) -> List<Text> {
+  var subjects = List.filled(if @is_on_duty() { @alerts } else { 0 }, alert)
+  if @age is not none and @pair_news is some(subject) { subjects.push(subject) }
+  subjects
 }
 
 // ## What volunteers do
@@ -108,8 +118,10 @@ pub fn Model.ask(edit self, who: Who, friend: Who) -> Bool {
   if @people[friend].asking == who {
     @pairs.push(Friends { first: friend, second: who })
     @known.push((friend, who))
-    @people[friend].asking = none
-    @people[who].asking = none
+    for it in [friend, who] {
+      @people[it].asking = none
+      @people[it].pair_news = none
+    }
   } else {
     @people[who].asking = friend
   }
@@ -117,10 +129,19 @@ pub fn Model.ask(edit self, who: Who, friend: Who) -> Bool {
   true
 }
 
-pub fn Model.set_paused(edit self, who: Who, is_paused: Bool) -> Bool {
+pub fn Model.set_paused(edit self, who: Who, is_paused: Bool, by_coordinator: Bool) -> Bool {
   at = @pair_at(who) else return false
   if is_paused and @group_of(who) is not none { return false }
+  if @pairs[at].is_paused == is_paused { return true }
   @pairs[at].is_paused = is_paused
+  for it in [@pairs[at].first, @pairs[at].second] {
+    @people[it].pair_news = if is_paused and (by_coordinator or it != who) {
+      "Your pair is paused"
+    } else {
+      none
+    }
+  }
+
   true
 }
 
@@ -158,9 +179,14 @@ pub fn Model.answer_late(edit self, who: Who, stranger: Who, is_known: Bool) -> 
   true
 }
 
-pub fn Model.end_pair(edit self, who: Who) -> Bool {
+pub fn Model.end_pair(edit self, who: Who, tells_friend: Bool = true) -> Bool {
   at = @pair_at(who) else return false
   if @is_confirmed(who) { return false }
+  is_told = tells_friend and @group_of(who) is none
+  for it in [@pairs[at].first, @pairs[at].second] {
+    @people[it].pair_news = if is_told and it != who { "Your pair has ended" } else { none }
+  }
+
   @groups.retain(it => not it.people.has(who))
   _ = @pairs.remove(at)
   true
@@ -168,12 +194,12 @@ pub fn Model.end_pair(edit self, who: Who) -> Bool {
 
 pub fn Model.leave(edit self, who: Who) -> Bool {
   if @people[who].is_disabled or @is_confirmed(who) { return false }
-  @remove(who)
+  @remove(who, tells_friend: true)
   true
 }
 
-fn Model.remove(edit self, who: Who) {
-  _ = @end_pair(who)
+fn Model.remove(edit self, who: Who, tells_friend: Bool) {
+  _ = @end_pair(who, tells_friend: tells_friend)
   @people[who].age = none
   @people[who].was_proposed = false
   @people[who].asking = none
@@ -200,7 +226,7 @@ pub fn Model.call_off(edit self, number: Int) { @groups.retain(it => it.number !
 pub fn Model.call_off_confirmed(edit self, number: Int) -> Bool {
   at = @groups.find_where(it => it.number == number and it.is_confirmed) else return false
   for who in @groups.remove(at).people {
-    if @people[who].is_disabled or @people[who].is_coordinator { @remove(who) }
+    if @people[who].is_disabled or @people[who].is_coordinator { @remove(who, tells_friend: false) }
   }
 
   true

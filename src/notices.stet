@@ -10,7 +10,7 @@ import server/members { Member }
 import ./foursome { Foursome }
 import ./mail_settings { Mailer }
 import ./roles
-import ./state { database, State }
+import ./state { database, Pair, State }
 
 pub table Kind | subject: Str                       | text: Str {
   proposed     | "Do you know this person?"         | "We may have found your stranger. Please tell us if you already know them."
@@ -18,6 +18,8 @@ pub table Kind | subject: Str                       | text: Str {
   confirmed    | "Your foursome is confirmed"       | "The center will be in touch to arrange your two conversations."
   called_off   | "Your foursome isn't going ahead"  | "The foursome that we proposed for you has been called off."
   recognized   | "A volunteer knows their stranger" | "A volunteer said so after their foursome was confirmed. Please look at the Foursomes screen."
+  pair_ended   | "Your pair has ended"              | "You're still in the study. To be matched, please name a friend."
+  pair_paused  | "Your pair is paused"              | "We won't propose a stranger for now. You or your friend can resume when you're both ready."
 }
 
 Kind is Json { is_saved = true }
@@ -40,6 +42,20 @@ Notices is jobs.Queue {
 pub fn queue(edit tx: Tx, recipient_id: Str, kind: Kind) {
   Notices {}.add(edit tx, recipient_id, Notice { recipient_id, kind })
 }
+
+// Mail about someone's pair has an owner of its own in the queue, so that it can be dropped alone.
+pub fn queue_pair_news(edit tx: Tx, recipient_id: Str, kind: Kind) {
+  Notices {}.add(edit tx, pair_news_owner(recipient_id), Notice { recipient_id, kind })
+}
+
+// Once a pair is made or resumed, mail that's been held up would pass for news of its next pause or
+// its end.
+pub fn drop_pair_news(edit tx: Tx, pair: Pair) {
+  Notices {}.remove_for(edit tx, pair_news_owner(pair.first))
+  Notices {}.remove_for(edit tx, pair_news_owner(pair.second))
+}
+
+fn pair_news_owner(volunteer_id: Str) -> Text { "pair:{volunteer_id}" }
 
 pub fn alert_coordinators(edit tx: Tx) {
   for member in tx.members.list().items.filter(is_active_coordinator) {
@@ -77,7 +93,7 @@ fn send(mailer: Mailer, site_url: Href, job: jobs.Job<Notice>) {
 }
 
 // Mail that the relay has held up goes out in any order, and doesn't say which foursome it's about.
-// So a volunteer's has to be true of their newest one.
+// So a volunteer's has to be true of their newest one, or of their pair as it is now.
 fn is_still_due(db: State, member: Member, kind: Kind) -> Bool {
   if kind is not :recognized and not db.profiles.has(member.id) { return false }  // They've left.
   match kind {
@@ -89,6 +105,8 @@ fn is_still_due(db: State, member: Member, kind: Kind) -> Bool {
     :confirmed => newest_foursome(db, member.id).status is :confirmed
     :called_off => newest_foursome(db, member.id).status is :called_off(_)
     :recognized => is_active_coordinator(member)
+    :pair_ended => db.pair_of(member.id) is none
+    :pair_paused => db.pair_of(member.id) is some((_, pair)) and pair.is_paused
   }
 }
 

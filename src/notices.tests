@@ -1,11 +1,15 @@
 import calls
 import test_tabs { css }
 import server/scenarios { Checkpoint, checkpoint, kill, last_as_reply, set_peer, start, wait }
+import ./after_confirmation { one_confirmed }
 import ./main { play }
 import ./pool { Cast, three_pairs }
 import ./proposals { propose_best }
 import ./strangers { answering, proposed, ready, say_unknown }
-import ./leaving
+import ./friends { asking }
+import ./leaving { pair_id_of }
+import ./pausing
+import ./people { id_of }
 import ./foursome
 
 // Returns a name for each mail of this kind that the cast has been sent.
@@ -127,5 +131,67 @@ test "a reminder goes to those who haven't answered, at most once a day" with sc
 
     say_unknown([di])
     expect kim.send(Server.proposals.remind(1)) fails e and e.message == "All four have answered."
+  })
+}
+
+// ## Mail about a pair
+
+test "a pause is told once, a resumption never, and a leaving to the friend alone" with scenarios {
+  play(() => {
+    ((Cast { ed, flo, .. }, lee), since) = (one_confirmed(), checkpoint())
+    for _ in 0..2 {
+      lee.send(Server.pausing.set_any(pair_id_of(ed), true))
+      expect mail_since(since) == ["Ed: Your pair is paused", "Flo: Your pair is paused"]
+    }
+
+    since_pause = checkpoint()
+    flo.send(Server.pausing.set_own(pair_id_of(flo), false))
+    expect mail_since(since_pause) == []
+    ed.send(Server.leaving.leave())
+    expect mail_since(since_pause) == ["Flo: Your pair has ended"]
+  })
+}
+
+test "the mail is the same, however a waiting pair was ended" with scenarios {
+  play(() => {
+    (Cast { kim, ed, .. }, since) = (three_pairs(), checkpoint())
+    match each(1, 2, 3) {
+      1 => ed.send(Server.leaving.end_pair(pair_id_of(ed)))
+      2 => ed.send(Server.leaving.leave())
+      else => kim.send(Server.people.set_disabled(id_of(kim, "Ed"), true))
+    }
+
+    expect mail_since(since) == ["Flo: Your pair has ended"]
+    expect last_as_reply(since.outgoing_calls("MAIL")).body.lines() == [
+      "You're still in the study. To be matched, please name a friend.",
+      "",
+      "https://app.example",
+    ]
+  })
+}
+
+test "held-up mail about a pair is dropped once it's untrue, even if the same happens again"
+    with scenarios {
+  play(() => {
+    Cast { ed, flo, .. } = three_pairs()
+    (pair_id, is_pause, happens_again) = (pair_id_of(ed), each(true, false), each(false, true))
+    set_peer("smtp", :down)
+    if is_pause {
+      for is_paused in [true, false] { ed.send(Server.pausing.set_own(pair_id, is_paused)) }
+      if happens_again { flo.send(Server.pausing.set_own(pair_id, true)) }
+    } else {
+      ed.send(Server.leaving.end_pair(pair_id))
+      ed.send(asking("Flo"))
+      flo.send(asking("Ed"))
+      if happens_again { flo.send(Server.leaving.end_pair(pair_id_of(flo))) }
+    }
+
+    since = checkpoint()
+    set_peer("smtp", :ok)
+    wait(15m)
+    to_ed: List<Text> = [
+      if is_pause { "Ed: Your pair is paused" } else { "Ed: Your pair has ended" },
+    ]
+    expect mail_since(since) == if happens_again { to_ed } else { [] }
   })
 }

@@ -1,4 +1,4 @@
-// Proves that a volunteer can't learn another's age or answer, or why a proposal was called off.
+// Proves that a volunteer can't learn another's age or answer, or why a foursome was called off.
 // Each function makes the same call in two studies that differ in those, and compares the replies.
 // Nothing runs this code. privacy.tests fails if a volunteer can call an export that isn't here.
 import calls { Edit, Seen }
@@ -221,6 +221,8 @@ pub fn pausing_pair(
   user: User,
   edit one: State,
   edit other: State,
+  edit tx: Tx,
+  edit other_tx: Tx,
   pair_id: Text,
   is_paused: Bool,
 ) -> ProofOnly<Bool> fails nothing {
@@ -229,8 +231,8 @@ pub fn pausing_pair(
 
   proof state.friends_are_seated_together(one, pair_id)
   proof state.friends_are_seated_together(other, pair_id)
-  first = outcome(() => pausing.set_own(user, edit one, pair_id, is_paused))
-  agree(first, outcome(() => pausing.set_own(user, edit other, pair_id, is_paused)))
+  first = outcome(() => pausing.set_own(user, edit one, edit tx, pair_id, is_paused))
+  agree(first, outcome(() => pausing.set_own(user, edit other, edit other_tx, pair_id, is_paused)))
 }
 
 pub fn answering(

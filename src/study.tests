@@ -7,7 +7,7 @@ import server/scenarios { TestClient, checkpoint, power_loss, set_peer, start, s
 import ./account { signed_in }
 import ./friends { asking, paired }
 import ./main { play }
-import ./model { Model, Person, Who }
+import ./model { Model, Person, Who, alert }
 import ./people { id_of }
 import ./pool { candidates_of, listed }
 import ./profiles { Details }
@@ -130,8 +130,7 @@ fn run_without_relay(steps: [Step]) -> List<Text> {
   for n, person in study.model.people {
     sent = since.outgoing_calls("MAIL {names[n]}@example.com").map(it => it.header("subject"))
     news = study.model.news_for(Who(n))
-    expect sent.filter(it => not news.has(it))
-      == List.filled(if person.is_on_duty() { person.alerts } else { 0 }, alert)
+    expect sent.filter(it => not news.has(it)) == person.other_mail()
     if person.was_proposed { expect news.filter(it => not sent.has(it)) == [] }
   }
 
@@ -140,8 +139,6 @@ fn run_without_relay(steps: [Step]) -> List<Text> {
 
   since.outgoing_calls("MAIL").map(it => it.header("subject"))
 }
-
-const alert: Text = "A volunteer knows their stranger"
 
 fn draw_step(edit rng: random.Rng) -> Step {
   (who, other, coin) = (Who(rng.below(8)), Who(rng.below(8)), rng.below(2) == 0)
@@ -243,7 +240,7 @@ fn Study.take_step(edit self, step: Step) {
       @compare(
         if is_paused { "pause" } else { "resume" },
         is_done,
-        @model.set_paused(who, is_paused),
+        @model.set_paused(who, is_paused, by_coordinator),
       )
     }
     :end_pair(who) => {

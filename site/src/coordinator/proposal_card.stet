@@ -15,8 +15,7 @@ pub view ProposalCard(proposal: Proposal) {
   live decision = calls.deciding_on(Progress { number: @number, answers: proposal.answers })
 
   fn confirm() {
-    detail =
-      "{meetings(proposal.crossing.people)}. All four will be told, and neither pair can join another."
+    detail = "{meetings(proposal.crossing.people)}. All four will be told, and neither pair can join another."
     if not await dialog.confirm("Confirm foursome {@number}?", detail, accept: "Confirm") { return }
     await Server.proposals.confirm(@number)
     toasts.show("Foursome {@number} is confirmed.", kind: :success)

@@ -1,9 +1,9 @@
 // The tables of foursomes that have been confirmed or called off.
 import icons { Icon }
 import locale
+import extra/data_table { DataTable, column }
 import widgets/dialog
 import widgets/toasts
-import extra/data_table { DataTable, column }
 import ../../../src/proposals
 import ../../../src/records { CalledOff, Conversations }
 import ../crossing_diagram { years }
@@ -54,7 +54,13 @@ pub view ConfirmedTable(rows: List<Conversations>, warned: Set<Int>, edit only_w
         "foursome" => <div class="row foursome">
           <span>"{row.foursome}"</span>
           if @leading_ids.get(row.foursome) == row.id {
-            <button class="small" aria-label="Call off foursome {row.foursome}" on.click={await call_off(row.foursome)}>"Call off"</button>
+            <button
+              class="small"
+              aria-label="Call off foursome {row.foursome}"
+              on.click={await call_off(row.foursome)}
+            >
+              "Call off"
+            </button>
           }
         </div>
         "name" => <div>"{row.name}, {row.age}" <small class="under">{row.email}</small></div>
@@ -74,7 +80,13 @@ pub view ConfirmedTable(rows: List<Conversations>, warned: Set<Int>, edit only_w
 fn call_off(number: Int) {
   title = "Call off confirmed foursome {number}?"
   detail = "This is only for a foursome whose conversations haven't begun, and it can't be undone. Both pairs will wait again, but anyone who is disabled, a coordinator or an admin will leave the study, which ends their pair."
-  if await dialog.confirm(title, detail, accept: "Call it off", decline: "Keep it", is_destructive: true) {
+  if await dialog.confirm(
+    title,
+    detail,
+    accept: "Call it off",
+    decline: "Keep it",
+    is_destructive: true,
+  ) {
     await Server.proposals.call_off_confirmed(number)
     toasts.show("Foursome {number} is called off.", kind: :success)
   }
