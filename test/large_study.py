@@ -1,5 +1,5 @@
 #!/usr/bin/env python3
-"""Takes a large study through the built server, from joining to the spreadsheet.
+"""Takes a large study through the built server, from joining to calling every foursome off.
 
 Each proposal is checked against the best crossing that a plain search finds here.
 """
@@ -73,11 +73,35 @@ def run_study(log_path):
         admin.call("proposals/confirm", number=number)
         pairs = [pair for pair in pairs if pair[0] not in names]
 
-    sheet = admin.opener.open(f"{URL}/foursomes.csv").read().decode("utf-8-sig")
-    rows = list(csv.DictReader(io.StringIO(sheet)))
+    rows = read_sheet(admin)
     assert sorted(row["Volunteer"] for row in rows) == sorted(ages)
     for row in rows:
         assert int(row["Age gap"]) == abs(ages[row["Friend"]] - ages[row["Stranger"]])
+    undo_study(admin, clients)
+
+
+def read_sheet(admin):
+    sheet = admin.opener.open(f"{URL}/foursomes.csv").read().decode("utf-8-sig")
+    return list(csv.DictReader(io.StringIO(sheet)))
+
+
+def undo_study(admin, clients):
+    """Everyone recognizes their stranger, and half of the pairs lose a friend."""
+    for client in clients.values():
+        client.call("strangers/answer", seen=client.call("strangers/mine")["confirmed"], is_known=True)
+    disabled = {f"b{n}" for n in range(0, PAIRS, 2)}
+    for row in admin.call("records/confirmed"):
+        if row["name"] in disabled:
+            admin.call("people/set_disabled", id=row["id"], is_disabled=True)
+    assert {row["Volunteer"]: row["Warning"] for row in read_sheet(admin)} == {
+        name: "Knows their stranger" + ("; Disabled" if name in disabled else "") for name in clients
+    }
+
+    for number in range(1, PAIRS // 2 + 1):
+        admin.call("proposals/call_off_confirmed", number=number)
+    assert read_sheet(admin) == []
+    waiting = {entry["name"] for entry in admin.call("roster/list") if entry["stage"] == "waiting"}
+    assert waiting == {f"{side}{n}" for side in "ab" for n in range(1, PAIRS, 2)}
 
 
 with tempfile.TemporaryDirectory() as folder, open(f"{folder}/log", "w") as log:
