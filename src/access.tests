@@ -100,6 +100,23 @@ test "the other three can't tell that someone has recognized their confirmed str
   })
 }
 
+test "neither a friend nor a stranger can tell that a confirmed volunteer is disabled"
+    with scenarios {
+  set_time_limit(5m)
+  two_worlds.run(
+    play,
+    worlds => {
+      (Cast { bo, cy, .. }, lee) = one_confirmed()
+      disabling = Server.people.set_disabled(id_of(lee, "Di"), true)
+      _ = worlds.secretly(owner: lee, outsiders: [bo, cy], () => lee.post_call(disabling))
+
+      // Left to itself, the test would sign in with Di's own password, which only she has.
+      _ = bo.post_call(Server.account.sign_in("di@example.com", "a-wrong-guess"))
+    },
+    except: ["POST /_calls/account/sign_in"],
+  )
+}
+
 // List what a lower role may use after `except`, so that a route that's added later is refused too.
 const only_for_admins = """
   /_calls/people/* except /_calls/people/invite /_calls/people/withdraw
