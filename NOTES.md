@@ -1,7 +1,7 @@
 # Notes
 
 ## Open questions
-None.
+- **Should someone who becomes a coordinator after confirmation see their own foursome's warnings?** Here they count as a coordinator and not as a volunteer, so they see those and get the mail. They no longer have a volunteer's screen on which to say "I know them".
 
 ## Rules that must always hold
 1. A foursome is confirmed only by a coordinator, and only after all four have said that their stranger is unknown to them.
