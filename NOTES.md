@@ -1,7 +1,7 @@
 # Notes
 
 ## Open questions
-- **Should someone who becomes a coordinator after confirmation see their own foursome's warnings?** Here they count as a coordinator and not as a volunteer, so they see those and get the mail. They no longer have a volunteer's screen on which to say "I know them".
+None.
 
 ## Rules that must always hold
 1. A foursome is confirmed only by a coordinator, and only after all four have said that their stranger is unknown to them.
@@ -19,13 +19,16 @@
 13. No volunteer ends or pauses another's pair, calls off another's proposal, or deletes another's age. A coordinator ends a pair or deletes an age only by disabling someone, or by calling off the confirmed foursome of someone who is by then disabled, a coordinator or an admin.
 14. A volunteer can only give a name that has a letter which can be read, in any script.
 15. No volunteer learns another's age, answer or warning, or why a foursome was called off.
+16. No two conversations that are booked or done overlap, and every volunteer's two are in their foursome's order.
+17. Only a coordinator changes a conversation. A done one never changes, and its foursome is never called off, so nobody takes part twice.
+18. A foursome keeps the order that it was given when it was confirmed.
 
 ### Who may see and do what
 | Who | Sees | Does |
 |-|-|-|
 | A visitor | What the study is | Joins, or signs in |
-| A volunteer | Their own details, the name and address of anyone who names them as a friend, their friend's name, and their stranger's name. Never what rule 15 hides | Enters a name and an age, names or confirms a friend, pauses or ends their pair, answers about their stranger, and leaves |
-| A coordinator | Every volunteer's name, address, age, friend and answers | Proposes, confirms and calls off foursomes, sends reminders, pauses pairs, and invites or disables volunteers |
+| A volunteer | Their own details, the name and address of anyone who names them as a friend, their friend's name, their stranger's name, and their own two conversations. Never the other two, or what rule 15 hides | Enters a name and an age, names or confirms a friend, pauses or ends their pair, answers about their stranger, and leaves |
+| A coordinator | Every volunteer's name, address, age, friend and answers, and every conversation | Proposes, confirms and calls off foursomes, books, moves and cancels conversations and marks them done, sends reminders, pauses pairs, and invites or disables volunteers |
 | An admin | The same | The same, and gives out roles |
 
 ## Other rules that a user would notice
@@ -43,10 +46,25 @@
 - Each proposal asks all four afresh, and has no deadline.
 - A paused pair is left out of the candidates. Either friend or a coordinator can pause it or resume it, unless it's in a foursome.
 - Ending a pair, leaving the study or being disabled calls off a proposed foursome. While it's confirmed, nobody can end the pair or leave, and disabling them only gives them a warning.
-- A coordinator can call off a confirmed foursome, with or without a warning. A dialog first says that it's only for one whose conversations haven't begun. "Call off" from a screen that still shows it as proposed is refused.
-- That takes it out of the spreadsheet, and both pairs wait again in their old places. But any of the four who is by then disabled, a coordinator or an admin leaves the study, which ends their pair. The others are told just as for a proposal.
+- A coordinator can call off a confirmed foursome, with or without a warning. A dialog first says that it's only for one whose conversations haven't begun. It's refused while one of them is done, or is booked and its start has come. "Call off" from a screen that still shows it as proposed is refused.
+- That frees its bookings and takes it out of the spreadsheet, and both pairs wait again in their old places. But any of the four who is by then disabled, a coordinator or an admin leaves the study, which ends their pair. The others are told just as for a proposal.
 - Leaving, or being disabled outside a confirmed foursome, deletes a volunteer's age, though the store's log and any backups hold it for longer, and the store keeps the reply to a correction for a day. Their account, their name, the foursomes that were called off and whom they know are kept.
-- Coordinators see everyone's answers, so they can't volunteer. A volunteer can only become one after leaving the study or being confirmed.
+- Coordinators see everyone's answers, so they can't volunteer. A volunteer can only become one after leaving the study or being confirmed. One who is confirmed then counts as a coordinator: they see their own foursome's warnings, get the mail about those, and have no screen on which to say "I know them".
 - Volunteers are mailed when a foursome is proposed, confirmed or called off. A reminder goes to those who haven't answered, at most once in 24 hours. No mail has a name or an age in it.
 - When a pair that's in no foursome is ended or paused, each friend who didn't do it and is still in the study is mailed, without a reason. Resuming sends nothing, and nor does pausing a paused pair.
 - A mail that has been held up is dropped if it's no longer true of the volunteer's pair or newest foursome, or asks for an answer that they've given.
+
+### Conversations
+- Confirming gives a foursome the order that fewer of the confirmed ones have, and "Friend first" on a tie. Those confirmed before there were orders are "Friend first".
+- A conversation lasts 60 minutes, and one may start as another ends. Its start is given to the minute, and has to be in the future.
+- Starts are entered and shown in the center's time zone. A time that a clock change skips or repeats is refused.
+- One of the second kind can be booked only while both of the first kind are booked or done, and can't start until both end. Moves obey that too.
+- One that has started and isn't done can still be moved or canceled. Moving one to the start that it has changes nothing, and sends no mail.
+- Canceling one of the first kind also cancels those of the second, and a dialog says so first.
+- A disabled volunteer's conversation can't be booked or moved, but can be canceled or marked done. Disabling and "I know them" cancel nothing.
+- A booked conversation can be marked done once its start has come, and one of the second kind once both of the first are done. A foursome with all four done is "Complete" in the table of confirmed foursomes, and still counts as confirmed. Its volunteers aren't shown that.
+- Acting on a conversation that has changed since the screen showed it is refused, even if it has changed back.
+- The Schedule lists what has started and isn't done, then what's coming by day and time, then what's still to book by foursome number. Done conversations have a tab of their own.
+- A conversation's two volunteers are mailed when it's booked, moved or canceled, unless they're disabled then or when the mail goes. It gives the start and its zone, and says whether it's with their friend or their stranger.
+- If that mail is held up, only the newest about each conversation goes. A call-off drops it, unless it says "canceled" and the volunteer has no newer foursome.
+- Before "Warning", the spreadsheet has the order, and each volunteer's two starts and statuses.
