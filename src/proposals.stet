@@ -8,6 +8,7 @@ import ./foursome { Answer, Foursome, Status }
 import ./leaving
 import ./notices
 import ./state { Pair, State }
+import ./timetable { Timetable }
 
 // Asks each of the four whether they know their stranger, and returns the foursome's number.
 export mutation propose(staff: Staff, edit db: State, edit tx: Tx, seen: Seen<Crossing>) -> Int {
@@ -62,6 +63,7 @@ export mutation confirm(staff: Staff, edit db: State, edit tx: Tx, number: Int) 
 
   foursome = access.any_foursome(db, staff, number)
   foursome.check_can_confirm()
+  db.timetables.put(number, Timetable { order: db.next_order() })
   conclude(edit db, edit tx, number, foursome, :confirmed)
 }
 

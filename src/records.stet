@@ -6,6 +6,7 @@ import server/backend { Request, Staff }
 import server/http
 import server/members { Members }
 import server/sheets
+import ../share/conversations { Order }
 import ../share/seats { Seat }
 import ./access
 import ./account
@@ -26,6 +27,7 @@ pub data Conversations {
   stranger_age: Int,
   gap: Int,
   confirmed_at: Moment,
+  order: Order,
   warning: Text,
 }
 
@@ -61,7 +63,7 @@ pub fn download(staff: Staff, request: Request) -> http.Response {
     for it in all_conversations(db, accounts, staff) {
       sheet.write_row([
         "{it.foursome}", it.name, it.email, "{it.age}", it.friend, "{it.friend_age}", it.stranger,
-        "{it.stranger_age}", "{it.gap}", "{time.date(it.confirmed_at)}", it.warning,
+        "{it.stranger_age}", "{it.gap}", "{time.date(it.confirmed_at)}", it.order.label, it.warning,
       ])
     }
 
@@ -71,7 +73,7 @@ pub fn download(staff: Staff, request: Request) -> http.Response {
 
 const headings: List<Text> = [
   "Foursome", "Volunteer", "Email", "Age", "Friend", "Friend's age", "Stranger", "Stranger's age",
-  "Age gap", "Confirmed (UTC)", "Warning",
+  "Age gap", "Confirmed (UTC)", "Order", "Warning",
 ]
 
 fn all_conversations(db: State, accounts: Members, staff: Staff) -> List<Conversations> {
@@ -91,6 +93,7 @@ fn conversations_in(
 
   proof state.all_four_have_ages(db, number)
   crossed = crossing.of(db, staff, it.upper_pair, it.lower_pair, it.volunteers)
+  timetable = db.timetable_of(number)
   Seat.all.map(seat => {
     person = crossed.people.at(seat)
     (friend, stranger) = (crossed.people.at(seat.friend()), crossed.people.at(seat.stranger()))
@@ -107,6 +110,7 @@ fn conversations_in(
       stranger_age: stranger.age,
       gap: crossed.gaps.at(seat),
       confirmed_at: it.status_since,
+      order: timetable.order,
       warning: warning(it.answers.at(seat) is :known, accounts.get(person.id)?.disabled == true),
     }
   })

@@ -22,6 +22,16 @@ pub fn warnings_in_sheet(staff: TestClient) -> List<(Text, Text)> {
   })
 }
 
+// Returns a volunteer's row in the spreadsheet, from "Order" on.
+pub fn sheet_from_order(staff: TestClient, name: Str) -> List<Text> {
+  for line in staff.get("/foursomes.csv").body.lines() {
+    values = line.replace(`"`, "").split(',').map(it => Text(it))
+    if values[1] == name { return copy values[10..] }
+  }
+
+  panic("they aren't in the spreadsheet")
+}
+
 test "the confirmed table has each volunteer's friend, stranger and gap" with scenarios, test_tabs {
   play(() => {
     kim = ready().kim
@@ -70,10 +80,10 @@ test "only a coordinator gets the spreadsheet, and a name in it can't run as a f
     kim.send(Server.proposals.confirm(1))
 
     expect kim.get("/foursomes.csv").body.lines()[1..] == [
-      `"1","Ann","ann@example.com","20","'=A1+1","40","Di","41","1","2027-03-01",""`,
-      `"1","'=A1+1","bo@example.com","40","Ann","20","Cy","22","2","2027-03-01",""`,
-      `"1","Di","di@example.com","41","Cy","22","Ann","20","2","2027-03-01",""`,
-      `"1","Cy","cy@example.com","22","Di","41","'=A1+1","40","1","2027-03-01",""`,
+      `"1","Ann","ann@example.com","20","'=A1+1","40","Di","41","1","2027-03-01","Friend first",""`,
+      `"1","'=A1+1","bo@example.com","40","Ann","20","Cy","22","2","2027-03-01","Friend first",""`,
+      `"1","Di","di@example.com","41","Cy","22","Ann","20","2","2027-03-01","Friend first",""`,
+      `"1","Cy","cy@example.com","22","Di","41","'=A1+1","40","1","2027-03-01","Friend first",""`,
     ]
     expect ann.get("/foursomes.csv").status() == 403
     expect anonymous().get("/foursomes.csv").status() == 401

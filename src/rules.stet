@@ -9,7 +9,16 @@ pub State is saved_state.Stored {
 
   fn rules(before: State, after: State, edit tx: saved_state.Tx) {
     // A new table won't compile until it's listed here, as a reminder to give it rules.
-    State { names: _, profiles: _, requests: _, pairs: _, foursomes: _, acquaintances: _ } = after
+    State {
+      names: _,
+      profiles: _,
+      requests: _,
+      pairs: _,
+      foursomes: _,
+      timetables: _,
+      acquaintances: _,
+    } = after
+
     (user_id, is_coordinator) = (copy tx.user_id, roles.is_coordinator(tx.role))
 
     tx.guard_rule(
@@ -147,6 +156,12 @@ pub State is saved_state.Stored {
 
     still_strangers = confirms_no_acquaintances(before, after)
     tx.guard_rule("people who know each other aren't confirmed as strangers", still_strangers)
+
+    same_order = tx.keeps_rule(
+      "a foursome keeps the order that it was confirmed with",
+      keeps_orders(before, after),
+    )
+    proved require same_order
 
     // These rest on what's true of all the rows, which valid.stet defines.
     if not tx.skips_proof {
@@ -502,6 +517,15 @@ fn confirms_no_acquaintances(before: State, after: State) -> Bool {
     ids = new_one?.volunteers else return true
     not is_confirming(old_one, new_one)
       or (not after.are_acquainted(ids.a, ids.c) and not after.are_acquainted(ids.b, ids.d))
+  })
+}
+
+// ## Conversations
+
+fn keeps_orders(before: State, after: State) -> Bool {
+  after.timetables.all_changes(before.timetables, (number, _, _) => {
+    after.timetable_of(number).order == before.timetable_of(number).order
+      or is_confirming(before.foursomes.get(number), after.foursomes.get(number))
   })
 }
 

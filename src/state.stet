@@ -10,10 +10,12 @@ import server/private_rows
 import server/private_rows { Private }
 import server/saved_state
 import server/store
+import ../share/conversations { Order }
 import ../share/seats { Four, Seat }
 import ./addresses
 import ./foursome { Foursome, all_unknown, no_answers }
 import ./roles { Role }
+import ./timetable { Timetable }
 
 // A form shows the message that follows each `where`.
 pub type UserName = Text
@@ -104,6 +106,9 @@ pub type State {
   // By number, from 1.
   pub foursomes: store.Table<Int, Foursome, store.InMemory, FoursomeIndexes> = store.Table(),
 
+  // By the number of a foursome that has been confirmed. Read one with `timetable_of`.
+  pub timetables: store.Table<Int, Timetable> = store.Table(),
+
   // When one volunteer was first found to know another, by their two ids. The keys are the secret,
   // so the table itself is private, and main.stet lists who may ask about it.
   acquaintances: store.Table<(Text, Text), Moment> = store.Table(),
@@ -161,6 +166,26 @@ pub fn State.last_foursome_of(self, volunteer_id: Str) -> (Int, Foursome)? {
 
 pub fn State.is_confirmed(self, volunteer_id: Str) -> Bool {
   @last_foursome_of(volunteer_id) is some((_, foursome)) and foursome.status is :confirmed
+}
+
+// A foursome that was confirmed before there were timetables has no row until it needs one.
+pub fn State.timetable_of(self, number: Int) -> Timetable {
+  @timetables.get(number) else Timetable { order: :friend_first }
+}
+
+// Returns the order that fewer of the confirmed foursomes have.
+pub fn State.next_order(self) -> Order {
+  if @confirmed_with(:stranger_first) < @confirmed_with(:friend_first) {
+    :stranger_first
+  } else {
+    :friend_first
+  }
+}
+
+fn State.confirmed_with(self, order: Order) -> Int {
+  @foursomes.all().to_list().count(((number, it)) => {
+    it.status is :confirmed and @timetable_of(number).order == order
+  })
 }
 
 pub fn State.note_acquaintance(edit self, id: Str, other_id: Str, now: Moment) {

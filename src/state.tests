@@ -294,6 +294,16 @@ test "a call-off leaves nobody waiting who is disabled" {
   expect rule.contains("leaves nobody waiting")
 }
 
+test "a foursome keeps the order that it was confirmed with, even from before there were any" {
+  (rule, reversed) =
+    ("a foursome keeps the order that it was confirmed with", Timetable { order: :stranger_first })
+  var start = with_foursome(all_unknown, :confirmed)
+  expect start.timetable_of(1).order is :friend_first and start.next_order() is :stranger_first
+  expect broken_rule(start, "kim", db => db.timetables.put(1, reversed)) == rule
+  start.timetables.put(1, reversed)
+  expect broken_rule(start, "kim", db => db.timetables.remove(1)) == rule
+}
+
 test "nobody is in two foursomes" {
   second = each(crossed("ann", "bo", "ed", "flo"), crossed("ed", "flo", "cy", "di"))
   taken = with_foursome(all_unknown, each(Status.proposed, Status.confirmed))

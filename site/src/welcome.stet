@@ -19,7 +19,7 @@ pub view Welcome() {
       <figure class="card stack">
         <CrossingDiagram crossing={example()}/>
         <figcaption class="meetings">
-          "Two pairs of friends exchange partners. Maya talks with Jon, and then with Leo, a stranger who is about Jon's age."
+          "Two pairs of friends exchange partners. Maya talks with her friend Jon, and with Leo, a stranger who is about Jon's age. Either may come first."
         </figcaption>
       </figure>
       <ol>
