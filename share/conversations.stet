@@ -1,4 +1,6 @@
 // A confirmed foursome's four conversations, in the words that the server and the page share.
+import time
+import ./seats { Seat }
 
 // Whom a conversation is with.
 pub type Kind = friend | stranger
@@ -7,3 +9,17 @@ pub table Order  | label: Str       | first: Kind | second: Kind {
   friend_first   | "Friend first"   | :friend     | :stranger
   stranger_first | "Stranger first" | :stranger   | :friend
 }
+
+// A conversation goes by the seats of its two volunteers.
+pub table Pairing | kind: Kind | one: Seat | other: Seat {
+  ab | :friend | :a | :b
+  cd | :friend | :c | :d
+  ac | :stranger | :a | :c
+  bd | :stranger | :b | :d
+}
+
+// A start, as the center's calendar and clock show it.
+pub data LocalStart { date: time.Date, time: time.TimeOfDay }
+
+pub fn LocalStart.clock(self) -> Text { "{@time.hour.zero_pad(2)}:{@time.minute.zero_pad(2)}" }
+pub fn LocalStart.text(self) -> Text { "{@date} {@clock()}" }

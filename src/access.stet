@@ -8,6 +8,7 @@ import ../share/seats { Four, Seat }
 import ./foursome { Foursome }
 import ./roles { Role }
 import ./state { FriendRequest, Pair, Profile, State }
+import ./timetable { Timetable }
 
 // Returns none if the user hasn't entered their age.
 pub fn own_profile(db: State, user: User) -> Profile? {
@@ -105,6 +106,12 @@ pub fn any_pair(db: State, _: Staff, pair_id: Str) -> Pair {
 
 pub fn any_foursome(db: State, _: Staff, number: Int) -> Foursome {
   db.foursomes.get(number) else fail calls.not_found("There's no such foursome.")
+}
+
+// A foursome that isn't confirmed is refused.
+pub fn any_timetable(db: State, staff: Staff, number: Int) -> Timetable {
+  any_foursome(db, staff, number).check_is_confirmed()
+  db.timetable_of(number)
 }
 
 pub fn known_to(db: State, _: Staff, id: Str) -> List<Text> { db.known_to(id) }

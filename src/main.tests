@@ -9,6 +9,7 @@ pub fn play(scene: fn()) {
     "SMTP={scenarios.mail_relay_address("smtp")}",
     "MAIL_FROM=app@example.com",
     "SITE_URL=https://app.example",
+    "TIME_ZONE=America/New_York",
   ]
 
   scenarios.run(main, settings: settings, scene)

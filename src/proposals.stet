@@ -63,7 +63,7 @@ export mutation confirm(staff: Staff, edit db: State, edit tx: Tx, number: Int) 
 
   foursome = access.any_foursome(db, staff, number)
   foursome.check_can_confirm()
-  db.timetables.put(number, Timetable { order: db.next_order() })
+  db.timetables.put(number, Timetable(db.next_order()))
   conclude(edit db, edit tx, number, foursome, :confirmed)
 }
 

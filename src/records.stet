@@ -111,9 +111,13 @@ fn conversations_in(
       gap: crossed.gaps.at(seat),
       confirmed_at: it.status_since,
       order: timetable.order,
-      warning: warning(it.answers.at(seat) is :known, accounts.get(person.id)?.disabled == true),
+      warning: warning_at(accounts, it, seat),
     }
   })
+}
+
+pub fn warning_at(accounts: Members, it: Foursome, seat: Seat) -> Text {
+  warning(it.answers.at(seat) is :known, accounts.get(it.volunteers.at(seat))?.disabled == true)
 }
 
 table warning(knows_stranger: Bool, is_disabled: Bool) -> Str {

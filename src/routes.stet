@@ -5,6 +5,7 @@ import server/verbs { Verbs }
 import ./account
 import ./account_mail
 import ./board
+import ./bookings
 import ./friends
 import ./leaving
 import ./notices
@@ -16,6 +17,7 @@ import ./proposals
 import ./records
 import ./reset
 import ./roster
+import ./schedule
 import ./state { database }
 import ./strangers
 
@@ -30,6 +32,7 @@ pub fn config() -> http.Config {
 pub fn add(edit router: backend.Router) {
   account.add_routes(edit router)
   board.add_routes(edit router)
+  bookings.add_routes(edit router)
   friends.add_routes(edit router)
   leaving.add_routes(edit router)
   pausing.add_routes(edit router)
@@ -41,6 +44,7 @@ pub fn add(edit router: backend.Router) {
   router.read("GET /foursomes.csv", records.download)
   reset.add_routes(edit router)
   roster.add_routes(edit router)
+  schedule.add_routes(edit router)
   strangers.add_routes(edit router)
   backend.add_sign_out(edit router, database)
   router.background(() => account_mail.send_codes(database))

@@ -10,7 +10,7 @@ import server/private_rows
 import server/private_rows { Private }
 import server/saved_state
 import server/store
-import ../share/conversations { Order }
+import ../share/conversations { Order, Pairing }
 import ../share/seats { Four, Seat }
 import ./addresses
 import ./foursome { Foursome, all_unknown, no_answers }
@@ -95,6 +95,17 @@ fn add_four(edit index: store.Index<Text>, ids: Four<Text>) {
   index.add(ids.d)
 }
 
+pub data TimetableIndexes { start: store.Index<Moment> }
+
+pub TimetableIndexes is store.Indexes<Int, Timetable> {
+  fn add_keys(edit self, _number: Int, times: Timetable) {
+    if times.start(:ab) is some(it) { @start.add(it) }
+    if times.start(:cd) is some(it) { @start.add(it) }
+    if times.start(:ac) is some(it) { @start.add(it) }
+    if times.start(:bd) is some(it) { @start.add(it) }
+  }
+}
+
 pub type State {
   pub names: store.Table<Text, UserName> = store.Table(),             // by user id
   pub profiles: store.Table<Text, Private<Profile>> = store.Table(),  // by user id
@@ -107,7 +118,7 @@ pub type State {
   pub foursomes: store.Table<Int, Foursome, store.InMemory, FoursomeIndexes> = store.Table(),
 
   // By the number of a foursome that has been confirmed. Read one with `timetable_of`.
-  pub timetables: store.Table<Int, Timetable> = store.Table(),
+  pub timetables: store.Table<Int, Timetable, store.InMemory, TimetableIndexes> = store.Table(),
 
   // When one volunteer was first found to know another, by their two ids. The keys are the secret,
   // so the table itself is private, and main.stet lists who may ask about it.
@@ -170,7 +181,26 @@ pub fn State.is_confirmed(self, volunteer_id: Str) -> Bool {
 
 // A foursome that was confirmed before there were timetables has no row until it needs one.
 pub fn State.timetable_of(self, number: Int) -> Timetable {
-  @timetables.get(number) else Timetable { order: :friend_first }
+  @timetables.get(number) else Timetable(:friend_first)
+}
+
+pub fn State.volunteers_in(self, number: Int, pairing: Pairing) -> (Text, Text) {
+  ids = @foursomes.get(number)?.volunteers else panic("a conversation has a foursome")
+  (ids.at(pairing.one), ids.at(pairing.other))
+}
+
+// Returns another conversation, in any foursome, that this one would overlap if it had this start.
+pub fn State.clash_with(self, number: Int, pairing: Pairing, start: Moment) -> (Int, Pairing)? {
+  (earliest, end) = (start - timetable.length, start + timetable.length)
+  for (other_number, times) in @timetables.all_by(it => it.start).after(earliest).before(end).to_list() {
+    for other in Pairing.all {
+      if (other_number, other) != (number, pairing) and times.start(other) is some(it) and earliest < it < end {
+        return (other_number, other)
+      }
+    }
+  }
+
+  none
 }
 
 // Returns the order that fewer of the confirmed foursomes have.

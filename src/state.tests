@@ -296,7 +296,7 @@ test "a call-off leaves nobody waiting who is disabled" {
 
 test "a foursome keeps the order that it was confirmed with, even from before there were any" {
   (rule, reversed) =
-    ("a foursome keeps the order that it was confirmed with", Timetable { order: :stranger_first })
+    ("a foursome keeps the order that it was confirmed with", Timetable(:stranger_first))
   var start = with_foursome(all_unknown, :confirmed)
   expect start.timetable_of(1).order is :friend_first and start.next_order() is :stranger_first
   expect broken_rule(start, "kim", db => db.timetables.put(1, reversed)) == rule

@@ -1,4 +1,83 @@
-// When a confirmed foursome has its conversations.
-import ../share/conversations { Order }
+// When a confirmed foursome has its conversations, and the rules that are about those four alone.
+import server/store
+import ../share/conversations { Order, Pairing }
 
-pub data Timetable { order: Order }
+pub const length = 60m
+
+pub type Booking = not_booked | booked(Moment) | done(Moment)
+
+// `revision` counts its changes, so that a screen or a mail can be found to be out of date.
+data Slot { booking: Booking = :not_booked, revision: Int = 0 }
+
+pub type Timetable {
+  pub readonly order: Order,
+  ab: Slot = Slot {},
+  cd: Slot = Slot {},
+  ac: Slot = Slot {},
+  bd: Slot = Slot {},
+}
+
+pub Timetable is store.Row
+
+// Why a change is refused. A Pairing is the other conversation that's in the way.
+pub type Obstacle =
+  | is_done
+  | in_the_past
+  | needs_booked(Pairing)
+  | must_follow(Pairing)
+  | must_precede(Pairing)
+
+pub fn Timetable.new(order: Order) -> Timetable { Timetable { order } }
+
+fn Timetable.slot(self, pairing: Pairing) -> Slot {
+  match pairing {
+    :ab => @ab
+    :cd => @cd
+    :ac => @ac
+    :bd => @bd
+  }
+}
+
+pub fn Timetable.booking(self, pairing: Pairing) -> Booking { @slot(pairing).booking }
+pub fn Timetable.revision(self, pairing: Pairing) -> Int { @slot(pairing).revision }
+pub fn Timetable.is_first(self, pairing: Pairing) -> Bool { pairing.kind == @order.first }
+
+pub fn Timetable.start(self, pairing: Pairing) -> Moment? {
+  match @booking(pairing) {
+    :not_booked => none
+    :booked(start) | :done(start) => start
+  }
+}
+
+// ## Changes
+
+// Books a conversation, or moves it.
+pub fn Timetable.with_start(self, pairing: Pairing, start: Moment, now: Moment) -> Timetable {
+  if @booking(pairing) is :done(_) { fail Obstacle.is_done }
+  if start <= now { fail Obstacle.in_the_past }
+  for other in Pairing.all {
+    if other.kind == pairing.kind { continue }
+    if @is_first(other) {
+      earlier = @start(other) else fail Obstacle.needs_booked(other)
+      if start < earlier + length { fail Obstacle.must_follow(other) }
+    } else if @start(other) is some(later) and later < start + length {
+      fail Obstacle.must_precede(other)
+    }
+  }
+
+  @changed(it => if it == pairing { :booked(start) } else { @booking(it) })
+}
+
+inline fn Timetable.changed(self, booking_for: fn(Pairing) -> Booking) -> Timetable {
+  Timetable {
+    order: @order,
+    ab: @ab.holding(booking_for(:ab)),
+    cd: @cd.holding(booking_for(:cd)),
+    ac: @ac.holding(booking_for(:ac)),
+    bd: @bd.holding(booking_for(:bd)),
+  }
+}
+
+fn Slot.holding(self, booking: Booking) -> Slot {
+  if booking == @booking { self } else { Slot { booking, revision: @revision + 1 } }
+}

@@ -1,0 +1,70 @@
+// What a coordinator does with a conversation.
+import calls { CallError, Seen }
+import server/backend { Staff, Tx }
+import server/members { Members }
+import ../share/conversations { LocalStart, Pairing }
+import ./access
+import ./account
+import ./center_time
+import ./state { State }
+import ./timetable { Obstacle, Timetable }
+
+// A conversation, as it was when a screen showed it. `number` is its foursome's.
+pub data Version { number: Int, pairing: Pairing, revision: Int }
+
+// Books a conversation, or moves it if it was seen to be booked.
+export mutation book(
+  staff: Staff,
+  edit db: State,
+  edit tx: Tx,
+  seen: Seen<Version>,
+  local: LocalStart,
+) {
+  Version { number, pairing, .. } = seen.value
+  current = timetable_as_seen(db, staff, seen)
+  start = center_time.to_moment(local)
+  booked = current.with_start(pairing, start, tx.now) catch it { fail refusal(db, number, it) }
+  (one, other) = db.volunteers_in(number, pairing)
+  check_is_enabled(db, tx.members, one)
+  check_is_enabled(db, tx.members, other)
+  if db.clash_with(number, pairing, start) is some((other_number, other_pairing)) {
+    clash = describe(db, other_number, other_pairing)
+    fail calls.invalid("That would overlap {clash}, in foursome {other_number}.")
+  }
+
+  db.timetables.put(number, booked)
+}
+
+fn timetable_as_seen(db: State, staff: Staff, seen: Seen<Version>) -> Timetable {
+  Version { number, pairing, .. } = seen.value
+  current = access.any_timetable(db, staff, number)
+  seen.check_unchanged(
+    Version { number, pairing, revision: current.revision(pairing) },
+    message: "This conversation has changed since it was shown. Look at the Schedule again.",
+  )
+  current
+}
+
+fn check_is_enabled(db: State, accounts: Members, id: Str) {
+  if accounts.get(id)?.disabled == true {
+    name = account.name_of(db, id)
+    fail calls.invalid("{name} is disabled, so their conversation can't be booked or moved.")
+  }
+}
+
+fn refusal(db: State, number: Int, obstacle: Obstacle) -> CallError {
+  calls.invalid(match obstacle {
+    :is_done => "This conversation is done, so it can't change."
+    :in_the_past => "The start has to be in the future."
+    :needs_booked(other) => "First book {describe(db, number, other)}."
+    :must_follow(other) => "This can't start until {describe(db, number, other)} has ended."
+    :must_precede(other) => "This has to end before {describe(db, number, other)} starts."
+  })
+}
+
+fn describe(db: State, number: Int, pairing: Pairing) -> Text {
+  (one, other) = db.volunteers_in(number, pairing)
+  whose: Text = "{account.name_of(db, one)} and {account.name_of(db, other)}'s conversation"
+  start = db.timetable_of(number).start(pairing) else return whose
+  "{whose} ({center_time.to_local(start).text()})"
+}
