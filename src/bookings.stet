@@ -35,6 +35,26 @@ export mutation book(
   db.timetables.put(number, booked)
 }
 
+export mutation cancel(staff: Staff, edit db: State, seen: Seen<Version>) {
+  Version { number, pairing, .. } = seen.value
+  current = timetable_as_seen(db, staff, seen)
+  canceled = current.with_canceled(pairing) catch it { fail refusal(db, number, it) }
+  db.timetables.put(number, canceled)
+}
+
+export mutation mark_done(staff: Staff, edit db: State, edit tx: Tx, seen: Seen<Version>) {
+  Version { number, pairing, .. } = seen.value
+  current = timetable_as_seen(db, staff, seen)
+  done = current.with_done(pairing, tx.now) catch it { fail refusal(db, number, it) }
+  db.timetables.put(number, done)
+}
+
+// This is for a call-off, and refuses a foursome that has begun.
+pub fn free_all(edit db: State, number: Int, now: Moment) {
+  cleared = db.timetable_of(number).cleared(now) catch it { fail refusal(db, number, it) }
+  db.timetables.put(number, cleared)
+}
+
 fn timetable_as_seen(db: State, staff: Staff, seen: Seen<Version>) -> Timetable {
   Version { number, pairing, .. } = seen.value
   current = access.any_timetable(db, staff, number)
@@ -55,10 +75,14 @@ fn check_is_enabled(db: State, accounts: Members, id: Str) {
 fn refusal(db: State, number: Int, obstacle: Obstacle) -> CallError {
   calls.invalid(match obstacle {
     :is_done => "This conversation is done, so it can't change."
+    :not_booked => "This conversation isn't booked."
+    :not_started => "This conversation hasn't started yet."
     :in_the_past => "The start has to be in the future."
     :needs_booked(other) => "First book {describe(db, number, other)}."
+    :needs_done(other) => "First mark {describe(db, number, other)} done."
     :must_follow(other) => "This can't start until {describe(db, number, other)} has ended."
     :must_precede(other) => "This has to end before {describe(db, number, other)} starts."
+    :has_begun(it) => "{describe(db, number, it)} has begun, so the foursome can't be called off."
   })
 }
 

@@ -2,13 +2,14 @@
 import calls { ExportCall }
 import tasks
 import time
-import server/scenarios { TestClient, start }
+import server/scenarios { TestClient, checkpoint, move_clock, start, wait }
 import ./after_confirmation { one_confirmed }
 import ./main { play }
 import ./order { confirm_another }
 import ./people { id_of }
 import ./pool { Cast }
 import ./schedule
+import ./proposals
 
 // Takes "09:00" or "2027-03-14 09:00".
 pub fn at(text: Str) -> LocalStart {
@@ -29,6 +30,20 @@ pub fn seen_now(staff: TestClient, names: Str) -> Seen<Version> {
 
 pub fn booking(staff: TestClient, names: Str, when: Str) -> ExportCall<()> {
   Server.bookings.book(seen_now(staff, names), at(when))
+}
+
+pub fn canceling(staff: TestClient, names: Str) -> ExportCall<()> {
+  Server.bookings.cancel(seen_now(staff, names))
+}
+
+pub fn finishing(staff: TestClient, names: Str) -> ExportCall<()> {
+  Server.bookings.mark_done(seen_now(staff, names))
+}
+
+// Until March 14, New York is five hours behind UTC.
+pub fn set_clock(when: Str) {
+  local = at(when)
+  move_clock(local.date.at(local.time) + 5h - Moment.from_ms(checkpoint().at))
 }
 
 // Returns those that have a start, as in "Ann-Bo 09:00 coming".
@@ -57,7 +72,7 @@ pub fn fully_booked() -> (Cast, TestClient) {
     lee.send(booking(lee, names, when))
   }
 
-  scenarios.wait(30s)
+  wait(30s)
   (cast, lee)
 }
 
@@ -173,5 +188,84 @@ test "a booking keeps its instant if the center's zone is changed" with scenario
     expect lee.send(Server.schedule.list()).zone == "America/New York"
     start(["TIME_ZONE=Asia/Kolkata"])
     expect scheduled(lee)[0] == "Ann-Bo 19:30 coming"
+  })
+}
+
+// ## Canceling, marking done and calling off
+
+test "canceling one of the second kind leaves the others, unless the screen is out of date"
+    with scenarios {
+  play(() => {
+    (Cast { ann, .. }, lee) = fully_booked()
+    stale = canceling(lee, "Bo-Di")
+    lee.send(booking(lee, "Bo-Di", "13:30"))
+    expect refused(lee, stale).contains("has changed")
+    expect ann.send(canceling(lee, "Ann-Cy")) fails e and e.kind is :forbidden
+
+    lee.send(canceling(lee, "Ann-Cy"))
+    expect scheduled(lee) == ["Ann-Bo 09:00 coming", "Cy-Di 10:00 coming", "Bo-Di 13:30 coming"]
+    for call in [canceling(lee, "Ann-Cy"), finishing(lee, "Ann-Cy")] {
+      expect refused(lee, call) == "This conversation isn't booked."
+    }
+  })
+}
+
+test "a no-show cancels the second kind too, and what's done never changes" with scenarios {
+  play(() => {
+    (_, lee) = fully_booked()
+    set_clock("08:59")
+    expect refused(lee, finishing(lee, "Ann-Bo")) == "This conversation hasn't started yet."
+    set_clock("09:00")
+    lee.send(finishing(lee, "Ann-Bo"))
+    expect refused(lee, booking(lee, "Cy-Di", "09:30")).contains("overlap Ann and Bo's")
+
+    set_clock("10:20")
+    lee.send(canceling(lee, "Cy-Di"))
+    expect scheduled(lee) == ["Ann-Bo 09:00 done"]
+    for call in [
+      booking(lee, "Ann-Bo", "15:00"),
+      canceling(lee, "Ann-Bo"),
+      finishing(lee, "Ann-Bo"),
+    ] {
+      expect refused(lee, call) == "This conversation is done, so it can't change."
+    }
+
+    expect refused(lee, Server.proposals.call_off_confirmed(1)).contains("can't be called off")
+  })
+}
+
+test "a call-off waits for what has started to be canceled, and frees the rest" with scenarios {
+  play(() => {
+    (_, lee) = fully_booked()
+    confirm_another(lee, 2)
+    set_clock("09:10")
+    expect refused(lee, Server.proposals.call_off_confirmed(1))
+      == "Ann and Bo's conversation (2027-03-08 09:00) has begun, so the foursome can't be called off."
+
+    lee.send(canceling(lee, "Ann-Bo"))
+    late = booking(lee, "Ann-Bo", "15:00")
+    lee.send(Server.proposals.call_off_confirmed(1))
+    expect refused(lee, late) == "This foursome has been called off."
+    lee.send(booking(lee, "A2-C2", "10:00"))
+    expect scheduled(lee) == ["A2-C2 10:00 coming"]
+  })
+}
+
+test "if it's marked done, canceled and called off at once, a done one's foursome stays"
+    with scenarios {
+  play(() => {
+    (Cast { kim, .. }, lee) = fully_booked()
+    set_clock("09:10")
+    racers = [
+      (lee, finishing(lee, "Ann-Bo")),
+      (kim, canceling(kim, "Ann-Bo")),
+      (kim, Server.proposals.call_off_confirmed(1)),
+    ]
+
+    simulate(only: [], () => {
+      worked = tasks.map_index(3, i => racers[i].0.post_call(racers[i].1).status() == 200)
+      expect if worked[0] { not worked[1] and not worked[2] } else { worked[1] }
+      expect scheduled(lee).has("Ann-Bo 09:00 done") == worked[0]
+    })
   })
 }

@@ -3,6 +3,7 @@ import calls { Seen }
 import server/backend { Staff, Tx }
 import ../share/seats { Four, Seat }
 import ./access
+import ./bookings
 import ./crossing { Crossing }
 import ./foursome { Answer, Foursome, Status }
 import ./leaving
@@ -87,7 +88,8 @@ export mutation call_off(staff: Staff, edit db: State, edit tx: Tx, seen: Seen<P
 // This is apart from `call_off`, so that a screen which still shows a proposal can't do it.
 export mutation call_off_confirmed(staff: Staff, edit db: State, edit tx: Tx, number: Int) {
   claim if (old db).is_valid() {
-    succeeds == ((old db).foursomes.row(number)?.status == :confirmed)
+    succeeds == ((old db).foursomes.row(number)?.status == :confirmed
+      and not (old db).timetable_of(number).has_begun(old tx.now))
   }
 
   claim if succeeds {
@@ -102,6 +104,7 @@ export mutation call_off_confirmed(staff: Staff, edit db: State, edit tx: Tx, nu
 
   foursome = access.any_foursome(db, staff, number)
   foursome.check_is_confirmed()
+  bookings.free_all(edit db, number, tx.now)
   conclude(edit db, edit tx, number, foursome, :called_off(:after_confirmation))
   Four { a, b, c, d } = foursome.volunteers
   prove if (old db).is_valid() { db.is_valid() }

@@ -19,13 +19,17 @@ pub type Timetable {
 
 pub Timetable is store.Row
 
-// Why a change is refused. A Pairing is the other conversation that's in the way.
+// Why a change is refused. A Pairing is the conversation that's in the way.
 pub type Obstacle =
   | is_done
+  | not_booked
   | in_the_past
+  | not_started
   | needs_booked(Pairing)
+  | needs_done(Pairing)
   | must_follow(Pairing)
   | must_precede(Pairing)
+  | has_begun(Pairing)
 
 pub fn Timetable.new(order: Order) -> Timetable { Timetable { order } }
 
@@ -49,6 +53,10 @@ pub fn Timetable.start(self, pairing: Pairing) -> Moment? {
   }
 }
 
+pub fn Timetable.has_begun(self, now: Moment) -> Bool {
+  Pairing.all.any(it => @booking(it) is :done(_) or (@start(it) is some(start) and start <= now))
+}
+
 // ## Changes
 
 // Books a conversation, or moves it.
@@ -66,6 +74,48 @@ pub fn Timetable.with_start(self, pairing: Pairing, start: Moment, now: Moment) 
   }
 
   @changed(it => if it == pairing { :booked(start) } else { @booking(it) })
+}
+
+// Canceling one of the first kind cancels those of the second too.
+pub fn Timetable.with_canceled(self, pairing: Pairing) -> Timetable {
+  _ = @booked_start(pairing)
+  @changed(it => {
+    is_canceled = it == pairing or (@is_first(pairing) and not @is_first(it))
+    if is_canceled { :not_booked } else { @booking(it) }
+  })
+}
+
+pub fn Timetable.with_done(self, pairing: Pairing, now: Moment) -> Timetable {
+  start = @booked_start(pairing)
+  if now < start { fail Obstacle.not_started }
+  for other in Pairing.all {
+    if @is_first(other) and not @is_first(pairing) and @booking(other) is not :done(_) {
+      fail Obstacle.needs_done(other)
+    }
+  }
+
+  @changed(it => if it == pairing { :done(start) } else { @booking(it) })
+}
+
+// Frees every booking, for a foursome that's being called off.
+pub fn Timetable.cleared(self, now: Moment) -> Timetable {
+  for pairing in Pairing.all {
+    match @booking(pairing) {
+      :done(_) => fail Obstacle.has_begun(pairing)
+      :booked(start) if start <= now => fail Obstacle.has_begun(pairing)
+      else => {}
+    }
+  }
+
+  @changed(_ => :not_booked)
+}
+
+fn Timetable.booked_start(self, pairing: Pairing) -> Moment {
+  match @booking(pairing) {
+    :not_booked => fail Obstacle.not_booked
+    :booked(start) => start
+    :done(_) => fail Obstacle.is_done
+  }
 }
 
 inline fn Timetable.changed(self, booking_for: fn(Pairing) -> Booking) -> Timetable {
