@@ -163,6 +163,22 @@ pub State is saved_state.Stored {
     )
     proved require same_order
 
+    booked_by_staff = tx.keeps_rule(
+      "only a coordinator changes a conversation",
+      is_coordinator or after.timetables.all_changes(before.timetables, (_, _, _) => false),
+    )
+    proved require booked_by_staff
+
+    stays_done =
+      tx.keeps_rule("a done conversation never changes", keeps_what_is_done(before, after))
+    proved require stays_done
+
+    stays_on = tx.keeps_rule(
+      "a foursome that has begun isn't called off",
+      calls_off_nothing_begun(before, after, tx.now),
+    )
+    proved require stays_on
+
     // These rest on what's true of all the rows, which valid.stet defines.
     if not tx.skips_proof {
       proved require if before.is_valid() { after.is_valid() }
@@ -195,6 +211,12 @@ pub State is saved_state.Stored {
     // `rules` proves these two, as parts of `is_valid`.
     checks.guard_rule("everyone in a pair has an age", friends_have_ages(before, after))
     checks.guard_rule("a paused pair isn't in a foursome", matches_no_paused_pair(before, after))
+
+    checks.guard_rule("no two conversations overlap", has_no_clash(before, after))
+    checks.guard_rule(
+      "only a confirmed foursome has bookings",
+      books_only_the_confirmed(before, after),
+    )
 
     // A start passes a `before` that has no rows.
     checks.guard_rule(
@@ -527,6 +549,48 @@ fn keeps_orders(before: State, after: State) -> Bool {
     after.timetable_of(number).order == before.timetable_of(number).order
       or is_confirming(before.foursomes.get(number), after.foursomes.get(number))
   })
+}
+
+fn keeps_what_is_done(before: State, after: State) -> Bool {
+  after.timetables.all_changes(before.timetables, (_, old_one, new_one) => {
+    previous = old_one else return true
+    Pairing.all.all(
+      it => previous.booking(it) is not :done(_) or new_one?.booking(it) == previous.booking(it)
+    )
+  })
+}
+
+fn calls_off_nothing_begun(before: State, after: State, now: Moment) -> Bool {
+  after.foursomes.all_changes(before.foursomes, (number, old_one, new_one) => {
+    old_one?.status != :confirmed
+      or new_one?.status == :confirmed
+      or not before.timetable_of(number).has_begun(now)
+  })
+}
+
+fn has_no_clash(before: State, after: State) -> Bool {
+  after.timetables.all_changes(before.timetables, (number, _, times) => {
+    Pairing.all.all(it => {
+      start = times?.start(it) else return true
+      after.clash_with(number, it, start) is none
+    })
+  })
+}
+
+fn books_only_the_confirmed(before: State, after: State) -> Bool {
+  after.timetables.all_changes(
+    before.timetables,
+    (number, _, _) => after.is_confirmed_if_booked(number),
+  )
+    and after.foursomes.all_changes(
+      before.foursomes,
+      (number, _, _) => after.is_confirmed_if_booked(number),
+    )
+}
+
+fn State.is_confirmed_if_booked(self, number: Int) -> Bool {
+  times = @timetables.get(number) else return true
+  @foursomes.get(number)?.status == :confirmed or Pairing.all.all(it => times.start(it) is none)
 }
 
 // ## What the rules take for granted

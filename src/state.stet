@@ -192,9 +192,15 @@ pub fn State.volunteers_in(self, number: Int, pairing: Pairing) -> (Text, Text) 
 // Returns another conversation, in any foursome, that this one would overlap if it had this start.
 pub fn State.clash_with(self, number: Int, pairing: Pairing, start: Moment) -> (Int, Pairing)? {
   (earliest, end) = (start - timetable.length, start + timetable.length)
-  for (other_number, times) in @timetables.all_by(it => it.start).after(earliest).before(end).to_list() {
+  for (other_number, times) in @timetables
+      .all_by(it => it.start)
+      .after(earliest)
+      .before(end)
+      .to_list() {
     for other in Pairing.all {
-      if (other_number, other) != (number, pairing) and times.start(other) is some(it) and earliest < it < end {
+      if (other_number, other) != (number, pairing)
+          and times.start(other) is some(it)
+          and earliest < it < end {
         return (other_number, other)
       }
     }

@@ -304,6 +304,76 @@ test "a foursome keeps the order that it was confirmed with, even from before th
   expect broken_rule(start, "kim", db => db.timetables.remove(1)) == rule
 }
 
+const nine = Moment.epoch() + 9h
+
+fn book(edit db: State, number: Int, pairing: Pairing, start: Moment) {
+  db.timetables.put(number, db.timetable_of(number).with_start(pairing, start, start - 1h))
+}
+
+// Foursome 1 is confirmed, and Ann and Bo are booked.
+fn with_booking() -> State {
+  var db = with_foursome(all_unknown, :confirmed)
+  book(edit db, 1, :ab, nine)
+  db
+}
+
+fn rule_against(before: State, after: State, user_id: Str = "kim") -> Text {
+  broken_rule(before, user_id, db => { db = copy after })
+}
+
+test "only a coordinator changes a conversation" {
+  (user_id, expected) = each(("kim", ""), ("ann", "only a coordinator changes a conversation"))
+  start = with_booking()
+  var after = copy start
+  if each(true, false) { book(edit after, 1, :ab, nine + 1h) } else { after.timetables.remove(1) }
+  expect rule_against(start, after, user_id) == expected
+}
+
+test "a done conversation never changes" {
+  var start = with_booking()
+  booked = start.timetable_of(1)
+  start.timetables.put(1, booked.with_done(:ab, nine))
+  rule = "a done conversation never changes"
+  expect broken_rule(start, "kim", db => db.timetables.put(1, booked)) == rule
+  expect broken_rule(start, "kim", db => db.timetables.remove(1)) == rule
+}
+
+test "a foursome isn't called off once it has begun, or with its bookings left behind" {
+  start = with_booking()
+  var after = copy start
+  become(edit after, all_unknown, :called_off(:after_confirmation))
+  expect not books_only_the_confirmed(start, after)
+
+  after.timetables.remove(1)
+  expect books_only_the_confirmed(start, after)
+  expect calls_off_nothing_begun(start, after, nine - 1ms)
+  expect not calls_off_nothing_begun(start, after, nine)
+}
+
+test "only a confirmed foursome has bookings" {
+  start = with_foursome(all_unknown)
+  var after = copy start
+  book(edit after, 1, :ab, nine)
+  expect rule_against(start, after) == "only a confirmed foursome has bookings"
+}
+
+test "no two conversations overlap, in one foursome or in two" {
+  var start = with_booking()
+  start.foursomes.put(
+    2,
+    crossed("ed", "flo", "gus", "hal", answers: all_unknown, status: :confirmed),
+  )
+  if each(true, false) {
+    start.timetables.put(1, start.timetable_of(1).with_done(:ab, nine))
+  }
+
+  var after = copy start
+  minutes = each(-60, -59, 0, 59, 60)
+  book(edit after, each(1, 2), :cd, nine + 1m * minutes)
+  expect rule_against(start, after)
+    == if minutes.abs() == 60 { "" } else { "no two conversations overlap" }
+}
+
 test "nobody is in two foursomes" {
   second = each(crossed("ann", "bo", "ed", "flo"), crossed("ed", "flo", "cy", "di"))
   taken = with_foursome(all_unknown, each(Status.proposed, Status.confirmed))
