@@ -158,7 +158,7 @@ test "the Foursomes screen says which have a warning, whichever tab is open"
 
 // ## Calling it off
 
-fn not_going_ahead(names: [Str]) -> List<Text> {
+pub fn not_going_ahead(names: [Str]) -> List<Text> {
   names.map(name => "{name}: Your foursome isn't going ahead")
 }
 

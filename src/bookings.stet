@@ -5,6 +5,7 @@ import server/members { Members }
 import ../share/conversations { LocalStart, Pairing }
 import ./access
 import ./account
+import ./booking_mail
 import ./center_time
 import ./state { State }
 import ./timetable { Obstacle, Timetable }
@@ -33,13 +34,15 @@ export mutation book(
   }
 
   db.timetables.put(number, booked)
+  booking_mail.queue_changes(db, edit tx, number, current)
 }
 
-export mutation cancel(staff: Staff, edit db: State, seen: Seen<Version>) {
+export mutation cancel(staff: Staff, edit db: State, edit tx: Tx, seen: Seen<Version>) {
   Version { number, pairing, .. } = seen.value
   current = timetable_as_seen(db, staff, seen)
   canceled = current.with_canceled(pairing) catch it { fail refusal(db, number, it) }
   db.timetables.put(number, canceled)
+  booking_mail.queue_changes(db, edit tx, number, current)
 }
 
 export mutation mark_done(staff: Staff, edit db: State, edit tx: Tx, seen: Seen<Version>) {

@@ -79,17 +79,21 @@ fn send(mailer: Mailer, site_url: Href, job: jobs.Job<Notice>) {
   Notice { recipient_id, kind } = job.value
   member = database.members().get(recipient_id) else return
   if not is_still_due(database.state(), member, kind) { return }
+  deliver(mailer, member, kind.subject, "{kind.text}\n\n{site_url}\n", job.idempotency_key)
+}
+
+pub fn deliver(mailer: Mailer, member: Member, subject: Str, text: Str, idempotency_key: Str) {
   address = smtp.Address.parse_international(member.name)
     else fail jobs.give_up(error.other("a member's address can't be mailed"))
 
   message = smtp.Mail {
     sender: smtp.Mailbox { name: "A Friend and a Stranger", address: mailer.sender },
     to: [smtp.Mailbox { name: "", address }],
-    subject: kind.subject,
-    text: "{kind.text}\n\n{site_url}\n",
+    subject,
+    text,
   }
 
-  jobs.require_sent(mail.try_send_smtp(mailer.relay, job.idempotency_key, message))
+  jobs.require_sent(mail.try_send_smtp(mailer.relay, idempotency_key, message))
 }
 
 // Mail that the relay has held up goes out in any order, and doesn't say which foursome it's about.

@@ -5,6 +5,7 @@ import server/verbs { Verbs }
 import ./account
 import ./account_mail
 import ./board
+import ./booking_mail
 import ./bookings
 import ./friends
 import ./leaving
@@ -50,6 +51,7 @@ pub fn add(edit router: backend.Router) {
   router.background(() => account_mail.send_codes(database))
   router.background(() => account_mail.send_links(database))
   router.background(() => notices.send_queued())
+  router.background(() => booking_mail.send_queued())
 }
 
 // Says who sent each request.

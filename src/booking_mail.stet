@@ -1,0 +1,102 @@
+// The mail about a conversation. Like that in notices.stet, it has no names or ages.
+import json { Json }
+import server/backend { Tx }
+import server/jobs
+import server/members { Member }
+import ../share/conversations { Pairing }
+import ./center_time
+import ./mail_settings { Mailer }
+import ./notices
+import ./state { database, State }
+import ./timetable { Timetable }
+
+table Change | subject: Str {
+  booked     | "Your conversation is booked"
+  moved      | "Your conversation has moved"
+  canceled   | "Your conversation is canceled"
+}
+
+// `revision` is the one that this change gave the conversation.
+data News {
+  recipient_id: Text,
+  number: Int,
+  pairing: Pairing,
+  revision: Int,
+  change: Change,
+  start: Moment,
+}
+
+News is Json { is_saved = true }
+
+data Outbox {}
+
+Outbox is jobs.Queue {
+  name = "booking_mail"
+  Value = News
+}
+
+// Tells the two volunteers of each conversation whose start isn't what it was.
+pub fn queue_changes(db: State, edit tx: Tx, number: Int, previous: Timetable) {
+  current = db.timetable_of(number)
+  for pairing in Pairing.all {
+    (change, start) = match (previous.start(pairing), current.start(pairing)) {
+      (none, some(it)) => (Change.booked, it)
+      (some(was), some(it)) if was != it => (Change.moved, it)
+      (some(was), none) => (Change.canceled, was)
+      else => continue
+    }
+
+    (one, other) = db.volunteers_in(number, pairing)
+    revision = current.revision(pairing)
+    for recipient_id in [one, other] {
+      if tx.members.get(recipient_id)?.disabled == true { continue }
+      Outbox {}.add(edit tx, recipient_id, News {
+        recipient_id,
+        number,
+        pairing,
+        revision,
+        change,
+        start,
+      })
+    }
+  }
+}
+
+// Sends the mail until the server stops. account_mail.stet logs what's wrong with the settings.
+pub fn send_queued() {
+  mailer = mail_settings.mailer() catch _ { return }
+  site_url = mail_settings.site_url() catch _ { return }
+  Outbox {}.run_calls(database, :one_peer, job => send(mailer, site_url, job))
+}
+
+fn send(mailer: Mailer, site_url: Href, job: jobs.Job<News>) {
+  news = job.value
+  member = database.members().get(news.recipient_id) else return
+  if not is_still_due(database.state(), member, news) { return }
+  notices.deliver(
+    mailer,
+    member,
+    news.change.subject,
+    "{news.text()}\n\n{site_url}\n",
+    job.idempotency_key,
+  )
+}
+
+fn is_still_due(db: State, member: Member, news: News) -> Bool {
+  not member.disabled
+    and db.profiles.has(member.id)
+    and db.last_foursome_of(member.id) is some((number, _))
+    and number == news.number
+    and db.timetable_of(number).revision(news.pairing) == news.revision
+}
+
+// It says which of their two it's about, since an earlier mail may have been dropped.
+fn News.text(self) -> Text {
+  which: Text = "Your conversation with your {@pairing.kind.name}"
+  when: Text = "{center_time.to_local(@start).text()} ({center_time.zone_name()} time)"
+  match @change {
+    :booked => "{which} is booked for {when}."
+    :moved => "{which} has moved to {when}."
+    :canceled => "{which}, which was booked for {when}, is canceled."
+  }
+}
