@@ -18,6 +18,19 @@ pub table Pairing | kind: Kind | one: Seat | other: Seat {
   bd | :stranger | :b | :d
 }
 
+pub table pairing_for(seat: Seat, kind: Kind) -> Pairing {
+  :a or :b | :friend => :ab
+  :c or :d | :friend => :cd
+  :a or :c | :stranger => :ac
+  :b or :d | :stranger => :bd
+}
+
+pub table Status | label: Str | tone: Literal {
+  not_booked | "Not booked" | "muted"
+  booked | "Booked" | "primary"
+  done | "Done" | "success"
+}
+
 // A start, as the center's calendar and clock show it.
 pub data LocalStart { date: time.Date, time: time.TimeOfDay }
 

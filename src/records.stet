@@ -6,10 +6,11 @@ import server/backend { Request, Staff }
 import server/http
 import server/members { Members }
 import server/sheets
-import ../share/conversations { Order }
+import ../share/conversations { Order, Status }
 import ../share/seats { Seat }
 import ./access
 import ./account
+import ./appointments
 import ./crossing
 import ./foursome { Foursome, Reason }
 import ./state { database, State }
@@ -28,6 +29,11 @@ pub data Conversations {
   gap: Int,
   confirmed_at: Moment,
   order: Order,
+  friend_start: Text,
+  friend_status: Status,
+  stranger_start: Text,
+  stranger_status: Status,
+  is_complete: Bool,
   warning: Text,
 }
 
@@ -62,8 +68,22 @@ pub fn download(staff: Staff, request: Request) -> http.Response {
     sheet.write_row(headings)
     for it in all_conversations(db, accounts, staff) {
       sheet.write_row([
-        "{it.foursome}", it.name, it.email, "{it.age}", it.friend, "{it.friend_age}", it.stranger,
-        "{it.stranger_age}", "{it.gap}", "{time.date(it.confirmed_at)}", it.order.label, it.warning,
+        "{it.foursome}",
+        it.name,
+        it.email,
+        "{it.age}",
+        it.friend,
+        "{it.friend_age}",
+        it.stranger,
+        "{it.stranger_age}",
+        "{it.gap}",
+        "{time.date(it.confirmed_at)}",
+        it.order.label,
+        it.friend_start,
+        it.friend_status.label,
+        it.stranger_start,
+        it.stranger_status.label,
+        it.warning,
       ])
     }
 
@@ -73,7 +93,8 @@ pub fn download(staff: Staff, request: Request) -> http.Response {
 
 const headings: List<Text> = [
   "Foursome", "Volunteer", "Email", "Age", "Friend", "Friend's age", "Stranger", "Stranger's age",
-  "Age gap", "Confirmed (UTC)", "Order", "Warning",
+  "Age gap", "Confirmed (UTC)", "Order", "Friend start", "Friend status", "Stranger start",
+  "Stranger status", "Warning",
 ]
 
 fn all_conversations(db: State, accounts: Members, staff: Staff) -> List<Conversations> {
@@ -93,11 +114,13 @@ fn conversations_in(
 
   proof state.all_four_have_ages(db, number)
   crossed = crossing.of(db, staff, it.upper_pair, it.lower_pair, it.volunteers)
-  timetable = db.timetable_of(number)
+  times = db.timetable_of(number)
   Seat.all.map(seat => {
     person = crossed.people.at(seat)
     (friend, stranger) = (crossed.people.at(seat.friend()), crossed.people.at(seat.stranger()))
     profile = access.any_profile(db, staff, person.id) else panic("they've just been described")
+    with_friend = appointments.of(times, seat, :friend)
+    with_stranger = appointments.of(times, seat, :stranger)
     Conversations {
       id: person.id,
       foursome: number,
@@ -110,7 +133,12 @@ fn conversations_in(
       stranger_age: stranger.age,
       gap: crossed.gaps.at(seat),
       confirmed_at: it.status_since,
-      order: timetable.order,
+      order: times.order,
+      friend_start: with_friend.start?.text() else "",
+      friend_status: with_friend.status,
+      stranger_start: with_stranger.start?.text() else "",
+      stranger_status: with_stranger.status,
+      is_complete: times.is_complete(),
       warning: warning_at(accounts, it, seat),
     }
   })

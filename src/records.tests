@@ -1,8 +1,10 @@
 import calls { Edit, Seen }
 import test_tabs { BrowserTab, css }
 import server/scenarios { TestClient, anonymous }
+import ./bookings { canceling, finishing, fully_booked, refused, scheduled, set_clock }
 import ./foursome { no_answers }
 import ./main { play }
+import ./order { confirm_another }
 import ./pool { Cast, three_pairs }
 import ./profiles { Details }
 import ./proposals { Progress, propose_best }
@@ -80,12 +82,52 @@ test "only a coordinator gets the spreadsheet, and a name in it can't run as a f
     kim.send(Server.proposals.confirm(1))
 
     expect kim.get("/foursomes.csv").body.lines()[1..] == [
-      `"1","Ann","ann@example.com","20","'=A1+1","40","Di","41","1","2027-03-01","Friend first",""`,
-      `"1","'=A1+1","bo@example.com","40","Ann","20","Cy","22","2","2027-03-01","Friend first",""`,
-      `"1","Di","di@example.com","41","Cy","22","Ann","20","2","2027-03-01","Friend first",""`,
-      `"1","Cy","cy@example.com","22","Di","41","'=A1+1","40","1","2027-03-01","Friend first",""`,
+      `"1","Ann","ann@example.com","20","'=A1+1","40","Di","41","1","2027-03-01","Friend first","","Not booked","","Not booked",""`,
+      `"1","'=A1+1","bo@example.com","40","Ann","20","Cy","22","2","2027-03-01","Friend first","","Not booked","","Not booked",""`,
+      `"1","Di","di@example.com","41","Cy","22","Ann","20","2","2027-03-01","Friend first","","Not booked","","Not booked",""`,
+      `"1","Cy","cy@example.com","22","Di","41","'=A1+1","40","1","2027-03-01","Friend first","","Not booked","","Not booked",""`,
     ]
     expect ann.get("/foursomes.csv").status() == 403
     expect anonymous().get("/foursomes.csv").status() == 401
+  })
+}
+
+test "the spreadsheet has each volunteer's own two starts and statuses" with scenarios {
+  play(() => {
+    (_, lee) = fully_booked()
+    expect sheet_from_order(lee, "Volunteer")
+      == ["Order", "Friend start", "Friend status", "Stranger start", "Stranger status", "Warning"]
+    expect sheet_from_order(lee, "Di")
+      == ["Friend first", "2027-03-08 10:00", "Booked", "2027-03-08 13:00", "Booked", ""]
+
+    set_clock("10:20")
+    lee.send(finishing(lee, "Ann-Bo"))
+    lee.send(canceling(lee, "Cy-Di"))
+    expect sheet_from_order(lee, "Ann")
+      == ["Friend first", "2027-03-08 09:00", "Done", "", "Not booked", ""]
+  })
+}
+
+test "with all four done in order, a foursome is complete, and still counts as confirmed"
+    with scenarios, test_tabs {
+  play(() => {
+    (_, lee) = fully_booked()
+    set_clock("14:00")
+    expect scheduled(lee).count(it => it.ends_with("started")) == 4
+    lee.send(finishing(lee, "Ann-Bo"))
+    expect refused(lee, finishing(lee, "Ann-Cy"))
+      == "First mark Cy and Di's conversation (2027-03-08 10:00) done."
+    tab = lee.open_tab("/foursomes?tab=confirmed")
+    for names in ["Cy-Di", "Ann-Cy", "Bo-Di"] {
+      expect not tab.is_visible("Complete")
+      lee.send(finishing(lee, names))
+      tab.reload()
+    }
+
+    expect tab.is_visible("Complete") and not tab.is_visible("Call off foursome 1")
+    expect sheet_from_order(lee, "Bo")[1..5]
+      == ["2027-03-08 09:00", "Done", "2027-03-08 13:00", "Done"]
+    confirm_another(lee, 2)
+    expect sheet_from_order(lee, "A2")[0] == "Stranger first"
   })
 }

@@ -57,6 +57,8 @@ pub fn Timetable.has_begun(self, now: Moment) -> Bool {
   Pairing.all.any(it => @booking(it) is :done(_) or (@start(it) is some(start) and start <= now))
 }
 
+pub fn Timetable.is_complete(self) -> Bool { Pairing.all.all(it => @booking(it) is :done(_)) }
+
 // ## Changes
 
 // Books a conversation, or moves it.

@@ -8,8 +8,7 @@ import ../../../src/proposals
 import ../../../src/records { CalledOff, Conversations }
 import ../crossing_diagram { years }
 
-// Has a row for each volunteer, since that's what's needed to book their conversations.
-// `warned` has the numbers of the foursomes that have a warning.
+// Has a row for each volunteer. `warned` has the numbers of the foursomes that have a warning.
 pub view ConfirmedTable(rows: List<Conversations>, warned: Set<Int>, edit only_warned: Bool) {
   live columns = [
     column("foursome", "Foursome"),
@@ -54,13 +53,17 @@ pub view ConfirmedTable(rows: List<Conversations>, warned: Set<Int>, edit only_w
         "foursome" => <div class="row foursome">
           <span>"{row.foursome}"</span>
           if @leading_ids.get(row.foursome) == row.id {
-            <button
-              class="small"
-              aria-label="Call off foursome {row.foursome}"
-              on.click={await call_off(row.foursome)}
-            >
-              "Call off"
-            </button>
+            if row.is_complete {
+              <span class="badge success">"Complete"</span>
+            } else {
+              <button
+                class="small"
+                aria-label="Call off foursome {row.foursome}"
+                on.click={await call_off(row.foursome)}
+              >
+                "Call off"
+              </button>
+            }
           }
         </div>
         "name" => <div>"{row.name}, {row.age}" <small class="under">{row.email}</small></div>
@@ -79,7 +82,7 @@ pub view ConfirmedTable(rows: List<Conversations>, warned: Set<Int>, edit only_w
 
 fn call_off(number: Int) {
   title = "Call off confirmed foursome {number}?"
-  detail = "This is only for a foursome whose conversations haven't begun, and it can't be undone. Both pairs will wait again, but anyone who is disabled, a coordinator or an admin will leave the study, which ends their pair."
+  detail = "This is only for a foursome whose conversations haven't begun, and it can't be undone. Its bookings will be freed. Both pairs will wait again, but anyone who is disabled, a coordinator or an admin will leave the study, which ends their pair."
   if await dialog.confirm(
     title,
     detail,
