@@ -76,6 +76,13 @@ pub fn latest_foursome(db: State, user: User) -> (Int, Foursome, Seat)? {
   (number, foursome, seat)
 }
 
+// Returns the timetable of the user's confirmed foursome, and their seat.
+pub fn own_timetable(db: State, user: User) -> (Timetable, Seat)? {
+  (number, foursome, seat) = try latest_foursome(db, user)
+  if foursome.status is not :confirmed { return none }
+  (db.timetable_of(number), seat)
+}
+
 // A foursome that the user isn't in is refused as if there were none.
 pub fn own_foursome(db: State, user: User, number: Int) -> (Foursome, Seat) {
   claim if succeeds { result.0.volunteers.at(result.1) == user.id }

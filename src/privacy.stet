@@ -1,10 +1,13 @@
-// Proves that a volunteer can't learn another's age or answer, or why a foursome was called off.
+// Proves that a volunteer can't learn another's age, answer or conversation, or why a foursome was
+// called off.
 // Each function makes the same call in two studies that differ in those, and compares the replies.
 // Nothing runs this code. privacy.tests fails if a volunteer can call an export that isn't here.
 import calls { Edit, Seen }
 import server/backend { Tx, User }
-import ../share/seats { Seat }
+import ../share/conversations { Pairing }
+import ../share/seats { Four, Seat }
 import ./account
+import ./appointments
 import ./foursome { Foursome }
 import ./friends
 import ./leaving
@@ -12,19 +15,21 @@ import ./pausing
 import ./profiles { Details }
 import ./state { State }
 import ./strangers { Introduction }
+import ./timetable { Timetable }
 
 spec fn look_alike(one: State, other: State, id: Text) -> Bool {
   one.is_valid() and other.is_valid() and share_what_is_seen(one, other, id)
 }
 
-// The two studies may differ in everyone else's profile, in who knows whom, and in each pair and
-// foursome that this volunteer isn't in.
+// The two studies may differ in everyone else's profile, in who knows whom, and in each pair,
+// foursome and conversation that this volunteer isn't in.
 spec fn share_what_is_seen(one: State, other: State, id: Text) -> Bool {
   identical(one.names, other.names)
     and identical(one.requests, other.requests)
     and identical(one.profiles.row(id), other.profiles.row(id))
     and have_same_pair(one, other, id)
     and have_same_foursomes(one, other, id)
+    and have_same_conversations(one, other, id)
 }
 
 spec fn have_same_pair(one: State, other: State, id: Text) -> Bool {
@@ -42,6 +47,20 @@ spec fn have_same_foursomes(one: State, other: State, id: Text) -> Bool {
         and other.foursomes.row(number) is some(second)
         and differ_only_in_secrets(first, second, id)
     }
+  }
+}
+
+spec fn have_same_conversations(one: State, other: State, id: Text) -> Bool {
+  every number: Int {
+    if one.was_seated_in(number, id) and one.foursomes.row(number) is some(it) {
+      agree_on_own(one.timetable_of(number), other.timetable_of(number), it.volunteers, id)
+    }
+  }
+}
+
+spec fn agree_on_own(one: Timetable, other: Timetable, ids: Four<Text>, id: Text) -> Bool {
+  one.order == other.order and every it: Pairing {
+    if ids.at(it.one) == id or ids.at(it.other) == id { one.booking(it) == other.booking(it) }
   }
 }
 
@@ -91,6 +110,12 @@ pub fn my_stranger(user: User, one: State, other: State) -> ProofOnly<Bool> fail
   claim if look_alike(one, other, user.id) { result }
 
   agree(outcome(() => strangers.mine(user, one)), outcome(() => strangers.mine(user, other)))
+}
+
+pub fn my_conversations(user: User, one: State, other: State) -> ProofOnly<Bool> fails nothing {
+  claim if look_alike(one, other, user.id) { result }
+
+  agree(outcome(() => appointments.mine(user, one)), outcome(() => appointments.mine(user, other)))
 }
 
 // ## Mutations

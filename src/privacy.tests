@@ -6,7 +6,7 @@ import ./profiles { enrolled }
 const with_proofs = """
   account/my_name friends/ask friends/confirm friends/decline friends/mine friends/stop_asking
   leaving/end_pair leaving/leave pausing/set_own profiles/enroll profiles/mine profiles/update
-  strangers/answer strangers/mine
+  strangers/answer strangers/mine appointments/mine
   """
 
 // These read no profile, pair or foursome.
@@ -20,7 +20,7 @@ const for_staff = """
   board/proposals board/ready_count pausing/set_any people/invite people/set_disabled
   people/set_role people/withdraw pool/overview proposals/call_off proposals/call_off_confirmed
   proposals/confirm proposals/propose proposals/remind records/called_off records/confirmed
-  roster/list schedule/list bookings/book /foursomes.csv
+  roster/list schedule/list bookings/book bookings/cancel bookings/mark_done /foursomes.csv
   """
 
 test "each route that's open to a volunteer has a proof, or has nothing to leak" with scenarios {

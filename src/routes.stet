@@ -4,6 +4,7 @@ import server/http
 import server/verbs { Verbs }
 import ./account
 import ./account_mail
+import ./appointments
 import ./board
 import ./booking_mail
 import ./bookings
@@ -32,6 +33,7 @@ pub fn config() -> http.Config {
 // A file's add_routes serves its queries and mutations.
 pub fn add(edit router: backend.Router) {
   account.add_routes(edit router)
+  appointments.add_routes(edit router)
   board.add_routes(edit router)
   bookings.add_routes(edit router)
   friends.add_routes(edit router)

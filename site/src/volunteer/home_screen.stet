@@ -1,6 +1,7 @@
 // A volunteer's one screen, which takes them through the study a step at a time.
 import router
 import ../../../src/account
+import ../../../src/appointments
 import ../../../src/friends
 import ../../../src/profiles
 import ../../../src/strangers
@@ -17,6 +18,7 @@ view HomeScreen() at "/" in Shell {
   live details = await Server.profiles.mine()
   live friendship = await Server.friends.mine()
   live own_match = await Server.strangers.mine()
+  live own_times = await Server.appointments.mine()
 
   live has_details = @details is not none
   live has_pair = @friendship.pair is not none
@@ -47,6 +49,7 @@ view HomeScreen() at "/" in Shell {
     />
     <ConfirmationStep
       own_match={@own_match}
+      own_times={@own_times}
       friend_name={@friendship.pair?.friend_name else ""}
       progress={progress(@has_answered, @is_confirmed)}
     />

@@ -2,9 +2,11 @@
 import avatar { Avatar }
 import calls { Seen }
 import widgets/dialog
+import ../../../src/appointments { Appointment, Appointments }
 import ../../../src/friends { OwnPair }
 import ../../../src/pausing
 import ../../../src/strangers { Introduction, Match }
+import ../starts
 import ./step { Progress, Step }
 
 pub view StrangerStep(own_match: Match, pair: OwnPair?, progress: Progress) {
@@ -113,17 +115,27 @@ view Question(introduction: Introduction, on.known) {
   </p>
 }
 
-pub view ConfirmationStep(own_match: Match, friend_name: Str, progress: Progress) {
+pub view ConfirmationStep(own_match: Match, own_times: Appointments?, friend_name: Str, progress: Progress) {
   <Step number={4} title="Confirmation" progress={progress}>
     match own_match {
       :confirmed(it) | :recognized(it) => {
         <p role="status">
-          "You're in foursome {it.number}. The center will be in touch to arrange both conversations."
+          "You're in foursome {it.number}."
+          if own_times?.second.status == :not_booked {
+            " The center will be in touch to arrange what isn't booked."
+          }
         </p>
-        <ul class="conversations">
-          <Conversation label="With your friend" name={friend_name}/>
-          <Conversation label="With a stranger" name={it.stranger_name}/>
-        </ul>
+        if own_times is some(times) {
+          <ol class="conversations">
+            for own in [times.first, times.second] key own.kind {
+              match own.kind {
+                :friend => <Conversation label="With your friend" name={friend_name} appointment={own}/>
+                :stranger => <Conversation label="With a stranger" name={it.stranger_name} appointment={own}/>
+              }
+            }
+          </ol>
+          <p class="muted">"They're in this order. {starts.explain(times.zone)}"</p>
+        }
       }
       :answered(_) => {
         <p role="status">
@@ -136,9 +148,15 @@ pub view ConfirmationStep(own_match: Match, friend_name: Str, progress: Progress
   </Step>
 }
 
-view Conversation(label: Str, name: Str) {
-  <li class="question person">
-    <Avatar name={name}/>
-    <p><small>{label}</small><strong>{name}</strong></p>
+view Conversation(label: Str, name: Str, appointment: Appointment) {
+  <li class="question stack">
+    <div class="person">
+      <Avatar name={name}/>
+      <p><small>{label}</small><strong>{name}</strong></p>
+    </div>
+    <div class="row">
+      if appointment.start is some(start) { <span class="start">{starts.in_words(start)}</span> }
+      <span class="badge {appointment.status.tone}">{appointment.status.label}</span>
+    </div>
   </li>
 }
