@@ -145,8 +145,9 @@ fn set_up_users(name: Str) -> Customer {
     people: [user, asker, matched, newcomer],
     staff: [copy admin, copy clerk],  // They may see every user's data.
     staff_only: [
-      "/_calls/board/*", "/_calls/bookings/*", "/_calls/pausing/set_any", "/_calls/people/*", "/_calls/pool/*",
-      "/_calls/proposals/*", "/_calls/records/*", "/_calls/roster/*", "/_calls/schedule/list", "/foursomes.csv",
+      "/_calls/board/*", "/_calls/bookings/*", "/_calls/pausing/set_any", "/_calls/people/*",
+      "/_calls/pool/*", "/_calls/proposals/*", "/_calls/records/*", "/_calls/roster/*",
+      "/_calls/schedule/list", "/foursomes.csv",
     ],
     refused: [(signed_out, "/_calls/account/my_name"), (clerk, only_for_admins)],
     leavers: [(leaver, admin.new_call(Server.people.set_disabled(leaver_id, true)))],

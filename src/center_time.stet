@@ -27,8 +27,11 @@ pub fn to_moment(start: LocalStart) -> Moment {
   if time.second != 0 or time.ms != 0 { fail calls.invalid("Give the start to the minute.") }
   match Given<Zone>.get().to_moment(LocalTime { date, time }) {
     :unique(moment) if to_local(moment) == start => moment
-    :unique(_) => fail calls.invalid("That's past the end of the calendar.")  // In UTC it's after 9999.
-    :skipped(_, _) => fail calls.invalid("A clock change skips {start.text()}. Choose another time.")
-    :ambiguous(_, _) => fail calls.invalid("A clock change repeats {start.text()}. Choose another time.")
+    // In UTC it's after 9999.
+    :unique(_) => fail calls.invalid("That's past the end of the calendar.")
+    :skipped(_, _) =>
+      fail calls.invalid("A clock change skips {start.text()}. Choose another time.")
+    :ambiguous(_, _) =>
+      fail calls.invalid("A clock change repeats {start.text()}. Choose another time.")
   }
 }

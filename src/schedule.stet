@@ -17,7 +17,14 @@ pub type Part = started | coming | to_book | done
 
 pub data Talker { name: Text, warning: Text }
 
-pub data Entry { version: Version, order: Order, one: Talker, other: Talker, part: Part, start: LocalStart? }
+pub data Entry {
+  version: Version,
+  order: Order,
+  one: Talker,
+  other: Talker,
+  part: Part,
+  start: LocalStart?,
+}
 
 pub data Schedule { zone: Text, entries: List<Entry> }
 

@@ -6,6 +6,7 @@ import ./account_screen
 import ./coordinator/foursomes_screen
 import ./coordinator/matching_screen
 import ./coordinator/people_screen
+import ./coordinator/schedule_screen
 import ./reset_screens
 import ./volunteer/home_screen
 import ./welcome { Welcome }

@@ -62,6 +62,7 @@ view CoordinatorNav() {
         <span class="badge success" title="Ready to confirm">"{count}"</span>
       }
     </NavLink>
+    <NavLink to="schedule"><Icon name={icons.calendar_days}/>"Schedule"</NavLink>
     <NavLink to="people"><Icon name={icons.users}/>"People"</NavLink>
   </nav>
 }

@@ -6,4 +6,6 @@ pub fn in_words(start: LocalStart) -> Text {
   "{locale.date(start.date, style: :full)} at {start.clock()}"
 }
 
-pub fn explain(zone: Str) -> Text { "A conversation lasts 60 minutes, and starts are in {zone} time." }
+pub fn explain(zone: Str) -> Text {
+  "A conversation lasts 60 minutes, and starts are in {zone} time."
+}

@@ -115,7 +115,12 @@ view Question(introduction: Introduction, on.known) {
   </p>
 }
 
-pub view ConfirmationStep(own_match: Match, own_times: Appointments?, friend_name: Str, progress: Progress) {
+pub view ConfirmationStep(
+  own_match: Match,
+  own_times: Appointments?,
+  friend_name: Str,
+  progress: Progress,
+) {
   <Step number={4} title="Confirmation" progress={progress}>
     match own_match {
       :confirmed(it) | :recognized(it) => {
@@ -129,8 +134,16 @@ pub view ConfirmationStep(own_match: Match, own_times: Appointments?, friend_nam
           <ol class="conversations">
             for own in [times.first, times.second] key own.kind {
               match own.kind {
-                :friend => <Conversation label="With your friend" name={friend_name} appointment={own}/>
-                :stranger => <Conversation label="With a stranger" name={it.stranger_name} appointment={own}/>
+                :friend => <Conversation
+                  label="With your friend"
+                  name={friend_name}
+                  appointment={own}
+                />
+                :stranger => <Conversation
+                  label="With a stranger"
+                  name={it.stranger_name}
+                  appointment={own}
+                />
               }
             }
           </ol>
