@@ -12,23 +12,33 @@ pub table Order  | label: Str       | first: Kind | second: Kind {
 
 // A conversation goes by the seats of its two volunteers.
 pub table Pairing | kind: Kind | one: Seat | other: Seat {
-  ab | :friend | :a | :b
-  cd | :friend | :c | :d
-  ac | :stranger | :a | :c
-  bd | :stranger | :b | :d
+  ab              | :friend    | :a        | :b
+  cd              | :friend    | :c        | :d
+  ac              | :stranger  | :a        | :c
+  bd              | :stranger  | :b        | :d
 }
 
 pub table pairing_for(seat: Seat, kind: Kind) -> Pairing {
-  :a or :b | :friend => :ab
-  :c or :d | :friend => :cd
+  :a or :b | :friend   => :ab
+  :c or :d | :friend   => :cd
   :a or :c | :stranger => :ac
   :b or :d | :stranger => :bd
 }
 
-pub table Status | label: Str | tone: Literal {
-  not_booked | "Not booked" | "muted"
-  booked | "Booked" | "primary"
-  done | "Done" | "success"
+// A volunteer's conversation of each kind is with their own friend, or their own stranger.
+claim every seat: Seat {
+  pairing_for(seat, :friend).joins(seat, seat.friend(), :friend)
+    and pairing_for(seat, :stranger).joins(seat, seat.stranger(), :stranger)
+}
+
+fn Pairing.joins(self, seat: Seat, partner: Seat, kind: Kind) -> Bool {
+  @kind == kind and ((@one, @other) == (seat, partner) or (@one, @other) == (partner, seat))
+}
+
+pub table Status | label: Str   | tone: Literal {
+  not_booked     | "Not booked" | "muted"
+  booked         | "Booked"     | "primary"
+  done           | "Done"       | "success"
 }
 
 // A start, as the center's calendar and clock show it.

@@ -4,11 +4,12 @@ import calls
 import server/backend { Staff, User }
 import server/members { Member }
 import server/private_rows
+import ../share/conversations { Order }
 import ../share/seats { Four, Seat }
 import ./foursome { Foursome }
 import ./roles { Role }
 import ./state { FriendRequest, Pair, Profile, State }
-import ./timetable { Timetable }
+import ./timetable { Booking, Timetable }
 
 // Returns none if the user hasn't entered their age.
 pub fn own_profile(db: State, user: User) -> Profile? {
@@ -76,11 +77,13 @@ pub fn latest_foursome(db: State, user: User) -> (Int, Foursome, Seat)? {
   (number, foursome, seat)
 }
 
-// Returns the timetable of the user's confirmed foursome, and their seat.
-pub fn own_timetable(db: State, user: User) -> (Timetable, Seat)? {
+// Returns the order of the user's confirmed foursome, and their own two bookings in that order.
+pub fn own_bookings(db: State, user: User) -> (Order, Booking, Booking)? {
   (number, foursome, seat) = try latest_foursome(db, user)
   if foursome.status is not :confirmed { return none }
-  (db.timetable_of(number), seat)
+  times = db.timetable_of(number)
+  order = times.order
+  (order, times.booking_for(seat, order.first), times.booking_for(seat, order.second))
 }
 
 // A foursome that the user isn't in is refused as if there were none.

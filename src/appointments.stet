@@ -1,11 +1,10 @@
 // One volunteer's conversations.
 import server/backend { User }
-import ../share/conversations { Kind, LocalStart, Status, pairing_for }
-import ../share/seats { Seat }
+import ../share/conversations { Kind, LocalStart, Status }
 import ./access
 import ./center_time
 import ./state { State }
-import ./timetable { Timetable }
+import ./timetable { Booking }
 
 pub data Appointment { kind: Kind, status: Status, start: LocalStart? }
 
@@ -13,21 +12,18 @@ pub data Appointments { zone: Text, first: Appointment, second: Appointment }
 
 // Gives none unless the user's foursome is confirmed.
 export query mine(user: User, db: State) -> Appointments? {
-  (times, seat) = try access.own_timetable(db, user)
+  (order, first, second) = try access.own_bookings(db, user)
   Appointments {
     zone: center_time.zone_name(),
-    first: of(times, seat, times.order.first),
-    second: of(times, seat, times.order.second),
+    first: of(order.first, first),
+    second: of(order.second, second),
   }
 }
 
-pub fn of(times: Timetable, seat: Seat, kind: Kind) -> Appointment {
-  pairing = pairing_for(seat, kind)
-  status: Status = match times.booking(pairing) {
-    :not_booked => :not_booked
-    :booked(_) => :booked
-    :done(_) => :done
+pub fn of(kind: Kind, booking: Booking) -> Appointment {
+  match booking {
+    :not_booked => Appointment { kind, status: :not_booked, start: none }
+    :booked(it) => Appointment { kind, status: :booked, start: center_time.to_local(it) }
+    :done(it) => Appointment { kind, status: :done, start: center_time.to_local(it) }
   }
-
-  Appointment { kind, status, start: times.start(pairing).map(it => center_time.to_local(it)) }
 }

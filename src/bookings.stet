@@ -21,6 +21,15 @@ export mutation book(
   seen: Seen<Version>,
   local: LocalStart,
 ) {
+  claim db.timetables.differs_only_at(old db.timetables, seen.value.number)
+  claim if succeeds {
+    seen.value.is_current_in(old db)
+      and db.timetable_of(seen.value.number).start(seen.value.pairing) is some(it)
+      and it > old tx.now
+      and db.timetable_of(seen.value.number)
+        .differs_only_at((old db).timetable_of(seen.value.number), seen.value.pairing, :booked(it))
+  }
+
   Version { number, pairing, .. } = seen.value
   current = timetable_as_seen(db, staff, seen)
   start = center_time.to_moment(local)
@@ -38,6 +47,13 @@ export mutation book(
 }
 
 export mutation cancel(staff: Staff, edit db: State, edit tx: Tx, seen: Seen<Version>) {
+  claim db.timetables.differs_only_at(old db.timetables, seen.value.number)
+  claim if succeeds {
+    seen.value.is_current_in(old db)
+      and db.timetable_of(seen.value.number)
+        .follows_canceling((old db).timetable_of(seen.value.number), seen.value.pairing)
+  }
+
   Version { number, pairing, .. } = seen.value
   current = timetable_as_seen(db, staff, seen)
   canceled = current.with_canceled(pairing) catch it { fail refusal(db, number, it) }
@@ -46,6 +62,15 @@ export mutation cancel(staff: Staff, edit db: State, edit tx: Tx, seen: Seen<Ver
 }
 
 export mutation mark_done(staff: Staff, edit db: State, edit tx: Tx, seen: Seen<Version>) {
+  claim db.timetables.differs_only_at(old db.timetables, seen.value.number)
+  claim if succeeds {
+    seen.value.is_current_in(old db)
+      and (old db).timetable_of(seen.value.number).start(seen.value.pairing) is some(it)
+      and it <= old tx.now
+      and db.timetable_of(seen.value.number)
+        .differs_only_at((old db).timetable_of(seen.value.number), seen.value.pairing, :done(it))
+  }
+
   Version { number, pairing, .. } = seen.value
   current = timetable_as_seen(db, staff, seen)
   done = current.with_done(pairing, tx.now) catch it { fail refusal(db, number, it) }
@@ -94,4 +119,8 @@ fn describe(db: State, number: Int, pairing: Pairing) -> Text {
   whose: Text = "{account.name_of(db, one)} and {account.name_of(db, other)}'s conversation"
   start = db.timetable_of(number).start(pairing) else return whose
   "{whose} ({center_time.to_local(start).text()})"
+}
+
+spec fn Version.is_current_in(self, db: State) -> Bool {
+  db.timetable_of(@number).revision(@pairing) == @revision
 }

@@ -55,7 +55,8 @@ fn main() {
   routes.config().validate(host)  // so that a bad setting stops it before it upgrades the data
   center_zone = center_time.from_settings()
   var page = built_page.load()
-  with settings.Given = settings.give(center_zone), saved_state.Store = database.open(state.store_options) {
+  with settings.Given = settings.give(center_zone),
+      saved_state.Store = database.open(state.store_options) {
     // After a deploy, a returning visitor then downloads only what has changed in the scripts.
     earlier_pages.remember(edit page, database.upload_folder().path)
     people.add_first_admin()

@@ -6,8 +6,8 @@ import calls { Edit, Seen }
 import server/backend { Tx, User }
 import ../share/conversations { Pairing }
 import ../share/seats { Four, Seat }
+import ./access
 import ./account
-import ./appointments
 import ./foursome { Foursome }
 import ./friends
 import ./leaving
@@ -112,10 +112,12 @@ pub fn my_stranger(user: User, one: State, other: State) -> ProofOnly<Bool> fail
   agree(outcome(() => strangers.mine(user, one)), outcome(() => strangers.mine(user, other)))
 }
 
+// This is all that appointments.mine reads of the study. It then puts the starts in the center's
+// time.
 pub fn my_conversations(user: User, one: State, other: State) -> ProofOnly<Bool> fails nothing {
   claim if look_alike(one, other, user.id) { result }
 
-  agree(outcome(() => appointments.mine(user, one)), outcome(() => appointments.mine(user, other)))
+  proof_only(access.own_bookings(one, user) == access.own_bookings(other, user))
 }
 
 // ## Mutations

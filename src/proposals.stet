@@ -88,8 +88,9 @@ export mutation call_off(staff: Staff, edit db: State, edit tx: Tx, seen: Seen<P
 // This is apart from `call_off`, so that a screen which still shows a proposal can't do it.
 export mutation call_off_confirmed(staff: Staff, edit db: State, edit tx: Tx, number: Int) {
   claim if (old db).is_valid() {
-    succeeds == ((old db).foursomes.row(number)?.status == :confirmed
-      and not (old db).timetable_of(number).has_begun(old tx.now))
+    succeeds
+      == ((old db).foursomes.row(number)?.status == :confirmed
+        and not (old db).timetable_of(number).has_begun(old tx.now))
   }
 
   claim if succeeds {
@@ -97,6 +98,7 @@ export mutation call_off_confirmed(staff: Staff, edit db: State, edit tx: Tx, nu
   }
 
   claim db.foursomes.differs_only_at(old db.foursomes, number)
+  claim if succeeds and (old db).is_valid() { db.is_valid() }
   claim if succeeds and (old db).is_valid() {
     (old db).foursomes.row(number)?.volunteers is some(ids)
       and leaving.removes_just_the_unable(old db, db, old tx.members, [ids.a, ids.b, ids.c, ids.d])

@@ -119,8 +119,8 @@ fn conversations_in(
     person = crossed.people.at(seat)
     (friend, stranger) = (crossed.people.at(seat.friend()), crossed.people.at(seat.stranger()))
     profile = access.any_profile(db, staff, person.id) else panic("they've just been described")
-    with_friend = appointments.of(times, seat, :friend)
-    with_stranger = appointments.of(times, seat, :stranger)
+    with_friend = appointments.of(:friend, times.booking_for(seat, :friend))
+    with_stranger = appointments.of(:stranger, times.booking_for(seat, :stranger))
     Conversations {
       id: person.id,
       foursome: number,

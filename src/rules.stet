@@ -169,9 +169,8 @@ pub State is saved_state.Stored {
     )
     proved require booked_by_staff
 
-    stays_done =
-      tx.keeps_rule("a done conversation never changes", keeps_what_is_done(before, after))
-    proved require stays_done
+    stays_done = keeps_what_is_done(before, after)
+    tx.guard_rule("a done conversation never changes", stays_done)
 
     stays_on = tx.keeps_rule(
       "a foursome that has begun isn't called off",
@@ -187,6 +186,9 @@ pub State is saved_state.Stored {
       proved require if before.is_valid() { own_address }
       proved require if before.is_valid() { has_cause }
       proved require if before.is_valid() { still_strangers }
+      proved require if before.has_no_overlap() { after.has_no_overlap() }
+      proved require if before.every_booking_is_confirmed() { after.every_booking_is_confirmed() }
+      proved require if before.every_booking_is_confirmed() { stays_done }
     }
   }
 
@@ -212,18 +214,19 @@ pub State is saved_state.Stored {
     checks.guard_rule("everyone in a pair has an age", friends_have_ages(before, after))
     checks.guard_rule("a paused pair isn't in a foursome", matches_no_paused_pair(before, after))
 
-    checks.guard_rule("no two conversations overlap", has_no_clash(before, after))
-    checks.guard_rule(
-      "only a confirmed foursome has bookings",
-      books_only_the_confirmed(before, after),
-    )
-
     // A start passes a `before` that has no rows.
     checks.guard_rule(
       "the saved rows agree with each other",
       not before.has_no_rows() or after.has_valid_rows(),
     )
     proved require if before.is_valid() and checks.have_passed() { after.is_valid() }
+
+    // `rules` proves that every change keeps these two.
+    checks.guard_rule("no two conversations overlap", has_no_clash(before, after))
+    checks.guard_rule(
+      "only a confirmed foursome has bookings",
+      books_only_the_confirmed(before, after),
+    )
   }
 }
 

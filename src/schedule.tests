@@ -120,7 +120,12 @@ test "a dialog can't move or cancel a conversation that has moved since it opene
     wait(15s)
 
     // A row that moves to another part takes its question with it.
-    if verb == "Cancel" and now == "13:10" { expect not tab.is_visible("Cancel it") } else { tab.click("{verb} it") }
+    if verb == "Cancel" and now == "13:10" {
+      expect not tab.is_visible("Cancel it")
+    } else {
+      tab.click("{verb} it")
+    }
+
     expect scheduled(lee)[3] == "Bo-Di 13:30 coming"
     expect tab.screen().contains("changed")
   })

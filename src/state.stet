@@ -15,7 +15,7 @@ import ../share/seats { Four, Seat }
 import ./addresses
 import ./foursome { Foursome, all_unknown, no_answers }
 import ./roles { Role }
-import ./timetable { Timetable }
+import ./timetable { Timetable, length }
 
 // A form shows the message that follows each `where`.
 pub type UserName = Text
@@ -191,16 +191,15 @@ pub fn State.volunteers_in(self, number: Int, pairing: Pairing) -> (Text, Text) 
 
 // Returns another conversation, in any foursome, that this one would overlap if it had this start.
 pub fn State.clash_with(self, number: Int, pairing: Pairing, start: Moment) -> (Int, Pairing)? {
-  (earliest, end) = (start - timetable.length, start + timetable.length)
-  for (other_number, times) in @timetables
-      .all_by(it => it.start)
-      .after(earliest)
-      .before(end)
-      .to_list() {
+  claim (result is none) == @is_suite_free(number, pairing, start)
+
+  nearby = @timetables.all_by(it => it.start).from(start - length).through(start + length)
+  for (other_number, times) in nearby.to_list() {
     for other in Pairing.all {
       if (other_number, other) != (number, pairing)
           and times.start(other) is some(it)
-          and earliest < it < end {
+          and it < start + length
+          and start < it + length {
         return (other_number, other)
       }
     }

@@ -1,6 +1,7 @@
 // When a confirmed foursome has its conversations, and the rules that are about those four alone.
 import server/store
-import ../share/conversations { Order, Pairing }
+import ../share/conversations { Kind, Order, Pairing, pairing_for }
+import ../share/seats { Seat }
 
 pub const length = 60m
 
@@ -16,6 +17,12 @@ pub type Timetable {
   ac: Slot = Slot {},
   bd: Slot = Slot {},
 }
+  // Each of the second kind waits for both of the first.
+  claim if @order is :friend_first {
+    both_precede(@ab, @cd, @ac) and both_precede(@ab, @cd, @bd)
+  } else {
+    both_precede(@ac, @bd, @ab) and both_precede(@ac, @bd, @cd)
+  }
 
 pub Timetable is store.Row
 
@@ -46,6 +53,10 @@ pub fn Timetable.booking(self, pairing: Pairing) -> Booking { @slot(pairing).boo
 pub fn Timetable.revision(self, pairing: Pairing) -> Int { @slot(pairing).revision }
 pub fn Timetable.is_first(self, pairing: Pairing) -> Bool { pairing.kind == @order.first }
 
+pub fn Timetable.booking_for(self, seat: Seat, kind: Kind) -> Booking {
+  @booking(pairing_for(seat, kind))
+}
+
 pub fn Timetable.start(self, pairing: Pairing) -> Moment? {
   match @booking(pairing) {
     :not_booked => none
@@ -63,6 +74,9 @@ pub fn Timetable.is_complete(self) -> Bool { Pairing.all.all(it => @booking(it) 
 
 // Books a conversation, or moves it.
 pub fn Timetable.with_start(self, pairing: Pairing, start: Moment, now: Moment) -> Timetable {
+  claim succeeds == @allows_start(pairing, start, now)
+  claim if succeeds { result.differs_only_at(self, pairing, :booked(start)) }
+
   if @booking(pairing) is :done(_) { fail Obstacle.is_done }
   if start <= now { fail Obstacle.in_the_past }
   for other in Pairing.all {
@@ -80,6 +94,9 @@ pub fn Timetable.with_start(self, pairing: Pairing, start: Moment, now: Moment) 
 
 // Canceling one of the first kind cancels those of the second too.
 pub fn Timetable.with_canceled(self, pairing: Pairing) -> Timetable {
+  claim succeeds == (@booking(pairing) is :booked(_))
+  claim if succeeds { result.follows_canceling(self, pairing) }
+
   _ = @booked_start(pairing)
   @changed(it => {
     is_canceled = it == pairing or (@is_first(pairing) and not @is_first(it))
@@ -88,6 +105,11 @@ pub fn Timetable.with_canceled(self, pairing: Pairing) -> Timetable {
 }
 
 pub fn Timetable.with_done(self, pairing: Pairing, now: Moment) -> Timetable {
+  claim succeeds == @allows_done(pairing, now)
+  claim if succeeds {
+    @start(pairing) is some(it) and result.differs_only_at(self, pairing, :done(it))
+  }
+
   start = @booked_start(pairing)
   if now < start { fail Obstacle.not_started }
   for other in Pairing.all {
@@ -101,6 +123,11 @@ pub fn Timetable.with_done(self, pairing: Pairing, now: Moment) -> Timetable {
 
 // Frees every booking, for a foursome that's being called off.
 pub fn Timetable.cleared(self, now: Moment) -> Timetable {
+  claim fails == @has_begun(now)
+  claim if succeeds {
+    every it: Pairing { result.booking(it) is :not_booked }
+  }
+
   for pairing in Pairing.all {
     match @booking(pairing) {
       :done(_) => fail Obstacle.has_begun(pairing)
@@ -132,4 +159,70 @@ inline fn Timetable.changed(self, booking_for: fn(Pairing) -> Booking) -> Timeta
 
 fn Slot.holding(self, booking: Booking) -> Slot {
   if booking == @booking { self } else { Slot { booking, revision: @revision + 1 } }
+}
+
+// ## What the claims mean
+// These don't use `length` or `is_first`, so they'd notice a slip in those.
+
+pub spec fn ends_by(start: Moment, later: Moment) -> Bool { start + 1h <= later }
+
+spec fn both_precede(one: Slot, other: Slot, second: Slot) -> Bool {
+  precedes(one.booking, second.booking) and precedes(other.booking, second.booking)
+}
+
+spec fn precedes(first: Booking, second: Booking) -> Bool {
+  match second {
+    :not_booked => true
+    :booked(later) => first is :booked(start) | :done(start) and ends_by(start, later)
+    :done(later) => first is :done(start) and ends_by(start, later)
+  }
+}
+
+spec fn Timetable.waits_for(self, second: Pairing, first: Pairing) -> Bool {
+  if @order is :friend_first {
+    first is :ab | :cd and second is :ac | :bd
+  } else {
+    first is :ac | :bd and second is :ab | :cd
+  }
+}
+
+spec fn Timetable.allows_start(self, pairing: Pairing, start: Moment, now: Moment) -> Bool {
+  @booking(pairing) is not :done(_) and start > now and every it: Pairing {
+    (not @waits_for(pairing, it) or precedes(@booking(it), :booked(start)))
+      and (not @waits_for(it, pairing) or precedes(:booked(start), @booking(it)))
+  }
+}
+
+spec fn Timetable.allows_done(self, pairing: Pairing, now: Moment) -> Bool {
+  @booking(pairing) is :booked(start) and start <= now and every it: Pairing {
+    if @waits_for(pairing, it) { @booking(it) is :done(_) }
+  }
+}
+
+pub spec fn Timetable.differs_only_at(
+  self,
+  was: Timetable,
+  pairing: Pairing,
+  booking: Booking,
+) -> Bool {
+  every it: Pairing {
+    @booking(it) == if it == pairing { booking } else { was.booking(it) }
+  }
+}
+
+pub spec fn Timetable.follows_canceling(self, was: Timetable, pairing: Pairing) -> Bool {
+  every it: Pairing {
+    @booking(it)
+      == if it == pairing or was.waits_for(it, pairing) { :not_booked } else { was.booking(it) }
+  }
+}
+
+// The harm, from a volunteer's side: nobody is booked for their second, or has it, ahead of their
+// first.
+pub proof fn everyone_talks_in_order(times: Timetable, seat: Seat) {
+  claim if times.order is :friend_first {
+    precedes(times.booking(pairing_for(seat, :friend)), times.booking(pairing_for(seat, :stranger)))
+  } else {
+    precedes(times.booking(pairing_for(seat, :stranger)), times.booking(pairing_for(seat, :friend)))
+  }
 }

@@ -158,9 +158,46 @@ pub spec fn State.is_in_confirmed_foursome(self, id: Text) -> Bool {
   }
 }
 
+// No other proof rests on these two, so they aren't part of `is_valid`.
+spec fn State.has_no_overlap(self) -> Bool {
+  every number: Int {
+    every pairing: Pairing {
+      if @timetables.row(number)?.start(pairing) is some(start) {
+        @is_suite_free(number, pairing, start)
+      }
+    }
+  }
+}
+
+spec fn State.every_booking_is_confirmed(self) -> Bool {
+  every number: Int {
+    every pairing: Pairing {
+      if @timetables.row(number)?.start(pairing) is not none {
+        @foursomes.row(number)?.status == :confirmed
+      }
+    }
+  }
+}
+
+// Every other conversation that's booked or done ends by this start, or starts after this one's
+// end.
+pub spec fn State.is_suite_free(self, number: Int, pairing: Pairing, start: Moment) -> Bool {
+  every other_number: Int {
+    every other: Pairing {
+      if (other_number != number or other != pairing)
+          and @timetables.row(other_number)?.start(other) is some(it) {
+        timetable.ends_by(it, start) or timetable.ends_by(start, it)
+      }
+    }
+  }
+}
+
 // ## What follows from that
 
-pub proof fn a_new_study_is_valid() { claim State {}.is_valid() }
+pub proof fn a_new_study_is_valid() {
+  claim State {}.is_valid()
+  claim State {}.has_no_overlap() and State {}.every_booking_is_confirmed()
+}
 
 pub proof fn seated_with_own_pair(db: State, number: Int, pair_id: Text, id: Text) {
   claim if db.is_valid() and db.has_seat_for(number, id) and db.is_in_pair(pair_id, id) {
