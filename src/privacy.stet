@@ -117,7 +117,8 @@ pub fn my_stranger(user: User, one: State, other: State) -> ProofOnly<Bool> fail
 pub fn my_conversations(user: User, one: State, other: State) -> ProofOnly<Bool> fails nothing {
   claim if look_alike(one, other, user.id) { result }
 
-  proof_only(access.own_bookings(one, user) == access.own_bookings(other, user))
+  (first, second) = (access.own_bookings(one, user), access.own_bookings(other, user))
+  proof_only(first == second)
 }
 
 // ## Mutations

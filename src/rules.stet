@@ -215,10 +215,12 @@ pub State is saved_state.Stored {
     checks.guard_rule("a paused pair isn't in a foursome", matches_no_paused_pair(before, after))
 
     // A start passes a `before` that has no rows.
+    is_start = before.has_no_rows()
     checks.guard_rule(
       "the saved rows agree with each other",
-      not before.has_no_rows() or after.has_valid_rows(),
+      not is_start or after.has_valid_rows(),
     )
+    prove if is_start and checks.have_passed() { after.is_valid() }
     proved require if before.is_valid() and checks.have_passed() { after.is_valid() }
 
     // `rules` proves that every change keeps these two.

@@ -193,8 +193,7 @@ pub fn State.volunteers_in(self, number: Int, pairing: Pairing) -> (Text, Text) 
 pub fn State.clash_with(self, number: Int, pairing: Pairing, start: Moment) -> (Int, Pairing)? {
   claim (result is none) == @is_suite_free(number, pairing, start)
 
-  nearby = @timetables.all_by(it => it.start).from(start - length).through(start + length)
-  for (other_number, times) in nearby.to_list() {
+  for (other_number, times) in @timetables_between(start - length, start + length) {
     for other in Pairing.all {
       if (other_number, other) != (number, pairing)
           and times.start(other) is some(it)
@@ -206,6 +205,19 @@ pub fn State.clash_with(self, number: Int, pairing: Pairing, start: Moment) -> (
   }
 
   none
+}
+
+fn State.timetables_between(self, earliest: Moment, latest: Moment) -> List<(Int, Timetable)> {
+  claim every (number, times) in result { @timetables.row(number) == times }
+  claim every number: Int {
+    every pairing: Pairing {
+      if @timetables.row(number)?.start(pairing) is some(it) and earliest <= it <= latest {
+        any (found, _) in result { found == number }
+      }
+    }
+  }
+
+  @timetables.all_by(it => it.start).from(earliest).through(latest).to_list()
 }
 
 // Returns the order that fewer of the confirmed foursomes have.
