@@ -95,17 +95,6 @@ fn add_four(edit index: store.Index<Text>, ids: Four<Text>) {
   index.add(ids.d)
 }
 
-pub data TimetableIndexes { start: store.Index<Moment> }
-
-pub TimetableIndexes is store.Indexes<Int, Timetable> {
-  fn add_keys(edit self, _number: Int, times: Timetable) {
-    if times.start(:ab) is some(it) { @start.add(it) }
-    if times.start(:cd) is some(it) { @start.add(it) }
-    if times.start(:ac) is some(it) { @start.add(it) }
-    if times.start(:bd) is some(it) { @start.add(it) }
-  }
-}
-
 pub type State {
   pub names: store.Table<Text, UserName> = store.Table(),             // by user id
   pub profiles: store.Table<Text, Private<Profile>> = store.Table(),  // by user id
@@ -118,7 +107,7 @@ pub type State {
   pub foursomes: store.Table<Int, Foursome, store.InMemory, FoursomeIndexes> = store.Table(),
 
   // By the number of a foursome that has been confirmed. Read one with `timetable_of`.
-  pub timetables: store.Table<Int, Timetable, store.InMemory, TimetableIndexes> = store.Table(),
+  pub timetables: store.Table<Int, Timetable> = store.Table(),
 
   // When one volunteer was first found to know another, by their two ids. The keys are the secret,
   // so the table itself is private, and main.stet lists who may ask about it.
@@ -193,7 +182,7 @@ pub fn State.volunteers_in(self, number: Int, pairing: Pairing) -> (Text, Text) 
 pub fn State.clash_with(self, number: Int, pairing: Pairing, start: Moment) -> (Int, Pairing)? {
   claim (result is none) == @is_suite_free(number, pairing, start)
 
-  for (other_number, times) in @timetables_between(start - length, start + length) {
+  for (other_number, times) in @timetables.all().to_list() {
     for other in Pairing.all {
       if (other_number, other) != (number, pairing)
           and times.start(other) is some(it)
@@ -205,19 +194,6 @@ pub fn State.clash_with(self, number: Int, pairing: Pairing, start: Moment) -> (
   }
 
   none
-}
-
-fn State.timetables_between(self, earliest: Moment, latest: Moment) -> List<(Int, Timetable)> {
-  claim every (number, times) in result { @timetables.row(number) == times }
-  claim every number: Int {
-    every pairing: Pairing {
-      if @timetables.row(number)?.start(pairing) is some(it) and earliest <= it <= latest {
-        any (found, _) in result { found == number }
-      }
-    }
-  }
-
-  @timetables.all_by(it => it.start).from(earliest).through(latest).to_list()
 }
 
 // Returns the order that fewer of the confirmed foursomes have.
