@@ -26,7 +26,11 @@ pub data Group {
   said_unknown: List<Who> = [],
   is_confirmed: Bool = false,
   recognized: List<Who> = [],  // those who have said "known" since it was confirmed
+  is_stranger_first: Bool = false,
 }
+
+// A conversation that's booked or done. The model's times are in half hours.
+pub data Talk { number: Int, people: List<Who>, is_first: Bool, start: Int, is_done: Bool = false }
 
 // `groups` has the foursomes that are proposed or confirmed, and `proposed` has all there have
 // been.
@@ -37,6 +41,8 @@ pub data Model {
   known: List<(Who, Who)> = [],
   proposed: List<Group> = [],
   admin_alerts: Int = 0,
+  talks: List<Talk> = [],
+  now: Int = -1,
 }
 
 pub fn Model.friend_of(self, who: Who) -> Who? {
@@ -217,6 +223,8 @@ pub fn Model.propose(edit self, people: [Who]) {
 pub fn Model.confirm(edit self, number: Int) -> Bool {
   at = @groups.find_where(it => it.number == number and not it.is_confirmed) else return false
   if @groups[at].said_unknown.size < 4 { return false }
+  confirmed = @groups.filter(it => it.is_confirmed)
+  @groups[at].is_stranger_first = 2 * confirmed.count(it => it.is_stranger_first) < confirmed.size
   @groups[at].is_confirmed = true
   true
 }
@@ -225,6 +233,8 @@ pub fn Model.call_off(edit self, number: Int) { @groups.retain(it => it.number !
 
 pub fn Model.call_off_confirmed(edit self, number: Int) -> Bool {
   at = @groups.find_where(it => it.number == number and it.is_confirmed) else return false
+  if @talks.any(it => it.number == number and (it.is_done or it.start <= @now)) { return false }
+  @talks.retain(it => it.number != number)
   for who in @groups.remove(at).people {
     if @people[who].is_disabled or @people[who].is_coordinator { @remove(who, tells_friend: false) }
   }
@@ -240,5 +250,37 @@ pub fn Model.set_disabled(edit self, who: Who, is_disabled: Bool) {
 pub fn Model.set_role(edit self, who: Who, is_coordinator: Bool) -> Bool {
   if is_coordinator and @people[who].age is not none and not @is_confirmed(who) { return false }
   @people[who].is_coordinator = is_coordinator
+  true
+}
+
+// ## Conversations
+
+pub fn Model.book(edit self, people: List<Who>, start: Int) -> Bool {
+  group = @group_of(people[0]) else return false
+  is_first = (group.stranger_of(people[0]) == people[1]) == group.is_stranger_first
+  if start <= @now or people.any(it => @people[it].is_disabled) { return false }
+  if @talks.any(it => it.people == people and it.is_done) { return false }
+  var others = @talks.filter(it => it.people != people)
+  if others.any(it => (it.start - start).abs() < 2) { return false }
+  other_kind = others.filter(it => it.number == group.number and it.is_first != is_first)
+  if is_first and other_kind.any(it => it.start < start) { return false }
+  if not is_first and other_kind.count(it => it.start < start) < 2 { return false }
+  others.push(Talk { number: group.number, people, is_first, start })
+  @talks = others
+  true
+}
+
+pub fn Model.cancel(edit self, people: List<Who>) -> Bool {
+  at = @talks.find_where(it => it.people == people and not it.is_done) else return false
+  talk = @talks.remove(at)
+  if talk.is_first { @talks.retain(it => it.number != talk.number or it.is_first) }
+  true
+}
+
+pub fn Model.mark_done(edit self, people: List<Who>) -> Bool {
+  at = @talks.find_where(it => it.people == people and not it.is_done) else return false
+  done = @talks.count(it => it.number == @talks[at].number and it.is_first and it.is_done)
+  if @now < @talks[at].start or (not @talks[at].is_first and done < 2) { return false }
+  @talks[at].is_done = true
   true
 }

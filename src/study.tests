@@ -14,7 +14,10 @@ import ./profiles { Details }
 import ./proposals { Progress }
 import ./roles { Role }
 import ./strangers { Introduction }
+import ./appointments
 import ./board
+import ./bookings
+import ./schedule
 import ./leaving
 import ./notices
 import ./pausing
@@ -26,6 +29,9 @@ const names: List<Text> = ["Ann", "Bo", "Cy", "Di", "Ed", "Flo", "Gus", "Hal"]
 
 // The range is narrow, so that candidates often tie.
 type Years = Int where 20 <= it < 36
+
+// From the start of March 8.
+type HalfHours = Int where 0 <= it < 24
 
 // `others_say_unknown` and `start_over` make it likelier that a run gets as far as confirming.
 type Step =
@@ -45,6 +51,10 @@ type Step =
   | leave(Who)
   | set_disabled(Who, Bool)
   | set_role(Who, is_coordinator: Bool)
+  | book(place: Who, HalfHours)
+  | cancel(place: Who)
+  | mark_done(place: Who)
+  | wait_until(HalfHours)
   | restart(is_new_build: Bool)
 
 // The sets have the names of a volunteer and of whom they were asked about.
@@ -111,6 +121,41 @@ test "whatever happened while the relay was down, each volunteer gets just the m
   }
 
   expect subjects.size == notices.Kind.all.size
+}
+
+test "two foursomes share the suite, whatever is booked, canceled, done or called off"
+    with scenarios {
+  set_time_limit(5m)
+  var events = Set<Text>()
+  for seed in 0..10 {
+    var rng = random.new(u64(seed))
+    var steps: List<Step> = [
+      :propose(0), :propose(0), :others_say_unknown(0), :say_unknown(0), :confirm,
+    ]
+    for n in 0..96 { steps.push(draw_booking_step(edit rng, HalfHours(n / 4))) }
+    play(() => {
+      for event in run_study(steps) { events.add(event) }
+    })
+  }
+
+  for action in ["book", "call off confirmed", "cancel", "mark"] {
+    expect events.has("{action} done") and events.has("{action} refused")
+  }
+
+  expect events.has("second kind done")
+}
+
+fn draw_booking_step(edit rng: random.Rng, now: HalfHours) -> Step {
+  who = Who(rng.below(8))
+  match rng.below(60) {
+    0..=29 => :book(place: who, HalfHours(now + rng.below(min(10, 24 - now))))
+    30..=33 => :cancel(place: who)
+    34..=45 => :mark_done(place: Who(rng.below(3)))
+    46..=55 => :wait_until(now)
+    56..=57 => :set_disabled(who, rng.below(3) == 0)
+    58 => :call_off_confirmed(who)
+    else => :restart(is_new_build: true)
+  }
 }
 
 // Returns the subjects of the mails that go out once the relay is back.
@@ -184,6 +229,7 @@ fn run_study(steps: [Step]) -> Set<Text> {
     study.take_step(step)
     study.check_confirmed()
     study.compare_with_model()
+    study.compare_conversations()
   }
 
   study.events
@@ -264,6 +310,24 @@ fn Study.take_step(edit self, step: Step) {
         is_done,
         @model.set_role(who, is_coordinator),
       )
+    }
+    :book(place, start) => {
+      (seen, people) = @conversation_at(place) else return
+      is_done = works(@kim, Server.bookings.book(seen, bookings.at(clock_at(start))))
+      @compare("book", is_done, @model.book(people, start))
+    }
+    :cancel(place) => {
+      (seen, people) = @conversation_at(place) else return
+      @compare("cancel", works(@kim, Server.bookings.cancel(seen)), @model.cancel(people))
+    }
+    :mark_done(place) => {
+      (seen, people) = @conversation_at(place) else return
+      @compare("mark", works(@kim, Server.bookings.mark_done(seen)), @model.mark_done(people))
+      if @model.talks.any(it => it.is_done and not it.is_first) { @events.add("second kind done") }
+    }
+    :wait_until(now) => if now > @model.now {
+      @model.now = now
+      bookings.set_clock(clock_at(now))
     }
     :restart(is_new_build) => {
       power_loss()
@@ -376,6 +440,35 @@ fn Study.compare_with_model(self) {
       } else {
         :asked(it)
       }
+  }
+}
+
+fn clock_at(half_hours: Int) -> Text {
+  "{(half_hours / 2).zero_pad(2)}:{(half_hours % 2 * 30).zero_pad(2)}"
+}
+
+fn Study.conversation_at(self, place: Who) -> (Seen<bookings.Version>, List<Who>)? {
+  entries = @kim.send(Server.schedule.list()).entries
+  if entries.is_empty() { return none }
+  entry = entries[place % entries.size]
+  (
+    Seen.of(entry.version),
+    [entry.one, entry.other].map(it => Who(names.find(it.name) else panic("not in the cast"))),
+  )
+}
+
+fn Study.compare_conversations(self) {
+  for n, person in @model.people {
+    if person.is_disabled { continue }
+    talks = @model.talks.filter(it => it.people.has(Who(n))).sorted_by(it => it.start)
+    own = @volunteers[n].send(Server.appointments.mine()) else {
+      expect @model.group_of(Who(n))?.is_confirmed != true
+      continue
+    }
+
+    expect @model.group_of(Who(n))?.is_stranger_first == (own.first.kind is :stranger)
+    expect [own.first, own.second].filter_map(it => ((try it.start).clock(), it.status is :done))
+      == talks.map(it => (clock_at(it.start), it.is_done))
   }
 }
 
