@@ -6,6 +6,7 @@ Each proposal is checked against the best crossing that a plain search finds her
 import csv, http.cookiejar, io, itertools, json, os, random, re, subprocess, tempfile, time
 import urllib.request
 from concurrent.futures import ThreadPoolExecutor
+from datetime import datetime, timedelta
 
 PAIRS = 120
 URL, PASSWORD = os.environ["URL"], "a-password"
@@ -77,7 +78,26 @@ def run_study(log_path):
     assert sorted(row["Volunteer"] for row in rows) == sorted(ages)
     for row in rows:
         assert int(row["Age gap"]) == abs(ages[row["Friend"]] - ages[row["Stranger"]])
+    book_study(admin)
     undo_study(admin, clients)
+
+
+def book_study(admin):
+    """Books every conversation, each as the one before it ends."""
+    start = datetime(datetime.now().year + 1, 6, 1)
+    for entry in admin.call("schedule/list")["entries"]:
+        local = {"date": f"{start:%F}", "time": f"{start:%R}"}
+        admin.call("bookings/book", seen=entry["version"], local=local)
+        start += timedelta(hours=1)
+
+    rows = read_sheet(admin)
+    assert sum(row["Order"] == "Friend first" for row in rows) == len(rows) // 2
+    for row in rows:
+        assert row["Friend status"] == row["Stranger status"] == "Booked"
+        assert (row["Friend start"] < row["Stranger start"]) == (row["Order"] == "Friend first")
+
+    admin.call("bookings/cancel", seen=admin.call("schedule/list")["entries"][0]["version"])
+    assert sum(entry["part"] == "to_book" for entry in admin.call("schedule/list")["entries"]) == 3
 
 
 def read_sheet(admin):
