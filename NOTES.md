@@ -22,13 +22,15 @@ None.
 16. No two conversations that are booked or done overlap, and every volunteer's two are in their foursome's order.
 17. Only a coordinator changes a conversation. A done one never changes, and its foursome is never called off, so nobody takes part twice.
 18. A foursome keeps the order that it was given when it was confirmed.
+19. A swap changes both conversations or neither, even after a crash, and changes no other.
+20. No volunteer is shown or mailed a start that their conversation was never meant to have.
 
 ### Who may see and do what
 | Who | Sees | Does |
 |-|-|-|
 | A visitor | What the study is | Joins, or signs in |
 | A volunteer | Their own details, the name and address of anyone who names them as a friend, their friend's name, their stranger's name, and their own two conversations. Never the other two, or what rule 15 hides | Enters a name and an age, names or confirms a friend, pauses or ends their pair, answers about their stranger, and leaves |
-| A coordinator | Every volunteer's name, address, age, friend and answers, and every conversation | Proposes, confirms and calls off foursomes, books, moves and cancels conversations and marks them done, sends reminders, pauses pairs, and invites or disables volunteers |
+| A coordinator | Every volunteer's name, address, age, friend and answers, and every conversation | Proposes, confirms and calls off foursomes, books, moves, swaps and cancels conversations and marks them done, sends reminders, pauses pairs, and invites or disables volunteers |
 | An admin | The same | The same, and gives out roles |
 
 ## Other rules that a user would notice
@@ -60,8 +62,11 @@ None.
 - Starts are entered and shown in the center's time zone. A time that a clock change skips or repeats is refused.
 - One of the second kind can be booked only while both of the first kind are booked or done, and can't start until both end. Moves obey that too.
 - One that has started and isn't done can still be moved or canceled. Moving one to the start that it has changes nothing, and sends no mail.
+- Two conversations that are booked and haven't started can be swapped, so that each takes the other's start. Their volunteers are told just as for a move, and nothing that they see mentions a swap.
+- A swap that would break rule 16 is refused, as is any between a foursome's first kind and its second. The dialog still offers every other coming conversation, and the refusal names the one that's in the way.
+- A swap's dialog goes by each conversation as it was when it was chosen, and shows both new starts first.
 - Canceling one of the first kind also cancels those of the second, and a dialog says so first.
-- A disabled volunteer's conversation can't be booked or moved, but can be canceled or marked done. Disabling and "I know them" cancel nothing.
+- A disabled volunteer's conversation can't be booked, moved or swapped, but can be canceled or marked done. Disabling and "I know them" cancel nothing.
 - A booked conversation can be marked done once its start has come, and one of the second kind once both of the first are done. A foursome with all four done is "Complete" in the table of confirmed foursomes, and still counts as confirmed. Its volunteers aren't shown that.
 - Acting on a conversation that has changed since the screen showed it is refused, even if it has changed back.
 - The Schedule lists what has started and isn't done, then what's coming by day and time, then what's still to book by foursome number. Done conversations have a tab of their own.
