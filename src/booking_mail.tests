@@ -11,7 +11,7 @@ fn lines_to(name: Str, since: Checkpoint) -> List<Text> {
 }
 
 // Returns the point from which the held-up mail has gone.
-fn relay_comes_back() -> Checkpoint {
+pub fn relay_comes_back() -> Checkpoint {
   since = checkpoint()
   set_peer("smtp", :ok)
   wait(15m)

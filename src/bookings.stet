@@ -46,6 +46,39 @@ export mutation book(
   booking_mail.queue_changes(db, edit tx, number, current)
 }
 
+// Gives each of two coming conversations the other's start. The two times stay taken, so neither
+// can come to overlap a third.
+export mutation swap(
+  staff: Staff,
+  edit db: State,
+  edit tx: Tx,
+  seen: Seen<Version>,
+  other_seen: Seen<Version>,
+) {
+  (one, other) = (seen.value, other_seen.value)
+  if (one.number, one.pairing) == (other.number, other.pairing) {
+    fail calls.invalid("A conversation can't be swapped with itself.")
+  }
+
+  (times, start) = swappable(db, staff, tx, seen)
+  (other_times, other_start) = swappable(db, staff, tx, other_seen)
+  moved = times.with_start(one.pairing, other_start, tx.now) catch it {
+    fail swap_refusal(db, one, it)
+  }
+
+  // Two of one foursome share a row, so the second move has to build on the first.
+  shares_row = one.number == other.number
+  base = if shares_row { moved } else { other_times }
+  other_moved = base.with_start(other.pairing, start, tx.now) catch it {
+    fail swap_refusal(db, other, it)
+  }
+
+  db.timetables.put(one.number, moved)
+  db.timetables.put(other.number, other_moved)
+  booking_mail.queue_changes(db, edit tx, one.number, times)
+  if not shares_row { booking_mail.queue_changes(db, edit tx, other.number, other_times) }
+}
+
 export mutation cancel(staff: Staff, edit db: State, edit tx: Tx, seen: Seen<Version>) {
   claim db.timetables.differs_only_at(old db.timetables, seen.value.number)
   claim if succeeds {
@@ -93,6 +126,27 @@ fn timetable_as_seen(db: State, staff: Staff, seen: Seen<Version>) -> Timetable 
   current
 }
 
+// Returns a conversation's timetable and its start. A swap is about two, so a refusal says which.
+fn swappable(db: State, staff: Staff, tx: Tx, seen: Seen<Version>) -> (Timetable, Moment) {
+  Version { number, pairing, .. } = seen.value
+  if not access.any_foursome(db, staff, number).stands() {
+    fail calls.invalid("Foursome {number} has been called off.")
+  }
+
+  current = access.any_timetable(db, staff, number)
+  which = describe(db, number, pairing)
+  seen.check_unchanged(
+    Version { number, pairing, revision: current.revision(pairing) },
+    message: "{which} has changed since it was chosen. Look at the Schedule again.",
+  )
+  if current.start(pairing) is none { fail calls.invalid("{which} isn't booked.") }
+  start = current.coming_start(pairing, tx.now) else fail calls.invalid("{which} has begun.")
+  (one, other) = db.volunteers_in(number, pairing)
+  check_is_enabled(db, tx.members, one)
+  check_is_enabled(db, tx.members, other)
+  (current, start)
+}
+
 fn check_is_enabled(db: State, accounts: Members, id: Str) {
   if accounts.get(id)?.disabled == true {
     name = account.name_of(db, id)
@@ -112,6 +166,17 @@ fn refusal(db: State, number: Int, obstacle: Obstacle) -> CallError {
     :must_precede(other) => "This has to end before {describe(db, number, other)} starts."
     :has_begun(it) => "{describe(db, number, it)} has begun, so the foursome can't be called off."
   })
+}
+
+fn swap_refusal(db: State, moving: Version, obstacle: Obstacle) -> CallError {
+  (first, second) = match obstacle {
+    :must_follow(it) => (it, moving.pairing)
+    :must_precede(it) => (moving.pairing, it)
+    else => panic("only the order keeps a coming conversation from a start in the future")
+  }
+
+  (earlier, later) = (describe(db, moving.number, first), describe(db, moving.number, second))
+  calls.invalid("That would break foursome {moving.number}'s order. {earlier} has to end before {later} starts.")
 }
 
 fn describe(db: State, number: Int, pairing: Pairing) -> Text {

@@ -20,7 +20,8 @@ const for_staff = """
   board/proposals board/ready_count pausing/set_any people/invite people/set_disabled
   people/set_role people/withdraw pool/overview proposals/call_off proposals/call_off_confirmed
   proposals/confirm proposals/propose proposals/remind records/called_off records/confirmed
-  roster/list schedule/list bookings/book bookings/cancel bookings/mark_done /foursomes.csv
+  roster/list schedule/list bookings/book bookings/cancel bookings/mark_done bookings/swap
+  /foursomes.csv
   """
 
 test "each route that's open to a volunteer has a proof, or has nothing to leak" with scenarios {

@@ -68,6 +68,11 @@ pub fn Timetable.has_begun(self, now: Moment) -> Bool {
   Pairing.all.any(it => @booking(it) is :done(_) or (@start(it) is some(start) and start <= now))
 }
 
+// Returns the start of a conversation that's booked and hasn't started.
+pub fn Timetable.coming_start(self, pairing: Pairing, now: Moment) -> Moment? {
+  if @booking(pairing) is :booked(start) and start > now { start } else { none }
+}
+
 pub fn Timetable.is_complete(self) -> Bool { Pairing.all.all(it => @booking(it) is :done(_)) }
 
 // ## Changes
