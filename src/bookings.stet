@@ -76,7 +76,9 @@ export mutation swap(
   db.timetables.put(one.number, moved)
   db.timetables.put(other.number, other_moved)
   booking_mail.queue_changes(db, edit tx, one.number, times)
-  if not shares_row { booking_mail.queue_changes(db, edit tx, other.number, other_times) }
+  if not shares_row {
+    booking_mail.queue_changes(db, edit tx, other.number, other_times)
+  }
 }
 
 export mutation cancel(staff: Staff, edit db: State, edit tx: Tx, seen: Seen<Version>) {
@@ -176,7 +178,9 @@ fn swap_refusal(db: State, moving: Version, obstacle: Obstacle) -> CallError {
   }
 
   (earlier, later) = (describe(db, moving.number, first), describe(db, moving.number, second))
-  calls.invalid("That would break foursome {moving.number}'s order. {earlier} has to end before {later} starts.")
+  calls.invalid(
+    "That would break foursome {moving.number}'s order. {earlier} has to end before {later} starts."
+  )
 }
 
 fn describe(db: State, number: Int, pairing: Pairing) -> Text {

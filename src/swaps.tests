@@ -72,13 +72,13 @@ fn why_neither_way(staff: TestClient, one: Seen<Version>, other: Seen<Version>) 
   why
 }
 
-const as_booked: List<Text> = [
+pub const as_booked: List<Text> = [
   "Ann-Bo 09:00 coming", "Cy-Di 10:00 coming", "Ed-Gus 11:00 coming", "Flo-Hal 12:00 coming",
   "Ann-Cy 14:00 coming", "Bo-Di 15:00 coming", "Ed-Flo 09:00 coming",
 ]
 
 // After Cy-Di is swapped with Ed-Gus.
-const as_swapped: List<Text> = [
+pub const as_swapped: List<Text> = [
   "Ann-Bo 09:00 coming", "Ed-Gus 10:00 coming", "Cy-Di 11:00 coming", "Flo-Hal 12:00 coming",
   "Ann-Cy 14:00 coming", "Bo-Di 15:00 coming", "Ed-Flo 09:00 coming",
 ]

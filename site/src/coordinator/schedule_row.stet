@@ -6,7 +6,7 @@ import ../../../src/bookings
 import ../../../src/schedule { Entry, Talker }
 import ../starts
 
-pub view ScheduleRow(entry: Entry, on.book) {
+pub view ScheduleRow(entry: Entry, on.book, on.swap) {
   live names = names_of(entry)
   live kind = entry.version.pairing.kind
   live decision = calls.deciding_on(entry.version)
@@ -54,6 +54,9 @@ pub view ScheduleRow(entry: Entry, on.book) {
           </button>
         }
         <button aria-label="Move {@names}" on.click={on.book()}>"Move"</button>
+        if entry.part is :coming {
+          <button aria-label="Swap {@names}" on.click={on.swap()}>"Swap"</button>
+        }
         <button class="ghost" aria-label="Cancel {@names}" on.click={await cancel(when)}>
           "Cancel"
         </button>

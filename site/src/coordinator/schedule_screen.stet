@@ -7,6 +7,7 @@ import ../starts
 import ./booking_dialog { BookingDialog }
 import ./done_table { DoneTable }
 import ./schedule_row { ScheduleRow }
+import ./swap_dialog { SwapDialog }
 
 type Tab = open | done
 
@@ -17,8 +18,9 @@ view ScheduleScreen(edit tab: Tab = :open) at "/schedule" in Shell {
   live to_book = @listed.entries.filter(it => it.part is :to_book)
   live done = @listed.entries.filter(it => it.part is :done)
 
-  // A row can move to another part at any time, so its dialog is kept here.
+  // A row can move to another part at any time, so its dialogs are kept here.
   var booking: Entry? = none
+  var swapping: Entry? = none
 
   <title>"Schedule"</title>
   <hgroup>
@@ -45,7 +47,12 @@ view ScheduleScreen(edit tab: Tab = :open) at "/schedule" in Shell {
         if not @started.is_empty() {
           <Part title="Started, and not marked done" entries={@started} on.book={@booking = value}/>
         }
-        <Part title="Coming" entries={@coming} on.book={@booking = value}/>
+        <Part
+          title="Coming"
+          entries={@coming}
+          on.book={@booking = value}
+          on.swap={@swapping = value}
+        />
         <Part title="Still to book" entries={@to_book} on.book={@booking = value}/>
       </div>
       :done => <DoneTable entries={@done}/>
@@ -54,9 +61,12 @@ view ScheduleScreen(edit tab: Tab = :open) at "/schedule" in Shell {
   if @booking is some(entry) {
     <BookingDialog entry={entry} zone={@listed.zone} on.close={@booking = none}/>
   }
+  if @swapping is some(entry) {
+    <SwapDialog entry={entry} coming={@coming} zone={@listed.zone} on.close={@swapping = none}/>
+  }
 }
 
-view Part(title: Str, entries: [Entry], on.book: Entry) {
+view Part(title: Str, entries: [Entry], on.book: Entry, on.swap: Entry) {
   live groups = by_heading(entries)
 
   <section class="stack" aria-label={title}>
@@ -67,7 +77,7 @@ view Part(title: Str, entries: [Entry], on.book: Entry) {
         <h3>{heading}</h3>
         <ul class="list">
           for entry in group key (entry.version.number, entry.version.pairing.name) {
-            <ScheduleRow entry={entry} on.book={on.book(entry)}/>
+            <ScheduleRow entry={entry} on.book={on.book(entry)} on.swap={on.swap(entry)}/>
           }
         </ul>
       </div>
