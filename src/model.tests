@@ -270,6 +270,24 @@ pub fn Model.book(edit self, people: List<Who>, start: Int) -> Bool {
   true
 }
 
+pub fn Model.swap(edit self, people: List<Who>, others: List<Who>) -> Bool {
+  one = @talks.find_where(it => it.people == people) else return false
+  other = @talks.find_where(it => it.people == others) else return false
+  if one == other or (people + others).any(it => @people[it].is_disabled) { return false }
+  if [one, other].any(it => @talks[it].is_done or @talks[it].start <= @now) { return false }
+  var talks = @talks
+  talks[one].start = @talks[other].start
+  talks[other].start = @talks[one].start
+  for first in talks.filter(it => it.is_first) {
+    if talks.any(it => it.number == first.number and not it.is_first and it.start < first.start) {
+      return false
+    }
+  }
+
+  @talks = talks
+  true
+}
+
 pub fn Model.cancel(edit self, people: List<Who>) -> Bool {
   at = @talks.find_where(it => it.people == people and not it.is_done) else return false
   talk = @talks.remove(at)

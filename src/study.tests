@@ -52,6 +52,7 @@ type Step =
   | set_disabled(Who, Bool)
   | set_role(Who, is_coordinator: Bool)
   | book(place: Who, HalfHours)
+  | swap(place: Who, other_place: Who)
   | cancel(place: Who)
   | mark_done(place: Who)
   | wait_until(HalfHours)
@@ -123,7 +124,7 @@ test "whatever happened while the relay was down, each volunteer gets just the m
   expect subjects.size == notices.Kind.all.size
 }
 
-test "two foursomes share the suite, whatever is booked, canceled, done or called off"
+test "two foursomes share the suite, whatever is booked, swapped, canceled, done or called off"
     with scenarios {
   set_time_limit(5m)
   var events = Set<Text>()
@@ -133,16 +134,21 @@ test "two foursomes share the suite, whatever is booked, canceled, done or calle
       :propose(0), :propose(0), :others_say_unknown(0), :say_unknown(0), :confirm,
     ]
     for n in 0..96 { steps.push(draw_booking_step(edit rng, HalfHours(n / 4))) }
+    for at in reverse 10..steps.size by 3 {
+      steps.insert(at, :swap(place: Who(rng.below(4)), other_place: Who(rng.below(6))))
+    }
+
     play(() => {
       for event in run_study(steps) { events.add(event) }
     })
   }
 
-  for action in ["book", "call off confirmed", "cancel", "mark"] {
+  for action in ["book", "call off confirmed", "cancel", "mark", "swap"] {
     expect events.has("{action} done") and events.has("{action} refused")
   }
 
   expect events.has("second kind done")
+  expect events.has("swapped in one foursome") and events.has("swapped between two")
 }
 
 fn draw_booking_step(edit rng: random.Rng, now: HalfHours) -> Step {
@@ -315,6 +321,15 @@ fn Study.take_step(edit self, step: Step) {
       (seen, people) = @conversation_at(place) else return
       is_done = works(@kim, Server.bookings.book(seen, bookings.at(clock_at(start))))
       @compare("book", is_done, @model.book(people, start))
+    }
+    :swap(place, other_place) => {
+      (seen, people) = @conversation_at(place) else return
+      (other_seen, others) = @conversation_at(other_place) else return
+      is_done = works(@kim, Server.bookings.swap(seen, other_seen))
+      @compare("swap", is_done, @model.swap(people, others))
+      if not is_done { return }
+      is_one = seen.value.number == other_seen.value.number
+      @events.add(if is_one { "swapped in one foursome" } else { "swapped between two" })
     }
     :cancel(place) => {
       (seen, people) = @conversation_at(place) else return

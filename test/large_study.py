@@ -96,8 +96,22 @@ def book_study(admin):
         assert row["Friend status"] == row["Stranger status"] == "Booked"
         assert (row["Friend start"] < row["Stranger start"]) == (row["Order"] == "Friend first")
 
+    swap_study(admin)
     admin.call("bookings/cancel", seen=admin.call("schedule/list")["entries"][0]["version"])
     assert sum(entry["part"] == "to_book" for entry in admin.call("schedule/list")["entries"]) == 3
+
+
+def swap_study(admin):
+    """Swaps each foursome's last conversation with the next foursome's first."""
+    before = admin.call("schedule/list")["entries"]
+    expected = [(entry["one"], entry["other"]) for entry in before]
+    for last in range(3, len(before) - 1, 4):
+        admin.call("bookings/swap", seen=before[last]["version"], other_seen=before[last + 1]["version"])
+        expected[last], expected[last + 1] = expected[last + 1], expected[last]
+
+    after = admin.call("schedule/list")["entries"]
+    assert [(entry["one"], entry["other"]) for entry in after] == expected
+    assert [entry["start"] for entry in after] == [entry["start"] for entry in before]
 
 
 def read_sheet(admin):
