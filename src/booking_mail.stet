@@ -37,6 +37,8 @@ Outbox is jobs.Queue {
 
 // Tells the two volunteers of each conversation whose start isn't what it was.
 pub fn queue_changes(db: State, edit tx: Tx, number: Int, previous: Timetable) {
+  claim before queue(_, news) { news.number == number and news.is_true_of(db, previous) }
+
   current = db.timetable_of(number)
   for pairing in Pairing.all {
     (change, start) = match (previous.start(pairing), current.start(pairing)) {
@@ -50,17 +52,12 @@ pub fn queue_changes(db: State, edit tx: Tx, number: Int, previous: Timetable) {
     revision = current.revision(pairing)
     for recipient_id in [one, other] {
       if tx.members.get(recipient_id)?.disabled == true { continue }
-      Outbox {}.add(edit tx, recipient_id, News {
-        recipient_id,
-        number,
-        pairing,
-        revision,
-        change,
-        start,
-      })
+      queue(edit tx, News { recipient_id, number, pairing, revision, change, start })
     }
   }
 }
+
+inline fn queue(edit tx: Tx, news: News) { Outbox {}.add(edit tx, news.recipient_id, news) }
 
 // Sends the mail until the server stops. account_mail.stet logs what's wrong with the settings.
 pub fn send_queued() {
@@ -99,4 +96,20 @@ fn News.text(self) -> Text {
     :moved => "{which} has moved to {when}."
     :canceled => "{which}, which was booked for {when}, is canceled."
   }
+}
+
+// It's for one of the conversation's two volunteers, and has its saved start, or else the one that
+// it has just lost.
+spec fn News.is_true_of(self, db: State, previous: Timetable) -> Bool {
+  saved = db.timetable_of(@number)
+  db.foursomes.row(@number) is some(it)
+    and (@recipient_id == it.volunteers.at(@pairing.one)
+      or @recipient_id == it.volunteers.at(@pairing.other))
+    and @revision == saved.revision(@pairing)
+    and saved.start(@pairing) != previous.start(@pairing)
+    and if @change is :canceled {
+      saved.start(@pairing) is none and previous.start(@pairing) == @start
+    } else {
+      saved.start(@pairing) == @start
+    }
 }

@@ -8,7 +8,7 @@ import ./account
 import ./booking_mail
 import ./center_time
 import ./state { State }
-import ./timetable { Obstacle, Timetable }
+import ./timetable { Booking, Obstacle, Timetable }
 
 // A conversation, as it was when a screen showed it. `number` is its foursome's.
 pub data Version { number: Int, pairing: Pairing, revision: Int }
@@ -55,6 +55,15 @@ export mutation swap(
   seen: Seen<Version>,
   other_seen: Seen<Version>,
 ) {
+  claim succeeds == allows_swap(old db, old tx, seen.value, other_seen.value)
+  claim if succeeds { follows_swapping(db, old db, seen.value, other_seen.value) }
+  claim if fails { identical(db, old db) and identical(tx, old tx) }
+
+  // No mail is written from a swap that's half made.
+  claim before booking_mail.queue_changes(state, _, _, _) {
+    follows_swapping(state, old db, seen.value, other_seen.value)
+  }
+
   (one, other) = (seen.value, other_seen.value)
   if (one.number, one.pairing) == (other.number, other.pairing) {
     fail calls.invalid("A conversation can't be swapped with itself.")
@@ -75,6 +84,7 @@ export mutation swap(
 
   db.timetables.put(one.number, moved)
   db.timetables.put(other.number, other_moved)
+  proof swapping_makes_no_overlap(db, old db, one, other)
   booking_mail.queue_changes(db, edit tx, one.number, times)
   if not shares_row {
     booking_mail.queue_changes(db, edit tx, other.number, other_times)
@@ -130,6 +140,12 @@ fn timetable_as_seen(db: State, staff: Staff, seen: Seen<Version>) -> Timetable 
 
 // Returns a conversation's timetable and its start. A swap is about two, so a refusal says which.
 fn swappable(db: State, staff: Staff, tx: Tx, seen: Seen<Version>) -> (Timetable, Moment) {
+  claim succeeds == seen.value.is_free_to_swap(db, tx)
+  claim if succeeds {
+    result.0 == db.timetable_of(seen.value.number)
+      and seen.value.booking_in(db) == :booked(result.1)
+  }
+
   Version { number, pairing, .. } = seen.value
   if not access.any_foursome(db, staff, number).stands() {
     fail calls.invalid("Foursome {number} has been called off.")
@@ -192,4 +208,66 @@ fn describe(db: State, number: Int, pairing: Pairing) -> Text {
 
 spec fn Version.is_current_in(self, db: State) -> Bool {
   db.timetable_of(@number).revision(@pairing) == @revision
+}
+
+spec fn Version.booking_in(self, db: State) -> Booking {
+  db.timetable_of(@number).booking(@pairing)
+}
+
+spec fn allows_swap(db: State, tx: Tx, one: Version, other: Version) -> Bool {
+  (one.number != other.number or one.pairing != other.pairing)
+    and one.is_free_to_swap(db, tx)
+    and other.is_free_to_swap(db, tx)
+    and one.may_take_start_of(other, db, tx.now)
+    and other.may_take_start_of(one, db, tx.now)
+}
+
+spec fn Version.is_free_to_swap(self, db: State, tx: Tx) -> Bool {
+  db.foursomes.row(@number) is some(it)
+    and it.status is :confirmed
+    and tx.members.get(it.volunteers.at(@pairing.one))?.disabled != true
+    and tx.members.get(it.volunteers.at(@pairing.other))?.disabled != true
+    and @is_current_in(db)
+    and @booking_in(db) is :booked(start)
+    and start > tx.now
+}
+
+spec fn Version.may_take_start_of(self, other: Version, db: State, now: Moment) -> Bool {
+  other.booking_in(db) is :booked(start)
+    and db.timetable_of(@number).allows_start(@pairing, start, now)
+}
+
+// Each of the two has the other's booking, and every other conversation has its own.
+spec fn follows_swapping(db: State, was: State, one: Version, other: Version) -> Bool {
+  every number: Int {
+    every pairing: Pairing {
+      db.timetable_of(number).booking(pairing)
+        == if number == one.number and pairing == one.pairing {
+          other.booking_in(was)
+        } else if number == other.number and pairing == other.pairing {
+          one.booking_in(was)
+        } else {
+          was.timetable_of(number).booking(pairing)
+        }
+    }
+  }
+}
+
+proof fn swapping_makes_no_overlap(db: State, was: State, one: Version, other: Version) {
+  require follows_swapping(db, was, one, other)
+
+  claim if was.has_no_overlap() { db.has_no_overlap() }
+
+  prove every number: Int {
+    every pairing: Pairing {
+      db.timetables.row(number)?.start(pairing)
+        == if number == one.number and pairing == one.pairing {
+          was.timetables.row(other.number)?.start(other.pairing)
+        } else if number == other.number and pairing == other.pairing {
+          was.timetables.row(one.number)?.start(one.pairing)
+        } else {
+          was.timetables.row(number)?.start(pairing)
+        }
+    }
+  }
 }

@@ -3,11 +3,13 @@
 // Each function makes the same call in two studies that differ in those, and compares the replies.
 // Nothing runs this code. privacy.tests fails if a volunteer can call an export that isn't here.
 import calls { Edit, Seen }
+import settings
+import zone { Zone }
 import server/backend { Tx, User }
 import ../share/conversations { Pairing }
 import ../share/seats { Four, Seat }
-import ./access
 import ./account
+import ./appointments
 import ./foursome { Foursome }
 import ./friends
 import ./leaving
@@ -112,13 +114,17 @@ pub fn my_stranger(user: User, one: State, other: State) -> ProofOnly<Bool> fail
   agree(outcome(() => strangers.mine(user, one)), outcome(() => strangers.mine(user, other)))
 }
 
-// This is all that appointments.mine reads of the study. It then puts the starts in the center's
-// time.
-pub fn my_conversations(user: User, one: State, other: State) -> ProofOnly<Bool> fails nothing {
+// The two studies share a time zone, which may be any.
+pub fn my_conversations(user: User, one: State, other: State, center: Zone) -> ProofOnly<Bool>
+    fails nothing {
   claim if look_alike(one, other, user.id) { result }
 
-  (first, second) = (access.own_bookings(one, user), access.own_bookings(other, user))
-  proof_only(first == second)
+  with settings.Given = settings.give(center) {
+    agree(
+      outcome(() => appointments.mine(user, one)),
+      outcome(() => appointments.mine(user, other)),
+    )
+  }
 }
 
 // ## Mutations

@@ -81,6 +81,7 @@ pub fn Timetable.is_complete(self) -> Bool { Pairing.all.all(it => @booking(it) 
 pub fn Timetable.with_start(self, pairing: Pairing, start: Moment, now: Moment) -> Timetable {
   claim succeeds == @allows_start(pairing, start, now)
   claim if succeeds { result.differs_only_at(self, pairing, :booked(start)) }
+  claim if succeeds { result.order == @order }
 
   if @booking(pairing) is :done(_) { fail Obstacle.is_done }
   if start <= now { fail Obstacle.in_the_past }
@@ -191,7 +192,7 @@ spec fn Timetable.waits_for(self, second: Pairing, first: Pairing) -> Bool {
   }
 }
 
-spec fn Timetable.allows_start(self, pairing: Pairing, start: Moment, now: Moment) -> Bool {
+pub spec fn Timetable.allows_start(self, pairing: Pairing, start: Moment, now: Moment) -> Bool {
   @booking(pairing) is not :done(_) and start > now and every it: Pairing {
     (not @waits_for(pairing, it) or precedes(@booking(it), :booked(start)))
       and (not @waits_for(it, pairing) or precedes(:booked(start), @booking(it)))

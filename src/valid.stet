@@ -159,7 +159,7 @@ pub spec fn State.is_in_confirmed_foursome(self, id: Text) -> Bool {
 }
 
 // No other proof rests on these two, so they aren't part of `is_valid`.
-spec fn State.has_no_overlap(self) -> Bool {
+pub spec fn State.has_no_overlap(self) -> Bool {
   every number: Int {
     every pairing: Pairing {
       if @timetables.row(number)?.start(pairing) is some(start) {

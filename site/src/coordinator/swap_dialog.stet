@@ -49,7 +49,9 @@ pub view SwapDialog(entry: Entry, coming: [Entry], zone: Str, on.close) {
           <Picker entries={@others} on.pick={@picked = value}/>
         }
         <p class="muted">{starts.explain(zone)}</p>
-        <div class="row"><button type="button" class="end" on.click={on.close()}>"Close"</button></div>
+        <div class="row">
+          <button type="button" class="end" on.click={on.close()}>"Close"</button>
+        </div>
       }
     </div>
   </dialog.Dialog>
