@@ -64,7 +64,7 @@ None.
 - One that has started and isn't done can still be moved or canceled. Moving one to the start that it has changes nothing, and sends no mail.
 - Two conversations that are booked and haven't started can be swapped, so that each takes the other's start. Their volunteers are told just as for a move, and nothing that they see mentions a swap.
 - A swap that would break rule 16 is refused, as is any between a foursome's first kind and its second. The dialog still offers every other coming conversation, and the refusal names the one that's in the way.
-- A swap's dialog goes by each conversation as it was when it was chosen, and shows both new starts first.
+- A swap's dialog lists the other coming conversations in order of start, and can search them. It shows both new starts first, going by each conversation as it was when it was chosen.
 - Canceling one of the first kind also cancels those of the second, and a dialog says so first.
 - A disabled volunteer's conversation can't be booked, moved or swapped, but can be canceled or marked done. Disabling and "I know them" cancel nothing.
 - A booked conversation can be marked done once its start has come, and one of the second kind once both of the first are done. A foursome with all four done is "Complete" in the table of confirmed foursomes, and still counts as confirmed. Its volunteers aren't shown that.
