@@ -1,9 +1,10 @@
 import calls { Edit, Seen }
 import server/access_test { Customer }
-import server/scenarios { anonymous }
+import server/scenarios { TestClient, anonymous }
 import server/two_worlds
 import ./account { joined, signed_in }
 import ./after_confirmation { one_confirmed }
+import ./bookings
 import ./foursome { no_answers }
 import ./friends { asking, paired }
 import ./main { play }
@@ -11,6 +12,7 @@ import ./people { id_of, invited }
 import ./pool { Cast, three_pairs }
 import ./profiles { Details, enrolled }
 import ./proposals { Progress, propose_best }
+import ./schedule
 import ./strangers { answering, proposed, say_unknown }
 
 // This fails if a user can see or change what's another's, or use what's only for staff. It finds
@@ -141,6 +143,7 @@ fn set_up_users(name: Str) -> Customer {
   _ = paired("c-{name}", age + 1, "d-{name}", age + 11)
   _ = propose_best(admin)
   say_unknown([matched])
+  swap_two(admin, name, age)
   Customer {
     people: [user, asker, matched, newcomer],
     staff: [copy admin, copy clerk],  // They may see every user's data.
@@ -152,4 +155,22 @@ fn set_up_users(name: Str) -> Customer {
     refused: [(signed_out, "/_calls/account/my_name"), (clerk, only_for_admins)],
     leavers: [(leaver, admin.new_call(Server.people.set_disabled(leaver_id, true)))],
   }
+}
+
+// The test can't get as far as a swap by itself.
+fn swap_two(admin: TestClient, name: Str, age: Int) {
+  (e, f) = paired("e-{name}", age, "f-{name}", age + 10)
+  (g, h) = paired("g-{name}", age + 1, "h-{name}", age + 11)
+  number = propose_best(admin)
+  say_unknown([e, f, g, h])
+  admin.send(Server.proposals.confirm(number))
+  for hour in [10, 11] {
+    next = admin.send(Server.schedule.list()).entries
+      .first_where(it => { it.version.number == number and it.part is :to_book })
+    seen = Seen.of(next?.version else panic("it has four to book"))
+    admin.send(Server.bookings.book(seen, bookings.at("{2027 + number}-06-01 {hour}:00")))
+  }
+
+  theirs = admin.send(Server.schedule.list()).entries.filter(it => it.version.number == number)
+  admin.send(Server.bookings.swap(Seen.of(theirs[0].version), Seen.of(theirs[1].version)))
 }
