@@ -30,3 +30,40 @@ Each of these could hurt someone, though it may be deliberate. In the first four
 - **Size:** 5,200 volunteers and 1,620 booked conversations. A swap took 2 ms. In Chromium the Schedule opened in 0.8 seconds, and the Swap dialog in 0.6.
 - **The page:** a swap with a lost reply, a late request, no network or a restart; swapping back while the relay is down; a row that changes under the Swap, Move or Cancel dialog; and a browser in another time zone.
 - **The proofs:** `stet prove` still passed on a copy with four planted slips. It booked an hour later than was entered, never noticed that a conversation had changed, worked out a cancellation's mail from another foursome, and ignored a correction to a name or an age. The tests weren't run on that copy.
+
+## 2027-01-09, second review, at 27ccef4
+Three more bugs, all small, numbered on from those above. This review looked at accounts, the mail relay, the data folder and the screens other than Swap. Nothing was wrong with the matching or what's saved.
+
+### Bugs
+**3. An account at a domain such as müller.de can be locked out in Chromium, and its owner can then take part twice.** Chromium sends that domain as xn--mller-kva.de. As src/addresses.stet says, only some browsers do.
+- **Input:** Max joins as max@müller.de, spelled as it's typed, and is confirmed in foursome 1. That was by calling account/join, since no other browser was at hand. He then types the same address and password in Chromium.
+- **Right answer:** he's signed in. It's one address, as the app itself holds when a friend names it.
+- **What it did:** it said "Those details don't match an account", and "Forgot your password?" mailed nothing. "Create an account" then worked, and he paired again and was confirmed in foursome 2. The spreadsheet has him in both, under the same Email.
+- With ADMIN_EMAIL=admin@müller.de, the admin can't sign in from Chromium by either spelling.
+
+**4. An invisible character in one name makes the coordinators' screens show a wrong age, and garbles other people's names and warnings.** It would have to be pasted in, or put there on purpose.
+- **Input:** a volunteer aged 27 gives the name `"Nia\u202E"`, which ends in a right-to-left override. She's confirmed with her friend Bo, who then says that he knows his stranger.
+- **Right answer:** "Nia, 27", and "Nia and Bo (Knows their stranger)", or else the name is refused. One volunteer's name shouldn't change how anything else reads.
+- **What it did:** the table of confirmed foursomes drew "Nia72 ,", and the Schedule drew "Nia(regnarts rieht swonK) oB dna". Ordinary Hebrew and Arabic names were fine.
+
+**5. A coordinator's header doesn't fit on a tablet.** This is only a matter of looks.
+- **Input:** a coordinator named Kimberly Richardson opens the Schedule at a width of 820, with one foursome ready to confirm.
+- **Right answer:** the header fits, as it does at 768 and at 1024.
+- **What it did:** the page was 919 wide, so "Sign out" was wholly past its right edge, and the app's name was cut off at the top. It overflowed at 800, 844 and 900 too. With the name "Admin" it did at 800 and 820.
+
+### For the owner to decide
+- **With a slow relay, a volunteer's last mail can have the old start.** The relay took 8 seconds over "booked for 2027-03-08 09:00", and the conversation was moved after 4. Both volunteers got "has moved to 2027-03-09 09:00" first, and the old start last. README.md says that such a mail can't be stopped, but not that it can come after the newer one.
+- **A mail that the relay refuses is never tried again, and no screen says so.** The relay answered "554 Relay access denied" to everyone for three seconds, and neither volunteer was mailed their booking. A refusal of one address, with 550, showed only in the server's log.
+- **One dropout strands the other three, once a conversation is done.** With one friends' conversation done, a volunteer of the other pair was disabled. The other three conversations couldn't be booked, the foursome couldn't be called off, and her friend couldn't leave. Those three stay under "Still to book", and her stranger's screen still says "The center will be in touch".
+- **Someone whose friend leaves during a proposal isn't mailed that their pair has ended.** They get just the same "Your foursome isn't going ahead" as the other pair. That pair waits again, but they won't be matched until they name another friend.
+- **Naming a friend who is already paired waits with no end.** The screen says that the friend will be asked once they've joined and entered their age, though they've done both. Saying more would show that the address has an account.
+- **A volunteer can flood their friend with mail.** Pausing and resuming 50 times sent 50 mails in a few seconds.
+
+### What was tried
+- **Accounts:** joining, invitations and reset links with unusual addresses; whether any reply tells a member's address from a disabled, invited or unknown one; two people on one device; and being demoted or disabled with a screen open.
+- **A real SMTP relay:** one address delayed, refused or hung among good ones; a kill during a mail; and missing or odd mail settings.
+- **Races and crashes:** eight callers paired, answered, paused, left, proposed, confirmed, booked and called off for a minute among 120 volunteers, through four kills. Of 1,908 proposals, 749 were confirmed. No look at the tables found someone in two foursomes, a wrong gap or an overlap. At the end, nobody was confirmed with someone they'd said that they knew.
+- **Ties:** 190 tied candidates, from pairs made across five kills, were in the order of their wait.
+- **The data folder:** a log that was cut short, emptied, removed or changed by one bit, and a second server on it. Each was refused at the start. It worked through a link.
+- **In Chromium:** 16 ways to type an age; long and right-to-left names on a phone; searching and sorting the tables; changes under the Propose, Call off and Disable dialogs; a start that comes while the Schedule is open; and random presses. In scenes, "I know them" with no network, a lost reply and a late request.
+- **Not tried:** backups and the Dockerfile, since `stet deploy` needs tools that weren't installed. `stet release` passed, but couldn't verify for the same reason.
