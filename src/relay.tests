@@ -13,10 +13,11 @@ pub data Mail { to: Text, text: Text }
 // A trouble is for each mail whose recipient or text has its words.
 pub type FakeRelay { troubles: Map<Text, Trouble> = Map(), mails: List<Mail> = [] }
 
-pub shared port Relay = FakeRelay { set_trouble, mend, trouble_for, accept, taken_for }
+pub shared port Relay = FakeRelay { start_over, set_trouble, mend, trouble_for, accept, taken_for }
 
 pub fn FakeRelay.new() -> FakeRelay { FakeRelay {} }
 
+pub fn FakeRelay.start_over(edit self) { self = FakeRelay {} }
 pub fn FakeRelay.set_trouble(edit self, words: Str, trouble: Trouble) { @troubles[words] = trouble }
 pub fn FakeRelay.mend(edit self) { @troubles = Map() }
 pub fn FakeRelay.accept(edit self, mail: Mail) { @mails.push(mail) }
@@ -36,6 +37,7 @@ pub fn FakeRelay.taken_for(self, name: Str) -> List<Text> {
 
 // Restarts the server with this relay in place of Stet's, and plays the rest of a scene.
 pub fn with_own_relay(scene: fn()) {
+  Relay.start_over()
   listener = net.listen("127.0.0.1", 2525)
   start(["SMTP=127.0.0.1:2525"])
   tasks.cancel_when(scene, () => {
