@@ -228,12 +228,12 @@ test "whatever fails, both are swapped and their four are told, or neither is an
   play(() => {
     ((_, lee), since) = (two_booked(), checkpoint())
     swap = swapping(lee, "Cy-Di", "Ed-Gus")
-    status = simulate(() => lee.post_call(swap).status())
+    end = simulate(() => lee.post_call(swap).end)
     wait(15m)
 
     // A crash can send a mail twice.
     (starts, sent) = (scheduled(lee), Set.of(mail_since(since)))
-    if status == 200 or starts != as_booked {
+    if end == :status(200) or starts != as_booked {
       expect starts == as_swapped
       expect sent == Set.of(
         moved(["Cy", "Di"], "friend", "11:00") + moved(["Ed", "Gus"], "stranger", "10:00")
