@@ -24,6 +24,7 @@ None.
 18. A foursome keeps the order that it was given when it was confirmed.
 19. A swap changes both conversations or neither, even after a crash, and changes no other.
 20. No volunteer is shown or mailed a start that their conversation was never meant to have.
+21. A volunteer's mail about a conversation never follows a newer one about it, or the mail that calls its foursome off. README.md gives the limit after a crash or a timeout.
 
 ### Who may see and do what
 | Who | Sees | Does |
@@ -71,5 +72,6 @@ None.
 - Acting on a conversation that has changed since the screen showed it is refused, even if it has changed back.
 - The Schedule lists what has started and isn't done, then what's coming by day and time, then what's still to book by foursome number. Done conversations have a tab of their own.
 - A conversation's two volunteers are mailed when it's booked, moved or canceled, unless they're disabled then or when the mail goes. It gives the start and its zone, and says whether it's with their friend or their stranger.
-- If that mail is held up, only the newest about each conversation goes. A call-off drops it, unless it says "canceled" and the volunteer has no newer foursome.
+- If that mail is held up, only the newest about each conversation goes. A call-off drops it, unless it says "canceled" and the volunteer has no newer foursome. That one is tried just ahead of the call-off's mail, and is dropped once the relay has taken the call-off's.
+- A volunteer's mail about their foursome and its conversations goes one at a time, so a slow one delays their next, and nobody else's.
 - Before "Warning", the spreadsheet has the order, and each volunteer's two starts and statuses.

@@ -3,21 +3,21 @@ import json { Json }
 import server/backend { Tx }
 import server/jobs
 import server/members { Member }
+import server/rules
 import ../share/conversations { Pairing }
 import ./center_time
-import ./mail_settings { Mailer }
-import ./notices
-import ./state { database, State }
+import ./outbox { Outbox }
+import ./state { database, State, UnmailedKey }
 import ./timetable { Timetable }
 
-table Change | subject: Str {
-  booked     | "Your conversation is booked"
-  moved      | "Your conversation has moved"
-  canceled   | "Your conversation is canceled"
+pub table Change | subject: Str {
+  booked         | "Your conversation is booked"
+  moved          | "Your conversation has moved"
+  canceled       | "Your conversation is canceled"
 }
 
 // `revision` is the one that this change gave the conversation.
-data News {
+pub data News {
   recipient_id: Text,
   number: Int,
   pairing: Pairing,
@@ -26,18 +26,11 @@ data News {
   start: Moment,
 }
 
-News is Json { is_saved = true }
-
-data Outbox {}
-
-Outbox is jobs.Queue {
-  name = "booking_mail"
-  Value = News
-}
+pub News is Json { is_saved = true }
 
 // Tells the two volunteers of each conversation whose start isn't what it was.
-pub fn queue_changes(db: State, edit tx: Tx, number: Int, previous: Timetable) {
-  claim before queue(_, news) { news.number == number and news.is_true_of(db, previous) }
+pub fn queue_changes(edit db: State, edit tx: Tx, number: Int, previous: Timetable) {
+  claim before queue(_, _, news, _) { news.number == number and news.is_true_of(old db, previous) }
 
   current = db.timetable_of(number)
   for pairing in Pairing.all {
@@ -52,43 +45,35 @@ pub fn queue_changes(db: State, edit tx: Tx, number: Int, previous: Timetable) {
     revision = current.revision(pairing)
     for recipient_id in [one, other] {
       if tx.members.get(recipient_id)?.disabled == true { continue }
-      queue(edit tx, News { recipient_id, number, pairing, revision, change, start })
+      news = News { recipient_id, number, pairing, revision, change, start }
+      queue(edit db, edit tx, news, tx.now)
     }
   }
 }
 
-inline fn queue(edit tx: Tx, news: News) { Outbox {}.add(edit tx, news.recipient_id, news) }
-
-// Sends the mail until the server stops. account_mail.stet logs what's wrong with the settings.
-pub fn send_queued() {
-  mailer = mail_settings.mailer() catch _ { return }
-  site_url = mail_settings.site_url() catch _ { return }
-  Outbox {}.run_calls(database, :one_peer, job => send(mailer, site_url, job))
+inline fn queue(edit db: State, edit tx: Tx, news: News, since: Moment) {
+  db.unmailed.put(news.key(), since)
+  Outbox {}.add(edit tx, news.recipient_id, :news(news))
 }
 
-fn send(mailer: Mailer, site_url: Href, job: jobs.Job<News>) {
-  news = job.value
-  member = database.members().get(news.recipient_id) else return
-  if not is_still_due(database.state(), member, news) { return }
-  notices.deliver(
-    mailer,
-    member,
-    news.change.subject,
-    "{news.text()}\n\n{site_url}\n",
-    job.idempotency_key,
-  )
+// This is for mail that the relay has taken, or that's withheld on purpose.
+pub fn settle(edit db: State, keys: [UnmailedKey]) {
+  for key in keys { db.unmailed.remove(key) }
 }
 
-fn is_still_due(db: State, member: Member, news: News) -> Bool {
-  not member.disabled
+pub fn News.key(self) -> UnmailedKey { (@recipient_id, @number, @pairing.name, @revision) }
+
+pub fn News.is_still_due(self, db: State, member: Member) -> Bool {
+  db.unmailed.has(@key())
+    and not member.disabled
     and db.profiles.has(member.id)
     and db.last_foursome_of(member.id) is some((number, _))
-    and number == news.number
-    and db.timetable_of(number).revision(news.pairing) == news.revision
+    and number == @number
+    and db.timetable_of(number).revision(@pairing) == @revision
 }
 
 // It says which of their two it's about, since an earlier mail may have been dropped.
-fn News.text(self) -> Text {
+pub fn News.text(self) -> Text {
   which: Text = "Your conversation with your {@pairing.kind.name}"
   when: Text = "{center_time.to_local(@start).text()} ({center_time.zone_name()} time)"
   match @change {
@@ -96,6 +81,29 @@ fn News.text(self) -> Text {
     :moved => "{which} has moved to {when}."
     :canceled => "{which}, which was booked for {when}, is canceled."
   }
+}
+
+// Earlier releases kept this mail in a queue of its own.
+data OldQueue {}
+
+OldQueue is jobs.Queue {
+  name = "booking_mail"
+  Value = News
+}
+
+// A call-off's mail may have gone already, so only a confirmed foursome's mail is kept.
+pub fn empty_old_queue() {
+  if database.jobs().count(OldQueue {}) == 0 { return }
+  database.change(rules.no_caller(), (db, tx) => {
+    for member in tx.members.list().items {
+      while OldQueue {}.first_for(tx, member.id) is some(job) {
+        OldQueue {}.cancel(edit tx, job)
+        if db.foursomes.get(job.value.number)?.status == :confirmed {
+          queue(edit db, edit tx, job.value, job.added_at)
+        }
+      }
+    }
+  })
 }
 
 // It's for one of the conversation's two volunteers, and has its saved start, or else the one that

@@ -43,7 +43,7 @@ export mutation book(
   }
 
   db.timetables.put(number, booked)
-  booking_mail.queue_changes(db, edit tx, number, current)
+  booking_mail.queue_changes(edit db, edit tx, number, current)
 }
 
 // Gives each of two coming conversations the other's start. The two times stay taken, so neither
@@ -85,9 +85,9 @@ export mutation swap(
   db.timetables.put(one.number, moved)
   db.timetables.put(other.number, other_moved)
   proof swapping_makes_no_overlap(db, old db, one, other)
-  booking_mail.queue_changes(db, edit tx, one.number, times)
+  booking_mail.queue_changes(edit db, edit tx, one.number, times)
   if not shares_row {
-    booking_mail.queue_changes(db, edit tx, other.number, other_times)
+    booking_mail.queue_changes(edit db, edit tx, other.number, other_times)
   }
 }
 
@@ -103,7 +103,7 @@ export mutation cancel(staff: Staff, edit db: State, edit tx: Tx, seen: Seen<Ver
   current = timetable_as_seen(db, staff, seen)
   canceled = current.with_canceled(pairing) catch it { fail refusal(db, number, it) }
   db.timetables.put(number, canceled)
-  booking_mail.queue_changes(db, edit tx, number, current)
+  booking_mail.queue_changes(edit db, edit tx, number, current)
 }
 
 export mutation mark_done(staff: Staff, edit db: State, edit tx: Tx, seen: Seen<Version>) {

@@ -73,3 +73,19 @@ test "while the relay hangs on one volunteer's mail, the others get theirs" with
     })
   })
 }
+
+test "nor is their mail held up once hers has been failing for a while" with scenarios {
+  set_time_limit(2m)
+  play(() => {
+    (_, lee) = two_booked()
+    with_own_relay(() => {
+      Relay.set_trouble("Ann@", each(relay.Trouble.stalls, :slow(100h), :refuses("421 Busy")))
+      lee.send(booking(lee, "Ann-Bo", "08:00"))
+      lee.send(booking(lee, "Ann-Cy", "16:00"))
+      wait(each(61s, 130s, 200s, 330s, 500s, 11m, 25m, 45m, 70m))
+      lee.send(booking(lee, "Flo-Hal", "13:00"))
+      wait(5s)
+      expect ["Flo", "Hal"].all(it => Relay.taken_for(it).size == 1)
+    })
+  })
+}

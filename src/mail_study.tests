@@ -37,7 +37,12 @@ test "however slow the relay is, each volunteer hears of things in the order tha
         mail_count += taken.size
         for topic in ["with your friend", "with your stranger", "foursome"] {
           (heard, happened) = (about(topic, taken), about(topic, news))
-          expect is_in_order(heard, happened) and heard.last() == happened.last()
+          expect is_in_order(heard, happened)
+
+          // Held-up mail of a call-off is dropped once there's a newer foursome.
+          if topic == "foursome" or happened.last() != Kind.called_off.text {
+            expect heard.last() == happened.last()
+          }
         }
       }
     })

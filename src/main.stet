@@ -14,6 +14,7 @@ import server/members
 import server/private_rows
 import server/saved_state
 import ./access
+import ./booking_mail
 import ./center_time
 import ./people
 import ./privacy
@@ -59,6 +60,7 @@ fn main() {
       saved_state.Store = database.open(state.store_options) {
     // After a deploy, a returning visitor then downloads only what has changed in the scripts.
     earlier_pages.remember(edit page, database.upload_folder().path)
+    booking_mail.empty_old_queue()
     people.add_first_admin()
 
     // Up to four cores serve requests. They share what's provided above, and each has its own

@@ -14,3 +14,9 @@ pub fn play(scene: fn()) {
 
   scenarios.run(main, settings: settings, scene)
 }
+
+// Stops the server, so that a scene can save what an earlier release would have.
+pub fn stopped_store() -> saved_state.OpenStore<state.State> {
+  scenarios.send_sigterm()
+  database.open_in("data", state.store_options)
+}

@@ -1,16 +1,13 @@
 // The mail that tells someone to look at their screen. It has no names or ages, so it gives
 // nothing away if it's forwarded or read over a shoulder.
-import error
 import json { Json }
-import smtp
 import server/backend { Tx }
-import server/jobs
-import server/mail
+import server/jobs { Queue }
 import server/members { Member }
 import ./foursome { Foursome }
-import ./mail_settings { Mailer }
+import ./outbox { Outbox }
 import ./roles
-import ./state { database, Pair, State }
+import ./state { Pair, State }
 
 pub table Kind | subject: Str                       | text: Str {
   proposed     | "Do you know this person?"         | "We may have found your stranger. Please tell us if you already know them."
@@ -22,37 +19,30 @@ pub table Kind | subject: Str                       | text: Str {
   pair_paused  | "Your pair is paused"              | "We won't propose a stranger for now. You or your friend can resume when you're both ready."
 }
 
-Kind is Json { is_saved = true }
+pub Kind is Json { is_saved = true }
 
-data Notice { recipient_id: Text, kind: Kind }
+pub data Notice { recipient_id: Text, kind: Kind }
 
-Notice is Json {
+pub Notice is Json {
   is_saved = true
   recipient_id as "volunteer_id"
 }
 
-data Notices {}
-
-Notices is jobs.Queue {
-  name = "notices"
-  Value = Notice
-}
-
 // The mail is saved with the change that causes it, so a crash can't lose it.
 pub fn queue(edit tx: Tx, recipient_id: Str, kind: Kind) {
-  Notices {}.add(edit tx, recipient_id, Notice { recipient_id, kind })
+  Outbox {}.add(edit tx, recipient_id, :notice(Notice { recipient_id, kind }))
 }
 
 // Mail about someone's pair has an owner of its own in the queue, so that it can be dropped alone.
 pub fn queue_pair_news(edit tx: Tx, recipient_id: Str, kind: Kind) {
-  Notices {}.add(edit tx, pair_news_owner(recipient_id), Notice { recipient_id, kind })
+  Outbox {}.add(edit tx, pair_news_owner(recipient_id), :notice(Notice { recipient_id, kind }))
 }
 
 // Once a pair is made or resumed, mail that's been held up would pass for news of its next pause or
 // its end.
 pub fn drop_pair_news(edit tx: Tx, pair: Pair) {
-  Notices {}.remove_for(edit tx, pair_news_owner(pair.first))
-  Notices {}.remove_for(edit tx, pair_news_owner(pair.second))
+  Outbox {}.remove_for(edit tx, pair_news_owner(pair.first))
+  Outbox {}.remove_for(edit tx, pair_news_owner(pair.second))
 }
 
 fn pair_news_owner(volunteer_id: Str) -> Text { "pair:{volunteer_id}" }
@@ -68,37 +58,9 @@ fn is_active_coordinator(member: Member) -> Bool {
   roles.is_coordinator(member.role) and not member.disabled and not member.invited
 }
 
-// Sends the mail until the server stops. account_mail.stet logs what's wrong with the settings.
-pub fn send_queued() {
-  mailer = mail_settings.mailer() catch _ { return }
-  site_url = mail_settings.site_url() catch _ { return }
-  Notices {}.run_calls(database, :one_peer, job => send(mailer, site_url, job))
-}
-
-fn send(mailer: Mailer, site_url: Href, job: jobs.Job<Notice>) {
-  Notice { recipient_id, kind } = job.value
-  member = database.members().get(recipient_id) else return
-  if not is_still_due(database.state(), member, kind) { return }
-  deliver(mailer, member, kind.subject, "{kind.text}\n\n{site_url}\n", job.idempotency_key)
-}
-
-pub fn deliver(mailer: Mailer, member: Member, subject: Str, text: Str, idempotency_key: Str) {
-  address = smtp.Address.parse_international(member.name)
-    else fail jobs.give_up(error.other("a member's address can't be mailed"))
-
-  message = smtp.Mail {
-    sender: smtp.Mailbox { name: "A Friend and a Stranger", address: mailer.sender },
-    to: [smtp.Mailbox { name: "", address }],
-    subject,
-    text,
-  }
-
-  jobs.require_sent(mail.try_send_smtp(mailer.relay, idempotency_key, message))
-}
-
 // Mail that the relay has held up goes out in any order, and doesn't say which foursome it's about.
 // So a volunteer's has to be true of their newest one, or of their pair as it is now.
-fn is_still_due(db: State, member: Member, kind: Kind) -> Bool {
+pub fn is_still_due(db: State, member: Member, kind: Kind) -> Bool {
   if kind is not :recognized and not db.profiles.has(member.id) { return false }  // They've left.
   match kind {
     :proposed | :reminder => {

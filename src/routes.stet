@@ -6,11 +6,10 @@ import ./account
 import ./account_mail
 import ./appointments
 import ./board
-import ./booking_mail
 import ./bookings
 import ./friends
 import ./leaving
-import ./notices
+import ./outbox
 import ./pausing
 import ./people
 import ./pool
@@ -52,8 +51,7 @@ pub fn add(edit router: backend.Router) {
   backend.add_sign_out(edit router, database)
   router.background(() => account_mail.send_codes(database))
   router.background(() => account_mail.send_links(database))
-  router.background(() => notices.send_queued())
-  router.background(() => booking_mail.send_queued())
+  router.background(() => outbox.send_queued())
 }
 
 // Says who sent each request.

@@ -16,6 +16,7 @@ pub State is saved_state.Stored {
       pairs: _,
       foursomes: _,
       timetables: _,
+      unmailed: _,
       acquaintances: _,
     } = after
 

@@ -1,0 +1,97 @@
+// The queue of all the mail about the study. Each volunteer's goes one at a time, and is checked as
+// it goes, so an older mail can't be overtaken by a newer one.
+import error
+import json { Json }
+import smtp
+import system
+import server/jobs
+import server/mail
+import server/members { Member }
+import server/rules
+import server/store
+import ./booking_mail { News }
+import ./mail_settings { Mailer }
+import ./notices { Notice }
+import ./state { database, UnmailedKey }
+
+pub type Letter = notice(Notice) | news(News)
+
+pub Letter is Json { is_saved = true }
+
+pub data Outbox {}
+
+// A job's owner is its recipient.
+pub Outbox is jobs.Queue {
+  name = "notices"
+  Value = Letter
+
+  // Earlier releases saved a bare Notice.
+  fn read(saved: jobs.SavedJson) -> Letter {
+    saved.read<Letter>() catch _ { :notice(saved.read<Notice>()) }
+  }
+}
+
+// Sends the mail until the server stops. account_mail.stet logs what's wrong with the settings.
+pub fn send_queued() {
+  mailer = mail_settings.mailer() catch _ { return }
+  site_url = mail_settings.site_url() catch _ { return }
+  Outbox {}.run(
+    database,
+    :one_peer,
+    job => send(mailer, site_url, job),
+    (db, _, _, settled) => booking_mail.settle(edit db, settled),
+    options: jobs.Options { max_concurrent_per_owner: 1 },
+  )
+}
+
+// Returns the mail about conversations that no longer has to go.
+fn send(mailer: Mailer, site_url: Href, job: jobs.Job<Letter>) -> List<UnmailedKey> {
+  match job.value {
+    :news(news) => {
+      member = database.members().get(news.recipient_id) else return [news.key()]
+      if news.is_still_due(database.state(), member) {
+        deliver(mailer, site_url, member, news.change.subject, news.text(), job.idempotency_key)
+      }
+
+      [news.key()]
+    }
+    :notice(Notice { recipient_id, kind }) => {
+      member = database.members().get(recipient_id) else return []
+      if not notices.is_still_due(database.state(), member, kind) { return [] }
+      var overtaken = List<UnmailedKey>()
+      if kind is :called_off {
+        overtaken = database.state().unmailed.all().under(recipient_id).keys()
+        send_held_up_news(mailer, site_url, overtaken)
+      }
+
+      deliver(mailer, site_url, member, kind.subject, kind.text, job.idempotency_key)
+      overtaken
+    }
+  }
+}
+
+// No mail about a conversation may follow its foursome's call-off, so any that's waiting for
+// another try gets that now. One that fails again mustn't keep back the call-off.
+fn send_held_up_news(mailer: Mailer, site_url: Href, keys: [UnmailedKey]) {
+  if keys.is_empty() { return }
+  failed = store.read_state(database.jobs(), all => all.stuck(Outbox {}, most: system.no_limit))
+  for job in failed {
+    if job.is_given_up or not (job.value is :news(news) and keys.has(news.key())) { continue }
+    settled = send(mailer, site_url, job) catch _ { continue }
+    database.change(rules.no_caller(), (db, _) => booking_mail.settle(edit db, settled))
+  }
+}
+
+fn deliver(mailer: Mailer, site_url: Href, member: Member, subject: Str, text: Str, key: Str) {
+  address = smtp.Address.parse_international(member.name)
+    else fail jobs.give_up(error.other("a member's address can't be mailed"))
+
+  message = smtp.Mail {
+    sender: smtp.Mailbox { name: "A Friend and a Stranger", address: mailer.sender },
+    to: [smtp.Mailbox { name: "", address }],
+    subject,
+    text: "{text}\n\n{site_url}\n",
+  }
+
+  jobs.require_sent(mail.try_send_smtp(mailer.relay, key, message))
+}
