@@ -2,9 +2,11 @@
 // only by what the Schedule shows and what the relay takes.
 import calls { ExportCall, Seen }
 import random
+import test_tabs
 import server/scenarios { TestClient, wait }
 import ./bookings { at, fully_booked }
 import ./main { play }
+import ./not_mailed { marked }
 import ./notices { Kind }
 import ./pool { Cast }
 import ./proposals { propose_best }
@@ -49,6 +51,50 @@ test "however slow the relay is, each volunteer hears of things in the order tha
   }
 
   expect mail_count > 200
+}
+
+test "whatever the relay does, the Schedule marks just those whose newest mail it hasn't taken"
+    with scenarios, test_tabs {
+  set_time_limit(5m)
+  troubles: List<Trouble> = [
+    :slow(5m),
+    :slow(100h),
+    :stalls,
+    :refuses("451 Later"),
+    :refuses("550 5.1.1 No such user"),
+    :refuses("554 Relay access denied"),
+  ]
+
+  var mark_counts = Set<Int>()
+  for seed in 0..12 {
+    tell_story(seed, troubles, story => {
+      for _ in 0..2 {
+        wait(10m)
+        rows = story.rows_to_mark()
+        expect marked(story.lee).sorted() == rows.sorted()
+        mark_counts.add(rows.size)
+        Relay.mend()
+      }
+    })
+  }
+
+  expect mark_counts.has(0) and mark_counts.size > 2
+}
+
+fn Story.rows_to_mark(self) -> List<Text> {
+  rows = @entries().map(entry => {
+    topic = "with your {entry.version.pairing.kind.name}"
+    names = [entry.one.name, entry.other.name].map(name => {
+      newest = about(topic, @news.get(name) else []).last() else return Text(name)
+      is_told =
+        newest == Kind.called_off.text or about(topic, Relay.taken_for(name)).last() == newest
+      if is_told { Text(name) } else { "{name} Not mailed" }
+    })
+
+    names.join(" and ")
+  })
+
+  rows.filter(it => it.contains("Not mailed"))
 }
 
 // A call-off is news of both conversations. Hearing a thing twice running does no harm.
