@@ -25,6 +25,7 @@ None.
 19. A swap changes both conversations or neither, even after a crash, and changes no other.
 20. No volunteer is shown or mailed a start that their conversation was never meant to have.
 21. A volunteer's mail about a conversation never follows a newer one about it, or the mail that calls its foursome off. README.md gives the limit after a crash or a timeout.
+22. The Schedule shows when a volunteer's newest mail about a conversation hasn't gone.
 
 ### Who may see and do what
 | Who | Sees | Does |
@@ -74,4 +75,6 @@ None.
 - A conversation's two volunteers are mailed when it's booked, moved or canceled, unless they're disabled then or when the mail goes. It gives the start and its zone, and says whether it's with their friend or their stranger.
 - If that mail is held up, only the newest about each conversation goes. A call-off drops it, unless it says "canceled" and the volunteer has no newer foursome. That one is tried just ahead of the call-off's mail, and is dropped once the relay has taken the call-off's.
 - A volunteer's mail about their foursome and its conversations goes one at a time, so a slow one delays their next, and nobody else's.
+- If the relay hasn't taken a volunteer's newest mail about a conversation ten minutes after the change, the Schedule has "Not mailed" beside their name in it. That goes when the relay takes that mail or a newer one, or the conversation is done. It isn't a change to the conversation, or a warning, and no volunteer sees it.
+- There's no such mark while someone is disabled, or for mail that was withheld because they were.
 - Before "Warning", the spreadsheet has the order, and each volunteer's two starts and statuses.

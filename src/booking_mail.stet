@@ -1,10 +1,13 @@
 // The mail about a conversation. Like that in notices.stet, it has no names or ages.
 import json { Json }
+import system
 import server/backend { Tx }
 import server/jobs
 import server/members { Member }
 import server/rules
+import server/store
 import ../share/conversations { Pairing }
+import ./bookings { Version }
 import ./center_time
 import ./outbox { Outbox }
 import ./state { database, State, UnmailedKey }
@@ -61,6 +64,13 @@ pub fn settle(edit db: State, keys: [UnmailedKey]) {
   for key in keys { db.unmailed.remove(key) }
 }
 
+// Whether the mail about a conversation's last change has waited ten minutes. Marking one done is a
+// change that has no mail.
+pub fn is_overdue(db: State, recipient_id: Str, version: Version, now: Moment) -> Bool {
+  key = (Text(recipient_id), version.number, Text(version.pairing.name), version.revision)
+  db.unmailed.get(key) is some(since) and since + 10m <= now
+}
+
 pub fn News.key(self) -> UnmailedKey { (@recipient_id, @number, @pairing.name, @revision) }
 
 pub fn News.is_still_due(self, db: State, member: Member) -> Bool {
@@ -91,10 +101,18 @@ OldQueue is jobs.Queue {
   Value = News
 }
 
-// A call-off's mail may have gone already, so only a confirmed foursome's mail is kept.
+// What was given up is only put on record. A call-off's mail may have gone already, so the rest is
+// kept only for a foursome that's still confirmed.
 pub fn empty_old_queue() {
-  if database.jobs().count(OldQueue {}) == 0 { return }
+  saved = database.jobs()
+  if saved.count(OldQueue {}) + saved.count_given_up(OldQueue {}) == 0 { return }
+  failed = store.read_state(saved, all => all.stuck(OldQueue {}, most: system.no_limit))
   database.change(rules.no_caller(), (db, tx) => {
+    for job in failed.filter(it => it.is_given_up) {
+      OldQueue {}.cancel(edit tx, job)
+      db.unmailed.put(job.value.key(), job.added_at)
+    }
+
     for member in tx.members.list().items {
       while OldQueue {}.first_for(tx, member.id) is some(job) {
         OldQueue {}.cancel(edit tx, job)

@@ -1,8 +1,12 @@
+import error
+import tasks
+import test_tabs
 import server/saved_state
 import server/scenarios { Checkpoint, checkpoint, kill, last_as_reply, set_peer, start, wait }
 import ./after_confirmation { not_going_ahead, one_confirmed }
 import ./bookings { booking, canceling, finishing, fully_booked, set_clock }
 import ./main { play, stopped_store }
+import ./not_mailed { marked }
 import ./notices { mail_since }
 import ./people { id_of }
 import ./proposals { propose_best }
@@ -166,5 +170,30 @@ test "mail that an earlier release held up still goes, unless a call-off's may b
       } else {
         ["Bo: Your conversation is canceled", "Di: Your conversation is canceled"]
       }
+  })
+}
+
+test "what an earlier release held up or gave up is marked, and what it sent isn't"
+    with scenarios, test_tabs {
+  play(() => {
+    ((_, lee), is_given_up) = (fully_booked(), each(false, true))
+    ids = ["Bo", "Di"].map(it => id_of(lee, it))
+    set_peer("smtp", :down)
+    lee.send(canceling(lee, "Bo-Di"))
+    with saved_state.Store = stopped_store() {
+      requeue_the_old_way(ids)
+      if is_given_up {
+        tasks.limit_waits(1s, () => {
+          OldQueue {}.run_calls(database, :one_peer, _ => fail jobs.give_up(error.other("550")))
+        })
+      }
+    }
+
+    start([])
+    wait(10m)
+    both: List<Text> = ["Bo Not mailed and Di Not mailed"]
+    expect marked(lee) == both
+    expect mail_since(relay_comes_back()).size == if is_given_up { 0 } else { 2 }
+    expect marked(lee) == if is_given_up { both } else { [] }
   })
 }

@@ -17,6 +17,7 @@ with Relay = FakeRelay()
 // Returns the names in each of the Schedule's rows that has a mark.
 pub fn marked(staff: TestClient) -> List<Text> {
   tab = staff.open_tab("/schedule")
+  expect tab.texts(css("h1")) == ["Schedule"]
   rows = tab.texts(css(".names")).filter(it => it.contains("Not mailed"))
   tab.close()
   rows
@@ -59,6 +60,7 @@ test "a mail that hangs is marked ten minutes after the change" with scenarios, 
 
 test "a mark outlasts a restart, isn't a change, and goes with a newer mail"
     with scenarios, test_tabs {
+  set_time_limit(2m)
   play(() => {
     (Cast { kim, ann, bo, .. }, lee) = two_booked()
     with_own_relay(() => {

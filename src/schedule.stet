@@ -5,6 +5,7 @@ import ../share/conversations { LocalStart, Order, Pairing }
 import ../share/seats { Seat }
 import ./access
 import ./account
+import ./booking_mail
 import ./bookings { Version }
 import ./center_time
 import ./foursome { Foursome }
@@ -15,7 +16,7 @@ import ./timetable { Booking }
 // The parts of the schedule, in order.
 pub type Part = started | coming | to_book | done
 
-pub data Talker { name: Text, warning: Text }
+pub data Talker { name: Text, warning: Text, is_unmailed: Bool }
 
 pub data Entry {
   version: Version,
@@ -36,11 +37,12 @@ export query list(staff: Staff, now: Now) -> Schedule {
     if foursome.status is not :confirmed { continue }
     times = access.any_timetable(db, staff, number)
     for pairing in Pairing.all.sorted_by(it => not times.is_first(it)) {
+      version = Version { number, pairing, revision: times.revision(pairing) }
       entries.push(Entry {
-        version: Version { number, pairing, revision: times.revision(pairing) },
+        version,
         order: times.order,
-        one: talker(db, accounts, foursome, pairing.one),
-        other: talker(db, accounts, foursome, pairing.other),
+        one: talker(db, accounts, foursome, pairing.one, version, now),
+        other: talker(db, accounts, foursome, pairing.other, version, now),
         part: part_for(times.booking(pairing), now),
         start: times.start(pairing).map(it => center_time.to_local(it)),
       })
@@ -59,9 +61,19 @@ fn part_for(booking: Booking, now: Moment) -> Part {
   }
 }
 
-fn talker(db: State, accounts: Members, foursome: Foursome, seat: Seat) -> Talker {
+fn talker(
+  db: State,
+  accounts: Members,
+  foursome: Foursome,
+  seat: Seat,
+  version: Version,
+  now: Moment,
+) -> Talker {
+  id = foursome.volunteers.at(seat)
   Talker {
-    name: account.name_of(db, foursome.volunteers.at(seat)),
+    name: account.name_of(db, id),
     warning: records.warning_at(accounts, foursome, seat),
+    is_unmailed: accounts.get(id)?.disabled != true
+      and booking_mail.is_overdue(db, id, version, now),
   }
 }

@@ -76,4 +76,5 @@ pub view Names(entry: Entry) {
 view Name(talker: Talker) {
   {talker.name}
   if not talker.warning.is_empty() { " " <strong class="warning">"({talker.warning})"</strong> }
+  if talker.is_unmailed { " " <span class="badge warning">"Not mailed"</span> }
 }
