@@ -1,0 +1,150 @@
+// Addresses that are spelled in two ways, and two that look like one.
+import calls
+import unicode
+import server/members
+import server/rules
+import server/saved_state
+import server/scenarios {
+  Reply, TestClient, anonymous, as_user, becomes_true, checkpoint, last_as_reply, start,
+}
+import ./account { signed_in }
+import ./friends
+import ./main { play, stopped_store }
+import ./people { id_of }
+import ./profiles { Details, enrolled }
+import ./reset
+import ./roster
+import ./state { database, FriendRequest }
+
+// Gives an account a spelling that an earlier release would have saved, and leaves its other rows.
+fn respell_account(name: Str, address: Str) {
+  id = id_of(signed_in("admin"), name)
+  with saved_state.Store = stopped_store() {
+    database.change(rules.no_caller(), (_, tx) => {
+      members.set_name(edit tx, id, address, members.allowed_by_app(), database)
+      members.confirm_address(edit tx, id, address, members.allowed_by_app(), database)
+    })
+  }
+
+  start([])
+}
+
+// Their name is their address.
+fn joined_earlier(address: Str) {
+  expect join_at("earlier@example.com", name: address).status() == 200
+  respell_account("earlier", address)
+}
+
+// Returns the first line of the mail that a call sends.
+fn mailed_by(call: calls.ExportCall<()>) -> Text {
+  since = checkpoint()
+  anonymous().send(call)
+  expect becomes_true(20s, () => not since.outgoing_calls("MAIL").is_empty())
+  last_as_reply(since.outgoing_calls("MAIL")).body.lines()[0]
+}
+
+fn join_at(address: Str, name: Str = "New") -> Reply {
+  code = mailed_by(Server.account.join(name, address, "a-password", none))
+  anonymous().post_call(Server.account.join(name, address, "a-password", code))
+}
+
+fn enrolled_at(address: Str) -> TestClient {
+  volunteer = as_user(address).with_login(join_at(address))
+  volunteer.send(Server.profiles.enroll(Details { name: "New", age: 30 }))
+  volunteer
+}
+
+fn sign_in_at(address: Str, password: Str = "a-password") -> TestClient {
+  reply = anonymous().post_call(Server.account.sign_in(address, password))
+  expect (address, reply.status()) == (address, 200)
+  as_user(address).with_login(reply)
+}
+
+fn name_at(address: Str) -> Text { sign_in_at(address).send(Server.account.my_name()) }
+
+fn askers_of(address: Str) -> List<Text> {
+  sign_in_at(address).send(Server.friends.mine()).askers.map(it => it.email)
+}
+
+fn account_count() -> Int { signed_in("admin").send(Server.roster.list()).size }
+
+test "an earlier account works by either spelling, and gets no second one" with scenarios {
+  play(() => {
+    (own, other) =
+      each(("max@müller.de", "max@xn--mller-kva.de"), ("eva@xn--mller-kva.de", "eva@müller.de"))
+
+    joined_earlier(own)
+    expect name_at(own) == own and name_at(other) == own
+    (again, as_usual) = (join_at(other), join_at("admin@example.com"))
+    expect again.status() == as_usual.status() and again.body == as_usual.body
+    expect signed_in("admin").send(Server.people.invite("New", other, :volunteer)) fails e
+      and e.code == "taken"
+    expect account_count() == 2
+
+    link = mailed_by(Server.reset.send_link(other))
+    anonymous().send(Server.reset.set_password(link.cut('#').1 else "", "another-password"))
+    _ = sign_in_at(own, password: "another-password")
+  })
+}
+
+test "the admin signs in by either spelling, and a start with the other adds nobody"
+    with scenarios {
+  play(() => {
+    var spellings = ["admin@müller.de", "admin@xn--mller-kva.de"]
+    if each(false, true) { spellings.reverse() }
+    for address in spellings {
+      start(["ADMIN_EMAIL={address}"])
+      expect spellings.all(it => sign_in_at(it).send(Server.account.is_admin()))
+      expect account_count() == 2
+    }
+  })
+}
+
+test "if both spellings had an account, each keeps its own" with scenarios {
+  play(() => {
+    spellings = ["max@müller.de", "max@xn--mller-kva.de"]
+    for address in spellings { joined_earlier(address) }
+    for address in spellings {
+      expect name_at(address) == address and name_at(unicode.upper(address)) == address
+      expect join_at(address).status() == 400
+    }
+  })
+}
+
+test "a look-alike account neither gets someone's friend request nor passes for them"
+    with scenarios {
+  play(() => {
+    (impostor, ann) = ("\u{212a}im@example.com", enrolled("ann", 30))
+    if each(true, false) {
+      enrolled("kim", 30).send(Server.friends.ask("ann@example.com"))
+      respell_account("kim", impostor)
+    } else {
+      enrolled_at(impostor).send(Server.friends.ask("ann@example.com"))
+    }
+
+    expect askers_of("ann@example.com") == [impostor]
+    ann.send(Server.friends.ask("kim@example.com"))
+    expect ann.send(Server.friends.mine()).pair is none
+    _ = enrolled("kim", 30)
+    expect askers_of(impostor) == [] and askers_of("kim@example.com") == ["ann@example.com"]
+  })
+}
+
+test "an earlier friend request reaches an accented address by either spelling" with scenarios {
+  play(() => {
+    (own, _) = (each("zoë@müller.de", "zoë@xn--mller-kva.de"), enrolled("bo", 30))
+    _ = enrolled_at(own)
+    bo_id = id_of(signed_in("admin"), "bo")
+    var opened = stopped_store()
+    operator = opened.operator()
+    with saved_state.Store = take opened {
+      database.change(rules.no_caller(), (db, tx) => {
+        tx.act_for(operator, bo_id)
+        db.requests.put(bo_id, FriendRequest { from: "bo@example.com", to: "zoë@müller.de" })
+      })
+    }
+
+    start([])
+    expect askers_of(own) == ["bo@example.com"]
+  })
+}
