@@ -33,6 +33,12 @@ pub State is saved_state.Stored {
     has_letter = gives_only_readable_names(before, after)
     tx.guard_rule("a volunteer's name has a letter that can be read", has_letter)
 
+    tx.guard_rule(
+      "an address gets no second account",
+      adds_no_second_account(before, after, tx.members),
+      message: "That address already has an account, under another spelling.",
+    )
+
     own_age = tx.keeps_rule(
       "only a volunteer enters their own age",
       sets_only_own_age(before, after, user_id),
@@ -251,6 +257,14 @@ fn gives_only_readable_names(before: State, after: State) -> Bool {
 // Someone who has no age isn't shown to any volunteer.
 fn State.is_recognizable(self, id: Str) -> Bool {
   not @profiles.has(id) or (@names.get(id) is some(name) and is_readable(name))
+}
+
+// Every account is given a name as it's added.
+fn adds_no_second_account(before: State, after: State, accounts: members.Members) -> Bool {
+  after.names.all_changes(before.names, (id, old_name, _) => {
+    member = accounts.get(id) else return true
+    old_name is not none or addresses.accounts_at(accounts, member.name).size == 1
+  })
 }
 
 fn sets_only_own_age(before: State, after: State, user_id: Str) -> Bool {

@@ -1,11 +1,12 @@
 // Addresses that are spelled in two ways, and two that look like one.
 import calls
+import random
 import unicode
 import server/members
 import server/rules
 import server/saved_state
 import server/scenarios {
-  Reply, TestClient, anonymous, as_user, becomes_true, checkpoint, last_as_reply, start,
+  Reply, TestClient, anonymous, as_user, becomes_true, checkpoint, last_as_reply, move_clock, start,
 }
 import ./account { signed_in }
 import ./friends
@@ -15,6 +16,7 @@ import ./profiles { Details, enrolled }
 import ./reset
 import ./roster
 import ./state { database, FriendRequest }
+import ./addresses
 
 // Gives an account a spelling that an earlier release would have saved, and leaves its other rows.
 fn respell_account(name: Str, address: Str) {
@@ -147,4 +149,67 @@ test "an earlier friend request reaches an accented address by either spelling" 
     start([])
     expect askers_of(own) == ["bo@example.com"]
   })
+}
+
+// Each line is one mailbox.
+const mailboxes = """
+  max@müller.de MAX@MÜLLER.DE max@xn--mller-kva.de Max@XN--MLLER-KVA.de max@mu\u{308}ller.de
+  max@muller.de
+  zoë@müller.de ZOË@xn--mller-kva.de
+  дима@пример.рф Дима@xn--e1afmkfd.xn--p1ai дима@пример.xn--p1ai
+  kim@straße.de KIM@xn--strae-oqa.de
+  kim@strasse.de
+  \u{212a}im@strasse.de
+  İpek@example.com
+  i\u{307}pek@example.com
+  """
+
+test "in any order and by any spelling, a mailbox gets one account and only its own requests"
+    with scenarios {
+  set_time_limit(5m)
+  spellings = mailboxes.lines().map(line => line.words().map(it => Text(it)))
+  for seed in 0..6 {
+    play(() => {
+      (admin, ann) = (signed_in("admin"), enrolled("ann", 30))
+      var rng = random.new(u64(seed)), invited = Set<Int>(), volunteers = Map<Int, TestClient>()
+      for _ in 0..40 {
+        box = rng.below(spellings.size)
+        address = spellings[box][rng.below(spellings[box].size)]
+        has_account = invited.has(box) or volunteers.has(box)
+        match rng.below(8) {
+          0 => {
+            inviting = admin.post_call(Server.people.invite("New", address, :volunteer))
+            expect (inviting.status() == 200) == not volunteers.has(box)
+            if not has_account { invited.add(box) }
+          }
+          1..=4 if has_account => expect join_at(address).status() == 400
+          1..=4 => volunteers[box] = enrolled_at(address)
+          else => {
+            if volunteers.has(box) { _ = sign_in_at(address) }
+            ann.send(Server.friends.ask(address))
+            for other, it in volunteers {
+              expect it.send(Server.friends.mine()).askers.is_empty() == (other != box)
+            }
+          }
+        }
+
+        expect admin.send(Server.roster.list()).size == 2 + invited.size + volunteers.size
+        move_clock(15m)  // An address is only sent five codes an hour.
+      }
+    })
+  }
+}
+
+test "a friend request treats two letters as one just when accounts do" {
+  for code in 0..0x20000 {
+    letter = Char.of(code) else continue
+    for other in [unicode.lower("{letter}"), unicode.fold_simple("{letter}")] {
+      if other == "{letter}" { continue }
+      (own, named): (Text, Text) = ("{letter}@example.com", "{other}@example.com")
+      var tx = saved_state.fake_tx("admin", Moment.epoch(), 0)
+      _ = members.add_account(edit tx, own, members.no_password(), database)
+      expect (own, addresses.canonical(own) == addresses.canonical(named))
+        == (own, tx.members.any_by_name(named) is not none)
+    }
+  }
 }

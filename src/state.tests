@@ -447,6 +447,16 @@ fn giving_role(role: Role) -> (saved_state.Tx, Text) {
   (tx, id)
 }
 
+test "an address gets no second account" {
+  (address, expected) =
+    each(("Max@xn--mller-kva.de", "That address already has an account, under another spelling."), ("max@muller.de", ""))
+
+  var tx = saved_state.fake_tx("kim", Moment.epoch(), Role.admin.rank()), after = State {}
+  _ = members.add_account(edit tx, "max@müller.de", members.no_password(), database)
+  after.names.put(members.add_account(edit tx, address, members.no_password(), database).id, "Max")
+  expect first_broken(State {}, after, edit tx) == expected
+}
+
 test "a coordinator doesn't enter an age" {
   role = each(Role.all)
   var (tx, id) = giving_role(role)
