@@ -26,6 +26,7 @@ None.
 20. No volunteer is shown or mailed a start that their conversation was never meant to have.
 21. A volunteer's mail about a conversation never follows a newer one about it, or the mail that calls its foursome off. README.md gives the limit after a crash or a timeout.
 22. The Schedule shows when a volunteer's newest mail about a conversation hasn't gone.
+23. An address never gets a second account, and a friend request reaches only the owner of the address that was named.
 
 ### Who may see and do what
 | Who | Sees | Does |
@@ -42,6 +43,7 @@ None.
 - Naming a friend who never confirms doesn't count as knowing them.
 - Two pairs can exchange partners in two ways. The list has the better of those that rule 7 allows.
 - Candidates that tie go by the sum of their gaps, and then by whose pair has waited longest.
+- max@müller.de and max@xn--mller-kva.de are one address, for joining, signing in, resets, invitations, ADMIN_EMAIL and naming a friend. Someone who joins or is invited is listed under the second form. A look-alike letter, such as the Kelvin sign for a K, makes another address.
 - A friend is named by their email address, in capitals or not, and needn't have joined yet. Nobody is told whether an address has an account.
 - "I know them" calls a proposal off at once, and both pairs wait again, without losing their place. It can't be taken back. "I don't know them" can be.
 - "I know them" still counts if it arrives after the proposal was called off, and it calls off a newer one with the same stranger. A late "I don't know them" is refused.

@@ -1,7 +1,7 @@
 // Who may see and do what. Queries and mutations get their rows from these functions, and don't
 // test the user themselves.
 import calls
-import server/backend { Staff, User }
+import server/backend { Staff, Tx, User }
 import server/members { Member }
 import server/private_rows
 import ../share/conversations { Order }
@@ -19,7 +19,15 @@ pub fn own_profile(db: State, user: User) -> Profile? {
   copy try stored.read(private_rows.read_as(user.id))
 }
 
-// The same, for what only a volunteer may do.
+// The same, in a change that the server makes for them.
+pub fn acting_profile(db: State, tx: Tx) -> Profile? {
+  claim if result is not none { db.profiles.row(tx.user_id)?.owner == tx.user_id }
+
+  stored = try db.profiles.get(tx.user_id)
+  copy try stored.read(private_rows.read_as(tx.user_id))
+}
+
+// The user's profile, for what only a volunteer may do.
 pub fn volunteer(db: State, user: User) -> Profile {
   own_profile(db, user) else fail calls.forbidden("Enter your age first.")
 }

@@ -3,6 +3,7 @@ import calls
 import server/backend { Password, Session, User }
 import ../share/joining { anyone_may_join }
 import ./account_mail
+import ./addresses
 import ./roles { Role }
 import ./state { database, State }
 
@@ -30,7 +31,8 @@ export mutation join(
 
   if not anyone_may_join { fail calls.forbidden("You need an invitation to join.") }
   account_mail.check_can_send()
-  backend.sign_up_with_code(edit session, email, password, code, database, (draft, user) => {
+  address = addresses.for_account(database.members(), email)
+  backend.sign_up_with_code(edit session, address, password, code, database, (draft, user) => {
     draft.state.names.insert(user.id, name)
   })
 }
@@ -38,7 +40,12 @@ export mutation join(
 export mutation sign_in(edit session: Session, email: Text, password: Password) by anyone {
   safe to repeat
 
-  backend.sign_in(edit session, email, password, database)
+  backend.sign_in(
+    edit session,
+    addresses.for_account(database.members(), email),
+    password,
+    database,
+  )
 }
 
 export mutation change_password(

@@ -18,6 +18,7 @@ import ./booking_mail
 import ./center_time
 import ./people
 import ./privacy
+import ./respelling
 import ./routes
 import ./state { database }
 import ./foursome
@@ -27,6 +28,7 @@ import ./strangers
 // Only these can look inside a saved profile. This doesn't cover a copy of what's in one.
 claim never uses private_rows.read_as except [
   access.own_profile,
+  access.acting_profile,
   access.any_profile,
   state.State.rules,
 ]
@@ -56,11 +58,13 @@ fn main() {
   routes.config().validate(host)  // so that a bad setting stops it before it upgrades the data
   center_zone = center_time.from_settings()
   var page = built_page.load()
-  with settings.Given = settings.give(center_zone),
-      saved_state.Store = database.open(state.store_options) {
+  var opened = database.open(state.store_options)
+  operator = opened.operator()
+  with settings.Given = settings.give(center_zone), saved_state.Store = take opened {
     // After a deploy, a returning visitor then downloads only what has changed in the scripts.
     earlier_pages.remember(edit page, database.upload_folder().path)
     booking_mail.empty_old_queue()
+    respelling.update_saved_addresses(operator)
     people.add_first_admin()
 
     // Up to four cores serve requests. They share what's provided above, and each has its own

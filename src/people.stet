@@ -10,13 +10,15 @@ import server/members
 import server/password_reset
 import ./account { UserName }
 import ./account_mail
+import ./addresses
 import ./leaving
 import ./roles
 import ./roles { Role }
 import ./state { database, State }
 
 // If the role went to whoever joined first, a stranger could take over a new server. If no admin
-// can sign in, a new ADMIN_EMAIL adds another, who can then disable the old ones.
+// can sign in, a new ADMIN_EMAIL adds another, who can then disable the old ones. The rules refuse
+// one that has an account under its other spelling.
 pub fn add_first_admin() {
   members.add_admin_from_env_with(
     "ADMIN_EMAIL",
@@ -40,7 +42,8 @@ data Invitation { name: UserName, email: Text, role: Role }
 Invitation is backend.Change {
   fn save(self, staff: Staff, edit db: State, edit tx: Tx) {
     if @role is not :volunteer { roles.check_at_least(staff.role, :admin) }
-    member = password_reset.invite(edit tx, @email, members.as_staff(staff), database)
+    address = addresses.for_account(tx.members, @email)
+    member = password_reset.invite(edit tx, address, members.as_staff(staff), database)
     assert_has_no_age(db, member.id)
     give_role(staff, db, edit tx, member.id, @role)
     db.names.put(member.id, @name)

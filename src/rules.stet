@@ -274,7 +274,9 @@ fn sets_only_own_age(before: State, after: State, user_id: Str) -> Bool {
 }
 
 fn keeps_matched_ages(before: State, after: State) -> Bool {
-  after.profiles.all_changes(before.profiles, (id, _, _) => not after.is_in_foursome(id))
+  after.profiles.all_changes(before.profiles, (id, _, _) => {
+    after.profile_of(id)?.age == before.profile_of(id)?.age or not after.is_in_foursome(id)
+  })
 }
 
 fn deletes_only_own_age(before: State, after: State, user_id: Str) -> Bool {
@@ -333,7 +335,7 @@ fn frees_only_volunteers(before: State, after: State, accounts: members.Members)
 fn keeps_account_addresses(before: State, after: State, accounts: members.Members) -> Bool {
   after.profiles.all_changes(before.profiles, (id, old_profile, profile) => {
     if profile is none { return true }
-    if old_profile is not none { return after.address_of(id) == before.address_of(id) }
+    if old_profile is not none and after.address_of(id) == before.address_of(id) { return true }
     accounts.get(id) is some(member) and after.address_of(id) == addresses.canonical(member.name)
   })
 }
@@ -373,9 +375,11 @@ fn State.has_named(self, asker_id: Str, friend_id: Str) -> Bool {
   @address_of(friend_id) == request.to
 }
 
-fn State.address_of(self, id: Str) -> Text? {
+fn State.address_of(self, id: Str) -> Text? { @profile_of(id)?.email }
+
+fn State.profile_of(self, id: Str) -> Profile? {
   stored = try @profiles.get(id)
-  copy (try stored.read(private_rows.read_as(id))).email
+  copy try stored.read(private_rows.read_as(id))
 }
 
 fn has_one_pair_each(before: State, after: State) -> Bool {

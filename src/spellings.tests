@@ -1,6 +1,7 @@
 // Addresses that are spelled in two ways, and two that look like one.
 import calls
 import random
+import tasks
 import unicode
 import server/members
 import server/rules
@@ -17,6 +18,8 @@ import ./reset
 import ./roster
 import ./state { database, FriendRequest }
 import ./addresses
+import ./after_confirmation
+import ./records
 
 // Gives an account a spelling that an earlier release would have saved, and leaves its other rows.
 fn respell_account(name: Str, address: Str) {
@@ -110,6 +113,31 @@ test "if both spellings had an account, each keeps its own" with scenarios {
       expect name_at(address) == address and name_at(unicode.upper(address)) == address
       expect join_at(address).status() == 400
     }
+  })
+}
+
+test "joining by both spellings at once makes one account, with a code that was sent to either"
+    with scenarios {
+  play(() => {
+    spellings = ["max@müller.de", " max@müller.de ", "max@xn--mller-kva.de"]
+    code = mailed_by(Server.account.join("Max", spellings[0], "a-password", none))
+    simulate(only: [], () => {
+      replies = tasks.map_index(3, i => {
+        anonymous().post_call(Server.account.join("Max", spellings[i], "a-password", code))
+      })
+
+      expect replies.any(it => it.status() == 200) and replies.all(it => it.status() < 500)
+      expect account_count() == 2
+    })
+  })
+}
+
+test "someone in a confirmed foursome is respelled too, and keeps their age" with scenarios {
+  play(() => {
+    (_, lee) = after_confirmation.one_confirmed()
+    respell_account("Ann", "zoë@müller.de")
+    row = lee.send(Server.records.confirmed()).first_where(it => it.name == "Ann")
+    expect row?.email == "zoë@xn--mller-kva.de" and row?.age == 30
   })
 }
 

@@ -448,8 +448,10 @@ fn giving_role(role: Role) -> (saved_state.Tx, Text) {
 }
 
 test "an address gets no second account" {
-  (address, expected) =
-    each(("Max@xn--mller-kva.de", "That address already has an account, under another spelling."), ("max@muller.de", ""))
+  (address, expected) = each(
+    ("Max@xn--mller-kva.de", "That address already has an account, under another spelling."),
+    ("max@muller.de", ""),
+  )
 
   var tx = saved_state.fake_tx("kim", Moment.epoch(), Role.admin.rank()), after = State {}
   _ = members.add_account(edit tx, "max@müller.de", members.no_password(), database)
