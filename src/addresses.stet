@@ -7,8 +7,8 @@ import server/members { Member, Members }
 // Whether an account could have this address. `email.Email` would refuse some that can.
 pub fn is_valid(address: Str) -> Bool { account.is_email(address) }
 
-// The spelling that's saved and compared. Case is ignored just as it is for accounts, where a letter
-// such as the Kelvin sign doesn't pass for an ASCII one.
+// The spelling that's saved and compared. Case is ignored just as it is for accounts, where a
+// letter such as the Kelvin sign doesn't pass for an ASCII one.
 pub fn canonical(address: Str) -> Text {
   if address.is_ascii() { return address.lower_ascii() }
   var folded = ""
