@@ -27,6 +27,7 @@ None.
 21. A volunteer's mail about a conversation never follows a newer one about it, or the mail that calls its foursome off. README.md gives the limit after a crash or a timeout.
 22. The Schedule shows when a volunteer's newest mail about a conversation hasn't gone.
 23. An address never gets a second account, and a friend request reaches only the owner of the address that was named.
+24. Nobody's name changes how anything beside it reads.
 
 ### Who may see and do what
 | Who | Sees | Does |
@@ -39,6 +40,7 @@ None.
 ## Other rules that a user would notice
 - Anyone may join. An adult is anyone from 18 to 120.
 - No age gap is too wide, and a coordinator can't rule a candidate out. One that they call off goes back to its place in the list.
+- A name is saved as it was typed. Characters that override the direction of text are left out where it's shown, and in the spreadsheet.
 - A name is all that a volunteer is shown of their stranger.
 - Naming a friend who never confirms doesn't count as knowing them.
 - Two pairs can exchange partners in two ways. The list has the better of those that rule 7 allows.

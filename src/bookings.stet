@@ -3,6 +3,7 @@ import calls { CallError, Seen }
 import server/backend { Staff, Tx }
 import server/members { Members }
 import ../share/conversations { LocalStart, Pairing }
+import ../share/names { shown }
 import ./access
 import ./account
 import ./booking_mail
@@ -167,7 +168,7 @@ fn swappable(db: State, staff: Staff, tx: Tx, seen: Seen<Version>) -> (Timetable
 
 fn check_is_enabled(db: State, accounts: Members, id: Str) {
   if accounts.get(id)?.disabled == true {
-    name = account.name_of(db, id)
+    name = shown(account.name_of(db, id))
     fail calls.invalid("{name} is disabled, so their conversation can't be booked or moved.")
   }
 }
@@ -201,7 +202,8 @@ fn swap_refusal(db: State, moving: Version, obstacle: Obstacle) -> CallError {
 
 fn describe(db: State, number: Int, pairing: Pairing) -> Text {
   (one, other) = db.volunteers_in(number, pairing)
-  whose: Text = "{account.name_of(db, one)} and {account.name_of(db, other)}'s conversation"
+  (name, other_name) = (account.name_of(db, one), account.name_of(db, other))
+  whose: Text = "{shown(name)} and {shown(other_name)}'s conversation"
   start = db.timetable_of(number).start(pairing) else return whose
   "{whose} ({center_time.to_local(start).text()})"
 }

@@ -2,7 +2,9 @@
 import calls { Edit, Seen }
 import random
 import test_tabs { BrowserTab, css }
+import unicode
 import server/scenarios { TestClient }
+import ../share/names
 import ./account { signed_in }
 import ./bookings { at, refused, seen_now, set_clock }
 import ./friends { asking, paired }
@@ -198,4 +200,27 @@ fn check_schedule(kim: TestClient, office: BrowserTab, number: Int) {
   kim.send(Server.bookings.mark_done(first))
   office.visit("/schedule?tab=done")
   check_screen(office)
+}
+
+test "any name is harmless as it's shown, and keeps all its letters" (picks: List<u8>, rest: Text) {
+  parts = turning + right_to_left + breaking + [rest]
+  name = picks.map(it => copy parts[Int(it) % parts.size]).join("")
+  expect reads_left_to_right(names.shown(name))
+  expect letters_of(names.shown(name)) == letters_of(name)
+}
+
+fn letters_of(name: Str) -> List<Char> { name.chars.filter(it => unicode.is_letter(it)).list() }
+
+test "a search finds right-to-left names with the words between them" with scenarios, test_tabs {
+  play(() => {
+    (kim, _) = confirmed_with("שרה")
+    for n, entry in kim.send(Server.schedule.list()).entries {
+      kim.send(Server.bookings.book(Seen.of(entry.version), at("1{n}:00")))
+    }
+
+    tab = kim.open_tab("/schedule")
+    tab.click("Swap Cy and Di")
+    tab.type("Swap with", "שרה and Cy")
+    expect tab.count(css("[role=option]")) == 1
+  })
 }

@@ -7,6 +7,7 @@ import server/http
 import server/members { Members }
 import server/sheets
 import ../share/conversations { Order, Status }
+import ../share/names { plain, shown }
 import ../share/seats { Seat }
 import ./access
 import ./account
@@ -69,12 +70,12 @@ pub fn download(staff: Staff, request: Request) -> http.Response {
     for it in all_conversations(db, accounts, staff) {
       sheet.write_row([
         "{it.foursome}",
-        it.name,
+        plain(it.name),
         it.email,
         "{it.age}",
-        it.friend,
+        plain(it.friend),
         "{it.friend_age}",
-        it.stranger,
+        plain(it.stranger),
         "{it.stranger_age}",
         "{it.gap}",
         "{time.date(it.confirmed_at)}",
@@ -169,5 +170,5 @@ fn explain(db: State, foursome: Foursome, reason: Reason) -> Text {
 }
 
 fn name_at(db: State, foursome: Foursome, seat: Seat) -> Text {
-  account.name_of(db, foursome.volunteers.at(seat))
+  shown(account.name_of(db, foursome.volunteers.at(seat)))
 }

@@ -1,12 +1,13 @@
 // Draws a crossing. Friends are side by side, each diagonal joins two strangers, and each upright
 // joins someone to the person they replace, with the gap between their ages.
+import ../../share/names { shown }
 import ../../share/seats { Four, Seat }
 import ../../src/crossing { Crossing, Person }
 
 pub fn years(gap: Int) -> Text { gap.with_noun("year", "years") }
 
 pub fn meetings(people: Four<Person>) -> Text {
-  "{people.a.name} meets {people.c.name}, and {people.b.name} meets {people.d.name}"
+  "{shown(people.a.name)} meets {shown(people.c.name)}, and {shown(people.b.name)} meets {shown(people.d.name)}"
 }
 
 // `note` draws whatever goes under each person's name.
@@ -36,7 +37,7 @@ type Tone = upper | lower
 view Seated(person: Person, tone: Tone, children: view()) {
   <div class="seated seated-{tone.name}">
     <span class="age" title="Age">"{person.age}"</span>
-    <div><span class="name">{person.name}</span>children()</div>
+    <div><span class="name">{shown(person.name)}</span>children()</div>
   </div>
 }
 

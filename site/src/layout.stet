@@ -4,6 +4,7 @@ import icons { Icon }
 import router
 import widgets/dialog
 import widgets/toasts
+import ../../share/names { plain, shown }
 import ./sign_in { SignInAgain }
 import ../../src/account
 import ../../src/board
@@ -40,8 +41,8 @@ pub view Shell(children: view()) in Layout {
       if @is_coordinator { <CoordinatorNav/> }
       <div class="row end">
         <a class="own-account" href="/account" aria-label="Your account">
-          <Avatar name={@name}/>
-          <span class="wide-only">{@name}</span>
+          <Avatar name={plain(@name)}/>
+          <span class="wide-only">{shown(@name)}</span>
         </a>
         <button class="ghost" on.click={Server.sign_out("/")}>"Sign out"</button>
       </div>

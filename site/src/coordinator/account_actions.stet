@@ -3,6 +3,7 @@ import icons { Icon }
 import widgets/dialog
 import widgets/menus { Menu, MenuItem }
 import widgets/toasts
+import ../../../share/names { shown }
 import ../../../src/people
 import ../../../src/roles { Role }
 import ../../../src/roster { Entry }
@@ -10,7 +11,7 @@ import ../layout { Field }
 
 pub view AccountMenu(entry: Entry, is_admin: Bool) {
   fn disable() {
-    title = "Disable {entry.name}'s account?"
+    title = "Disable {shown(entry.name)}'s account?"
     detail = "They won't be able to sign in. Unless their foursome is confirmed, they'll also leave the study, which ends their pair and calls off any proposal."
     if await dialog.confirm(title, detail, accept: "Disable the account", is_destructive: true) {
       await Server.people.set_disabled(entry.id, true)

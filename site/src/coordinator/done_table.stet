@@ -2,7 +2,7 @@
 import fields
 import extra/data_table { DataTable, column }
 import ../../../src/schedule { Entry }
-import ./schedule_row { Names, names_of }
+import ./schedule_row { Names, names_to_search }
 
 // `position` is its entry's.
 data Row { position: Int, start: Text, names: Text, between: Text, foursome: Int }
@@ -34,7 +34,7 @@ fn row_for(position: Int, entry: Entry) -> Row {
   Row {
     position,
     start: entry.start?.text() else panic("a done conversation has a start"),
-    names: names_of(entry),
+    names: names_to_search(entry),
     between: "{entry.version.pairing.kind.name}s",
     foursome: entry.version.number,
   }

@@ -1,6 +1,7 @@
 // Everyone who has an account, and how far each has got.
 import icons { Icon }
 import extra/data_table { DataTable, FilterOption, column }
+import ../../../share/names { shown }
 import ../../../share/stages { Stage }
 import ../../../src/account
 import ../../../src/roster
@@ -38,7 +39,8 @@ view PeopleScreen() at "/people" in Shell {
   <DataTable table={@table} label="People">
     view cell(entry, field) {
       match field {
-        "name" => <div>{entry.name} <small class="under">{entry.email}</small></div>
+        "name" => <div>{shown(entry.name)} <small class="under">{entry.email}</small></div>
+        "friend" => if entry.friend is some(friend) { {shown(friend)} }
         "stage" => <span class="badge {entry.stage.tone}">{entry.stage.label}</span>
         "actions" => if entry.may_change { <AccountMenu entry={entry} is_admin={@is_admin}/> }
         else => "{@table.cell_text(entry, field)}"

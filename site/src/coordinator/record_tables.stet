@@ -4,6 +4,7 @@ import locale
 import extra/data_table { DataTable, column }
 import widgets/dialog
 import widgets/toasts
+import ../../../share/names { shown }
 import ../../../src/proposals
 import ../../../src/records { CalledOff, Conversations }
 import ../crossing_diagram { years }
@@ -20,8 +21,8 @@ pub view ConfirmedTable(rows: List<Conversations>, warned: Set<Int>, edit only_w
     column("warning", "Warning", cell_class: "wrap"),
   ]
 
-  live shown = rows.filter(row => not @only_warned or warned.has(row.foursome))
-  live table = data_table.table(@shown, row => row.id, @columns, default_sort: "-foursome")
+  live listed = rows.filter(row => not @only_warned or warned.has(row.foursome))
+  live table = data_table.table(@listed, row => row.id, @columns, default_sort: "-foursome")
 
   // A foursome's button goes in the first of its rows on this page, however they're sorted.
   live leading_ids = Map.of(@table.page.reversed(), row => (row.record.foursome, row.id))
@@ -66,9 +67,9 @@ pub view ConfirmedTable(rows: List<Conversations>, warned: Set<Int>, edit only_w
             }
           }
         </div>
-        "name" => <div>"{row.name}, {row.age}" <small class="under">{row.email}</small></div>
-        "friend" => "{row.friend}, {row.friend_age}"
-        "stranger" => "{row.stranger}, {row.stranger_age}"
+        "name" => <div>"{shown(row.name)}, {row.age}" <small class="under">{row.email}</small></div>
+        "friend" => "{shown(row.friend)}, {row.friend_age}"
+        "stranger" => "{shown(row.stranger)}, {row.stranger_age}"
         "gap" => "{years(row.gap)}"
         "confirmed_at" => "{locale.date_time(row.confirmed_at)}"
         "warning" => if not row.warning.is_empty() {

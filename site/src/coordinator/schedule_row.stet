@@ -2,6 +2,7 @@
 import calls
 import widgets/dialog
 import widgets/toasts
+import ../../../share/names { plain, shown }
 import ../../../src/bookings
 import ../../../src/schedule { Entry, Talker }
 import ../starts
@@ -67,14 +68,19 @@ pub view ScheduleRow(entry: Entry, on.book, on.swap) {
   </li>
 }
 
-pub fn names_of(entry: Entry) -> Text { "{entry.one.name} and {entry.other.name}" }
+pub fn names_of(entry: Entry) -> Text { "{shown(entry.one.name)} and {shown(entry.other.name)}" }
+
+// `names_of` may have marks in it that nobody types.
+pub fn names_to_search(entry: Entry) -> Text {
+  "{plain(entry.one.name)} and {plain(entry.other.name)}"
+}
 
 pub view Names(entry: Entry) {
   <span class="names"><Name talker={entry.one}/> " and " <Name talker={entry.other}/></span>
 }
 
 view Name(talker: Talker) {
-  {talker.name}
+  {shown(talker.name)}
   if not talker.warning.is_empty() { " " <strong class="warning">"({talker.warning})"</strong> }
   if talker.is_unmailed { " " <span class="badge warning">"Not mailed"</span> }
 }

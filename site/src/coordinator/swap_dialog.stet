@@ -7,7 +7,7 @@ import widgets/toasts
 import ../../../src/bookings
 import ../../../src/schedule { Entry }
 import ../starts
-import ./schedule_row { Names, names_of }
+import ./schedule_row { Names, names_of, names_to_search }
 
 // `coming` follows the server. `entry` and `picked` are copies from when each was chosen, so a swap
 // gives the starts that were shown, or else is refused.
@@ -60,7 +60,7 @@ pub view SwapDialog(entry: Entry, coming: [Entry], zone: Str, on.close) {
 view Picker(entries: [Entry], on.pick: Entry) {
   var search = ""
   live found = entries.filter(it => {
-    words = "{start_of(it)} {names_of(it)} foursome {it.version.number}"
+    words = "{start_of(it)} {names_to_search(it)} foursome {it.version.number}"
     text_search.contains(words, @search.trim())
   })
 

@@ -1,6 +1,7 @@
 // The pairs that are waiting, youngest first, with their ages on one scale. That shows who is hard
 // to match, and what ages to recruit.
 import widgets/relative_time { RelativeTime }
+import ../../../share/names { shown }
 import ../../../src/pool { WaitingPair }
 import ../crossing_diagram { years }
 import ../../../src/pausing
@@ -66,7 +67,9 @@ pub view PausedPairs(pairs: [WaitingPair]) {
   </section>
 }
 
-pub fn names_of(pair: WaitingPair) -> Text { "{pair.first.name} and {pair.second.name}" }
+pub fn names_of(pair: WaitingPair) -> Text {
+  "{shown(pair.first.name)} and {shown(pair.second.name)}"
+}
 
 fn younger(pair: WaitingPair) -> Int { min(pair.first.age, pair.second.age) }
 fn older(pair: WaitingPair) -> Int { max(pair.first.age, pair.second.age) }

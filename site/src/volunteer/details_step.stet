@@ -1,5 +1,6 @@
 // The first step, in which a volunteer enters their name and age.
 import editing { Draft }
+import ../../../share/names { shown }
 import ../../../src/profiles { Details }
 import ../layout { Field }
 import ./step { Step }
@@ -13,7 +14,7 @@ pub view DetailsStep(name: Str, details: Details?, may_edit: Bool) {
         <DetailsEditor details={saved} on.close={@is_editing = false}/>
       } else {
         <div class="row">
-          <p class="details">"{saved.name}, {saved.age}"</p>
+          <p class="details">"{shown(saved.name)}, {saved.age}"</p>
           if may_edit {
             <button class="link" aria-label="Edit your details" on.click={@is_editing = true}>
               "Edit"

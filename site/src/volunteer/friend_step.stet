@@ -1,5 +1,6 @@
 // The second step, in which a volunteer names the friend they signed up with, or confirms them.
 import avatar { Avatar }
+import ../../../share/names { plain, shown }
 import ../../../src/friends { Asked, Asker, Friendship }
 import ../layout { Field }
 import ./step { Progress, Step }
@@ -7,7 +8,7 @@ import ./step { Progress, Step }
 pub view FriendStep(friendship: Friendship, progress: Progress) {
   <Step number={2} title="Your friend" progress={progress}>
     if friendship.pair is some(pair) {
-      <p>"You and {pair.friend_name} have confirmed each other."</p>
+      <p>"You and {shown(pair.friend_name)} have confirmed each other."</p>
     } else if progress is :later {
       <p>"Confirm the friend you signed up with."</p>
     } else {
@@ -24,8 +25,8 @@ pub view FriendStep(friendship: Friendship, progress: Progress) {
 view AskerCard(asker: Asker) {
   <div class="question stack" role="group" aria-label="Request from {asker.email}">
     <div class="person">
-      <Avatar name={asker.name}/>
-      <p><strong>{asker.name}</strong><small>{asker.email}</small></p>
+      <Avatar name={plain(asker.name)}/>
+      <p><strong>{shown(asker.name)}</strong><small>{asker.email}</small></p>
     </div>
     <p>"Is this the friend you signed up with?"</p>
     <div class="row">

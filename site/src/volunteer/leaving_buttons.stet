@@ -1,11 +1,12 @@
 // The ways out, at the foot of a volunteer's screen.
 import widgets/dialog
+import ../../../share/names { shown }
 import ../../../src/friends { OwnPair }
 import ../../../src/leaving
 
 pub view LeavingButtons(pair: OwnPair?) {
   fn end_pair(ending: OwnPair) {
-    title = "End your pair with {ending.friend_name}?"
+    title = "End your pair with {shown(ending.friend_name)}?"
     detail = "Any foursome that's been proposed for you will be called off. You can each name another friend."
     if await dialog.confirm(title, detail, accept: "End the pair", is_destructive: true) {
       await Server.leaving.end_pair(ending.id)

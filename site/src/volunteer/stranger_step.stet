@@ -2,6 +2,7 @@
 import avatar { Avatar }
 import calls { Seen }
 import widgets/dialog
+import ../../../share/names { plain, shown }
 import ../../../src/appointments { Appointment, Appointments }
 import ../../../src/friends { OwnPair }
 import ../../../src/pausing
@@ -27,11 +28,11 @@ pub view StrangerStep(own_match: Match, pair: OwnPair?, progress: Progress) {
       }
       :asked(it) => <Question introduction={it} on.known={@recognizing = it}/>
       :answered(it) | :confirmed(it) => <div class="row">
-        <p>"You said that you don't know {it.stranger_name}."</p>
+        <p>"You said that you don't know {shown(it.stranger_name)}."</p>
         <button class="link" on.click={@recognizing = it}>"I do know them after all"</button>
       </div>
       :recognized(it) => <p role="status">
-        "You said that you know {it.stranger_name}. The coordinators have been told."
+        "You said that you know {shown(it.stranger_name)}. The coordinators have been told."
       </p>
     }
     if @recognizing is some(it) {
@@ -45,7 +46,7 @@ pub view StrangerStep(own_match: Match, pair: OwnPair?, progress: Progress) {
 }
 
 view KnownDialog(introduction: Introduction, is_confirmed: Bool, on.close) {
-  live title = "You know {introduction.stranger_name}?"
+  live title = "You know {shown(introduction.stranger_name)}?"
 
   <dialog.Dialog aria-label={@title} on.close={on.close()}>
     <form
@@ -99,8 +100,8 @@ view Question(introduction: Introduction, on.known) {
 
   <div class="question stack">
     <div class="person">
-      <Avatar name={@name}/>
-      <p><small>"Do you already know"</small><strong>"{@name}?"</strong></p>
+      <Avatar name={plain(@name)}/>
+      <p><small>"Do you already know"</small><strong>"{shown(@name)}?"</strong></p>
     </div>
     // Neither answer stands out, so that the page doesn't lean toward one.
     <div class="row">
@@ -164,8 +165,8 @@ pub view ConfirmationStep(
 view Conversation(label: Str, name: Str, appointment: Appointment) {
   <li class="question stack">
     <div class="person">
-      <Avatar name={name}/>
-      <p><small>{label}</small><strong>{name}</strong></p>
+      <Avatar name={plain(name)}/>
+      <p><small>{label}</small><strong>{shown(name)}</strong></p>
     </div>
     <div class="row">
       if appointment.start is some(start) { <span class="start">{starts.in_words(start)}</span> }
