@@ -175,3 +175,24 @@ test "what has started or isn't booked can't be swapped, has no button and isn't
     expect offered(tab) == ["Ed and Gus", "Flo and Hal", "Ann and Cy", "Bo and Di", "Ed and Flo"]
   })
 }
+
+// ## A search isn't unsaved work
+
+fn has_warning(tab: BrowserTab) -> Bool { tab.screen().contains("may not have been saved") }
+
+test "on a small phone, a search and a tap bring no warning, before the swap or after"
+    with scenarios, test_tabs {
+  play(() => {
+    (_, lee) = two_booked()
+    tab = lee.open_tab("/schedule")
+    tab.resize(360, 640)
+    tab.click("Swap Cy and Di")
+    tab.type("Swap with", "Gus")
+    tab.tap(css("[role=option] .names", text: "Ed and Gus"))
+    expect new_starts(tab) == cy_with_ed and not has_warning(tab)
+    button = tab.bounding_box("Swap them")
+    expect button.y + button.height <= 640.0
+    tab.tap("Swap them")
+    expect scheduled(lee) == as_swapped and not has_warning(tab)
+  })
+}
