@@ -3,7 +3,7 @@ import test_tabs { BrowserTab, css }
 import server/scenarios { becomes_true, wait }
 import ./after_confirmation { one_confirmed }
 import ./appointments { tab_in_london }
-import ./bookings { booking, scheduled, set_clock }
+import ./bookings { booking, canceling, scheduled, set_clock }
 import ./main { play }
 import ./people { id_of }
 import ./pool { Cast }
@@ -194,5 +194,61 @@ test "on a small phone, a search and a tap bring no warning, before the swap or 
     expect button.y + button.height <= 640.0
     tab.tap("Swap them")
     expect scheduled(lee) == as_swapped and not has_warning(tab)
+  })
+}
+
+test "however a search ends, there's no warning, and the next starts empty"
+    with scenarios, test_tabs {
+  set_time_limit(2m)
+  play(() => {
+    (Cast { kim, .. }, lee) = two_booked()
+    tab = lee.open_tab("/foursomes")
+    tab.click("Schedule")
+    tab.click("Swap Cy and Di")
+    tab.type("Swap with", "Gus")
+    match each(0..8) {
+      0 => pick(tab, "Ed and Gus")
+      1 => tab.press("enter")
+      2 => tab.click("Close")
+      3 => tab.press("escape")
+      4 => tab.reload()
+      5 => {
+        tab.back()
+        tab.forward()
+      }
+      6 => {
+        pick(tab, "Ed and Gus")
+        tab.click("Pick another")
+        expect offered(tab).size == 6
+      }
+      else => {
+        // Nothing is left to pick, so the search goes.
+        kim.send(Server.proposals.call_off_confirmed(2))
+        kim.send(canceling(kim, "Ann-Bo"))
+      }
+    }
+
+    wait(15s)
+    expect not has_warning(tab)
+    if tab.is_visible("Close") { tab.click("Close") }
+    tab.click("Swap Cy and Di")
+    expect not has_warning(tab)
+    if tab.is_visible("Swap with") { expect tab.value("Swap with") == "" }
+  })
+}
+
+test "nor does a table's search bring one" with scenarios, test_tabs {
+  play(() => {
+    (address, leaving) = each(
+      ("/foursomes?tab=confirmed", "Proposed (0)"),
+      ("/foursomes?tab=confirmed", "Schedule"),
+      ("/people", "Schedule"),
+    )
+
+    tab = one_confirmed().1.open_tab(address)
+    tab.type(css("input[type=search]"), "Ann")
+    tab.click(leaving)
+    wait(15s)
+    expect not has_warning(tab)
   })
 }
