@@ -237,7 +237,21 @@ test "however a search ends, there's no warning, and the next starts empty"
   })
 }
 
-test "nor does a table's search bring one" with scenarios, test_tabs {
+test "in Chromium, a search says if nothing matches, and one Escape closes its dialog"
+    with scenarios, test_tabs {
+  play(() => {
+    tab = two_booked().1.open_tab("/schedule")
+    tab.resize(360, 640)
+    tab.tap("Swap Cy and Di")
+    tab.type("Swap with", "Gus")
+    tab.type("Swap with", "Zed")
+    expect tab.is_visible("No matches")
+    tab.press("escape")
+    expect tab.count(css("dialog")) == 0 and not has_warning(tab)
+  })
+}
+
+test "a table's search brings no warning either" with scenarios, test_tabs {
   play(() => {
     (address, leaving) = each(
       ("/foursomes?tab=confirmed", "Proposed (0)"),

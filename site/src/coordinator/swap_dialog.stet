@@ -46,7 +46,7 @@ pub view SwapDialog(entry: Entry, coming: [Entry], zone: Str, on.close) {
           <p>"There's no other coming conversation to swap it with."</p>
         } else {
           <p>"It's booked for {start_of(entry)}. Pick the one to swap it with."</p>
-          <Picker entries={@others} on.pick={@picked = value}/>
+          <Picker entries={@others} on.pick={@picked = value} on.close={on.close()}/>
         }
         <p class="muted">{starts.explain(zone)}</p>
         <div class="row">
@@ -57,32 +57,42 @@ pub view SwapDialog(entry: Entry, coming: [Entry], zone: Str, on.close) {
   </dialog.Dialog>
 }
 
-view Picker(entries: [Entry], on.pick: Entry) {
+view Picker(entries: [Entry], on.pick: Entry, on.close) {
   var search = ""
   live found = entries.filter(it => {
     words = "{start_of(it)} {names_to_search(it)} foursome {it.version.number}"
     text_search.contains(words, @search.trim())
   })
 
-  <combobox.Combobox
+  live list = combobox.choices(@found, mode: :always_open, on.pick: on.pick(value))
+
+  // Stet warns of lost text when any other type of field goes, and a Combobox can't have this one.
+  // Left to itself, it would take Escape to clear its text.
+  <input
+    type="search"
+    role="combobox"
     aria-label="Swap with"
     placeholder="Search by name or day"
+    autocomplete="off"
     data-never-store=""
     autofocus
-    mode={:always_open}
-    popup_label="Coming conversations"
-    text={@search}
-    options={@found}
-    on.input={@search = value}
-    on.pick={on.pick(value)}
-  >
+    value={edit @search}
+    aria-autocomplete="list"
+    aria-expanded="true"
+    aria-controls={@list.id}
+    aria-activedescendant={@list.active_id}
+    on.input={@list.start_over()}
+    on.keydown={_ = @list.press(event)}
+    on.keydown.escape.prevent={on.close()}
+  />
+  <combobox.Listbox list={@list} no_options="No matches" popup_label="Coming conversations">
     view row(it) {
       <div class="choice">
         <strong class="start">{start_of(it)}</strong>
         <Whose entry={it}/>
       </div>
     }
-  </combobox.Combobox>
+  </combobox.Listbox>
 }
 
 view NewStart(entry: Entry, taken_from: Entry) {
