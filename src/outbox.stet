@@ -48,11 +48,7 @@ pub fn send_queued() {
 fn send(mailer: Mailer, site_url: Href, job: jobs.Job<Letter>) -> List<UnmailedKey> {
   match job.value {
     :news(news) => {
-      member = database.members().get(news.recipient_id) else return [news.key()]
-      if news.is_still_due(database.state(), member) {
-        deliver(mailer, site_url, member, news.change.subject, news.text(), job.idempotency_key)
-      }
-
+      send_news(mailer, site_url, news, job.idempotency_key)
       [news.key()]
     }
     :notice(Notice { recipient_id, kind }) => {
@@ -70,15 +66,22 @@ fn send(mailer: Mailer, site_url: Href, job: jobs.Job<Letter>) -> List<UnmailedK
   }
 }
 
+fn send_news(mailer: Mailer, site_url: Href, news: News, idempotency_key: Str) {
+  member = database.members().get(news.recipient_id) else return
+  if not news.is_still_due(database.state(), member) { return }
+  deliver(mailer, site_url, member, news.change.subject, news.text(), idempotency_key)
+}
+
 // No mail about a conversation may follow its foursome's call-off, so any that's waiting for
 // another try gets that now. One that fails again mustn't keep back the call-off.
 fn send_held_up_news(mailer: Mailer, site_url: Href, keys: [UnmailedKey]) {
   if keys.is_empty() { return }
   failed = store.read_state(database.jobs(), all => all.stuck(Outbox {}, most: system.no_limit))
   for job in failed {
-    if job.is_given_up or not (job.value is :news(news) and keys.has(news.key())) { continue }
-    settled = send(mailer, site_url, job) catch _ { continue }
-    database.change(rules.no_caller(), (db, _) => booking_mail.settle(edit db, settled))
+    :news(news) = job.value else continue
+    if job.is_given_up or not keys.has(news.key()) { continue }
+    send_news(mailer, site_url, news, job.idempotency_key) catch _ { continue }
+    database.change(rules.no_caller(), (db, _) => db.unmailed.remove(news.key()))
   }
 }
 
