@@ -14,13 +14,15 @@ pub fn update_saved_addresses(operator: Operator) {
     if member.name.is_ascii() and named.is_ascii() { continue }
     database.change(rules.no_caller(), (db, tx) => {
       tx.act_for(operator, member.id)
-      respell(edit db, tx, addresses.canonical(member.name))
+      respell(edit db, tx)
     })
   }
 }
 
-fn respell(edit db: State, tx: Tx, email: Str) {
+fn respell(edit db: State, tx: Tx) {
   profile = access.acting_profile(db, tx) else return
+  member = tx.members.get(tx.user_id) else panic("a volunteer has an account")
+  email = addresses.canonical(member.name)
   if profile.email != email {
     db.profiles.put(tx.user_id, Private(tx.user_id, Profile { ..profile, email }))
   }

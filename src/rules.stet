@@ -251,7 +251,9 @@ fn keeps_matched_names(before: State, after: State) -> Bool {
 
 fn gives_only_readable_names(before: State, after: State) -> Bool {
   after.names.all_changes(before.names, (id, _, _) => after.is_recognizable(id))
-    and after.profiles.all_changes(before.profiles, (id, _, _) => after.is_recognizable(id))
+    and after.profiles.all_changes(before.profiles, (id, _, _) => {
+      has_same_age(before, after, id) or after.is_recognizable(id)
+    })
 }
 
 // Someone who has no age isn't shown to any volunteer.
@@ -275,8 +277,13 @@ fn sets_only_own_age(before: State, after: State, user_id: Str) -> Bool {
 
 fn keeps_matched_ages(before: State, after: State) -> Bool {
   after.profiles.all_changes(before.profiles, (id, _, _) => {
-    after.profile_of(id)?.age == before.profile_of(id)?.age or not after.is_in_foursome(id)
+    has_same_age(before, after, id) or not after.is_in_foursome(id)
   })
+}
+
+// A start may respell the address in any profile.
+fn has_same_age(before: State, after: State, id: Str) -> Bool {
+  after.profile_of(id)?.age == before.profile_of(id)?.age
 }
 
 fn deletes_only_own_age(before: State, after: State, user_id: Str) -> Bool {

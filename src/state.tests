@@ -485,6 +485,17 @@ test "a volunteer goes by their account's address, from the start and ever after
   expect first_broken(start, after, edit tx) == "a volunteer goes by their account's address"
 }
 
+test "an address can be respelled as its account's, even beside an old name that can't be read" {
+  var (tx, id) = giving_role(:volunteer)
+  saved_state.act_as(edit tx, id)
+  var start = State {}
+  start.names.put(id, ".")
+  start.profiles.put(id, Private(id, Profile { age: 30, email: "earlier@example.com" }))
+  var after = copy start
+  after.profiles.put(id, Private(id, Profile { age: 30, email: "gus@example.com" }))
+  expect first_broken(start, after, edit tx) == ""
+}
+
 test "a volunteer is made a coordinator only after leaving or being confirmed" {
   var (tx, id) = giving_role(each(Role.coordinator, :admin))
   var db = with_pairs()
