@@ -5,7 +5,11 @@ import ./bookings { booking, canceling }
 import ./main { play }
 import ./relay { FakeRelay, Relay, with_own_relay }
 import ./swaps { two_booked }
-import ./proposals
+import ./proposals { propose_best }
+import ./leaving { pair_id_of }
+import ./notices { Kind }
+import ./pausing
+import ./pool { Cast, three_pairs }
 
 with Relay = FakeRelay()
 
@@ -51,6 +55,39 @@ test "mail of a canceling that was put off still goes, ahead of the call-off's" 
         "Your conversation with your stranger, which was booked for 2027-03-08 15:00 (America/New York time), is canceled.",
         called_off,
       ]
+    })
+  })
+}
+
+test "one that's put off again doesn't keep back the call-off's, and never follows it"
+    with scenarios {
+  play(() => {
+    (_, lee) = two_booked()
+    with_own_relay(() => {
+      Relay.set_trouble("is canceled", :refuses("451 4.3.0 Try again later"))
+      lee.send(canceling(lee, "Bo-Di"))
+      wait(1m)
+      lee.send(Server.proposals.call_off_confirmed(1))
+      for pause in [1m, 1h] {
+        wait(pause)
+        for name in ["Ann", "Bo", "Cy", "Di"] { expect Relay.taken_for(name) == [called_off] }
+        Relay.mend()
+      }
+    })
+  })
+}
+
+test "mail about a foursome doesn't wait for a slow one about the pair" with scenarios {
+  play(() => {
+    Cast { kim, ann, .. } = three_pairs()
+    with_own_relay(() => {
+      Relay.set_trouble(Kind.pair_paused.text, :slow(8s))
+      kim.send(Server.pausing.set_any(pair_id_of(ann), true))
+      wait(1s)
+      kim.send(Server.pausing.set_any(pair_id_of(ann), false))
+      _ = propose_best(kim)
+      wait(1m)
+      expect Relay.taken_for("Ann") == [Kind.proposed.text, Kind.pair_paused.text]
     })
   })
 }

@@ -71,6 +71,15 @@ test "a name doesn't turn the age, the partner or the refusal that's beside it"
   })
 }
 
+test "the spreadsheet has no mark of direction around a right-to-left name" with scenarios {
+  play(() => {
+    (kim, _) = confirmed_with("שרה")
+    rows = kim.get("/foursomes.csv").body.lines().map(it => it.split(',').map(cell => Text(cell)))
+    expect [rows[0][1], rows[0][4], rows[0][6]] == ["Volunteer", "Friend", "Stranger"]
+    expect [rows[1][1], rows[2][4], rows[3][6]].all(it => it == `"שרה"`)
+  })
+}
+
 // ## Every screen
 
 const turning: List<Text> = [

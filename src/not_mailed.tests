@@ -154,3 +154,22 @@ test "nor is there one for held-up mail that's withheld as it goes" with scenari
     expect marked(lee) == ["Bo and Di Not mailed"]
   })
 }
+
+test "the Swap dialog's list has the marks too" with scenarios, test_tabs {
+  play(() => {
+    (_, lee) = two_booked()
+    set_peer("smtp", :down)
+    lee.send(booking(lee, "Ann-Bo", "08:00"))
+    wait(10m)
+    tab = lee.open_tab("/schedule")
+    tab.click("Swap Cy and Di")
+    expect tab.texts(css("[role=option] .names")) == [
+      "Ann Not mailed and Bo Not mailed",
+      "Ed and Gus",
+      "Flo and Hal",
+      "Ann and Cy",
+      "Bo and Di",
+      "Ed and Flo",
+    ]
+  })
+}

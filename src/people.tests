@@ -1,6 +1,6 @@
 import test_tabs { open_tab }
 import server/scenarios { TestClient, anonymous, checkpoint }
-import ./account { mailed_code, signed_in }
+import ./account { joined, mailed_code, signed_in }
 import ./main { play }
 import ./people
 import ./reset
@@ -61,5 +61,25 @@ test "an admin can disable another, even the first, but not themselves" with sce
     ann.send(Server.people.set_disabled(id_of(ann, "admin"), true))
     expect first.send(Server.roster.list()) fails e and e.kind is :signed_out
     expect ann.send(Server.people.set_disabled(ann_id, true)) fails e and e.kind is :forbidden
+  })
+}
+
+test "an invitation can be withdrawn, which ends its link and frees its address"
+    with scenarios, test_tabs {
+  play(() => {
+    ((lee, _), _) = (invited("lee", :coordinator), joined("Ed"))
+    since = checkpoint()
+    lee.send(Server.people.invite("Ida", "ida@example.com", :volunteer))
+    code = mailed_code("ida", since)
+    tab = lee.open_tab("/people")
+    tab.click("Change ida@example.com")
+    tab.click("Withdraw the invitation")
+    expect tab.is_visible("Change Ed@example.com") and not tab.screen().contains("ida@example.com")
+    expect anonymous().send(Server.reset.set_password(code, "a-password")) fails e
+      and e.message == "This link has been used or has expired."
+    expect joined("ida").send(Server.account.my_name()) == "ida"
+
+    expect lee.send(Server.people.withdraw(id_of(lee, "Ed"))) fails e
+      and e.message == "That account may be in use, so it can't be withdrawn."
   })
 }

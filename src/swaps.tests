@@ -6,7 +6,9 @@ import test_tabs { css }
 import server/scenarios { Checkpoint, TestClient, checkpoint, kill, set_peer, start, wait }
 import ./after_confirmation { one_confirmed }
 import ./booking_mail { relay_comes_back }
-import ./bookings { Version, booking, finishing, refused, scheduled, seen_now, set_clock }
+import ./bookings {
+  Version, at, booking, canceling, finishing, refused, scheduled, seen_now, set_clock,
+}
 import ./friends { paired }
 import ./main { play }
 import ./people { id_of }
@@ -139,6 +141,39 @@ test "a swap is refused if either has changed since it was chosen" with scenario
 
     kim.send(change)
     expect why_neither_way(lee, one, other) == why
+  })
+}
+
+test "a move or a canceling that's out of date is refused in its own words" with scenarios {
+  play(() => {
+    (Cast { kim, .. }, lee) = two_booked()
+    stale = [booking(lee, "Ann-Bo", "08:00"), canceling(lee, "Ann-Bo")]
+    kim.send(booking(kim, "Ann-Bo", "07:00"))
+    for call in stale {
+      expect refused(lee, call)
+        == "This conversation has changed since it was shown. Look at the Schedule again."
+    }
+  })
+}
+
+test "only a swap names the foursome that's called off, and a proposal has nothing to book or swap"
+    with scenarios {
+  play(() => {
+    (Cast { kim, .. }, lee) = two_booked()
+    stale = [booking(lee, "Ann-Bo", "08:00"), canceling(lee, "Ann-Bo")]
+    (ann_bo, ed_gus) = (seen_now(lee, "Ann-Bo"), seen_now(lee, "Ed-Gus"))
+    kim.send(Server.proposals.call_off_confirmed(1))
+    for call in stale {
+      expect refused(lee, call) == "This foursome has been called off."
+    }
+
+    expect why_neither_way(lee, ann_bo, ed_gus) == "Foursome 1 has been called off."
+
+    expect propose_best(lee) == 3
+    early = Seen.of(Version { number: 3, pairing: :ab, revision: 0 })
+    unconfirmed = "This foursome hasn't been confirmed."
+    expect refused(lee, Server.bookings.book(early, at("08:00"))) == unconfirmed
+    expect why_neither_way(lee, early, ed_gus) == unconfirmed
   })
 }
 
