@@ -7,10 +7,9 @@ import server/members { Member }
 import server/rules
 import server/store
 import ../share/conversations { Pairing }
-import ./bookings { Version }
 import ./center_time
 import ./outbox { Outbox }
-import ./state { database, State, UnmailedKey }
+import ./state { database, NewsId, State }
 import ./timetable { Timetable }
 
 pub table Change | subject: Str {
@@ -55,26 +54,17 @@ pub fn queue_changes(edit db: State, edit tx: Tx, number: Int, previous: Timetab
 }
 
 inline fn queue(edit db: State, edit tx: Tx, news: News, since: Moment) {
-  db.unmailed.put(news.key(), since)
+  db.owe_news(news.id(), since)
   Outbox {}.add(edit tx, news.recipient_id, :news(news))
 }
 
-// This is for mail that the relay has taken, or that's withheld on purpose.
-pub fn settle(edit db: State, keys: [UnmailedKey]) {
-  for key in keys { db.unmailed.remove(key) }
+pub fn News.id(self) -> NewsId {
+  News { recipient_id, number, pairing, revision, .. } = self
+  NewsId { recipient_id, number, pairing, revision }
 }
-
-// Whether the mail about a conversation's last change has waited ten minutes. Marking one done is a
-// change that has no mail.
-pub fn is_overdue(db: State, recipient_id: Str, version: Version, now: Moment) -> Bool {
-  key = (Text(recipient_id), version.number, Text(version.pairing.name), version.revision)
-  db.unmailed.get(key) is some(since) and since + 10m <= now
-}
-
-pub fn News.key(self) -> UnmailedKey { (@recipient_id, @number, @pairing.name, @revision) }
 
 pub fn News.is_still_due(self, db: State, member: Member) -> Bool {
-  db.unmailed.has(@key())
+  db.owes_news(@id())
     and not member.disabled
     and db.profiles.has(member.id)
     and db.last_foursome_of(member.id) is some((number, _))
@@ -110,7 +100,7 @@ pub fn empty_old_queue() {
   database.change(rules.no_caller(), (db, tx) => {
     for job in failed.filter(it => it.is_given_up) {
       OldQueue {}.cancel(edit tx, job)
-      db.unmailed.put(job.value.key(), job.added_at)
+      db.owe_news(job.value.id(), job.added_at)
     }
 
     for member in tx.members.list().items {

@@ -150,7 +150,7 @@ fn requeue_the_old_way(ids: [Text]) {
       }
     }
 
-    settle(edit db, db.unmailed.all().keys())
+    for id in ids { db.settle_news(db.news_owed_to(id)) }
   })
 }
 

@@ -12,7 +12,7 @@ import server/store
 import ./booking_mail { News }
 import ./mail_settings { Mailer }
 import ./notices { Notice }
-import ./state { database, UnmailedKey }
+import ./state { database, NewsId }
 
 pub type Letter = notice(Notice) | news(News)
 
@@ -39,24 +39,24 @@ pub fn send_queued() {
     database,
     :one_peer,
     job => send(mailer, site_url, job),
-    (db, _, _, settled) => booking_mail.settle(edit db, settled),
+    (db, _, _, settled) => db.settle_news(settled),
     options: jobs.Options { max_concurrent_per_owner: 1 },
   )
 }
 
 // Returns the mail about conversations that no longer has to go.
-fn send(mailer: Mailer, site_url: Href, job: jobs.Job<Letter>) -> List<UnmailedKey> {
+fn send(mailer: Mailer, site_url: Href, job: jobs.Job<Letter>) -> List<NewsId> {
   match job.value {
     :news(news) => {
       send_news(mailer, site_url, news, job.idempotency_key)
-      [news.key()]
+      [news.id()]
     }
     :notice(Notice { recipient_id, kind }) => {
       member = database.members().get(recipient_id) else return []
       if not notices.is_still_due(database.state(), member, kind) { return [] }
-      var overtaken = List<UnmailedKey>()
+      var overtaken = List<NewsId>()
       if kind is :called_off {
-        overtaken = database.state().unmailed.all().under(recipient_id).keys()
+        overtaken = database.state().news_owed_to(recipient_id)
         send_held_up_news(mailer, site_url, overtaken)
       }
 
@@ -74,14 +74,14 @@ fn send_news(mailer: Mailer, site_url: Href, news: News, idempotency_key: Str) {
 
 // No mail about a conversation may follow its foursome's call-off, so any that's waiting for
 // another try gets that now. One that fails again mustn't keep back the call-off.
-fn send_held_up_news(mailer: Mailer, site_url: Href, keys: [UnmailedKey]) {
-  if keys.is_empty() { return }
+fn send_held_up_news(mailer: Mailer, site_url: Href, ids: [NewsId]) {
+  if ids.is_empty() { return }
   failed = store.read_state(database.jobs(), all => all.stuck(Outbox {}, most: system.no_limit))
   for job in failed {
     :news(news) = job.value else continue
-    if job.is_given_up or not keys.has(news.key()) { continue }
+    if job.is_given_up or not ids.has(news.id()) { continue }
     send_news(mailer, site_url, news, job.idempotency_key) catch _ { continue }
-    database.change(rules.no_caller(), (db, _) => db.unmailed.remove(news.key()))
+    database.change(rules.no_caller(), (db, _) => db.settle_news([news.id()]))
   }
 }
 

@@ -5,12 +5,11 @@ import ../share/conversations { LocalStart, Order, Pairing }
 import ../share/seats { Seat }
 import ./access
 import ./account
-import ./booking_mail
 import ./bookings { Version }
 import ./center_time
 import ./foursome { Foursome }
 import ./records
-import ./state { database, State }
+import ./state { database, NewsId, State }
 import ./timetable { Booking }
 
 // The parts of the schedule, in order.
@@ -70,10 +69,13 @@ fn talker(
   now: Moment,
 ) -> Talker {
   id = foursome.volunteers.at(seat)
+
+  // Only the conversation's last change counts. Marking one done is a change that has no mail.
+  Version { number, pairing, revision } = version
+  newest = NewsId { recipient_id: id, number, pairing, revision }
   Talker {
     name: account.name_of(db, id),
     warning: records.warning_at(accounts, foursome, seat),
-    is_unmailed: accounts.get(id)?.disabled != true
-      and booking_mail.is_overdue(db, id, version, now),
+    is_unmailed: accounts.get(id)?.disabled != true and db.is_news_overdue(newest, now),
   }
 }

@@ -2,6 +2,7 @@
 // the reply is sent. rules.stet has the rules that every change follows, and valid.stet what they
 // keep true.
 part rules
+part unmailed
 part valid
 
 import unicode
@@ -95,9 +96,6 @@ fn add_four(edit index: store.Index<Text>, ids: Four<Text>) {
   index.add(ids.d)
 }
 
-// A volunteer's id, and then their conversation's foursome, pairing and revision.
-pub type UnmailedKey = (Text, Int, Text, Int)
-
 pub type State {
   pub names: store.Table<Text, UserName> = store.Table(),             // by user id
   pub profiles: store.Table<Text, Private<Profile>> = store.Table(),  // by user id
@@ -112,9 +110,8 @@ pub type State {
   // By the number of a foursome that has been confirmed. Read one with `timetable_of`.
   pub timetables: store.Table<Int, Timetable> = store.Table(),
 
-  // When each mail about a conversation was queued, until the relay takes it or it's withheld. One
-  // that's given up stays.
-  pub unmailed: store.Table<UnmailedKey, Moment> = store.Table(),
+  // When each mail that's still owed was queued. See unmailed.stet.
+  unmailed: store.Table<UnmailedKey, Moment> = store.Table(),
 
   // When one volunteer was first found to know another, by their two ids. The keys are the secret,
   // so the table itself is private, and main.stet lists who may ask about it.
