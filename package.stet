@@ -7,6 +7,10 @@ limits src/main.stet
   may read $BACKUP_SENT
   // No change is left out of the proofs of the rules.
   nobody may use saved_state.Tx.skip_proof
+  // The store's Operator can act for anyone, so only the upgrades at a start get it or use it.
+  only src/upgrades may use saved_state.OpenStore.operator, saved_state.Tx.act_for
+  only src/main may use src/upgrades.stet
+  nobody may use saved_state.Database.background
   // `including` lets an operator link a subfolder to another disk, which they name in MORE_DATA.
   may edit ($DATA or data) including $MORE_DATA
 

@@ -1,15 +1,12 @@
 // The mail about a conversation. Like that in notices.stet, it has no names or ages.
 import json { Json }
-import system
 import server/backend { Tx }
-import server/jobs
+import server/jobs { Queue }
 import server/members { Member }
-import server/rules
-import server/store
 import ../share/conversations { Pairing }
 import ./center_time
 import ./outbox { Outbox }
-import ./state { database, NewsId, State }
+import ./state { NewsId, State }
 import ./timetable { Timetable }
 
 pub table Change | subject: Str {
@@ -53,7 +50,7 @@ pub fn queue_changes(edit db: State, edit tx: Tx, number: Int, previous: Timetab
   }
 }
 
-inline fn queue(edit db: State, edit tx: Tx, news: News, since: Moment) {
+pub inline fn queue(edit db: State, edit tx: Tx, news: News, since: Moment) {
   db.owe_news(news.id(), since)
   Outbox {}.add(edit tx, news.recipient_id, :news(news))
 }
@@ -81,37 +78,6 @@ pub fn News.text(self) -> Text {
     :moved => "{which} has moved to {when}."
     :canceled => "{which}, which was booked for {when}, is canceled."
   }
-}
-
-// Earlier releases kept this mail in a queue of its own.
-data OldQueue {}
-
-OldQueue is jobs.Queue {
-  name = "booking_mail"
-  Value = News
-}
-
-// What was given up is only put on record. A call-off's mail may have gone already, so the rest is
-// kept only for a foursome that's still confirmed.
-pub fn empty_old_queue() {
-  saved = database.jobs()
-  if saved.count(OldQueue {}) + saved.count_given_up(OldQueue {}) == 0 { return }
-  failed = store.read_state(saved, all => all.stuck(OldQueue {}, most: system.no_limit))
-  database.change(rules.no_caller(), (db, tx) => {
-    for job in failed.filter(it => it.is_given_up) {
-      OldQueue {}.cancel(edit tx, job)
-      db.owe_news(job.value.id(), job.added_at)
-    }
-
-    for member in tx.members.list().items {
-      while OldQueue {}.first_for(tx, member.id) is some(job) {
-        OldQueue {}.cancel(edit tx, job)
-        if db.foursomes.get(job.value.number)?.status == :confirmed {
-          queue(edit db, edit tx, job.value, job.added_at)
-        }
-      }
-    }
-  })
 }
 
 // It's for one of the conversation's two volunteers, and has its saved start, or else the one that

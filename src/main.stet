@@ -14,16 +14,15 @@ import server/members
 import server/private_rows
 import server/saved_state
 import ./access
-import ./booking_mail
 import ./center_time
 import ./people
 import ./privacy
-import ./respelling
 import ./routes
 import ./state { database }
 import ./foursome
 import ./friends
 import ./strangers
+import ./upgrades { Upgrades }
 
 // Only these can look inside a saved profile. This doesn't cover a copy of what's in one.
 claim never uses private_rows.read_as except [
@@ -32,6 +31,9 @@ claim never uses private_rows.read_as except [
   access.any_profile,
   state.State.rules,
 ]
+
+// Only the respelling of saved addresses reads a profile with nobody signed in.
+claim never uses access.acting_profile except [upgrades.respell_addresses]
 
 // Only a coordinator's calls, and the rules, can look up who knows whom.
 claim never uses state.State.known_to except [access.known_to]
@@ -59,12 +61,11 @@ fn main() {
   center_zone = center_time.from_settings()
   var page = built_page.load()
   var opened = database.open(state.store_options)
-  operator = opened.operator()
+  pending = Upgrades(opened)
   with settings.Given = settings.give(center_zone), saved_state.Store = take opened {
     // After a deploy, a returning visitor then downloads only what has changed in the scripts.
     earlier_pages.remember(edit page, database.upload_folder().path)
-    booking_mail.empty_old_queue()
-    respelling.update_saved_addresses(operator)
+    pending.run()
     people.add_first_admin()
 
     // Up to four cores serve requests. They share what's provided above, and each has its own
