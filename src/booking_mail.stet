@@ -1,11 +1,9 @@
-// The mail about a conversation. Like that in notices.stet, it has no names or ages.
+// News is a mail which says that a conversation is booked, moved or canceled. Like a Notice, it has
+// no names or ages.
 import json { Json }
-import server/backend { Tx }
-import server/jobs { Queue }
 import server/members { Member }
 import ../share/conversations { Pairing }
 import ./center_time
-import ./outbox { Outbox }
 import ./state { NewsId, State }
 import ./timetable { Timetable }
 
@@ -26,34 +24,6 @@ pub data News {
 }
 
 pub News is Json { is_saved = true }
-
-// Tells the two volunteers of each conversation whose start isn't what it was.
-pub fn queue_changes(edit db: State, edit tx: Tx, number: Int, previous: Timetable) {
-  claim before queue(_, _, news, _) { news.number == number and news.is_true_of(old db, previous) }
-
-  current = db.timetable_of(number)
-  for pairing in Pairing.all {
-    (change, start) = match (previous.start(pairing), current.start(pairing)) {
-      (none, some(it)) => (Change.booked, it)
-      (some(was), some(it)) if was != it => (Change.moved, it)
-      (some(was), none) => (Change.canceled, was)
-      else => continue
-    }
-
-    (one, other) = db.volunteers_in(number, pairing)
-    revision = current.revision(pairing)
-    for recipient_id in [one, other] {
-      if tx.members.get(recipient_id)?.disabled == true { continue }
-      news = News { recipient_id, number, pairing, revision, change, start }
-      queue(edit db, edit tx, news, tx.now)
-    }
-  }
-}
-
-pub inline fn queue(edit db: State, edit tx: Tx, news: News, since: Moment) {
-  db.owe_news(news.id(), since)
-  Outbox {}.add(edit tx, news.recipient_id, :news(news))
-}
 
 pub fn News.id(self) -> NewsId {
   News { recipient_id, number, pairing, revision, .. } = self
@@ -82,7 +52,7 @@ pub fn News.text(self) -> Text {
 
 // It's for one of the conversation's two volunteers, and has its saved start, or else the one that
 // it has just lost.
-spec fn News.is_true_of(self, db: State, previous: Timetable) -> Bool {
+pub spec fn News.is_true_of(self, db: State, previous: Timetable) -> Bool {
   saved = db.timetable_of(@number)
   db.foursomes.row(@number) is some(it)
     and (@recipient_id == it.volunteers.at(@pairing.one)

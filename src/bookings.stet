@@ -6,8 +6,8 @@ import ../share/conversations { LocalStart, Pairing }
 import ../share/names { shown }
 import ./access
 import ./account
-import ./booking_mail
 import ./center_time
+import ./outbox
 import ./state { State }
 import ./timetable { Booking, Obstacle, Timetable }
 
@@ -44,7 +44,7 @@ export mutation book(
   }
 
   db.timetables.put(number, booked)
-  booking_mail.queue_changes(edit db, edit tx, number, current)
+  outbox.queue_changes(edit db, edit tx, number, current)
 }
 
 // Gives each of two coming conversations the other's start. The two times stay taken, so neither
@@ -61,7 +61,7 @@ export mutation swap(
   claim if fails { identical(db, old db) and identical(tx, old tx) }
 
   // No mail is written from a swap that's half made.
-  claim before booking_mail.queue_changes(state, _, _, _) {
+  claim before outbox.queue_changes(state, _, _, _) {
     follows_swapping(state, old db, seen.value, other_seen.value)
   }
 
@@ -86,9 +86,9 @@ export mutation swap(
   db.timetables.put(one.number, moved)
   db.timetables.put(other.number, other_moved)
   proof swapping_makes_no_overlap(db, old db, one, other)
-  booking_mail.queue_changes(edit db, edit tx, one.number, times)
+  outbox.queue_changes(edit db, edit tx, one.number, times)
   if not shares_row {
-    booking_mail.queue_changes(edit db, edit tx, other.number, other_times)
+    outbox.queue_changes(edit db, edit tx, other.number, other_times)
   }
 }
 
@@ -104,7 +104,7 @@ export mutation cancel(staff: Staff, edit db: State, edit tx: Tx, seen: Seen<Ver
   current = timetable_as_seen(db, staff, seen)
   canceled = current.with_canceled(pairing) catch it { fail refusal(db, number, it) }
   db.timetables.put(number, canceled)
-  booking_mail.queue_changes(edit db, edit tx, number, current)
+  outbox.queue_changes(edit db, edit tx, number, current)
 }
 
 export mutation mark_done(staff: Staff, edit db: State, edit tx: Tx, seen: Seen<Version>) {

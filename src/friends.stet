@@ -4,8 +4,8 @@ import server/backend { Tx, User }
 import ./access
 import ./account
 import ./addresses
+import ./outbox
 import ./state { FriendRequest, Pair, State }
-import ./notices
 
 // Someone who says that they signed up with the user. Anyone can type any name, so this has their
 // address too.
@@ -90,7 +90,7 @@ fn pair_up(edit db: State, edit tx: Tx, user: User, asker_id: Str) {
   db.note_acquaintance(asker_id, user.id, tx.now)
   db.requests.remove(asker_id)
   db.requests.remove(user.id)
-  notices.drop_pair_news(edit tx, pair)
+  outbox.drop_pair_notices(edit tx, pair)
 }
 
 // The rules say that a pair's first friend named the second. The claims here say that the second

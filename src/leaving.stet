@@ -4,7 +4,7 @@ import calls
 import server/backend { Tx, User }
 import server/members { Members }
 import ./access
-import ./notices
+import ./outbox
 import ./proposals
 import ./roles
 import ./state { State }
@@ -69,7 +69,7 @@ fn end_pair_of(edit db: State, edit tx: Tx, id: Str) {
 
   (pair_id, pair) = db.pair_of(id) else return
   if not db.is_in_foursome(id) {
-    notices.queue_pair_news(edit tx, pair.friend_of(id), :pair_ended)
+    outbox.queue_notice(edit tx, pair.friend_of(id), :pair_ended)
   }
 
   proof state.friends_are_seated_together(db, pair_id)

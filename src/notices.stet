@@ -1,13 +1,11 @@
-// The mail that tells someone to look at their screen. It has no names or ages, so it gives
-// nothing away if it's forwarded or read over a shoulder.
+// A Notice is a mail with fixed words, about a foursome or a pair, which tells someone to look at
+// their screen. It has no names or ages, so it gives nothing away if it's forwarded or read over a
+// shoulder.
 import json { Json }
-import server/backend { Tx }
-import server/jobs { Queue }
 import server/members { Member }
 import ./foursome { Foursome }
-import ./outbox { Outbox }
 import ./roles
-import ./state { Pair, State }
+import ./state { State }
 
 pub table Kind | subject: Str                       | text: Str {
   proposed     | "Do you know this person?"         | "We may have found your stranger. Please tell us if you already know them."
@@ -28,33 +26,8 @@ pub Notice is Json {
   recipient_id as "volunteer_id"
 }
 
-// The mail is saved with the change that causes it, so a crash can't lose it.
-pub fn queue(edit tx: Tx, recipient_id: Str, kind: Kind) {
-  Outbox {}.add(edit tx, recipient_id, :notice(Notice { recipient_id, kind }))
-}
-
-// Mail about someone's pair has an owner of its own in the queue, so that it can be dropped alone.
-pub fn queue_pair_news(edit tx: Tx, recipient_id: Str, kind: Kind) {
-  Outbox {}.add(edit tx, pair_news_owner(recipient_id), :notice(Notice { recipient_id, kind }))
-}
-
-// Once a pair is made or resumed, mail that's been held up would pass for news of its next pause or
-// its end.
-pub fn drop_pair_news(edit tx: Tx, pair: Pair) {
-  Outbox {}.remove_for(edit tx, pair_news_owner(pair.first))
-  Outbox {}.remove_for(edit tx, pair_news_owner(pair.second))
-}
-
-fn pair_news_owner(volunteer_id: Str) -> Text { "pair:{volunteer_id}" }
-
-pub fn alert_coordinators(edit tx: Tx) {
-  for member in tx.members.list().items.filter(is_active_coordinator) {
-    queue(edit tx, member.id, :recognized)
-  }
-}
-
 // Someone who is only invited can't sign in yet.
-fn is_active_coordinator(member: Member) -> Bool {
+pub fn is_active_coordinator(member: Member) -> Bool {
   roles.is_coordinator(member.role) and not member.disabled and not member.invited
 }
 

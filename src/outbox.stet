@@ -1,18 +1,18 @@
-// The queue of all the mail about the study. Each volunteer's goes one at a time, and is checked as
-// it goes, so an older mail can't be overtaken by a newer one.
-import error
+// The queue of all the mail about the study. A mail is saved with the change that causes it, so a
+// crash can't lose it. notices.stet and booking_mail.stet have the two kinds, and delivery.stet
+// sends them.
+//
+// Each job has an owner, and one owner's mail goes one at a time. A person's id owns all of their
+// mail, apart from that about their pair. That has a second owner, so that it can be dropped by
+// itself. It therefore doesn't wait for their other mail, or hold that up.
 import json { Json }
-import smtp
-import system
+import server/backend { Tx }
 import server/jobs
-import server/mail
-import server/members { Member }
-import server/rules
-import server/store
-import ./booking_mail { News }
-import ./mail_settings { Mailer }
-import ./notices { Notice }
-import ./state { database, NewsId }
+import ../share/conversations { Pairing }
+import ./booking_mail { Change, News }
+import ./notices { Kind, Notice }
+import ./state { Pair, State }
+import ./timetable { Timetable }
 
 pub type Letter = notice(Notice) | news(News)
 
@@ -20,7 +20,6 @@ pub Letter is Json { is_saved = true }
 
 pub data Outbox {}
 
-// A job's owner is its recipient.
 pub Outbox is jobs.Queue {
   name = "notices"
   Value = Letter
@@ -31,70 +30,58 @@ pub Outbox is jobs.Queue {
   }
 }
 
-// Sends the mail until the server stops. account_mail.stet logs what's wrong with the settings.
-pub fn send_queued() {
-  mailer = mail_settings.mailer() catch _ { return }
-  site_url = mail_settings.site_url() catch _ { return }
-  Outbox {}.run(
-    database,
-    :one_peer,
-    job => send(mailer, site_url, job),
-    (db, _, _, settled) => db.settle_news(settled),
-    options: jobs.Options { max_concurrent_per_owner: 1 },
-  )
+// ## Notices
+
+pub fn queue_notice(edit tx: Tx, recipient_id: Str, kind: Kind) {
+  is_about_pair = kind is :pair_ended | :pair_paused
+  owner: Text = if is_about_pair { pair_notice_owner(recipient_id) } else { recipient_id }
+  Outbox {}.add(edit tx, owner, :notice(Notice { recipient_id, kind }))
 }
 
-// Returns the mail about conversations that no longer has to go.
-fn send(mailer: Mailer, site_url: Href, job: jobs.Job<Letter>) -> List<NewsId> {
-  match job.value {
-    :news(news) => {
-      send_news(mailer, site_url, news, job.idempotency_key)
-      [news.id()]
+// Once a pair is made or resumed, a notice that's been held up would pass for one about its next
+// pause or its end.
+pub fn drop_pair_notices(edit tx: Tx, pair: Pair) {
+  Outbox {}.remove_for(edit tx, pair_notice_owner(pair.first))
+  Outbox {}.remove_for(edit tx, pair_notice_owner(pair.second))
+}
+
+fn pair_notice_owner(volunteer_id: Str) -> Text { "pair:{volunteer_id}" }
+
+pub fn alert_coordinators(edit tx: Tx) {
+  for member in tx.members.list().items.filter(notices.is_active_coordinator) {
+    queue_notice(edit tx, member.id, :recognized)
+  }
+}
+
+// ## News of conversations
+
+// Tells the two volunteers of each conversation whose start isn't what it was.
+pub fn queue_changes(edit db: State, edit tx: Tx, number: Int, previous: Timetable) {
+  claim before queue_news(_, _, news, _) {
+    news.number == number and news.is_true_of(old db, previous)
+  }
+
+  current = db.timetable_of(number)
+  for pairing in Pairing.all {
+    (change, start) = match (previous.start(pairing), current.start(pairing)) {
+      (none, some(it)) => (Change.booked, it)
+      (some(was), some(it)) if was != it => (Change.moved, it)
+      (some(was), none) => (Change.canceled, was)
+      else => continue
     }
-    :notice(Notice { recipient_id, kind }) => {
-      member = database.members().get(recipient_id) else return []
-      if not notices.is_still_due(database.state(), member, kind) { return [] }
-      var overtaken = List<NewsId>()
-      if kind is :called_off {
-        overtaken = database.state().news_owed_to(recipient_id)
-        send_held_up_news(mailer, site_url, overtaken)
-      }
 
-      deliver(mailer, site_url, member, kind.subject, kind.text, job.idempotency_key)
-      overtaken
+    (one, other) = db.volunteers_in(number, pairing)
+    revision = current.revision(pairing)
+    for recipient_id in [one, other] {
+      if tx.members.get(recipient_id)?.disabled == true { continue }
+      news = News { recipient_id, number, pairing, revision, change, start }
+      queue_news(edit db, edit tx, news, tx.now)
     }
   }
 }
 
-fn send_news(mailer: Mailer, site_url: Href, news: News, idempotency_key: Str) {
-  member = database.members().get(news.recipient_id) else return
-  if not news.is_still_due(database.state(), member) { return }
-  deliver(mailer, site_url, member, news.change.subject, news.text(), idempotency_key)
-}
-
-// No mail about a conversation may follow its foursome's call-off, so any that's waiting for
-// another try gets that now. One that fails again mustn't keep back the call-off.
-fn send_held_up_news(mailer: Mailer, site_url: Href, ids: [NewsId]) {
-  if ids.is_empty() { return }
-  failed = store.read_state(database.jobs(), all => all.stuck(Outbox {}, most: system.no_limit))
-  for job in failed {
-    :news(news) = job.value else continue
-    if job.is_given_up or not ids.has(news.id()) { continue }
-    send_news(mailer, site_url, news, job.idempotency_key) catch _ { continue }
-    database.change(rules.no_caller(), (db, _) => db.settle_news([news.id()]))
-  }
-}
-
-fn deliver(mailer: Mailer, site_url: Href, member: Member, subject: Str, text: Str, key: Str) {
-  address = smtp.Address.parse_international(member.name)
-    else fail jobs.give_up(error.other("a member's address can't be mailed"))
-
-  message = smtp.Mail {
-    sender: smtp.Mailbox { name: "A Friend and a Stranger", address: mailer.sender },
-    to: [smtp.Mailbox { name: "", address }],
-    subject,
-    text: "{text}\n\n{site_url}\n",
-  }
-
-  jobs.require_sent(mail.try_send_smtp(mailer.relay, key, message))
+// `since` is when the ten minutes to "Not mailed" begin.
+pub inline fn queue_news(edit db: State, edit tx: Tx, news: News, since: Moment) {
+  db.owe_news(news.id(), since)
+  Outbox {}.add(edit tx, news.recipient_id, :news(news))
 }

@@ -3,7 +3,7 @@
 import calls
 import server/backend { Staff, Tx, User }
 import ./access
-import ./notices
+import ./outbox
 import ./state { Pair, State }
 
 export mutation set_own(user: User, edit db: State, edit tx: Tx, pair_id: Text, is_paused: Bool) {
@@ -23,8 +23,8 @@ fn save(edit db: State, edit tx: Tx, id: Str, pair: Pair, is_paused: Bool) {
 
   if is_paused == pair.is_paused { return }
   db.pairs.put(id, Pair { ..pair, is_paused })
-  if not is_paused { return notices.drop_pair_news(edit tx, pair) }
+  if not is_paused { return outbox.drop_pair_notices(edit tx, pair) }
   for friend_id in [pair.first, pair.second] {
-    if friend_id != tx.user_id { notices.queue_pair_news(edit tx, friend_id, :pair_paused) }
+    if friend_id != tx.user_id { outbox.queue_notice(edit tx, friend_id, :pair_paused) }
   }
 }

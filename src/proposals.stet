@@ -8,6 +8,7 @@ import ./crossing { Crossing }
 import ./foursome { Answer, Foursome, Status }
 import ./leaving
 import ./notices
+import ./outbox
 import ./state { Pair, State }
 import ./timetable { Timetable }
 
@@ -52,7 +53,7 @@ export mutation remind(staff: Staff, edit db: State, edit tx: Tx, number: Int) {
 
   db.foursomes.put(number, foursome.with_reminder(tx.now))
   for seat in Seat.all.filter(it => foursome.answers.at(it) is :awaited) {
-    notices.queue(edit tx, foursome.volunteers.at(seat), :reminder)
+    outbox.queue_notice(edit tx, foursome.volunteers.at(seat), :reminder)
   }
 }
 
@@ -129,5 +130,5 @@ pub fn conclude(edit db: State, edit tx: Tx, number: Int, foursome: Foursome, st
 }
 
 fn tell_all(edit tx: Tx, volunteers: Four<Text>, kind: notices.Kind) {
-  for seat in Seat.all { notices.queue(edit tx, volunteers.at(seat), kind) }
+  for seat in Seat.all { outbox.queue_notice(edit tx, volunteers.at(seat), kind) }
 }

@@ -7,9 +7,9 @@ import ./account_mail
 import ./appointments
 import ./board
 import ./bookings
+import ./delivery
 import ./friends
 import ./leaving
-import ./outbox
 import ./pausing
 import ./people
 import ./pool
@@ -51,7 +51,7 @@ pub fn add(edit router: backend.Router) {
   backend.add_sign_out(edit router, database)
   router.background(() => account_mail.send_codes(database))
   router.background(() => account_mail.send_links(database))
-  router.background(() => outbox.send_queued())
+  router.background(() => delivery.send_queued())
 }
 
 // Says who sent each request.

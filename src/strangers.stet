@@ -6,7 +6,7 @@ import ../share/seats { Four, Seat }
 import ./access
 import ./account
 import ./foursome { Foursome }
-import ./notices
+import ./outbox
 import ./proposals
 import ./state { State }
 
@@ -134,7 +134,7 @@ inline fn recognize_confirmed(
   proof state.seats_four_people(db, number)
   db.note_acquaintance(user.id, foursome.volunteers.at(seat.stranger()), tx.now)
   db.foursomes.put(number, foursome.with_answer(seat, :known))
-  if foursome.answers.at(seat) is not :known { notices.alert_coordinators(edit tx) }
+  if foursome.answers.at(seat) is not :known { outbox.alert_coordinators(edit tx) }
 }
 
 inline fn save_answer(

@@ -13,6 +13,7 @@ import server/store
 import ./access
 import ./addresses
 import ./booking_mail { News }
+import ./outbox
 import ./state { database, FriendRequest, Profile, State }
 
 // An Operator can act for anyone. package.stet lets no other file get one, and this field is
@@ -55,7 +56,7 @@ fn empty_old_queue() {
       while OldQueue {}.first_for(tx, member.id) is some(job) {
         OldQueue {}.cancel(edit tx, job)
         if db.foursomes.get(job.value.number)?.status == :confirmed {
-          booking_mail.queue(edit db, edit tx, job.value, job.added_at)
+          outbox.queue_news(edit db, edit tx, job.value, job.added_at)
         }
       }
     }
