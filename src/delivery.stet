@@ -14,70 +14,71 @@ import ./notices { Notice }
 import ./outbox { Letter, Outbox }
 import ./state { database, NewsId }
 
+data Sender { mailer: Mailer, site_url: Href }
+
 // Sends the mail until the server stops. account_mail.stet logs what's wrong with the settings.
 pub fn send_queued() {
   mailer = mail_settings.mailer() catch _ { return }
   site_url = mail_settings.site_url() catch _ { return }
+  sender = Sender { mailer, site_url }
   Outbox {}.run(
     database,
     :one_peer,
-    job => send(mailer, site_url, job),
+    job => sender.send(job),
     (db, _, _, settled) => db.settle_news(settled),
     options: jobs.Options { max_concurrent_per_owner: 1 },
   )
 }
 
-// Returns the mail about conversations that no longer has to go.
-fn send(mailer: Mailer, site_url: Href, job: jobs.Job<Letter>) -> List<NewsId> {
+// This and the next two return the news that's no longer owed. If one fails, it's tried again.
+fn Sender.send(self, job: jobs.Job<Letter>) -> List<NewsId> {
   match job.value {
-    :news(news) => {
-      send_news(mailer, site_url, news, job.idempotency_key)
-      [news.id()]
-    }
-    :notice(Notice { recipient_id, kind }) => {
-      member = database.members().get(recipient_id) else return []
-      if not notices.is_still_due(database.state(), member, kind) { return [] }
-      var overtaken = List<NewsId>()
-      if kind is :called_off {
-        overtaken = database.state().news_owed_to(recipient_id)
-        send_held_up_news(mailer, site_url, overtaken)
-      }
-
-      deliver(mailer, site_url, member, kind.subject, kind.text, job.idempotency_key)
-      overtaken
-    }
+    :news(news) => @send_news(news, job.idempotency_key)
+    :notice(notice) => @send_notice(notice, job.idempotency_key)
   }
 }
 
-fn send_news(mailer: Mailer, site_url: Href, news: News, idempotency_key: Str) {
-  member = database.members().get(news.recipient_id) else return
-  if not news.is_still_due(database.state(), member) { return }
-  deliver(mailer, site_url, member, news.change.subject, news.text(), idempotency_key)
+fn Sender.send_news(self, news: News, idempotency_key: Str) -> List<NewsId> {
+  if database.members().get(news.recipient_id) is some(member)
+      and news.is_still_due(database.state(), member) {
+    @deliver(member, news.change.subject, news.text(), idempotency_key)
+  }
+
+  [news.id()]
 }
 
-// No mail about a conversation may follow its foursome's call-off, so any that's waiting for
-// another try gets that now. One that fails again mustn't keep back the call-off.
-fn send_held_up_news(mailer: Mailer, site_url: Href, ids: [NewsId]) {
+fn Sender.send_notice(self, notice: Notice, idempotency_key: Str) -> List<NewsId> {
+  member = database.members().get(notice.recipient_id) else return []
+  if not notice.is_still_due(database.state(), member) { return [] }
+  overtaken = notice.overtakes(database.state())
+  @give_last_try(overtaken)
+  @deliver(member, notice.kind.subject, notice.kind.text, idempotency_key)
+  overtaken
+}
+
+// Any of this news that's waiting for another try gets that now, since it's about to be dropped.
+// One that fails again mustn't keep back the notice.
+fn Sender.give_last_try(self, ids: [NewsId]) {
   if ids.is_empty() { return }
   failed = store.read_state(database.jobs(), all => all.stuck(Outbox {}, most: system.no_limit))
   for job in failed {
     :news(news) = job.value else continue
     if job.is_given_up or not ids.has(news.id()) { continue }
-    send_news(mailer, site_url, news, job.idempotency_key) catch _ { continue }
-    database.change(rules.no_caller(), (db, _) => db.settle_news([news.id()]))
+    settled = @send_news(news, job.idempotency_key) catch _ { continue }
+    database.change(rules.no_caller(), (db, _) => db.settle_news(settled))
   }
 }
 
-fn deliver(mailer: Mailer, site_url: Href, member: Member, subject: Str, text: Str, key: Str) {
+fn Sender.deliver(self, member: Member, subject: Str, text: Str, idempotency_key: Str) {
   address = smtp.Address.parse_international(member.name)
     else fail jobs.give_up(error.other("a member's address can't be mailed"))
 
   message = smtp.Mail {
-    sender: smtp.Mailbox { name: "A Friend and a Stranger", address: mailer.sender },
+    sender: smtp.Mailbox { name: "A Friend and a Stranger", address: @mailer.sender },
     to: [smtp.Mailbox { name: "", address }],
     subject,
-    text: "{text}\n\n{site_url}\n",
+    text: "{text}\n\n{@site_url}\n",
   }
 
-  jobs.require_sent(mail.try_send_smtp(mailer.relay, key, message))
+  jobs.require_sent(mail.try_send_smtp(@mailer.relay, idempotency_key, message))
 }

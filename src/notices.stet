@@ -5,7 +5,7 @@ import json { Json }
 import server/members { Member }
 import ./foursome { Foursome }
 import ./roles
-import ./state { State }
+import ./state { NewsId, State }
 
 pub table Kind | subject: Str                       | text: Str {
   proposed     | "Do you know this person?"         | "We may have found your stranger. Please tell us if you already know them."
@@ -33,9 +33,9 @@ pub fn is_active_coordinator(member: Member) -> Bool {
 
 // Mail that the relay has held up goes out in any order, and doesn't say which foursome it's about.
 // So a volunteer's has to be true of their newest one, or of their pair as it is now.
-pub fn is_still_due(db: State, member: Member, kind: Kind) -> Bool {
-  if kind is not :recognized and not db.profiles.has(member.id) { return false }  // They've left.
-  match kind {
+pub fn Notice.is_still_due(self, db: State, member: Member) -> Bool {
+  if @kind is not :recognized and not db.profiles.has(member.id) { return false }  // They've left.
+  match @kind {
     :proposed | :reminder => {
       foursome = newest_foursome(db, member.id)
       seat = foursome.seat_of(member.id) else panic("it's their foursome")
@@ -47,6 +47,12 @@ pub fn is_still_due(db: State, member: Member, kind: Kind) -> Bool {
     :pair_ended => db.pair_of(member.id) is none
     :pair_paused => db.pair_of(member.id) is some((_, pair)) and pair.is_paused
   }
+}
+
+// Returns the news that mustn't follow this notice, and so is dropped once the relay has taken it.
+// No mail about a conversation may come after its foursome's call-off.
+pub fn Notice.overtakes(self, db: State) -> List<NewsId> {
+  if @kind is :called_off { db.news_owed_to(@recipient_id) } else { [] }
 }
 
 fn newest_foursome(db: State, volunteer_id: Str) -> Foursome {
