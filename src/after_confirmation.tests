@@ -6,15 +6,15 @@ import server/scenarios { TestClient, becomes_true, checkpoint, set_peer, wait }
 import ./account { signed_in }
 import ./foursome { all_unknown }
 import ./friends { asking, paired }
+import ./leaving { pair_id_of }
 import ./main { play }
-import ./notices { mail_since }
 import ./people { id_of, invited }
 import ./pool { Cast, listed }
 import ./proposals { Progress, propose_best }
-import ./strangers { answering, ready, say_unknown }
-import ./leaving { pair_id_of }
-import ./roster
 import ./records { warnings_in_sheet }
+import ./roster
+import ./strangers { answering, ready, say_unknown }
+import ./helpers/mail { not_going_ahead, relay_comes_back, subjects_since }
 
 // Returns three pairs and the admin Kim, and then a coordinator, Lee. Foursome 1 is confirmed, and
 // its mail has gone. In it Ann meets Cy, and Bo meets Di.
@@ -45,7 +45,7 @@ test "a late \"I know them\" tells each coordinator once, and the other three se
     recognizing = answering(ann, is_known: true)
     for _ in 0..2 {
       ann.send(recognizing)
-      expect mail_since(since) == both_told
+      expect subjects_since(since) == both_told
     }
 
     expect lee.send(Server.records.confirmed()).size == 4
@@ -67,10 +67,7 @@ test "a coordinator who can't sign in isn't told, and nor is one who is demoted 
       kim.send(Server.people.set_role(id_of(kim, "lee"), :volunteer))
     }
 
-    since = checkpoint()
-    set_peer("smtp", :ok)
-    wait(15m)
-    expect mail_since(since) == both_told[..1] and since.outgoing_calls("MAIL").size == 1
+    expect subjects_since(relay_comes_back()) == both_told[..1]
   })
 }
 
@@ -158,10 +155,6 @@ test "the Foursomes screen says which have a warning, whichever tab is open"
 
 // ## Calling it off
 
-pub fn not_going_ahead(names: [Str]) -> List<Text> {
-  names.map(name => "{name}: Your foursome isn't going ahead")
-}
-
 test "after a warning and a call-off, both pairs wait again, and those two aren't offered"
     with scenarios {
   play(() => {
@@ -170,7 +163,7 @@ test "after a warning and a call-off, both pairs wait again, and those two aren'
     wait(30s)
     since = checkpoint()
     lee.send(Server.proposals.call_off_confirmed(1))
-    expect mail_since(since) == not_going_ahead(["Ann", "Bo", "Cy", "Di"])
+    expect subjects_since(since) == not_going_ahead(["Ann", "Bo", "Cy", "Di"])
     expect warnings_in_sheet(lee) == [("Volunteer", "Warning")]
     expect listed(lee) == ["Cy-Flo Di-Ed 3", "Ann-Ed Bo-Flo 5", "Ann-Di Bo-Cy 11"]
     expect lee.send(Server.records.called_off()).map(it => it.reason)
@@ -207,7 +200,7 @@ test "whoever is by then disabled or a coordinator leaves the study, and their f
       lee.send(Server.roster.list()).filter(it => it.age is not none or it.friend is not none)
     expect in_study.map(it => "{it.name} {it.age else 0} {it.stage.name}").sorted()
       == ["Ann 30 no_friend", "Cy 41 no_friend", "Ed 44 waiting", "Flo 35 waiting"]
-    expect mail_since(since) == not_going_ahead(["Ann", "Cy"])
+    expect subjects_since(since) == not_going_ahead(["Ann", "Cy"])
   })
 }
 

@@ -1,30 +1,18 @@
-import server/scenarios { Checkpoint, checkpoint, kill, last_as_reply, set_peer, start, wait }
-import ./after_confirmation { not_going_ahead, one_confirmed }
+import server/scenarios { checkpoint, kill, set_peer, start, wait }
+import ./after_confirmation { one_confirmed }
 import ./bookings { booking, canceling, finishing, fully_booked, set_clock }
-import ./main { play, stopped_store }
-import ./notices { mail_since }
+import ./main { play }
 import ./people { id_of }
 import ./proposals { propose_best }
-
-fn lines_to(name: Str, since: Checkpoint) -> List<Text> {
-  last_as_reply(since.outgoing_calls("MAIL {name}@example.com")).body.lines().map(it => Text(it))
-}
-
-// Returns the point from which the held-up mail has gone.
-pub fn relay_comes_back() -> Checkpoint {
-  since = checkpoint()
-  set_peer("smtp", :ok)
-  wait(15m)
-  since
-}
+import ./helpers/mail { last_mail_to, not_going_ahead, relay_comes_back, subjects_since }
 
 test "its two volunteers alone are told of a booking, by the center's clock" with scenarios {
   play(() => {
     ((_, lee), since) = (one_confirmed(), checkpoint())
     lee.send(booking(lee, "Ann-Bo", "09:00"))
-    expect mail_since(since)
+    expect subjects_since(since)
       == ["Ann: Your conversation is booked", "Bo: Your conversation is booked"]
-    expect lines_to("Bo", since) == [
+    expect last_mail_to("Bo", since).lines == [
       "Your conversation with your friend is booked for 2027-03-08 09:00 (America/New York time).",
       "",
       "https://app.example",
@@ -37,11 +25,11 @@ test "a move is told, unless it's to the start that it has" with scenarios {
     ((_, lee), since) = (fully_booked(), checkpoint())
     for _ in 0..2 {
       lee.send(booking(lee, "Bo-Di", "13:30"))
-      expect mail_since(since)
+      expect subjects_since(since)
         == ["Bo: Your conversation has moved", "Di: Your conversation has moved"]
     }
 
-    expect lines_to("Di", since)[0]
+    expect last_mail_to("Di", since).lines[0]
       == "Your conversation with your stranger has moved to 2027-03-08 13:30 (America/New York time)."
   })
 }
@@ -52,9 +40,9 @@ test "each conversation that a no-show cancels has its own mail" with scenarios 
     set_clock("10:20")
     lee.send(finishing(lee, "Ann-Bo"))
     lee.send(canceling(lee, "Cy-Di"))
-    expect mail_since(since)
+    expect subjects_since(since)
       == ["Ann", "Bo", "Cy", "Cy", "Di", "Di"].map(it => "{it}: Your conversation is canceled")
-    expect lines_to("Ann", since)[0]
+    expect last_mail_to("Ann", since).lines[0]
       == "Your conversation with your stranger, which was booked for 2027-03-08 11:00 (America/New York time), is canceled."
   })
 }
@@ -67,7 +55,7 @@ test "a call-off sends only the usual mail" with scenarios {
     wait(30s)
     since = checkpoint()
     lee.send(Server.proposals.call_off_confirmed(1))
-    expect mail_since(since) == not_going_ahead(["Ann", "Bo", "Cy", "Di"])
+    expect subjects_since(since) == not_going_ahead(["Ann", "Bo", "Cy", "Di"])
   })
 }
 
@@ -78,7 +66,7 @@ test "someone who is disabled at the change, or when its mail goes, isn't told" 
     lee.send(Server.people.set_disabled(id_of(lee, "Di"), is_disabled))
     lee.send(canceling(lee, "Bo-Di"))
     lee.send(Server.people.set_disabled(id_of(lee, "Di"), not is_disabled))
-    expect mail_since(relay_comes_back()) == ["Bo: Your conversation is canceled"]
+    expect subjects_since(relay_comes_back()) == ["Bo: Your conversation is canceled"]
   })
 }
 
@@ -94,9 +82,9 @@ test "of held-up mail about a conversation, only the newest goes, even after a c
     kill()
     start([])
     since = relay_comes_back()
-    expect mail_since(since)
+    expect subjects_since(since)
       == ["Ann: Your conversation has moved", "Bo: Your conversation has moved"]
-    expect ["Ann", "Bo"].all(it => lines_to(it, since)[0].contains("2027-03-08 11:00"))
+    expect ["Ann", "Bo"].all(it => last_mail_to(it, since).lines[0].contains("2027-03-08 11:00"))
   })
 }
 
@@ -113,7 +101,7 @@ test "after a call-off, held-up mail of a canceling still goes, until there's a 
       "Ann: Your conversation is canceled",
       "Cy: Your conversation is canceled",
     ]
-    expect mail_since(relay_comes_back()).filter(it => it.contains("conversation"))
+    expect subjects_since(relay_comes_back()).filter(it => it.contains("conversation"))
       == if is_proposed_again { [] } else { canceled }
   })
 }

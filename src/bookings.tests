@@ -8,8 +8,8 @@ import ./main { play }
 import ./order { confirm_another }
 import ./people { id_of }
 import ./pool { Cast }
-import ./schedule
 import ./proposals
+import ./schedule
 
 // Takes "09:00" or "2027-03-14 09:00".
 pub fn at(text: Str) -> LocalStart {

@@ -1,9 +1,10 @@
 import tasks
 import test_tabs { css }
-import server/scenarios { TestClient, anonymous, as_user, becomes_true, checkpoint, last_as_reply }
+import server/scenarios { TestClient, anonymous, as_user, becomes_true, checkpoint }
 import ./account { joined }
 import ./main { play }
 import ./profiles { enrolled }
+import ./helpers/mail { mailed_code }
 
 // Returns two friends who have confirmed each other.
 pub fn paired(name: Str, age: Int, friend_name: Str, friend_age: Int) -> (TestClient, TestClient) {
@@ -77,8 +78,7 @@ fn enrolled_at(address: Str) -> TestClient? {
     return none
   }
 
-  expect becomes_true(20s, () => not since.outgoing_calls("MAIL").is_empty())
-  code: Text = last_as_reply(since.outgoing_calls("MAIL")).body.lines()[0]
+  code = mailed_code(since)
   joining = Server.account.join("Friend", address, "a-password", code)
   friend = as_user(address).with_login(anonymous().post_call(joining))
   friend.send(Server.profiles.enroll(profiles.Details { name: "Friend", age: 30 }))

@@ -1,13 +1,14 @@
 import tasks
 import test_tabs { css }
 import server/scenarios { TestClient, wait }
+import ./account
 import ./friends { asking, friend_of }
 import ./main { play }
 import ./people { id_of }
 import ./pool { Cast, listed, three_pairs }
 import ./profiles { enrolled }
+import ./proposals
 import ./strangers { proposed, ready }
-import ./account
 
 pub fn pair_id_of(volunteer: TestClient) -> Text {
   volunteer.send(Server.friends.mine()).pair?.id else panic("they have no pair")

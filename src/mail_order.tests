@@ -2,14 +2,14 @@
 // swaps.tests.
 import server/scenarios { wait }
 import ./bookings { booking, canceling }
-import ./main { play }
-import ./relay { FakeRelay, Relay, with_own_relay }
-import ./swaps { two_booked }
-import ./proposals { propose_best }
 import ./leaving { pair_id_of }
+import ./main { play }
 import ./notices { Kind }
 import ./pausing
 import ./pool { Cast, three_pairs }
+import ./proposals { propose_best }
+import ./swaps { two_booked }
+import ./helpers/relay { FakeRelay, Relay, Trouble, with_own_relay }
 
 with Relay = FakeRelay()
 
@@ -97,7 +97,7 @@ test "while the relay hangs on one volunteer's mail, the others get theirs" with
   play(() => {
     (_, lee) = two_booked()
     with_own_relay(() => {
-      Relay.set_trouble("Ann@", each(relay.Trouble.stalls, :slow(100h)))
+      Relay.set_trouble("Ann@", each(Trouble.stalls, :slow(100h)))
       for n in 0..20 {
         clock: Text = "07:{10 + n}"
         lee.send(booking(lee, "Ann-Bo", clock))
@@ -116,7 +116,7 @@ test "nor is their mail held up once hers has been failing for a while" with sce
   play(() => {
     (_, lee) = two_booked()
     with_own_relay(() => {
-      Relay.set_trouble("Ann@", each(relay.Trouble.stalls, :slow(100h), :refuses("421 Busy")))
+      Relay.set_trouble("Ann@", each(Trouble.stalls, :slow(100h), :refuses("421 Busy")))
       lee.send(booking(lee, "Ann-Bo", "08:00"))
       lee.send(booking(lee, "Ann-Cy", "16:00"))
       wait(each(61s, 130s, 200s, 330s, 500s, 11m, 25m, 45m, 70m))

@@ -8,9 +8,9 @@ import ./main { play }
 import ./notices { Kind }
 import ./pool { Cast }
 import ./proposals { propose_best }
-import ./relay { FakeRelay, Relay, Trouble, with_own_relay }
 import ./schedule { Entry }
 import ./strangers { say_unknown }
+import ./helpers/relay { FakeRelay, Relay, Trouble, with_own_relay }
 
 with Relay = FakeRelay()
 

@@ -1,6 +1,7 @@
 // Scenes run the real main on a simulated network, disk and clock.
-import server/scenarios { anonymous, checkpoint }
+import server/scenarios { anonymous }
 import ./account { signed_in }
+import ./people
 import ./reset
 import ./schedule
 

@@ -10,6 +10,7 @@ import ./bookings { at, refused, seen_now, set_clock }
 import ./friends { asking, paired }
 import ./leaving { pair_id_of }
 import ./main { play }
+import ./pausing
 import ./people { id_of }
 import ./pool { Cast, three_pairs }
 import ./profiles { Details, enrolled }
@@ -17,7 +18,6 @@ import ./proposals { propose_best }
 import ./records { cells, warnings_in_sheet }
 import ./schedule
 import ./strangers { answering, say_unknown }
-import ./pausing
 
 // Ann is 27, and has this name. She meets Cy, and Bo meets Di.
 fn confirmed_with(name: Str) -> (TestClient, TestClient) {

@@ -1,16 +1,14 @@
 // The Schedule's mark for a volunteer whose mail hasn't gone. The cast is that of swaps.tests.
 import test_tabs { css }
 import server/scenarios { TestClient, checkpoint, kill, set_peer, start, wait }
-import ./booking_mail { relay_comes_back }
 import ./bookings { booking, canceling, finishing, set_clock }
 import ./main { play }
-import ./notices { mail_since }
 import ./people { id_of }
 import ./pool { Cast }
-import ./relay { FakeRelay, Relay, Trouble, with_own_relay }
-import ./swaps { two_booked }
 import ./proposals
-import ./after_confirmation
+import ./swaps { two_booked }
+import ./helpers/mail { not_going_ahead, relay_comes_back, subjects_since }
+import ./helpers/relay { FakeRelay, Relay, Trouble, with_own_relay }
 
 with Relay = FakeRelay()
 
@@ -104,7 +102,7 @@ test "a canceling's marks go when the relay is back, unless its mail has been gi
     expect tab.texts(css("[aria-label='Still to book'] .names")) == both + ["Gus and Hal"]
     tab.close()
     wait(outage - 10m)
-    sent = mail_since(relay_comes_back())
+    sent = subjects_since(relay_comes_back())
     if outage == 1h {
       expect sent == ["Bo: Your conversation is canceled", "Di: Your conversation is canceled"]
       expect marked(lee) == []
@@ -112,7 +110,7 @@ test "a canceling's marks go when the relay is back, unless its mail has been gi
       expect sent == [] and marked(lee) == both
       since = checkpoint()
       lee.send(Server.proposals.call_off_confirmed(1))
-      expect mail_since(since) == after_confirmation.not_going_ahead(["Ann", "Bo", "Cy", "Di"])
+      expect subjects_since(since) == not_going_ahead(["Ann", "Bo", "Cy", "Di"])
     }
   })
 }

@@ -1,50 +1,29 @@
 import calls
 import test_tabs { css }
-import server/scenarios { Checkpoint, checkpoint, kill, last_as_reply, set_peer, start, wait }
+import server/scenarios { checkpoint, kill, set_peer, start, wait }
 import ./after_confirmation { one_confirmed }
+import ./foursome
+import ./friends { asking }
+import ./leaving { pair_id_of }
 import ./main { play }
+import ./pausing
+import ./people { id_of }
 import ./pool { Cast, three_pairs }
 import ./proposals { propose_best }
 import ./strangers { answering, proposed, ready, say_unknown }
-import ./friends { asking }
-import ./leaving { pair_id_of }
-import ./pausing
-import ./people { id_of }
-import ./foursome
-
-// Returns a name for each mail of this kind that the cast has been sent.
-fn mailed(kind: Kind, since: Checkpoint) -> List<Text> {
-  wait(30s)
-  var names = List<Text>()
-  for name in ["Ann", "Bo", "Cy", "Di", "Ed", "Flo"] {
-    for sent in since.outgoing_calls("MAIL {name}@example.com") {
-      if last_as_reply([sent]).body.contains(kind.text) { names.push(name) }
-    }
-  }
-
-  names
-}
-
-// Returns all the mail that the cast has been sent, as in "Ann: Your foursome is confirmed".
-pub fn mail_since(since: Checkpoint) -> List<Text> {
-  wait(30s)
-  ["admin", "lee", "Ann", "Bo", "Cy", "Di", "Ed", "Flo"].flat_map(name => {
-    since.outgoing_calls("MAIL {name}@example.com").map(it => "{name}: {it.header("subject")}")
-  })
-}
+import ./helpers/mail { last_mail_to, mail_to, recipients_of, relay_comes_back, subjects_since }
 
 test "the four are mailed a link when they're proposed, and when they're confirmed" with scenarios {
   play(() => {
     (Cast { kim, ann, bo, cy, di, .. }, since) = (three_pairs(), checkpoint())
     _ = propose_best(kim)
-    expect mailed(:proposed, since) == ["Ann", "Bo", "Cy", "Di"]
-    expect last_as_reply(since.outgoing_calls("MAIL Ann@example.com")).body.lines()
-      == [Kind.proposed.text, "", "https://app.example"]
+    expect recipients_of(:proposed, since) == ["Ann", "Bo", "Cy", "Di"]
+    expect last_mail_to("Ann", since).lines == [Kind.proposed.text, "", "https://app.example"]
 
     say_unknown([ann, bo, cy, di])
     kim.send(Server.proposals.confirm(1))
-    expect mailed(:confirmed, since) == ["Ann", "Bo", "Cy", "Di"]
-    expect mailed(:called_off, since).is_empty()
+    expect recipients_of(:confirmed, since) == ["Ann", "Bo", "Cy", "Di"]
+    expect recipients_of(:called_off, since).is_empty()
   })
 }
 
@@ -55,7 +34,7 @@ test "a crash loses no mail" with scenarios {
     kim.send(Server.proposals.confirm(1))
     kill()
     start([])
-    expect Set.of(mailed(:confirmed, since))
+    expect Set.of(recipients_of(:confirmed, since))
       == Set.of(["Ann", "Bo", "Cy", "Di"].map(it => Text(it)))
   })
 }
@@ -76,8 +55,7 @@ test "after the relay was down, a confirmed volunteer isn't told that it's calle
     set_peer("smtp", :ok)
     kim.send(Server.proposals.confirm(number))
     wait(30m)
-    expect since.outgoing_calls("MAIL Ann@example.com").map(it => it.header("subject"))
-      == ["Your foursome is confirmed"]
+    expect mail_to("Ann", since).map(it => it.subject) == ["Your foursome is confirmed"]
   })
 }
 
@@ -86,10 +64,10 @@ test "those who are still in the study are told that it's called off" with scena
     (Cast { ann, .. }, since) = (ready(), checkpoint())
     if each(true, false) {
       ann.send(answering(ann, is_known: true))
-      expect mailed(:called_off, since) == ["Ann", "Bo", "Cy", "Di"]
+      expect recipients_of(:called_off, since) == ["Ann", "Bo", "Cy", "Di"]
     } else {
       ann.send(Server.leaving.leave())
-      expect mailed(:called_off, since) == ["Bo", "Cy", "Di"]
+      expect recipients_of(:called_off, since) == ["Bo", "Cy", "Di"]
     }
   })
 }
@@ -105,9 +83,9 @@ test "the mail is the same, whoever called it off and why" with scenarios {
     }
 
     wait(30s)
-    sent = last_as_reply(since.outgoing_calls("MAIL Di@example.com"))
-    expect sent.header("subject") == "Your foursome isn't going ahead"
-    expect sent.body.lines()
+    sent = last_mail_to("Di", since)
+    expect sent.subject == "Your foursome isn't going ahead"
+    expect sent.lines
       == ["The foursome that we proposed for you has been called off.", "", "https://app.example"]
   })
 }
@@ -119,7 +97,7 @@ test "a reminder goes to those who haven't answered, at most once a day" with sc
     tab = kim.open_tab("/foursomes")
     tab.click("Send a reminder for foursome 1")
     expect tab.has_text(css(".cards"), "Reminded now.")
-    expect mailed(:reminder, since) == ["Bo", "Di"]
+    expect recipients_of(:reminder, since) == ["Bo", "Di"]
     tab.close()
 
     wait(23h + 58m)
@@ -127,7 +105,7 @@ test "a reminder goes to those who haven't answered, at most once a day" with sc
     wait(2m)
     say_unknown([bo])
     kim.send(Server.proposals.remind(1))
-    expect mailed(:reminder, since) == ["Bo", "Di", "Di"]
+    expect recipients_of(:reminder, since) == ["Bo", "Di", "Di"]
 
     say_unknown([di])
     expect kim.send(Server.proposals.remind(1)) fails e and e.message == "All four have answered."
@@ -141,14 +119,14 @@ test "a pause is told once, a resumption never, and a leaving to the friend alon
     ((Cast { ed, flo, .. }, lee), since) = (one_confirmed(), checkpoint())
     for _ in 0..2 {
       lee.send(Server.pausing.set_any(pair_id_of(ed), true))
-      expect mail_since(since) == ["Ed: Your pair is paused", "Flo: Your pair is paused"]
+      expect subjects_since(since) == ["Ed: Your pair is paused", "Flo: Your pair is paused"]
     }
 
     since_pause = checkpoint()
     flo.send(Server.pausing.set_own(pair_id_of(flo), false))
-    expect mail_since(since_pause) == []
+    expect subjects_since(since_pause) == []
     ed.send(Server.leaving.leave())
-    expect mail_since(since_pause) == ["Flo: Your pair has ended"]
+    expect subjects_since(since_pause) == ["Flo: Your pair has ended"]
   })
 }
 
@@ -161,8 +139,8 @@ test "the mail is the same, however a waiting pair was ended" with scenarios {
       else => kim.send(Server.people.set_disabled(id_of(kim, "Ed"), true))
     }
 
-    expect mail_since(since) == ["Flo: Your pair has ended"]
-    expect last_as_reply(since.outgoing_calls("MAIL")).body.lines() == [
+    expect subjects_since(since) == ["Flo: Your pair has ended"]
+    expect last_mail_to("Flo", since).lines == [
       "You're still in the study. To be matched, please name a friend.",
       "",
       "https://app.example",
@@ -186,12 +164,10 @@ test "held-up mail about a pair is dropped once it's untrue, even if the same ha
       if happens_again { flo.send(Server.leaving.end_pair(pair_id_of(flo))) }
     }
 
-    since = checkpoint()
-    set_peer("smtp", :ok)
-    wait(15m)
+    since = relay_comes_back()
     to_ed: List<Text> = [
       if is_pause { "Ed: Your pair is paused" } else { "Ed: Your pair has ended" },
     ]
-    expect mail_since(since) == if happens_again { to_ed } else { [] }
+    expect subjects_since(since) == if happens_again { to_ed } else { [] }
   })
 }

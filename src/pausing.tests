@@ -2,12 +2,12 @@ import calls { Seen }
 import tasks
 import test_tabs { css }
 import server/scenarios
+import ./friends
 import ./leaving { pair_id_of }
 import ./main { play }
 import ./pool { Cast, candidates_of, listed, three_pairs }
-import ./strangers { proposed }
 import ./proposals
-import ./friends
+import ./strangers { proposed }
 
 test "one friend pauses their pair, and the other resumes it" with scenarios, test_tabs {
   play(() => {

@@ -1,17 +1,18 @@
-import test_tabs { open_tab }
+import test_tabs
 import server/scenarios { TestClient, anonymous, checkpoint }
-import ./account { joined, mailed_code, signed_in }
+import ./account { joined, signed_in }
 import ./main { play }
 import ./people
 import ./reset
 import ./roles { Role }
 import ./roster
+import ./helpers/mail { mailed_code }
 
 // Returns someone whom the admin has invited, and their account's id.
 pub fn invited(name: Str, role: Role = :volunteer) -> (TestClient, Text) {
   (admin, since) = (signed_in("admin"), checkpoint())
   admin.send(Server.people.invite(name, "{name}@example.com", role))
-  anonymous().send(Server.reset.set_password(mailed_code(name, since), "a-password"))
+  anonymous().send(Server.reset.set_password(mailed_code(since, name), "a-password"))
   (signed_in(name), id_of(admin, name))
 }
 
@@ -30,7 +31,7 @@ test "an admin invites someone as a coordinator, demotes them, and disables them
     office.type("Their email", "ann@example.com")
     office.type("Their role", "coordinator")
     office.click("Invite")
-    anonymous().send(Server.reset.set_password(mailed_code("ann", since), "a-password"))
+    anonymous().send(Server.reset.set_password(mailed_code(since, "ann"), "a-password"))
 
     ann = signed_in("ann")
     expect ann.send(Server.roster.list()).size == 2
@@ -70,7 +71,7 @@ test "an invitation can be withdrawn, which ends its link and frees its address"
     ((lee, _), _) = (invited("lee", :coordinator), joined("Ed"))
     since = checkpoint()
     lee.send(Server.people.invite("Ida", "ida@example.com", :volunteer))
-    code = mailed_code("ida", since)
+    code = mailed_code(since, "ida")
     tab = lee.open_tab("/people")
     tab.click("Change ida@example.com")
     tab.click("Withdraw the invitation")

@@ -1,9 +1,9 @@
 import test_tabs { css }
 import server/scenarios { TestClient, becomes_true }
+import ../share/seats { Four }
 import ./account { signed_in }
 import ./friends { paired }
 import ./main { play }
-import ../share/seats { Four }
 import ./strangers
 
 pub data Cast {

@@ -3,13 +3,13 @@ import test_tabs { BrowserTab, css }
 import server/scenarios { TestClient, anonymous }
 import ./bookings { canceling, finishing, fully_booked, refused, scheduled, set_clock }
 import ./foursome { no_answers }
+import ./leaving
 import ./main { play }
 import ./order { confirm_another }
 import ./pool { Cast, three_pairs }
 import ./profiles { Details }
 import ./proposals { Progress, propose_best }
 import ./strangers { answering, proposed, ready, say_unknown }
-import ./leaving
 
 // The text of one column's cells, counting from 1.
 pub fn cells(tab: BrowserTab, column: Int) -> List<Text> {

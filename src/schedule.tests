@@ -9,6 +9,7 @@ import ./order { confirm_another }
 import ./people { id_of }
 import ./pool { Cast }
 import ./strangers { answering }
+import ./helpers/mail { mail_since }
 
 fn outline(tab: BrowserTab) -> Text { tab.texts(css("section h2, h3, .clock, .names")).join("; ") }
 
@@ -35,8 +36,7 @@ test "from London, a start is entered and shown in New York time, and a refusal 
     enter_start(tab, "Book Ann and Bo", "09:00")
     expect ["hgroup", "dialog"].all(it => tab.has_text(css(it), "America/New York time"))
     tab.click("Book it")
-    wait(30s)
-    expect since.outgoing_calls("MAIL").map(it => it.contains("09:00 (America/New York time)"))
+    expect mail_since(since).map(it => it.lines[0].contains("09:00 (America/New York time)"))
       == [true, true]
 
     enter_start(tab, "Book Cy and Di", "09:59")

@@ -6,20 +6,19 @@ import unicode
 import server/members
 import server/rules
 import server/saved_state
-import server/scenarios {
-  Reply, TestClient, anonymous, as_user, becomes_true, checkpoint, last_as_reply, move_clock, start,
-}
+import server/scenarios { Reply, TestClient, anonymous, as_user, checkpoint, move_clock, start }
 import ./account { signed_in }
+import ./addresses
+import ./after_confirmation
 import ./friends
 import ./main { play, stopped_store }
 import ./people { id_of }
 import ./profiles { Details, enrolled }
+import ./records
 import ./reset
 import ./roster
-import ./state { database, FriendRequest }
-import ./addresses
-import ./after_confirmation
-import ./records
+import ./state { FriendRequest, database }
+import ./helpers/mail { mailed_code }
 
 // Gives an account a spelling that an earlier release would have saved, and leaves its other rows.
 fn respell_account(name: Str, address: Str) {
@@ -40,16 +39,15 @@ fn joined_earlier(address: Str) {
   respell_account("earlier", address)
 }
 
-// Returns the first line of the mail that a call sends.
-fn mailed_by(call: calls.ExportCall<()>) -> Text {
+// Returns the code in the mail that a call sends.
+fn code_from(call: calls.ExportCall<()>) -> Text {
   since = checkpoint()
   anonymous().send(call)
-  expect becomes_true(20s, () => not since.outgoing_calls("MAIL").is_empty())
-  last_as_reply(since.outgoing_calls("MAIL")).body.lines()[0]
+  mailed_code(since)
 }
 
 fn join_at(address: Str, name: Str = "New") -> Reply {
-  code = mailed_by(Server.account.join(name, address, "a-password", none))
+  code = code_from(Server.account.join(name, address, "a-password", none))
   anonymous().post_call(Server.account.join(name, address, "a-password", code))
 }
 
@@ -86,8 +84,8 @@ test "an earlier account works by either spelling, and gets no second one" with 
       and e.code == "taken"
     expect account_count() == 2
 
-    link = mailed_by(Server.reset.send_link(other))
-    anonymous().send(Server.reset.set_password(link.cut('#').1 else "", "another-password"))
+    code = code_from(Server.reset.send_link(other))
+    anonymous().send(Server.reset.set_password(code, "another-password"))
     _ = sign_in_at(own, password: "another-password")
   })
 }
@@ -120,7 +118,7 @@ test "joining by both spellings at once makes one account, with a code that was 
     with scenarios {
   play(() => {
     spellings = ["max@müller.de", " max@müller.de ", "max@xn--mller-kva.de"]
-    code = mailed_by(Server.account.join("Max", spellings[0], "a-password", none))
+    code = code_from(Server.account.join("Max", spellings[0], "a-password", none))
     simulate(only: [], () => {
       replies = tasks.map_index(3, i => {
         anonymous().post_call(Server.account.join("Max", spellings[i], "a-password", code))

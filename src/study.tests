@@ -3,27 +3,28 @@
 // harms in the brief, going only by what it has seen people do and by what the server shows them.
 import calls { Edit, ExportCall, Seen }
 import random
-import server/scenarios { TestClient, checkpoint, power_loss, set_peer, start, start_build, wait }
+import server/scenarios { TestClient, power_loss, set_peer, start, start_build }
 import ./account { signed_in }
+import ./appointments
+import ./board
+import ./bookings
 import ./friends { asking, paired }
+import ./leaving
 import ./main { play }
 import ./model { Model, Person, Who, alert }
+import ./notices
+import ./pausing
 import ./people { id_of }
 import ./pool { candidates_of, listed }
 import ./profiles { Details }
 import ./proposals { Progress }
-import ./roles { Role }
-import ./strangers { Introduction }
-import ./appointments
-import ./board
-import ./bookings
-import ./schedule
-import ./leaving
-import ./notices
-import ./pausing
 import ./records
+import ./roles { Role }
 import ./roster
+import ./schedule
 import ./state
+import ./strangers { Introduction }
+import ./helpers/mail { mail_since, mail_to, relay_comes_back }
 
 const names: List<Text> = ["Ann", "Bo", "Cy", "Di", "Ed", "Flo", "Gus", "Hal"]
 
@@ -175,20 +176,18 @@ fn run_without_relay(steps: [Step]) -> List<Text> {
     }
   }
 
-  since = checkpoint()
-  set_peer("smtp", :ok)
-  wait(15m)
+  since = relay_comes_back()
   for n, person in study.model.people {
-    sent = since.outgoing_calls("MAIL {names[n]}@example.com").map(it => it.header("subject"))
+    sent = mail_to(names[n], since).map(it => it.subject)
     news = study.model.news_for(Who(n))
     expect sent.filter(it => not news.has(it)) == person.other_mail()
     if person.was_proposed { expect news.filter(it => not sent.has(it)) == [] }
   }
 
-  expect since.outgoing_calls("MAIL admin@example.com").map(it => it.header("subject"))
+  expect mail_to("admin", since).map(it => it.subject)
     == List.filled(study.model.admin_alerts, alert)
 
-  since.outgoing_calls("MAIL").map(it => it.header("subject"))
+  mail_since(since).map(it => it.subject)
 }
 
 fn draw_step(edit rng: random.Rng) -> Step {

@@ -1,6 +1,6 @@
 // Swapping two conversations from the Schedule.
 import test_tabs { BrowserTab, css }
-import server/scenarios { becomes_true, wait }
+import server/scenarios { wait }
 import ./after_confirmation { one_confirmed }
 import ./appointments { tab_in_london }
 import ./bookings { booking, canceling, scheduled, set_clock }

@@ -3,9 +3,8 @@
 import calls { ExportCall, Seen }
 import tasks
 import test_tabs { css }
-import server/scenarios { Checkpoint, TestClient, checkpoint, kill, set_peer, start, wait }
+import server/scenarios { TestClient, checkpoint, kill, set_peer, start, wait }
 import ./after_confirmation { one_confirmed }
-import ./booking_mail { relay_comes_back }
 import ./bookings {
   Version, at, booking, canceling, finishing, refused, scheduled, seen_now, set_clock,
 }
@@ -16,6 +15,7 @@ import ./pool { Cast }
 import ./proposals { propose_best }
 import ./records { sheet_from_order }
 import ./strangers { answering, say_unknown }
+import ./helpers/mail { Mail, mail_since, relay_comes_back }
 
 // Foursome 2 is Stranger first. In it Ed meets Gus, and Flo meets Hal.
 pub fn two_booked() -> (Cast, TestClient) {
@@ -39,23 +39,14 @@ pub fn swapping(staff: TestClient, names: Str, other_names: Str) -> ExportCall<(
   Server.bookings.swap(seen_now(staff, names), seen_now(staff, other_names))
 }
 
-// Returns each mail's recipient, subject and first line.
-fn mail_since(since: Checkpoint) -> List<Text> {
-  wait(30s)
-  sent = ["Ann", "Bo", "Cy", "Di", "Ed", "Flo", "Gus", "Hal"].flat_map(name => {
-    since.outgoing_calls("MAIL {name}@example.com").map(it => {
-      "{name}: {it.header("subject")}: {scenarios.last_as_reply([it]).body.lines()[0]}"
-    })
-  })
+fn moved(names: [Str], kind: Str, clock: Str) -> List<Mail> {
+  lines: List<Text> = [
+    "Your conversation with your {kind} has moved to 2027-03-08 {clock} (America/New York time).",
+    "",
+    "https://app.example",
+  ]
 
-  expect since.outgoing_calls("MAIL").size == sent.size
-  sent
-}
-
-fn moved(names: [Str], kind: Str, clock: Str) -> List<Text> {
-  names.map(it => {
-    "{it}: Your conversation has moved: Your conversation with your {kind} has moved to 2027-03-08 {clock} (America/New York time)."
-  })
+  names.map(it => Mail { to: it, subject: "Your conversation has moved", lines })
 }
 
 // Returns why a swap is refused, having checked that it changed nothing and sent nothing.

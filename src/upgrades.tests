@@ -3,15 +3,14 @@ import error
 import tasks
 import test_tabs
 import server/scenarios { set_peer, start, wait }
-import ./after_confirmation { not_going_ahead }
-import ./booking_mail { relay_comes_back }
 import ./bookings { canceling, fully_booked }
 import ./main { play, stopped_store }
 import ./not_mailed { marked }
-import ./notices { mail_since }
+import ./notices
 import ./outbox { Outbox }
 import ./people { id_of }
 import ./proposals
+import ./helpers/mail { not_going_ahead, relay_comes_back, subjects_since }
 
 data OldNotices {}
 
@@ -52,7 +51,7 @@ test "mail that an earlier release held up still goes, unless a call-off's may b
     if is_called_off { lee.send(Server.proposals.call_off_confirmed(1)) }
     with saved_state.Store = stopped_store() { requeue_the_old_way(ids) }
     start([])
-    expect mail_since(relay_comes_back())
+    expect subjects_since(relay_comes_back())
       == if is_called_off {
         not_going_ahead(["Ann", "Bo", "Cy", "Di"])
       } else {
@@ -81,7 +80,7 @@ test "what an earlier release held up or gave up is marked, and what it sent isn
     wait(10m)
     both: List<Text> = ["Bo Not mailed and Di Not mailed"]
     expect marked(lee) == both
-    expect mail_since(relay_comes_back()).size == if is_given_up { 0 } else { 2 }
+    expect subjects_since(relay_comes_back()).size == if is_given_up { 0 } else { 2 }
     expect marked(lee) == if is_given_up { both } else { [] }
   })
 }

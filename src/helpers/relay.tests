@@ -8,10 +8,10 @@ import server/scenarios { start }
 // It's `slow` to take a mail that it has all of, and `stalls` before it has been sent the text.
 pub type Trouble = slow(Duration) | stalls | refuses(reply: Text)
 
-pub data Mail { to: Text, text: Text }
+pub data TakenMail { to: Text, text: Text }
 
 // A trouble is for each mail whose recipient or text has its words.
-pub type FakeRelay { troubles: Map<Text, Trouble> = Map(), mails: List<Mail> = [] }
+pub type FakeRelay { troubles: Map<Text, Trouble> = Map(), mails: List<TakenMail> = [] }
 
 pub shared port Relay = FakeRelay { start_over, set_trouble, mend, trouble_for, accept, taken_for }
 
@@ -20,7 +20,7 @@ pub fn FakeRelay.new() -> FakeRelay { FakeRelay {} }
 pub fn FakeRelay.start_over(edit self) { self = FakeRelay {} }
 pub fn FakeRelay.set_trouble(edit self, words: Str, trouble: Trouble) { @troubles[words] = trouble }
 pub fn FakeRelay.mend(edit self) { @troubles = Map() }
-pub fn FakeRelay.accept(edit self, mail: Mail) { @mails.push(mail) }
+pub fn FakeRelay.accept(edit self, mail: TakenMail) { @mails.push(mail) }
 
 pub fn FakeRelay.trouble_for(self, part: Str) -> Trouble? {
   for words, trouble in @troubles {
@@ -80,6 +80,6 @@ fn receive(client: net.Conn, edit lines: streams.LineReader, to: Str) -> Text {
     else => {}
   }
 
-  Relay.accept(Mail { to, text })
+  Relay.accept(TakenMail { to, text })
   "250 taken"
 }
