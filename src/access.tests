@@ -2,18 +2,19 @@ import calls { Edit, Seen }
 import server/access_test { Customer }
 import server/scenarios { TestClient, anonymous }
 import server/two_worlds
-import ./account { joined, signed_in }
+import ./account
 import ./after_confirmation { one_confirmed }
 import ./bookings
 import ./foursome { no_answers }
 import ./friends { asking, paired }
 import ./main { play }
-import ./people { id_of, invited }
+import ./people
 import ./pool { Cast, three_pairs }
-import ./profiles { Details, enrolled }
+import ./profiles { Details }
 import ./proposals { Progress, propose_best }
 import ./schedule
 import ./strangers { answering, proposed, say_unknown }
+import ./helpers/users { enrolled, id_of, invited, joined, signed_in }
 
 // This fails if a user can see or change what's another's, or use what's only for staff. It finds
 // each export by itself.

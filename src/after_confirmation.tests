@@ -3,18 +3,18 @@ import calls { Seen }
 import tasks
 import test_tabs { css }
 import server/scenarios { TestClient, becomes_true, checkpoint, set_peer, wait }
-import ./account { signed_in }
 import ./foursome { all_unknown }
 import ./friends { asking, paired }
 import ./leaving { pair_id_of }
 import ./main { play }
-import ./people { id_of, invited }
+import ./people
 import ./pool { Cast, listed }
 import ./proposals { Progress, propose_best }
 import ./records { warnings_in_sheet }
 import ./roster
 import ./strangers { answering, ready, say_unknown }
 import ./helpers/mail { not_going_ahead, relay_comes_back, subjects_since }
+import ./helpers/users { id_of, invited, signed_in }
 
 // Returns three pairs and the admin Kim, and then a coordinator, Lee. Foursome 1 is confirmed, and
 // its mail has gone. In it Ann meets Cy, and Bo meets Di.

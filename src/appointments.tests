@@ -1,21 +1,13 @@
-import test_tabs { BrowserTab, css, open_blank_tab }
+import test_tabs { BrowserTab, css }
 import server/scenarios
-import ./account { sign_in_by_form, signed_in }
 import ./after_confirmation { one_confirmed }
 import ./bookings { booking, canceling, finishing, fully_booked, set_clock }
 import ./main { play }
 import ./order { confirm_another }
-import ./people { id_of }
+import ./people
 import ./pool { Cast }
 import ./strangers { answering }
-
-pub fn tab_in_london(name: Str) -> BrowserTab {
-  tab = open_blank_tab()
-  tab.set_time_zone("Europe/London")
-  tab.visit("/")
-  sign_in_by_form(tab, name, "a-password")
-  tab
-}
+import ./helpers/users { id_of, signed_in, tab_in_london }
 
 // Each conversation's name, start and status.
 fn shown(tab: BrowserTab) -> List<Text> {

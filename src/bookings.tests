@@ -6,10 +6,11 @@ import server/scenarios { TestClient, checkpoint, move_clock, start, wait }
 import ./after_confirmation { one_confirmed }
 import ./main { play }
 import ./order { confirm_another }
-import ./people { id_of }
+import ./people
 import ./pool { Cast }
 import ./proposals
 import ./schedule
+import ./helpers/users { id_of }
 
 // Takes "09:00" or "2027-03-14 09:00".
 pub fn at(text: Str) -> LocalStart {

@@ -1,10 +1,8 @@
 import tasks
 import test_tabs { css }
-import server/scenarios { TestClient, anonymous, as_user, becomes_true, checkpoint }
-import ./account { joined }
+import server/scenarios { TestClient, becomes_true }
 import ./main { play }
-import ./profiles { enrolled }
-import ./helpers/mail { mailed_code }
+import ./helpers/users { enrolled, enrolled_at, joined }
 
 // Returns two friends who have confirmed each other.
 pub fn paired(name: Str, age: Int, friend_name: Str, friend_age: Int) -> (TestClient, TestClient) {
@@ -59,7 +57,11 @@ test "whoever can join can be named, in either case and by either form of their 
 
     var named_count = 0
     for (own, typed) in spellings {
-      friend = enrolled_at(own) else continue
+      friend = enrolled_at(own) catch e {
+        expect e.kind is :invalid
+        continue
+      }
+
       expect (typed, ann.post_call(Server.friends.ask(typed)).status()) == (typed, 200)
       expect friend.send(Server.friends.mine()).askers.map(it => it.name) == ["ann"]
       named_count += 1
@@ -68,21 +70,6 @@ test "whoever can join can be named, in either case and by either form of their 
     // Those five, the letters and digits, a dot, and the 17 other marks that mail allows.
     expect named_count == 5 + 62 + 1 + 17
   })
-}
-
-// Returns none if nobody can join with that address.
-fn enrolled_at(address: Str) -> TestClient? {
-  since = checkpoint()
-  if anonymous().post_call(Server.account.join("Friend", address, "a-password", none)).status()
-      == 400 {
-    return none
-  }
-
-  code = mailed_code(since)
-  joining = Server.account.join("Friend", address, "a-password", code)
-  friend = as_user(address).with_login(anonymous().post_call(joining))
-  friend.send(Server.profiles.enroll(profiles.Details { name: "Friend", age: 30 }))
-  friend
 }
 
 test "only the friend who was named can confirm or decline" with scenarios {

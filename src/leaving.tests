@@ -1,14 +1,14 @@
 import tasks
 import test_tabs { css }
 import server/scenarios { TestClient, wait }
-import ./account
 import ./friends { asking, friend_of }
 import ./main { play }
-import ./people { id_of }
+import ./people
 import ./pool { Cast, listed, three_pairs }
-import ./profiles { enrolled }
+import ./profiles
 import ./proposals
 import ./strangers { proposed, ready }
+import ./helpers/users { enrolled, id_of, joined, signed_in }
 
 pub fn pair_id_of(volunteer: TestClient) -> Text {
   volunteer.send(Server.friends.mine()).pair?.id else panic("they have no pair")
@@ -66,7 +66,7 @@ test "two who were once a pair are never offered as strangers" with scenarios {
     bo.send(asking("Di"))
 
     // Crossed the other way, they'd have no gap at all.
-    expect listed(account.signed_in("admin")) == ["Cy-Bo Ann-Di 20"]
+    expect listed(signed_in("admin")) == ["Cy-Bo Ann-Di 20"]
   })
 }
 
@@ -109,7 +109,7 @@ test "a volunteer ends their pair and then leaves" with scenarios, test_tabs {
 test "someone who is made a coordinator while their age is on its way doesn't become both"
     with scenarios {
   play(() => {
-    (kim, ann) = (account.signed_in("admin"), account.joined("Ann"))
+    (kim, ann) = (signed_in("admin"), joined("Ann"))
     enrolling = Server.profiles.enroll(profiles.Details { name: "Ann", age: 30 })
     promoting = Server.people.set_role(id_of(kim, "Ann"), :coordinator)
     statuses = tasks.all(

@@ -1,9 +1,10 @@
 // Scenes run the real main on a simulated network, disk and clock.
 import server/scenarios { anonymous }
-import ./account { signed_in }
+import ./account
 import ./people
 import ./reset
 import ./schedule
+import ./helpers/users { signed_in }
 
 const admin_email = "ADMIN_EMAIL=admin@example.com"
 const admin_password = "ADMIN_PASSWORD=a-password"

@@ -5,19 +5,19 @@ import test_tabs { BrowserTab, css }
 import unicode
 import server/scenarios { TestClient }
 import ../share/names
-import ./account { signed_in }
 import ./bookings { at, refused, seen_now, set_clock }
 import ./friends { asking, paired }
 import ./leaving { pair_id_of }
 import ./main { play }
 import ./pausing
-import ./people { id_of }
+import ./people
 import ./pool { Cast, three_pairs }
-import ./profiles { Details, enrolled }
+import ./profiles { Details }
 import ./proposals { propose_best }
 import ./records { cells, warnings_in_sheet }
 import ./schedule
 import ./strangers { answering, say_unknown }
+import ./helpers/users { enrolled, id_of, signed_in }
 
 // Ann is 27, and has this name. She meets Cy, and Bo meets Di.
 fn confirmed_with(name: Str) -> (TestClient, TestClient) {

@@ -3,12 +3,13 @@ import test_tabs { css }
 import server/scenarios { TestClient, checkpoint, kill, set_peer, start, wait }
 import ./bookings { booking, canceling, finishing, set_clock }
 import ./main { play }
-import ./people { id_of }
+import ./people
 import ./pool { Cast }
 import ./proposals
 import ./swaps { two_booked }
 import ./helpers/mail { not_going_ahead, relay_comes_back, subjects_since }
 import ./helpers/relay { FakeRelay, Relay, Trouble, with_own_relay }
+import ./helpers/users { id_of }
 
 with Relay = FakeRelay()
 

@@ -7,11 +7,12 @@ import ./friends { asking }
 import ./leaving { pair_id_of }
 import ./main { play }
 import ./pausing
-import ./people { id_of }
+import ./people
 import ./pool { Cast, three_pairs }
 import ./proposals { propose_best }
 import ./strangers { answering, proposed, ready, say_unknown }
 import ./helpers/mail { last_mail_to, mail_to, recipients_of, relay_comes_back, subjects_since }
+import ./helpers/users { id_of }
 
 test "the four are mailed a link when they're proposed, and when they're confirmed" with scenarios {
   play(() => {

@@ -1,25 +1,12 @@
 import test_tabs
-import server/scenarios { TestClient, anonymous, checkpoint }
-import ./account { joined, signed_in }
+import server/scenarios { anonymous, checkpoint }
+import ./account
 import ./main { play }
 import ./people
 import ./reset
-import ./roles { Role }
 import ./roster
 import ./helpers/mail { mailed_code }
-
-// Returns someone whom the admin has invited, and their account's id.
-pub fn invited(name: Str, role: Role = :volunteer) -> (TestClient, Text) {
-  (admin, since) = (signed_in("admin"), checkpoint())
-  admin.send(Server.people.invite(name, "{name}@example.com", role))
-  anonymous().send(Server.reset.set_password(mailed_code(since, name), "a-password"))
-  (signed_in(name), id_of(admin, name))
-}
-
-pub fn id_of(staff: TestClient, name: Str) -> Text {
-  everyone = staff.send(Server.roster.list())
-  copy (everyone.first_where(it => it.email == "{name}@example.com") else panic("not listed")).id
-}
+import ./helpers/users { id_of, invited, joined, signed_in }
 
 test "an admin invites someone as a coordinator, demotes them, and disables them"
     with scenarios, test_tabs {

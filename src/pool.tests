@@ -1,10 +1,10 @@
 import test_tabs { css }
 import server/scenarios { TestClient, becomes_true }
 import ../share/seats { Four }
-import ./account { signed_in }
 import ./friends { paired }
 import ./main { play }
 import ./strangers
+import ./helpers/users { signed_in }
 
 pub data Cast {
   kim: TestClient,

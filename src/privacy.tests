@@ -1,6 +1,6 @@
 import server/scenarios { served_routes }
 import ./main { play }
-import ./profiles { enrolled }
+import ./helpers/users { enrolled }
 
 // privacy.stet has a proof for each of these.
 const with_proofs = """

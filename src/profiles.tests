@@ -1,14 +1,7 @@
 import test_tabs { css, open_tab }
-import server/scenarios { TestClient, anonymous }
-import ./account { join_by_form, joined, signed_in }
+import server/scenarios { anonymous }
 import ./main { play }
-
-// Returns someone who has joined and entered their age.
-pub fn enrolled(name: Str, age: Int) -> TestClient {
-  volunteer = joined(name)
-  volunteer.send(Server.profiles.enroll(Details { name, age }))
-  volunteer
-}
+import ./helpers/users { enrolled, join_by_form, joined, signed_in }
 
 test "a newcomer enters their name and age, and corrects them" with scenarios, test_tabs {
   play(() => {

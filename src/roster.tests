@@ -1,15 +1,14 @@
 import test_tabs { css }
 import server/scenarios
-import ./account { joined }
 import ./friends { asking, paired }
 import ./leaving { pair_id_of }
 import ./main { play }
 import ./pausing
 import ./pool { Cast }
-import ./profiles { enrolled }
 import ./proposals
 import ./records { cells }
 import ./strangers { proposed, say_unknown }
+import ./helpers/users { enrolled, joined }
 
 test "the roster has each person's age, friend and stage" with scenarios, test_tabs {
   play(() => {

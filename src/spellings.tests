@@ -6,19 +6,18 @@ import unicode
 import server/members
 import server/rules
 import server/saved_state
-import server/scenarios { Reply, TestClient, anonymous, as_user, checkpoint, move_clock, start }
-import ./account { signed_in }
+import server/scenarios { TestClient, anonymous, as_user, move_clock, start }
+import ./account
 import ./addresses
 import ./after_confirmation
 import ./friends
 import ./main { play, stopped_store }
-import ./people { id_of }
-import ./profiles { Details, enrolled }
+import ./people
 import ./records
 import ./reset
 import ./roster
 import ./state { FriendRequest, database }
-import ./helpers/mail { mailed_code }
+import ./helpers/users { code_from, enrolled, enrolled_at, id_of, join_at, signed_in }
 
 // Gives an account a spelling that an earlier release would have saved, and leaves its other rows.
 fn respell_account(name: Str, address: Str) {
@@ -37,24 +36,6 @@ fn respell_account(name: Str, address: Str) {
 fn joined_earlier(address: Str) {
   expect join_at("earlier@example.com", name: address).status() == 200
   respell_account("earlier", address)
-}
-
-// Returns the code in the mail that a call sends.
-fn code_from(call: calls.ExportCall<()>) -> Text {
-  since = checkpoint()
-  anonymous().send(call)
-  mailed_code(since)
-}
-
-fn join_at(address: Str, name: Str = "New") -> Reply {
-  code = code_from(Server.account.join(name, address, "a-password", none))
-  anonymous().post_call(Server.account.join(name, address, "a-password", code))
-}
-
-fn enrolled_at(address: Str) -> TestClient {
-  volunteer = as_user(address).with_login(join_at(address))
-  volunteer.send(Server.profiles.enroll(Details { name: "New", age: 30 }))
-  volunteer
 }
 
 fn sign_in_at(address: Str, password: Str = "a-password") -> TestClient {

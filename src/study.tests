@@ -4,7 +4,6 @@
 import calls { Edit, ExportCall, Seen }
 import random
 import server/scenarios { TestClient, power_loss, set_peer, start, start_build }
-import ./account { signed_in }
 import ./appointments
 import ./board
 import ./bookings
@@ -14,7 +13,7 @@ import ./main { play }
 import ./model { Model, Person, Who, alert }
 import ./notices
 import ./pausing
-import ./people { id_of }
+import ./people
 import ./pool { candidates_of, listed }
 import ./profiles { Details }
 import ./proposals { Progress }
@@ -25,6 +24,7 @@ import ./schedule
 import ./state
 import ./strangers { Introduction }
 import ./helpers/mail { mail_since, mail_to, relay_comes_back }
+import ./helpers/users { id_of, signed_in }
 
 const names: List<Text> = ["Ann", "Bo", "Cy", "Di", "Ed", "Flo", "Gus", "Hal"]
 

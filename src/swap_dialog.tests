@@ -2,13 +2,13 @@
 import test_tabs { BrowserTab, css }
 import server/scenarios { wait }
 import ./after_confirmation { one_confirmed }
-import ./appointments { tab_in_london }
 import ./bookings { booking, canceling, scheduled, set_clock }
 import ./main { play }
-import ./people { id_of }
+import ./people
 import ./pool { Cast }
 import ./proposals
 import ./swaps { as_booked, as_swapped, two_booked }
+import ./helpers/users { id_of, tab_in_london }
 
 fn pick(tab: BrowserTab, names: Str) { tab.click(css("[role=option] .names", text: names)) }
 fn offered(tab: BrowserTab) -> List<Text> { tab.texts(css("[role=option] .names")) }

@@ -10,12 +10,13 @@ import ./bookings {
 }
 import ./friends { paired }
 import ./main { play }
-import ./people { id_of }
+import ./people
 import ./pool { Cast }
 import ./proposals { propose_best }
 import ./records { sheet_from_order }
 import ./strangers { answering, say_unknown }
 import ./helpers/mail { Mail, mail_since, relay_comes_back }
+import ./helpers/users { id_of }
 
 // Foursome 2 is Stranger first. In it Ed meets Gus, and Flo meets Hal.
 pub fn two_booked() -> (Cast, TestClient) {

@@ -8,9 +8,9 @@ import ./main { play, stopped_store }
 import ./not_mailed { marked }
 import ./notices
 import ./outbox { Outbox }
-import ./people { id_of }
 import ./proposals
 import ./helpers/mail { not_going_ahead, relay_comes_back, subjects_since }
+import ./helpers/users { id_of }
 
 data OldNotices {}
 
