@@ -6,14 +6,15 @@ import ./account
 import ./after_confirmation { one_confirmed }
 import ./bookings
 import ./foursome { no_answers }
-import ./friends { asking, paired }
 import ./main { play }
 import ./people
 import ./pool { Cast, three_pairs }
 import ./profiles { Details }
-import ./proposals { Progress, propose_best }
+import ./proposals { Progress }
 import ./schedule
-import ./strangers { answering, proposed, say_unknown }
+import ./strangers { proposed }
+import ./helpers/agenda { at }
+import ./helpers/steps { answering, asking, paired, propose_best, say_unknown }
 import ./helpers/users { enrolled, id_of, invited, joined, signed_in }
 
 // This fails if a user can see or change what's another's, or use what's only for staff. It finds
@@ -169,7 +170,7 @@ fn swap_two(admin: TestClient, name: Str, age: Int) {
     next = admin.send(Server.schedule.list()).entries
       .first_where(it => { it.version.number == number and it.part is :to_book })
     seen = Seen.of(next?.version else panic("it has four to book"))
-    admin.send(Server.bookings.book(seen, bookings.at("{2027 + number}-06-01 {hour}:00")))
+    admin.send(Server.bookings.book(seen, at("{2027 + number}-06-01 {hour}:00")))
   }
 
   theirs = admin.send(Server.schedule.list()).entries.filter(it => it.version.number == number)

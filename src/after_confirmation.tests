@@ -4,16 +4,19 @@ import tasks
 import test_tabs { css }
 import server/scenarios { TestClient, becomes_true, checkpoint, set_peer, wait }
 import ./foursome { all_unknown }
-import ./friends { asking, paired }
-import ./leaving { pair_id_of }
+import ./leaving
 import ./main { play }
 import ./people
-import ./pool { Cast, listed }
-import ./proposals { Progress, propose_best }
-import ./records { warnings_in_sheet }
+import ./pool { Cast }
+import ./proposals { Progress }
+import ./records
 import ./roster
-import ./strangers { answering, ready, say_unknown }
+import ./strangers { ready }
 import ./helpers/mail { not_going_ahead, relay_comes_back, subjects_since }
+import ./helpers/steps {
+  answering, asking, friend_of, listed, pair_id_of, paired, propose_best, say_unknown,
+}
+import ./helpers/tables { cells, warnings_in_sheet }
 import ./helpers/users { id_of, invited, signed_in }
 
 // Returns three pairs and the admin Kim, and then a coordinator, Lee. Foursome 1 is confirmed, and
@@ -235,7 +238,7 @@ test "the table has one Call off for a foursome, which first says what it's for"
     tab.click("Call it off")
     expect tab.texts(css("[role=tab]")) == ["Proposed (0)", "Confirmed (0)", "Called off (1)"]
     tab.click("Called off (1)")
-    expect records.cells(tab, 3) == ["A coordinator called it off after confirmation"]
+    expect cells(tab, 3) == ["A coordinator called it off after confirmation"]
     expect ann.open_tab("/")
       .is_visible("The last proposal didn't go ahead. You've kept your place.")
   })
@@ -255,7 +258,7 @@ test "two call-offs, a recognition and a disabling at once come to the same in a
     simulate(only: [], () => {
       statuses = tasks.map_index(4, i => racers[i].0.post_call(racers[i].1).status())
       expect statuses[..2].sorted() == [200, 400] and statuses[2..] == [200, 200]
-      expect listed(kim) == ["Ann-Ed Bo-Flo 5"] and friends.friend_of(cy) is none
+      expect listed(kim) == ["Ann-Ed Bo-Flo 5"] and friend_of(cy) is none
     })
   })
 }

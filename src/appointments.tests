@@ -1,12 +1,13 @@
 import test_tabs { BrowserTab, css }
 import server/scenarios
 import ./after_confirmation { one_confirmed }
-import ./bookings { booking, canceling, finishing, fully_booked, set_clock }
+import ./bookings { fully_booked }
 import ./main { play }
 import ./order { confirm_another }
 import ./people
 import ./pool { Cast }
-import ./strangers { answering }
+import ./helpers/agenda { booking, canceling, finishing, set_clock }
+import ./helpers/steps { answering }
 import ./helpers/users { id_of, signed_in, tab_in_london }
 
 // Each conversation's name, start and status.

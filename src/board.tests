@@ -1,10 +1,9 @@
 import test_tabs { css }
 import server/scenarios { becomes_true }
-import ./friends { paired }
 import ./main { play }
 import ./pool { Cast }
-import ./proposals { propose_best }
-import ./strangers { answering, proposed, ready, say_unknown }
+import ./strangers { proposed, ready }
+import ./helpers/steps { answering, paired, propose_best, say_unknown }
 
 test "a coordinator watches the answers come in, and confirms" with scenarios, test_tabs {
   play(() => {

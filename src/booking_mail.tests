@@ -1,10 +1,12 @@
 import server/scenarios { checkpoint, kill, set_peer, start, wait }
 import ./after_confirmation { one_confirmed }
-import ./bookings { booking, canceling, finishing, fully_booked, set_clock }
+import ./bookings { fully_booked }
 import ./main { play }
 import ./people
-import ./proposals { propose_best }
+import ./proposals
+import ./helpers/agenda { booking, canceling, finishing, set_clock }
 import ./helpers/mail { last_mail_to, not_going_ahead, relay_comes_back, subjects_since }
+import ./helpers/steps { propose_best }
 import ./helpers/users { id_of }
 
 test "its two volunteers alone are told of a booking, by the center's clock" with scenarios {

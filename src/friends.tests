@@ -2,21 +2,8 @@ import tasks
 import test_tabs { css }
 import server/scenarios { TestClient, becomes_true }
 import ./main { play }
+import ./helpers/steps { asking, friend_of, paired }
 import ./helpers/users { enrolled, enrolled_at, joined }
-
-// Returns two friends who have confirmed each other.
-pub fn paired(name: Str, age: Int, friend_name: Str, friend_age: Int) -> (TestClient, TestClient) {
-  (first, second) = (enrolled(name, age), enrolled(friend_name, friend_age))
-  first.send(asking(friend_name))
-  second.send(asking(name))
-  (first, second)
-}
-
-pub fn asking(name: Str) -> calls.ExportCall<()> { Server.friends.ask("{name}@example.com") }
-
-pub fn friend_of(volunteer: TestClient) -> Text? {
-  volunteer.send(Server.friends.mine()).pair?.friend_name
-}
 
 fn first_asker(volunteer: TestClient) -> Text {
   copy volunteer.send(Server.friends.mine()).askers[0].id

@@ -1,18 +1,15 @@
 import tasks
 import test_tabs { css }
-import server/scenarios { TestClient, wait }
-import ./friends { asking, friend_of }
+import server/scenarios { wait }
+import ./friends
 import ./main { play }
 import ./people
-import ./pool { Cast, listed, three_pairs }
+import ./pool { Cast, three_pairs }
 import ./profiles
 import ./proposals
 import ./strangers { proposed, ready }
+import ./helpers/steps { asking, friend_of, listed, pair_id_of, paired }
 import ./helpers/users { enrolled, id_of, joined, signed_in }
-
-pub fn pair_id_of(volunteer: TestClient) -> Text {
-  volunteer.send(Server.friends.mine()).pair?.id else panic("they have no pair")
-}
 
 test "however someone drops out, their proposal is called off and the other pair waits again"
     with scenarios {
@@ -58,7 +55,7 @@ test "only the two friends can end a pair, and only the one that they saw" with 
 
 test "two who were once a pair are never offered as strangers" with scenarios {
   play(() => {
-    (ann, bo) = friends.paired("Ann", 20, "Bo", 40)
+    (ann, bo) = paired("Ann", 20, "Bo", 40)
     ann.send(Server.leaving.end_pair(pair_id_of(ann)))
     enrolled("Cy", 40).send(asking("Ann"))
     enrolled("Di", 20).send(asking("Bo"))

@@ -1,15 +1,15 @@
 // The order of a volunteer's mail, when the relay is slow or refuses some. The cast is that of
 // swaps.tests.
 import server/scenarios { wait }
-import ./bookings { booking, canceling }
-import ./leaving { pair_id_of }
 import ./main { play }
 import ./notices { Kind }
 import ./pausing
 import ./pool { Cast, three_pairs }
-import ./proposals { propose_best }
+import ./proposals
 import ./swaps { two_booked }
+import ./helpers/agenda { booking, canceling }
 import ./helpers/relay { FakeRelay, Relay, Trouble, with_own_relay }
+import ./helpers/steps { pair_id_of, propose_best }
 
 with Relay = FakeRelay()
 

@@ -3,14 +3,15 @@
 import calls { ExportCall, Seen }
 import random
 import server/scenarios { TestClient, wait }
-import ./bookings { at, fully_booked }
+import ./bookings { fully_booked }
 import ./main { play }
 import ./notices { Kind }
 import ./pool { Cast }
-import ./proposals { propose_best }
+import ./proposals
 import ./schedule { Entry }
-import ./strangers { say_unknown }
+import ./helpers/agenda { at }
 import ./helpers/relay { FakeRelay, Relay, Trouble, with_own_relay }
+import ./helpers/steps { propose_best, say_unknown }
 
 with Relay = FakeRelay()
 

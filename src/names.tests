@@ -5,18 +5,17 @@ import test_tabs { BrowserTab, css }
 import unicode
 import server/scenarios { TestClient }
 import ../share/names
-import ./bookings { at, refused, seen_now, set_clock }
-import ./friends { asking, paired }
-import ./leaving { pair_id_of }
+import ./bookings
 import ./main { play }
 import ./pausing
 import ./people
 import ./pool { Cast, three_pairs }
 import ./profiles { Details }
-import ./proposals { propose_best }
-import ./records { cells, warnings_in_sheet }
+import ./proposals
 import ./schedule
-import ./strangers { answering, say_unknown }
+import ./helpers/agenda { at, refused, seen_now, set_clock }
+import ./helpers/steps { answering, asking, pair_id_of, paired, propose_best, say_unknown }
+import ./helpers/tables { cells, warnings_in_sheet }
 import ./helpers/users { enrolled, id_of, signed_in }
 
 // Ann is 27, and has this name. She meets Cy, and Bo meets Di.

@@ -1,26 +1,17 @@
 // The Schedule's mark for a volunteer whose mail hasn't gone. The cast is that of swaps.tests.
 import test_tabs { css }
-import server/scenarios { TestClient, checkpoint, kill, set_peer, start, wait }
-import ./bookings { booking, canceling, finishing, set_clock }
+import server/scenarios { checkpoint, kill, set_peer, start, wait }
 import ./main { play }
 import ./people
 import ./pool { Cast }
 import ./proposals
 import ./swaps { two_booked }
+import ./helpers/agenda { booking, canceling, finishing, marked, set_clock }
 import ./helpers/mail { not_going_ahead, relay_comes_back, subjects_since }
 import ./helpers/relay { FakeRelay, Relay, Trouble, with_own_relay }
 import ./helpers/users { id_of }
 
 with Relay = FakeRelay()
-
-// Returns the names in each of the Schedule's rows that has a mark.
-pub fn marked(staff: TestClient) -> List<Text> {
-  tab = staff.open_tab("/schedule")
-  expect tab.texts(css("h1")) == ["Schedule"]
-  rows = tab.texts(css(".names")).filter(it => it.contains("Not mailed"))
-  tab.close()
-  rows
-}
 
 const no_such_user: Trouble = :refuses("550 5.1.1 No such user")
 

@@ -3,15 +3,15 @@ import test_tabs { css }
 import server/scenarios { checkpoint, kill, set_peer, start, wait }
 import ./after_confirmation { one_confirmed }
 import ./foursome
-import ./friends { asking }
-import ./leaving { pair_id_of }
+import ./leaving
 import ./main { play }
 import ./pausing
 import ./people
 import ./pool { Cast, three_pairs }
-import ./proposals { propose_best }
-import ./strangers { answering, proposed, ready, say_unknown }
+import ./proposals
+import ./strangers { proposed, ready }
 import ./helpers/mail { last_mail_to, mail_to, recipients_of, relay_comes_back, subjects_since }
+import ./helpers/steps { answering, asking, pair_id_of, propose_best, say_unknown }
 import ./helpers/users { id_of }
 
 test "the four are mailed a link when they're proposed, and when they're confirmed" with scenarios {

@@ -3,12 +3,10 @@ import calls
 import tasks
 import test_tabs { css, open_tab }
 import server/scenarios { TestClient }
-import ./friends { paired }
 import ./main { play }
-import ./pool { candidates_of }
 import ./proposals
-import ./records { sheet_from_order }
-import ./strangers { say_unknown }
+import ./helpers/steps { candidates_of, paired, say_unknown }
+import ./helpers/tables { sheet_from_order }
 import ./helpers/users { signed_in }
 
 // Proposes four newcomers, of whom A meets C and B meets D, and has them all answer.

@@ -3,11 +3,11 @@ import tasks
 import test_tabs { css }
 import server/scenarios
 import ./friends
-import ./leaving { pair_id_of }
 import ./main { play }
-import ./pool { Cast, candidates_of, listed, three_pairs }
+import ./pool { Cast, three_pairs }
 import ./proposals
 import ./strangers { proposed }
+import ./helpers/steps { candidates_of, listed, pair_id_of }
 
 test "one friend pauses their pair, and the other resumes it" with scenarios, test_tabs {
   play(() => {

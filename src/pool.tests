@@ -1,9 +1,8 @@
 import test_tabs { css }
 import server/scenarios { TestClient, becomes_true }
 import ../share/seats { Four }
-import ./friends { paired }
 import ./main { play }
-import ./strangers
+import ./helpers/steps { candidates_of, introduction_of, listed, paired }
 import ./helpers/users { signed_in }
 
 pub data Cast {
@@ -26,18 +25,6 @@ pub fn three_pairs() -> Cast {
   (cy, di) = paired("Cy", 22, "Di", 41)
   (ed, flo) = paired("Ed", 46, "Flo", 29)
   Cast { kim: signed_in("admin"), ann, bo, cy, di, ed, flo }
-}
-
-pub fn candidates_of(kim: TestClient) -> List<Crossing> {
-  kim.send(Server.pool.overview(none, 1)).candidates.map(it => it.crossing)
-}
-
-// Each candidate's two meetings, and its largest gap.
-pub fn listed(kim: TestClient) -> List<Text> {
-  candidates_of(kim).map(it => {
-    Four { a, b, c, d } = it.people
-    "{a.name}-{c.name} {b.name}-{d.name} {it.largest_gap}"
-  })
 }
 
 test "candidates are ranked by their largest gap" with scenarios {
@@ -113,7 +100,7 @@ test "a coordinator proposes a candidate, and another's screen follows" with sce
     expect tab.has_text(css("dialog"), "Cy meets Ed, and Di meets Flo.")
     tab.click("Ask all four")
     expect tab.is_visible("Foursome 1 is proposed.")
-    expect strangers.introduction_of(ed).stranger_name == "Cy"
+    expect introduction_of(ed).stranger_name == "Cy"
 
     expect becomes_true(15s, () => other.is_visible("1 pair waiting"))
     expect other.is_visible("It takes two waiting pairs to make a candidate.")

@@ -3,13 +3,11 @@ import tasks
 import server/scenarios { TestClient, kill, start }
 import ./foursome { all_unknown, no_answers }
 import ./main { play }
-import ./pool { Cast, candidates_of, listed, three_pairs }
+import ./pool { Cast, three_pairs }
 import ./profiles { Details }
-import ./strangers { answering, proposed, ready, say_unknown }
-
-// Proposes the best candidate, and returns the foursome's number.
-pub fn propose_best(kim: TestClient) -> Int {
-  kim.send(Server.proposals.propose(Seen.of(candidates_of(kim)[0])))
+import ./strangers { proposed, ready }
+import ./helpers/steps {
+  answering, candidates_of, introduction_of, listed, propose_best, say_unknown,
 }
 
 test "a proposal holds both its pairs, and their details" with scenarios {
@@ -132,6 +130,6 @@ test "a proposal is made once, even if the server crashes or its disk fails" wit
     same_call = kim.with_header("idempotency-key", "first-proposal")
     _ = simulate(() => same_call.post_call(proposing))
     expect same_call.send(proposing) == 1
-    expect strangers.introduction_of(ann).number == 1
+    expect introduction_of(ann).number == 1
   })
 }

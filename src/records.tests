@@ -1,38 +1,18 @@
 import calls { Edit, Seen }
-import test_tabs { BrowserTab, css }
-import server/scenarios { TestClient, anonymous }
-import ./bookings { canceling, finishing, fully_booked, refused, scheduled, set_clock }
+import test_tabs { css }
+import server/scenarios { anonymous }
+import ./bookings { fully_booked }
 import ./foursome { no_answers }
 import ./leaving
 import ./main { play }
 import ./order { confirm_another }
 import ./pool { Cast, three_pairs }
 import ./profiles { Details }
-import ./proposals { Progress, propose_best }
-import ./strangers { answering, proposed, ready, say_unknown }
-
-// The text of one column's cells, counting from 1.
-pub fn cells(tab: BrowserTab, column: Int) -> List<Text> {
-  tab.texts(css("tbody tr > :nth-child({column})"))
-}
-
-// Returns the spreadsheet's names with its last column, starting with their headings.
-pub fn warnings_in_sheet(staff: TestClient) -> List<(Text, Text)> {
-  staff.get("/foursomes.csv").body.lines().map(line => {
-    values = line.replace(`"`, "").split(',').map(it => Text(it))
-    (copy values[1], copy values[values.size - 1])
-  })
-}
-
-// Returns a volunteer's row in the spreadsheet, from "Order" on.
-pub fn sheet_from_order(staff: TestClient, name: Str) -> List<Text> {
-  for line in staff.get("/foursomes.csv").body.lines() {
-    values = line.replace(`"`, "").split(',').map(it => Text(it))
-    if values[1] == name { return copy values[10..] }
-  }
-
-  panic("they aren't in the spreadsheet")
-}
+import ./proposals { Progress }
+import ./strangers { proposed, ready }
+import ./helpers/agenda { canceling, finishing, refused, scheduled, set_clock }
+import ./helpers/steps { answering, propose_best, say_unknown }
+import ./helpers/tables { cells, sheet_from_order }
 
 test "the confirmed table has each volunteer's friend, stranger and gap" with scenarios, test_tabs {
   play(() => {

@@ -1,13 +1,12 @@
 import test_tabs { css }
 import server/scenarios
-import ./friends { asking, paired }
-import ./leaving { pair_id_of }
 import ./main { play }
 import ./pausing
 import ./pool { Cast }
 import ./proposals
-import ./records { cells }
-import ./strangers { proposed, say_unknown }
+import ./strangers { proposed }
+import ./helpers/steps { asking, pair_id_of, paired, say_unknown }
+import ./helpers/tables { cells }
 import ./helpers/users { enrolled, joined }
 
 test "the roster has each person's age, friend and stage" with scenarios, test_tabs {

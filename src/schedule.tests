@@ -1,13 +1,14 @@
 import test_tabs { BrowserTab, css }
 import server/scenarios { becomes_true, checkpoint, wait }
 import ./after_confirmation { one_confirmed }
-import ./bookings { booking, fully_booked, scheduled, set_clock }
+import ./bookings { fully_booked }
 import ./main { play }
 import ./order { confirm_another }
 import ./people
 import ./pool { Cast }
-import ./strangers { answering }
+import ./helpers/agenda { booking, scheduled, set_clock }
 import ./helpers/mail { mail_since }
+import ./helpers/steps { answering }
 import ./helpers/users { id_of, signed_in, tab_in_london }
 
 fn outline(tab: BrowserTab) -> Text { tab.texts(css("section h2, h3, .clock, .names")).join("; ") }

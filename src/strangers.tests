@@ -1,23 +1,11 @@
 import test_tabs { css }
-import server/scenarios { TestClient, becomes_true, wait }
+import server/scenarios { becomes_true, wait }
 import ./foursome { no_answers }
 import ./main { play }
-import ./pool { Cast, listed, three_pairs }
-import ./proposals { Progress, propose_best }
-
-pub fn introduction_of(volunteer: TestClient) -> Introduction {
-  match volunteer.send(Server.strangers.mine()) {
-    :asked(it) | :answered(it) | :confirmed(it) | :recognized(it) => copy it
-    else => panic("they have no stranger")
-  }
-}
-
-pub fn answering(volunteer: TestClient, is_known: Bool) -> calls.ExportCall<()> {
-  Server.strangers.answer(Seen.of(introduction_of(volunteer)), is_known)
-}
-
-pub fn say_unknown(volunteers: [TestClient]) {
-  for volunteer in volunteers { volunteer.send(answering(volunteer, is_known: false)) }
+import ./pool { Cast, three_pairs }
+import ./proposals { Progress }
+import ./helpers/steps {
+  answering, candidates_of, introduction_of, listed, propose_best, say_unknown,
 }
 
 // Returns `three_pairs` with foursome 1 proposed, in which Ann meets Di and Bo meets Cy.
@@ -57,7 +45,7 @@ test "a coordinator whose list is out of date can't propose two who know each ot
     with scenarios {
   play(() => {
     Cast { kim, cy, .. } = three_pairs()
-    stale = Server.proposals.propose(Seen.of(pool.candidates_of(kim)[0]))
+    stale = Server.proposals.propose(Seen.of(candidates_of(kim)[0]))
     _ = kim.send(stale)
     cy.send(answering(cy, is_known: true))
     expect kim.send(stale) fails e and e.message.contains("already know each other")

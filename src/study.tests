@@ -7,14 +7,13 @@ import server/scenarios { TestClient, power_loss, set_peer, start, start_build }
 import ./appointments
 import ./board
 import ./bookings
-import ./friends { asking, paired }
+import ./friends
 import ./leaving
 import ./main { play }
 import ./model { Model, Person, Who, alert }
 import ./notices
 import ./pausing
 import ./people
-import ./pool { candidates_of, listed }
 import ./profiles { Details }
 import ./proposals { Progress }
 import ./records
@@ -23,7 +22,10 @@ import ./roster
 import ./schedule
 import ./state
 import ./strangers { Introduction }
+import ./helpers/agenda { at, set_clock }
 import ./helpers/mail { mail_since, mail_to, relay_comes_back }
+import ./helpers/steps { asking, candidates_of, friend_of, listed, paired, say_unknown }
+import ./helpers/tables { warnings_in_sheet }
 import ./helpers/users { id_of, signed_in }
 
 const names: List<Text> = ["Ann", "Bo", "Cy", "Di", "Ed", "Flo", "Gus", "Hal"]
@@ -318,7 +320,7 @@ fn Study.take_step(edit self, step: Step) {
     }
     :book(place, start) => {
       (seen, people) = @conversation_at(place) else return
-      is_done = works(@kim, Server.bookings.book(seen, bookings.at(clock_at(start))))
+      is_done = works(@kim, Server.bookings.book(seen, at(clock_at(start))))
       @compare("book", is_done, @model.book(people, start))
     }
     :swap(place, other_place) => {
@@ -341,7 +343,7 @@ fn Study.take_step(edit self, step: Step) {
     }
     :wait_until(now) => if now > @model.now {
       @model.now = now
-      bookings.set_clock(clock_at(now))
+      set_clock(clock_at(now))
     }
     :restart(is_new_build) => {
       power_loss()
@@ -413,7 +415,7 @@ fn Study.check_confirmed(edit self) {
   }
 
   expect rows.size == @confirmed.size
-  sheet = records.warnings_in_sheet(@kim)
+  sheet = warnings_in_sheet(@kim)
   for (_, warning) in sheet { @events.add(warning) }
   expect sheet[1..] == rows.map(row => {
     var warnings = List<Text>()
@@ -436,7 +438,7 @@ fn Study.compare_with_model(self) {
     expect entry.age == person.age and entry.friend == friend
     if person.is_disabled { continue }
 
-    expect friends.friend_of(@volunteers[who]) == friend
+    expect friend_of(@volunteers[who]) == friend
     shown = @volunteers[who].send(Server.strangers.mine())
     group = @model.group_of(who) else {
       expect shown is :none_yet | :fell_through

@@ -2,12 +2,12 @@
 import test_tabs { BrowserTab, css }
 import server/scenarios { wait }
 import ./after_confirmation { one_confirmed }
-import ./bookings { booking, canceling, scheduled, set_clock }
 import ./main { play }
 import ./people
 import ./pool { Cast }
 import ./proposals
 import ./swaps { as_booked, as_swapped, two_booked }
+import ./helpers/agenda { booking, canceling, scheduled, set_clock }
 import ./helpers/users { id_of, tab_in_london }
 
 fn pick(tab: BrowserTab, names: Str) { tab.click(css("[role=option] .names", text: names)) }

@@ -5,17 +5,17 @@ import tasks
 import test_tabs { css }
 import server/scenarios { TestClient, checkpoint, kill, set_peer, start, wait }
 import ./after_confirmation { one_confirmed }
-import ./bookings {
-  Version, at, booking, canceling, finishing, refused, scheduled, seen_now, set_clock,
-}
-import ./friends { paired }
+import ./bookings { Version }
 import ./main { play }
 import ./people
 import ./pool { Cast }
-import ./proposals { propose_best }
-import ./records { sheet_from_order }
-import ./strangers { answering, say_unknown }
+import ./proposals
+import ./helpers/agenda {
+  at, booking, canceling, finishing, refused, scheduled, seen_now, set_clock, swapping,
+}
 import ./helpers/mail { Mail, mail_since, relay_comes_back }
+import ./helpers/steps { answering, paired, propose_best, say_unknown }
+import ./helpers/tables { sheet_from_order }
 import ./helpers/users { id_of }
 
 // Foursome 2 is Stranger first. In it Ed meets Gus, and Flo meets Hal.
@@ -34,10 +34,6 @@ pub fn two_booked() -> (Cast, TestClient) {
 
   wait(30s)
   (cast, lee)
-}
-
-pub fn swapping(staff: TestClient, names: Str, other_names: Str) -> ExportCall<()> {
-  Server.bookings.swap(seen_now(staff, names), seen_now(staff, other_names))
 }
 
 fn moved(names: [Str], kind: Str, clock: Str) -> List<Mail> {
