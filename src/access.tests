@@ -3,17 +3,15 @@ import server/access_test { Customer }
 import server/scenarios { TestClient, anonymous }
 import server/two_worlds
 import ./account
-import ./after_confirmation { one_confirmed }
 import ./bookings
 import ./foursome { no_answers }
 import ./main { play }
 import ./people
-import ./pool { Cast, three_pairs }
 import ./profiles { Details }
 import ./proposals { Progress }
 import ./schedule
-import ./strangers { proposed }
 import ./helpers/agenda { at }
+import ./helpers/casts { Cast, one_confirmed, proposed, three_pairs }
 import ./helpers/steps { answering, asking, paired, propose_best, say_unknown }
 import ./helpers/users { enrolled, id_of, invited, joined, signed_in }
 

@@ -2,36 +2,22 @@
 import calls { Seen }
 import tasks
 import test_tabs { css }
-import server/scenarios { TestClient, becomes_true, checkpoint, set_peer, wait }
+import server/scenarios { becomes_true, checkpoint, set_peer, wait }
 import ./foursome { all_unknown }
 import ./leaving
 import ./main { play }
 import ./people
-import ./pool { Cast }
 import ./proposals { Progress }
 import ./records
 import ./roster
-import ./strangers { ready }
+import ./strangers
+import ./helpers/casts { Cast, one_confirmed, ready }
 import ./helpers/mail { not_going_ahead, relay_comes_back, subjects_since }
 import ./helpers/steps {
   answering, asking, friend_of, listed, pair_id_of, paired, propose_best, say_unknown,
 }
 import ./helpers/tables { cells, warnings_in_sheet }
-import ./helpers/users { id_of, invited, signed_in }
-
-// Returns three pairs and the admin Kim, and then a coordinator, Lee. Foursome 1 is confirmed, and
-// its mail has gone. In it Ann meets Cy, and Bo meets Di.
-pub fn one_confirmed() -> (Cast, TestClient) {
-  (ann, bo) = paired("Ann", 30, "Bo", 40)
-  (cy, di) = paired("Cy", 41, "Di", 32)
-  (ed, flo) = paired("Ed", 44, "Flo", 35)
-  (kim, (lee, _)) = (signed_in("admin"), invited("lee", :coordinator))
-  _ = propose_best(kim)
-  say_unknown([ann, bo, cy, di])
-  kim.send(Server.proposals.confirm(1))
-  wait(30s)
-  (Cast { kim, ann, bo, cy, di, ed, flo }, lee)
-}
+import ./helpers/users { id_of }
 
 // ## Recognizing a stranger
 

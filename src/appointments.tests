@@ -1,12 +1,9 @@
 import test_tabs { BrowserTab, css }
 import server/scenarios
-import ./after_confirmation { one_confirmed }
-import ./bookings { fully_booked }
 import ./main { play }
-import ./order { confirm_another }
 import ./people
-import ./pool { Cast }
 import ./helpers/agenda { booking, canceling, finishing, set_clock }
+import ./helpers/casts { Cast, confirm_another, fully_booked, one_confirmed }
 import ./helpers/steps { answering }
 import ./helpers/users { id_of, signed_in, tab_in_london }
 

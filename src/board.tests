@@ -1,8 +1,8 @@
 import test_tabs { css }
 import server/scenarios { becomes_true }
 import ./main { play }
-import ./pool { Cast }
-import ./strangers { proposed, ready }
+import ./strangers
+import ./helpers/casts { Cast, proposed, ready }
 import ./helpers/steps { answering, paired, propose_best, say_unknown }
 
 test "a coordinator watches the answers come in, and confirms" with scenarios, test_tabs {

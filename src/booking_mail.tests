@@ -1,10 +1,9 @@
 import server/scenarios { checkpoint, kill, set_peer, start, wait }
-import ./after_confirmation { one_confirmed }
-import ./bookings { fully_booked }
 import ./main { play }
 import ./people
 import ./proposals
 import ./helpers/agenda { booking, canceling, finishing, set_clock }
+import ./helpers/casts { fully_booked, one_confirmed }
 import ./helpers/mail { last_mail_to, not_going_ahead, relay_comes_back, subjects_since }
 import ./helpers/steps { propose_best }
 import ./helpers/users { id_of }

@@ -1,27 +1,13 @@
 // The center is in New York, and a time is on March 8 unless it has a date.
 import tasks
-import server/scenarios { TestClient, start, wait }
-import ./after_confirmation { one_confirmed }
+import server/scenarios { start }
 import ./main { play }
-import ./order { confirm_another }
 import ./people
-import ./pool { Cast }
 import ./proposals
 import ./schedule
 import ./helpers/agenda { at, booking, canceling, finishing, refused, scheduled, set_clock }
+import ./helpers/casts { Cast, confirm_another, fully_booked, one_confirmed }
 import ./helpers/users { id_of }
-
-pub fn fully_booked() -> (Cast, TestClient) {
-  (cast, lee) = one_confirmed()
-  for (names, when) in [
-    ("Ann-Bo", "09:00"), ("Cy-Di", "10:00"), ("Ann-Cy", "11:00"), ("Bo-Di", "13:00"),
-  ] {
-    lee.send(booking(lee, names, when))
-  }
-
-  wait(30s)
-  (cast, lee)
-}
 
 // ## Booking and moving
 

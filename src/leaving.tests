@@ -4,10 +4,10 @@ import server/scenarios { wait }
 import ./friends
 import ./main { play }
 import ./people
-import ./pool { Cast, three_pairs }
 import ./profiles
 import ./proposals
-import ./strangers { proposed, ready }
+import ./strangers
+import ./helpers/casts { Cast, proposed, ready, three_pairs }
 import ./helpers/steps { asking, friend_of, listed, pair_id_of, paired }
 import ./helpers/users { enrolled, id_of, joined, signed_in }
 

@@ -1,13 +1,11 @@
-// The order of a volunteer's mail, when the relay is slow or refuses some. The cast is that of
-// swaps.tests.
+// The order of a volunteer's mail, when the relay is slow or refuses some.
 import server/scenarios { wait }
 import ./main { play }
 import ./notices { Kind }
 import ./pausing
-import ./pool { Cast, three_pairs }
 import ./proposals
-import ./swaps { two_booked }
 import ./helpers/agenda { booking, canceling }
+import ./helpers/casts { Cast, three_pairs, two_booked }
 import ./helpers/relay { FakeRelay, Relay, Trouble, with_own_relay }
 import ./helpers/steps { pair_id_of, propose_best }
 

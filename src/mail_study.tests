@@ -3,13 +3,13 @@
 import calls { ExportCall, Seen }
 import random
 import server/scenarios { TestClient, wait }
-import ./bookings { fully_booked }
+import ./bookings
 import ./main { play }
 import ./notices { Kind }
-import ./pool { Cast }
 import ./proposals
 import ./schedule { Entry }
 import ./helpers/agenda { at }
+import ./helpers/casts { Cast, fully_booked }
 import ./helpers/relay { FakeRelay, Relay, Trouble, with_own_relay }
 import ./helpers/steps { propose_best, say_unknown }
 

@@ -9,11 +9,11 @@ import ./bookings
 import ./main { play }
 import ./pausing
 import ./people
-import ./pool { Cast, three_pairs }
 import ./profiles { Details }
 import ./proposals
 import ./schedule
 import ./helpers/agenda { at, refused, seen_now, set_clock }
+import ./helpers/casts { Cast, three_pairs }
 import ./helpers/steps { answering, asking, pair_id_of, paired, propose_best, say_unknown }
 import ./helpers/tables { cells, warnings_in_sheet }
 import ./helpers/users { enrolled, id_of, signed_in }

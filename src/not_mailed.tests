@@ -1,12 +1,11 @@
-// The Schedule's mark for a volunteer whose mail hasn't gone. The cast is that of swaps.tests.
+// The Schedule's mark for a volunteer whose mail hasn't gone.
 import test_tabs { css }
 import server/scenarios { checkpoint, kill, set_peer, start, wait }
 import ./main { play }
 import ./people
-import ./pool { Cast }
 import ./proposals
-import ./swaps { two_booked }
 import ./helpers/agenda { booking, canceling, finishing, marked, set_clock }
+import ./helpers/casts { Cast, two_booked }
 import ./helpers/mail { not_going_ahead, relay_comes_back, subjects_since }
 import ./helpers/relay { FakeRelay, Relay, Trouble, with_own_relay }
 import ./helpers/users { id_of }

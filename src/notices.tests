@@ -1,15 +1,13 @@
 import calls
 import test_tabs { css }
 import server/scenarios { checkpoint, kill, set_peer, start, wait }
-import ./after_confirmation { one_confirmed }
 import ./foursome
 import ./leaving
 import ./main { play }
 import ./pausing
 import ./people
-import ./pool { Cast, three_pairs }
 import ./proposals
-import ./strangers { proposed, ready }
+import ./helpers/casts { Cast, one_confirmed, proposed, ready, three_pairs }
 import ./helpers/mail { last_mail_to, mail_to, recipients_of, relay_comes_back, subjects_since }
 import ./helpers/steps { answering, asking, pair_id_of, propose_best, say_unknown }
 import ./helpers/users { id_of }

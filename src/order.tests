@@ -5,24 +5,9 @@ import test_tabs { css, open_tab }
 import server/scenarios { TestClient }
 import ./main { play }
 import ./proposals
-import ./helpers/steps { candidates_of, paired, say_unknown }
+import ./helpers/casts { another_ready, confirm_another }
 import ./helpers/tables { sheet_from_order }
 import ./helpers/users { signed_in }
-
-// Proposes four newcomers, of whom A meets C and B meets D, and has them all answer.
-fn another_ready(staff: TestClient, number: Int) {
-  (a, b) = paired("A{number}", 60 + 5 * number, "B{number}", 62 + 5 * number)
-  (c, d) = paired("C{number}", 62 + 5 * number, "D{number}", 60 + 5 * number)
-  theirs = copy candidates_of(staff).first_where(it => it.people.a.name == "A{number}")
-    else panic("they aren't listed")
-  expect staff.send(Server.proposals.propose(calls.Seen.of(theirs))) == number
-  say_unknown([a, b, c, d])
-}
-
-pub fn confirm_another(staff: TestClient, number: Int) {
-  another_ready(staff, number)
-  staff.send(Server.proposals.confirm(number))
-}
 
 fn orders_of(staff: TestClient, numbers: [Int]) -> List<Text> {
   numbers.map(number => copy sheet_from_order(staff, "A{number}")[0])

@@ -4,9 +4,9 @@ import test_tabs { css }
 import server/scenarios
 import ./friends
 import ./main { play }
-import ./pool { Cast, three_pairs }
 import ./proposals
-import ./strangers { proposed }
+import ./strangers
+import ./helpers/casts { Cast, proposed, three_pairs }
 import ./helpers/steps { candidates_of, listed, pair_id_of }
 
 test "one friend pauses their pair, and the other resumes it" with scenarios, test_tabs {

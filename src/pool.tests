@@ -2,30 +2,9 @@ import test_tabs { css }
 import server/scenarios { TestClient, becomes_true }
 import ../share/seats { Four }
 import ./main { play }
+import ./helpers/casts { Cast, three_pairs }
 import ./helpers/steps { candidates_of, introduction_of, listed, paired }
 import ./helpers/users { signed_in }
-
-pub data Cast {
-  kim: TestClient,
-  ann: TestClient,
-  bo: TestClient,
-  cy: TestClient,
-  di: TestClient,
-  ed: TestClient,
-  flo: TestClient,
-}
-
-// Returns a coordinator, Kim, and three pairs. These are their candidates:
-//
-//     1. Ann meets Di, and Bo meets Cy, with gaps of 1 and 2.
-//     2. Cy meets Ed, and Di meets Flo, with gaps of 5 and 7.
-//     3. Ann meets Ed, and Bo meets Flo, with gaps of 6 and 9.
-pub fn three_pairs() -> Cast {
-  (ann, bo) = paired("Ann", 20, "Bo", 40)
-  (cy, di) = paired("Cy", 22, "Di", 41)
-  (ed, flo) = paired("Ed", 46, "Flo", 29)
-  Cast { kim: signed_in("admin"), ann, bo, cy, di, ed, flo }
-}
 
 test "candidates are ranked by their largest gap" with scenarios {
   play(() => {

@@ -3,9 +3,9 @@ import tasks
 import server/scenarios { TestClient, kill, start }
 import ./foursome { all_unknown, no_answers }
 import ./main { play }
-import ./pool { Cast, three_pairs }
 import ./profiles { Details }
-import ./strangers { proposed, ready }
+import ./strangers
+import ./helpers/casts { Cast, proposed, ready, three_pairs }
 import ./helpers/steps {
   answering, candidates_of, introduction_of, listed, propose_best, say_unknown,
 }

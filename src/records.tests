@@ -1,16 +1,13 @@
 import calls { Edit, Seen }
 import test_tabs { css }
 import server/scenarios { anonymous }
-import ./bookings { fully_booked }
 import ./foursome { no_answers }
 import ./leaving
 import ./main { play }
-import ./order { confirm_another }
-import ./pool { Cast, three_pairs }
 import ./profiles { Details }
 import ./proposals { Progress }
-import ./strangers { proposed, ready }
 import ./helpers/agenda { canceling, finishing, refused, scheduled, set_clock }
+import ./helpers/casts { Cast, confirm_another, fully_booked, proposed, ready, three_pairs }
 import ./helpers/steps { answering, propose_best, say_unknown }
 import ./helpers/tables { cells, sheet_from_order }
 

@@ -2,9 +2,8 @@ import test_tabs { css }
 import server/scenarios
 import ./main { play }
 import ./pausing
-import ./pool { Cast }
 import ./proposals
-import ./strangers { proposed }
+import ./helpers/casts { Cast, proposed }
 import ./helpers/steps { asking, pair_id_of, paired, say_unknown }
 import ./helpers/tables { cells }
 import ./helpers/users { enrolled, joined }

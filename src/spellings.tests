@@ -9,7 +9,6 @@ import server/saved_state
 import server/scenarios { TestClient, anonymous, as_user, move_clock, start }
 import ./account
 import ./addresses
-import ./after_confirmation
 import ./friends
 import ./main { play, stopped_store }
 import ./people
@@ -17,6 +16,7 @@ import ./records
 import ./reset
 import ./roster
 import ./state { FriendRequest, database }
+import ./helpers/casts { one_confirmed }
 import ./helpers/users { code_from, enrolled, enrolled_at, id_of, join_at, signed_in }
 
 // Gives an account a spelling that an earlier release would have saved, and leaves its other rows.
@@ -113,7 +113,7 @@ test "joining by both spellings at once makes one account, with a code that was 
 
 test "someone in a confirmed foursome is respelled too, and keeps their age" with scenarios {
   play(() => {
-    (_, lee) = after_confirmation.one_confirmed()
+    (_, lee) = one_confirmed()
     respell_account("Ann", "zoë@müller.de")
     row = lee.send(Server.records.confirmed()).first_where(it => it.name == "Ann")
     expect row?.email == "zoë@xn--mller-kva.de" and row?.age == 30

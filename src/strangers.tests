@@ -2,24 +2,10 @@ import test_tabs { css }
 import server/scenarios { becomes_true, wait }
 import ./foursome { no_answers }
 import ./main { play }
-import ./pool { Cast, three_pairs }
 import ./proposals { Progress }
+import ./helpers/casts { Cast, proposed, ready, three_pairs }
 import ./helpers/steps {
   answering, candidates_of, introduction_of, listed, propose_best, say_unknown,
-}
-
-// Returns `three_pairs` with foursome 1 proposed, in which Ann meets Di and Bo meets Cy.
-pub fn proposed() -> Cast {
-  cast = three_pairs()
-  _ = propose_best(cast.kim)
-  cast
-}
-
-// The same, once all four have said that their stranger is unknown.
-pub fn ready() -> Cast {
-  cast = proposed()
-  say_unknown([cast.ann, cast.bo, cast.cy, cast.di])
-  cast
 }
 
 test "each of the four is asked about their own stranger, and nobody else is" with scenarios {

@@ -1,13 +1,11 @@
 // Swapping two conversations from the Schedule.
 import test_tabs { BrowserTab, css }
 import server/scenarios { wait }
-import ./after_confirmation { one_confirmed }
 import ./main { play }
 import ./people
-import ./pool { Cast }
 import ./proposals
-import ./swaps { as_booked, as_swapped, two_booked }
 import ./helpers/agenda { booking, canceling, scheduled, set_clock }
+import ./helpers/casts { Cast, as_booked, as_swapped, one_confirmed, two_booked }
 import ./helpers/users { id_of, tab_in_london }
 
 fn pick(tab: BrowserTab, names: Str) { tab.click(css("[role=option] .names", text: names)) }

@@ -1,40 +1,21 @@
-// Swapping the starts of two conversations. As in bookings.tests, the center is in New York, and a
-// time is on March 8 unless it has a date.
+// Swapping the starts of two conversations. The center is in New York, and a time is on March 8
+// unless it has a date.
 import calls { ExportCall, Seen }
 import tasks
 import test_tabs { css }
 import server/scenarios { TestClient, checkpoint, kill, set_peer, start, wait }
-import ./after_confirmation { one_confirmed }
 import ./bookings { Version }
 import ./main { play }
 import ./people
-import ./pool { Cast }
 import ./proposals
 import ./helpers/agenda {
   at, booking, canceling, finishing, refused, scheduled, seen_now, set_clock, swapping,
 }
+import ./helpers/casts { Cast, as_booked, as_swapped, two_booked }
 import ./helpers/mail { Mail, mail_since, relay_comes_back }
-import ./helpers/steps { answering, paired, propose_best, say_unknown }
+import ./helpers/steps { answering, propose_best }
 import ./helpers/tables { sheet_from_order }
 import ./helpers/users { id_of }
-
-// Foursome 2 is Stranger first. In it Ed meets Gus, and Flo meets Hal.
-pub fn two_booked() -> (Cast, TestClient) {
-  (cast, lee) = one_confirmed()
-  (gus, hal) = paired("Gus", 35, "Hal", 44)
-  _ = propose_best(lee)
-  say_unknown([cast.ed, cast.flo, gus, hal])
-  lee.send(Server.proposals.confirm(2))
-  for (names, when) in [
-    ("Ann-Bo", "09:00"), ("Cy-Di", "10:00"), ("Ann-Cy", "14:00"), ("Bo-Di", "15:00"),
-    ("Ed-Gus", "11:00"), ("Flo-Hal", "12:00"), ("Ed-Flo", "2027-03-15 09:00"),
-  ] {
-    lee.send(booking(lee, names, when))
-  }
-
-  wait(30s)
-  (cast, lee)
-}
 
 fn moved(names: [Str], kind: Str, clock: Str) -> List<Mail> {
   lines: List<Text> = [
@@ -61,17 +42,6 @@ fn why_neither_way(staff: TestClient, one: Seen<Version>, other: Seen<Version>) 
   expect why_not(staff, Server.bookings.swap(other, one)) == why
   why
 }
-
-pub const as_booked: List<Text> = [
-  "Ann-Bo 09:00 coming", "Cy-Di 10:00 coming", "Ed-Gus 11:00 coming", "Flo-Hal 12:00 coming",
-  "Ann-Cy 14:00 coming", "Bo-Di 15:00 coming", "Ed-Flo 09:00 coming",
-]
-
-// After Cy-Di is swapped with Ed-Gus.
-pub const as_swapped: List<Text> = [
-  "Ann-Bo 09:00 coming", "Ed-Gus 10:00 coming", "Cy-Di 11:00 coming", "Flo-Hal 12:00 coming",
-  "Ann-Cy 14:00 coming", "Bo-Di 15:00 coming", "Ed-Flo 09:00 coming",
-]
 
 test "each takes the other's start for good, and just their four are told of a move"
     with scenarios {

@@ -3,12 +3,12 @@ import error
 import tasks
 import test_tabs
 import server/scenarios { set_peer, start, wait }
-import ./bookings { fully_booked }
 import ./main { play, stopped_store }
 import ./notices
 import ./outbox { Outbox }
 import ./proposals
 import ./helpers/agenda { canceling, marked }
+import ./helpers/casts { fully_booked }
 import ./helpers/mail { not_going_ahead, relay_comes_back, subjects_since }
 import ./helpers/users { id_of }
 
