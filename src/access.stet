@@ -15,16 +15,20 @@ import ./timetable { Booking, Timetable }
 pub fn own_profile(db: State, user: User) -> Profile? {
   claim if result is not none { db.profiles.row(user.id)?.owner == user.id }
 
-  stored = try db.profiles.get(user.id)
-  copy try stored.read(private_rows.read_as(user.id))
+  profile_of(db, user.id)
 }
 
-// The same, in a change that the server makes for them.
+// The same, in a change that a start makes for them, which has no User.
 pub fn acting_profile(db: State, tx: Tx) -> Profile? {
   claim if result is not none { db.profiles.row(tx.user_id)?.owner == tx.user_id }
 
-  stored = try db.profiles.get(tx.user_id)
-  copy try stored.read(private_rows.read_as(tx.user_id))
+  profile_of(db, tx.user_id)
+}
+
+// This reads anyone's, so main.stet lists the functions that may lead to it.
+fn profile_of(db: State, id: Str) -> Profile? {
+  stored = try db.profiles.get(id)
+  copy try stored.read(private_rows.read_as(id))
 }
 
 // The user's profile, for what only a volunteer may do.
@@ -109,8 +113,7 @@ pub fn own_foursome(db: State, user: User, number: Int) -> (Foursome, Seat) {
 pub fn any_profile(db: State, _: Staff, id: Str) -> Profile? {
   claim result?.age == db.age_of(id)
 
-  stored = try db.profiles.get(id)
-  copy try stored.read(private_rows.read_as(id))
+  profile_of(db, id)
 }
 
 // The oldest come first, here and in `all_foursomes`.

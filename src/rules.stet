@@ -1,5 +1,7 @@
 // The rules about saved data. They run after every change, and if one is broken nothing is saved.
-// Each that has a `proved require` is also proved for every mutation.
+// A rule that's followed by a `proved require` is also proved for every change, and the others say
+// "Not proved". They're all stated in `rules` or `invariants` itself, since `stet review` wouldn't
+// follow one into a helper. The helpers come after them, under the same headings.
 part of state
 
 pub State is saved_state.Stored {
@@ -22,202 +24,229 @@ pub State is saved_state.Stored {
 
     (user_id, is_coordinator) = (copy tx.user_id, roles.is_coordinator(tx.role))
 
+    // Some proofs start from what's true of all the rows, which valid.stet defines. Only a test
+    // that breaks a rule on purpose skips the proofs.
+    spec was_valid = not tx.skips_proof and before.is_valid()
+    spec had_only_confirmed_bookings = not tx.skips_proof and before.every_booking_is_confirmed()
+
+    // ## Volunteers
+
+    // Not proved.
     tx.guard_rule(
       "only a coordinator sets someone else's name",
       is_coordinator or sets_only_own_name(before, after, user_id),
     )
 
-    same_name = keeps_matched_names(before, after)
-    tx.guard_rule("a name doesn't change in a foursome", same_name)
+    name_is_fixed_in_foursome = keeps_matched_names(before, after)
+    tx.guard_rule("a name doesn't change in a foursome", name_is_fixed_in_foursome)
+    proved require if was_valid { name_is_fixed_in_foursome }
 
-    has_letter = gives_only_readable_names(before, after)
-    tx.guard_rule("a volunteer's name has a letter that can be read", has_letter)
+    name_is_readable = gives_only_readable_names(before, after)
+    tx.guard_rule("a volunteer's name has a letter that can be read", name_is_readable)
+    proved require if was_valid { name_is_readable }
 
+    // Not proved.
     tx.guard_rule(
       "an address gets no second account",
       adds_no_second_account(before, after, tx.members),
       message: "That address already has an account, under another spelling.",
     )
 
-    own_age = tx.keeps_rule(
+    only_owner_enters_age = tx.keeps_rule(
       "only a volunteer enters their own age",
       sets_only_own_age(before, after, user_id),
     )
-    proved require own_age
+    proved require only_owner_enters_age
 
-    same_age =
+    age_is_fixed_in_foursome =
       tx.keeps_rule("an age doesn't change in a foursome", keeps_matched_ages(before, after))
-    proved require same_age
+    proved require age_is_fixed_in_foursome
 
-    own_leaving = tx.keeps_rule(
+    only_owner_or_staff_deletes_age = tx.keeps_rule(
       "only its owner or a coordinator deletes an age",
       is_coordinator or deletes_only_own_age(before, after, user_id),
     )
-    proved require own_leaving
+    proved require only_owner_or_staff_deletes_age
 
-    own_role = tx.keeps_rule(
+    no_coordinator_enters_age = tx.keeps_rule(
       "a coordinator doesn't enter an age",
       enrolls_no_coordinator(before, after, tx.members),
     )
-    proved require own_role
+    proved require no_coordinator_enters_age
 
-    // A proof doesn't know that `new_roles` starts empty, so people.give_role has the claim.
+    // Not proved here, since a proof doesn't know that `new_roles` starts empty. people.give_role
+    // has the claim instead.
     tx.guard_rule(
       "a volunteer is made a coordinator only after leaving or being confirmed",
       promotes_no_volunteer(after, tx.members),
     )
 
-    own_address = keeps_account_addresses(before, after, tx.members)
-    tx.guard_rule("a volunteer goes by their account's address", own_address)
+    // ## Pairs
 
-    own_sender = tx.keeps_rule(
+    address_is_the_accounts = keeps_account_addresses(before, after, tx.members)
+    tx.guard_rule("a volunteer goes by their account's address", address_is_the_accounts)
+    proved require if was_valid { address_is_the_accounts }
+
+    request_shows_its_sender = tx.keeps_rule(
       "a request shows its sender's own address",
       asks_only_from_own_address(before, after),
     )
-    proved require own_sender
+    proved require request_shows_its_sender
 
-    own_request = tx.keeps_rule(
+    only_asker_names_friend = tx.keeps_rule(
       "nobody names a friend for someone else",
       asks_only_for_self(before, after, user_id),
     )
-    proved require own_request
+    proved require only_asker_names_friend
 
-    own_reply = tx.keeps_rule(
+    only_its_two_or_staff_settle_request = tx.keeps_rule(
       "only the two whom a request is about, or a coordinator, decline or remove it",
       is_coordinator or settles_only_own_requests(before, after, user_id),
     )
-    proved require own_reply
+    proved require only_its_two_or_staff_settle_request
 
-    both_agreed = tx.keeps_rule(
+    both_friends_agreed = tx.keeps_rule(
       "two are a pair only if both have said so",
       pairs_only_the_willing(before, after, user_id),
     )
-    proved require both_agreed
+    proved require both_friends_agreed
 
-    own_pair = tx.keeps_rule(
+    only_its_two_or_staff_change_pair = tx.keeps_rule(
       "only its two friends or a coordinator end, pause or resume a pair",
       is_coordinator or changes_only_own_pair(before, after, user_id),
     )
-    proved require own_pair
+    proved require only_its_two_or_staff_change_pair
 
-    // This isn't proved, since a proof doesn't know what `members.disable` does to an account.
+    // Not proved, since a proof doesn't know what `members.disable` does to an account.
     tx.guard_rule(
       "a coordinator deletes an age or ends a pair only for someone who can't take part",
       removes_only_the_unable(before, after, tx),
     )
 
-    is_final = tx.keeps_rule(
+    // ## Foursomes
+
+    foursome_never_goes_back = tx.keeps_rule(
       "a foursome keeps its four people, and never goes back",
       changes_only_forward(before, after),
     )
-    proved require is_final
+    proved require foursome_never_goes_back
 
-    own_answer = tx.keeps_rule(
+    only_volunteer_answers = tx.keeps_rule(
       "nobody answers for someone else",
       answers_only_for_self(before, after, user_id),
     )
-    proved require own_answer
+    proved require only_volunteer_answers
 
-    all_answered = tx.keeps_rule(
+    confirming_waits_for_all_four = tx.keeps_rule(
       "confirming waits for all four to say unknown",
       confirms_only_strangers(before, after),
     )
-    proved require all_answered
+    proved require confirming_waits_for_all_four
 
-    by_coordinator = tx.keeps_rule(
+    only_staff_propose_or_confirm = tx.keeps_rule(
       "only a coordinator proposes or confirms",
       is_coordinator or proposes_and_confirms_nothing(before, after),
     )
-    proved require by_coordinator
+    proved require only_staff_propose_or_confirm
 
-    own_foursome = tx.keeps_rule(
+    only_its_four_or_staff_change_foursome = tx.keeps_rule(
       "only its four people or a coordinator change a foursome",
       is_coordinator or changes_only_own_foursome(before, after, user_id),
     )
-    proved require own_foursome
+    proved require only_its_four_or_staff_change_foursome
 
-    has_cause = calls_off_only_for_cause(before, after, is_coordinator)
-    tx.guard_rule("a foursome is called off only for the reason that's saved", has_cause)
+    call_off_has_its_reason = calls_off_only_for_cause(before, after, is_coordinator)
+    tx.guard_rule(
+      "a foursome is called off only for the reason that's saved",
+      call_off_has_its_reason,
+    )
+    proved require if was_valid { call_off_has_its_reason }
 
-    may_wait = tx.keeps_rule(
+    call_off_frees_only_volunteers = tx.keeps_rule(
       "a call-off leaves nobody waiting who is disabled or a coordinator",
       frees_only_volunteers(before, after, tx.members),
     )
-    proved require may_wait
+    proved require call_off_frees_only_volunteers
 
-    remembers =
+    // ## Acquaintances
+
+    acquaintances_are_remembered =
       tx.keeps_rule("who knows whom is remembered", remembers_acquaintances(before, after))
-    proved require remembers
+    proved require acquaintances_are_remembered
 
-    own_record = tx.keeps_rule(
+    only_the_two_note_acquaintance = tx.keeps_rule(
       "only one of the two puts them on record as knowing each other",
       notes_only_own_acquaintances(before, after, user_id),
     )
-    proved require own_record
+    proved require only_the_two_note_acquaintance
 
-    only_strangers = tx.keeps_rule(
+    only_strangers_are_proposed = tx.keeps_rule(
       "people who know each other aren't proposed as strangers",
       proposes_only_strangers(before, after),
     )
-    proved require only_strangers
+    proved require only_strangers_are_proposed
 
-    still_strangers = confirms_no_acquaintances(before, after)
-    tx.guard_rule("people who know each other aren't confirmed as strangers", still_strangers)
+    only_strangers_are_confirmed = confirms_no_acquaintances(before, after)
+    tx.guard_rule(
+      "people who know each other aren't confirmed as strangers",
+      only_strangers_are_confirmed,
+    )
+    proved require if was_valid { only_strangers_are_confirmed }
 
-    same_order = tx.keeps_rule(
+    // ## Conversations
+
+    order_is_fixed = tx.keeps_rule(
       "a foursome keeps the order that it was confirmed with",
       keeps_orders(before, after),
     )
-    proved require same_order
+    proved require order_is_fixed
 
-    booked_by_staff = tx.keeps_rule(
+    only_staff_change_conversation = tx.keeps_rule(
       "only a coordinator changes a conversation",
       is_coordinator or after.timetables.all_changes(before.timetables, (_, _, _) => false),
     )
-    proved require booked_by_staff
+    proved require only_staff_change_conversation
 
-    stays_done = keeps_what_is_done(before, after)
-    tx.guard_rule("a done conversation never changes", stays_done)
+    done_conversation_is_fixed = keeps_what_is_done(before, after)
+    tx.guard_rule("a done conversation never changes", done_conversation_is_fixed)
+    proved require if had_only_confirmed_bookings { done_conversation_is_fixed }
 
-    stays_on = tx.keeps_rule(
+    no_call_off_once_begun = tx.keeps_rule(
       "a foursome that has begun isn't called off",
       calls_off_nothing_begun(before, after, tx.now),
     )
-    proved require stays_on
+    proved require no_call_off_once_begun
 
-    // These rest on what's true of all the rows, which valid.stet defines.
+    // ## All the rows
+
+    // Every change keeps these true, so the proofs above can start from them.
     if not tx.skips_proof {
       proved require if before.is_valid() { after.is_valid() }
-      proved require if before.is_valid() { same_name }
-      proved require if before.is_valid() { has_letter }
-      proved require if before.is_valid() { own_address }
-      proved require if before.is_valid() { has_cause }
-      proved require if before.is_valid() { still_strangers }
       proved require if before.has_no_overlap() { after.has_no_overlap() }
       proved require if before.every_booking_is_confirmed() { after.every_booking_is_confirmed() }
-      proved require if before.every_booking_is_confirmed() { stays_done }
     }
   }
 
   // These are also tested on all the rows that a new release starts with.
   fn invariants(before: State, after: State, edit checks: saved_state.Checks) {
-    one_pair = checks.keeps_rule("nobody is in two pairs", has_one_pair_each(before, after))
-    proved require one_pair
+    nobody_is_in_two_pairs =
+      checks.keeps_rule("nobody is in two pairs", has_one_pair_each(before, after))
+    proved require nobody_is_in_two_pairs
 
-    one_foursome =
+    nobody_is_in_two_foursomes =
       checks.keeps_rule("nobody is in two foursomes", has_one_foursome_each(before, after))
-    proved require one_foursome
+    proved require nobody_is_in_two_foursomes
 
     // A reference takes two rules, since a change at either end can break it.
-    two_pairs =
+    foursome_is_two_pairs =
       checks.keeps_rule("a foursome is two pairs of friends", crosses_two_pairs(before, after))
-    proved require two_pairs
+    proved require foursome_is_two_pairs
 
-    same_pairs =
+    foursome_stays_paired =
       checks.keeps_rule("friends in a foursome stay paired", keeps_matched_pairs(before, after))
-    proved require same_pairs
+    proved require foursome_stays_paired
 
-    // `rules` proves these two, as parts of `is_valid`.
+    // These two are proved under "All the rows" above, as parts of `is_valid`.
     checks.guard_rule("everyone in a pair has an age", friends_have_ages(before, after))
     checks.guard_rule("a paused pair isn't in a foursome", matches_no_paused_pair(before, after))
 
@@ -230,7 +259,7 @@ pub State is saved_state.Stored {
     prove if is_start and checks.have_passed() { after.is_valid() }
     proved require if before.is_valid() and checks.have_passed() { after.is_valid() }
 
-    // `rules` proves that every change keeps these two.
+    // These two are proved under "All the rows" above.
     checks.guard_rule("no two conversations overlap", has_no_clash(before, after))
     checks.guard_rule(
       "only a confirmed foursome has bookings",
@@ -281,7 +310,9 @@ fn keeps_matched_ages(before: State, after: State) -> Bool {
   })
 }
 
-// A start may respell the address in any profile.
+// A start may respell the address in any profile (upgrades.stet), even one that's in a foursome or
+// beside an old name that can't be read. If `keeps_matched_ages` or `gives_only_readable_names`
+// took that for a new age, they'd refuse it, and the server wouldn't start.
 fn has_same_age(before: State, after: State, id: Str) -> Bool {
   after.profile_of(id)?.age == before.profile_of(id)?.age
 }
@@ -292,25 +323,8 @@ fn deletes_only_own_age(before: State, after: State, user_id: Str) -> Bool {
   })
 }
 
-fn removes_only_the_unable(before: State, after: State, tx: saved_state.Tx) -> Bool {
-  after.profiles.all_changes(before.profiles, (id, _, profile) => {
-    profile is not none or may_remove(before, tx, id)
-  })
-    and after.pairs.all_changes(before.pairs, (_, old_pair, pair) => {
-      Pair { first, second, .. } = old_pair else return true
-      pair is not none or may_remove(before, tx, first) or may_remove(before, tx, second)
-    })
-}
-
-// Other rules keep anyone from being removed while their foursome stands.
-fn may_remove(before: State, tx: saved_state.Tx, id: Str) -> Bool {
-  if id == tx.user_id { return true }
-  member = tx.members.get(id) else return false
-  member.disabled or (roles.is_coordinator(member.role) and before.is_confirmed(id))
-}
-
-// Everyone in a pair has an age, so these three keep coordinators out of waiting pairs and
-// proposals.
+// Everyone in a pair has an age, so these two and `frees_only_volunteers` keep coordinators out of
+// waiting pairs and proposals.
 fn enrolls_no_coordinator(before: State, after: State, accounts: members.Members) -> Bool {
   after.profiles.all_changes(before.profiles, (id, old_profile, _) => {
     old_profile is not none
@@ -321,18 +335,6 @@ fn enrolls_no_coordinator(before: State, after: State, accounts: members.Members
 fn promotes_no_volunteer(after: State, accounts: members.Members) -> Bool {
   accounts.new_roles().all(it => {
     not roles.is_coordinator(it.role) or not after.profiles.has(it.id) or after.is_confirmed(it.id)
-  })
-}
-
-fn frees_only_volunteers(before: State, after: State, accounts: members.Members) -> Bool {
-  after.foursomes.all_changes(before.foursomes, (_, _, new_one) => {
-    Foursome { volunteers, status, .. } = new_one else return true
-    status is not :called_off(:after_confirmation) or volunteers.all(id => {
-      not after.profiles.has(id)
-        or (accounts.get(id) is some(member)
-          and not member.disabled
-          and not roles.is_coordinator(member.role))
-    })
   })
 }
 
@@ -387,6 +389,23 @@ fn State.address_of(self, id: Str) -> Text? { @profile_of(id)?.email }
 fn State.profile_of(self, id: Str) -> Profile? {
   stored = try @profiles.get(id)
   copy try stored.read(private_rows.read_as(id))
+}
+
+fn removes_only_the_unable(before: State, after: State, tx: saved_state.Tx) -> Bool {
+  after.profiles.all_changes(before.profiles, (id, _, profile) => {
+    profile is not none or may_remove(before, tx, id)
+  })
+    and after.pairs.all_changes(before.pairs, (_, old_pair, pair) => {
+      Pair { first, second, .. } = old_pair else return true
+      pair is not none or may_remove(before, tx, first) or may_remove(before, tx, second)
+    })
+}
+
+// Other rules keep anyone from being removed while their foursome stands.
+fn may_remove(before: State, tx: saved_state.Tx, id: Str) -> Bool {
+  if id == tx.user_id { return true }
+  member = tx.members.get(id) else return false
+  member.disabled or (roles.is_coordinator(member.role) and before.is_confirmed(id))
 }
 
 fn has_one_pair_each(before: State, after: State) -> Bool {
@@ -499,6 +518,18 @@ fn calls_off_only_for_cause(before: State, after: State, is_coordinator: Bool) -
       :called_off(:pair_ended) => not after.pairs.has(upper_pair) or not after.pairs.has(lower_pair)
       :proposed | :confirmed => true
     }
+  })
+}
+
+fn frees_only_volunteers(before: State, after: State, accounts: members.Members) -> Bool {
+  after.foursomes.all_changes(before.foursomes, (_, _, new_one) => {
+    Foursome { volunteers, status, .. } = new_one else return true
+    status is not :called_off(:after_confirmation) or volunteers.all(id => {
+      not after.profiles.has(id)
+        or (accounts.get(id) is some(member)
+          and not member.disabled
+          and not roles.is_coordinator(member.role))
+    })
   })
 }
 
