@@ -35,9 +35,7 @@ export mutation book(
   current = timetable_as_seen(db, staff, seen)
   start = center_time.to_moment(local)
   booked = current.with_start(pairing, start, tx.now) catch it { fail refusal(db, number, it) }
-  (one, other) = db.volunteers_in(number, pairing)
-  check_is_enabled(db, tx.members, one)
-  check_is_enabled(db, tx.members, other)
+  check_both_enabled(db, tx.members, number, pairing)
   if db.clash_with(number, pairing, start) is some((other_number, other_pairing)) {
     clash = describe(db, other_number, other_pairing)
     fail calls.invalid("That would overlap {clash}, in foursome {other_number}.")
@@ -129,12 +127,18 @@ pub fn free_all(edit db: State, number: Int, now: Moment) {
   db.timetables.put(number, cleared)
 }
 
-fn timetable_as_seen(db: State, staff: Staff, seen: Seen<Version>) -> Timetable {
+// Refuses a foursome that isn't confirmed, and a conversation that has changed.
+fn timetable_as_seen(
+  db: State,
+  staff: Staff,
+  seen: Seen<Version>,
+  if_changed: Str = "This conversation has changed since it was shown.",
+) -> Timetable {
   Version { number, pairing, .. } = seen.value
   current = access.any_timetable(db, staff, number)
   seen.check_unchanged(
     Version { number, pairing, revision: current.revision(pairing) },
-    message: "This conversation has changed since it was shown. Look at the Schedule again.",
+    message: "{if_changed} Look at the Schedule again.",
   )
   current
 }
@@ -152,24 +156,21 @@ fn swappable(db: State, staff: Staff, tx: Tx, seen: Seen<Version>) -> (Timetable
     fail calls.invalid("Foursome {number} has been called off.")
   }
 
-  current = access.any_timetable(db, staff, number)
   which = describe(db, number, pairing)
-  seen.check_unchanged(
-    Version { number, pairing, revision: current.revision(pairing) },
-    message: "{which} has changed since it was chosen. Look at the Schedule again.",
-  )
+  current = timetable_as_seen(db, staff, seen, "{which} has changed since it was chosen.")
   if current.start(pairing) is none { fail calls.invalid("{which} isn't booked.") }
   start = current.coming_start(pairing, tx.now) else fail calls.invalid("{which} has begun.")
-  (one, other) = db.volunteers_in(number, pairing)
-  check_is_enabled(db, tx.members, one)
-  check_is_enabled(db, tx.members, other)
+  check_both_enabled(db, tx.members, number, pairing)
   (current, start)
 }
 
-fn check_is_enabled(db: State, accounts: Members, id: Str) {
-  if accounts.get(id)?.disabled == true {
-    name = shown(account.name_of(db, id))
-    fail calls.invalid("{name} is disabled, so their conversation can't be booked or moved.")
+fn check_both_enabled(db: State, accounts: Members, number: Int, pairing: Pairing) {
+  (one, other) = db.volunteers_in(number, pairing)
+  for id in [one, other] {
+    if account.is_disabled(accounts, id) {
+      name = shown(account.name_of(db, id))
+      fail calls.invalid("{name} is disabled, so their conversation can't be booked or moved.")
+    }
   }
 }
 

@@ -9,6 +9,7 @@ import json { Json }
 import server/backend { Tx }
 import server/jobs
 import ../share/conversations { Pairing }
+import ./account
 import ./booking_mail { Change, News }
 import ./notices { Kind, Notice }
 import ./state { Pair, State }
@@ -73,7 +74,7 @@ pub fn queue_changes(edit db: State, edit tx: Tx, number: Int, previous: Timetab
     (one, other) = db.volunteers_in(number, pairing)
     revision = current.revision(pairing)
     for recipient_id in [one, other] {
-      if tx.members.get(recipient_id)?.disabled == true { continue }
+      if account.is_disabled(tx.members, recipient_id) { continue }
       news = News { recipient_id, number, pairing, revision, change, start }
       queue_news(edit db, edit tx, news, tx.now)
     }

@@ -146,7 +146,7 @@ fn conversations_in(
 }
 
 pub fn warning_at(accounts: Members, it: Foursome, seat: Seat) -> Text {
-  warning(it.answers.at(seat) is :known, accounts.get(it.volunteers.at(seat))?.disabled == true)
+  warning(it.answers.at(seat) is :known, account.is_disabled(accounts, it.volunteers.at(seat)))
 }
 
 table warning(knows_stranger: Bool, is_disabled: Bool) -> Str {

@@ -76,6 +76,6 @@ fn talker(
   Talker {
     name: account.name_of(db, id),
     warning: records.warning_at(accounts, foursome, seat),
-    is_unmailed: accounts.get(id)?.disabled != true and db.is_news_overdue(newest, now),
+    is_unmailed: not account.is_disabled(accounts, id) and db.is_news_overdue(newest, now),
   }
 }
