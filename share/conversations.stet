@@ -2,6 +2,9 @@
 import time
 import ./seats { Seat }
 
+// How long each one lasts.
+pub const length = 60m
+
 // Whom a conversation is with.
 pub type Kind = friend | stranger
 

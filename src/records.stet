@@ -16,8 +16,9 @@ import ./crossing
 import ./foursome { Foursome, Reason }
 import ./state { database, State }
 
-// One volunteer's two conversations. `gap` is between their friend's age and their stranger's.
-pub data Conversations {
+// One confirmed volunteer, in the table and the spreadsheet. `gap` is between their friend's age
+// and their stranger's.
+pub data VolunteerRow {
   id: Text,
   foursome: Int,
   name: Text,
@@ -38,10 +39,10 @@ pub data Conversations {
   warning: Text,
 }
 
-pub Conversations is fields.Fields
+pub VolunteerRow is fields.Fields
 
-export query confirmed(staff: Staff) -> List<Conversations> {
-  all_conversations(database.state(), database.members(), staff)
+export query confirmed(staff: Staff) -> List<VolunteerRow> {
+  all_rows(database.state(), database.members(), staff)
 }
 
 // The volunteers' ages are left out, since they may have changed or been deleted since.
@@ -66,51 +67,66 @@ pub fn download(staff: Staff, request: Request) -> http.Response {
   accounts = database.members()
   database.read(request, db => {
     var sheet = csv.Writer.for_people(',')
-    sheet.write_row(headings)
-    for it in all_conversations(db, accounts, staff) {
-      sheet.write_row([
-        "{it.foursome}",
-        plain(it.name),
-        it.email,
-        "{it.age}",
-        plain(it.friend),
-        "{it.friend_age}",
-        plain(it.stranger),
-        "{it.stranger_age}",
-        "{it.gap}",
-        "{time.date(it.confirmed_at)}",
-        it.order.label,
-        it.friend_start,
-        it.friend_status.label,
-        it.stranger_start,
-        it.stranger_status.label,
-        it.warning,
-      ])
-    }
-
+    sheet.write_row(Column.all.map(it => Text(it.heading)))
+    for row in all_rows(db, accounts, staff) { sheet.write_row(Column.all.map(it => it.cell(row))) }
     sheets.download("foursomes.csv", sheet)
   })
 }
 
-const headings: List<Text> = [
-  "Foursome", "Volunteer", "Email", "Age", "Friend", "Friend's age", "Stranger", "Stranger's age",
-  "Age gap", "Confirmed (UTC)", "Order", "Friend start", "Friend status", "Stranger start",
-  "Stranger status", "Warning",
-]
-
-fn all_conversations(db: State, accounts: Members, staff: Staff) -> List<Conversations> {
-  access.all_foursomes(db, staff)
-    .filter(((_, it)) => it.status is :confirmed)
-    .flat_map(((number, it)) => conversations_in(db, accounts, staff, number, it))
+// The spreadsheet's columns, in order. A new one won't compile until it has a cell.
+table Column      | heading: Str {
+  foursome        | "Foursome"
+  volunteer       | "Volunteer"
+  email           | "Email"
+  age             | "Age"
+  friend          | "Friend"
+  friend_age      | "Friend's age"
+  stranger        | "Stranger"
+  stranger_age    | "Stranger's age"
+  gap             | "Age gap"
+  confirmed       | "Confirmed (UTC)"
+  order           | "Order"
+  friend_start    | "Friend start"
+  friend_status   | "Friend status"
+  stranger_start  | "Stranger start"
+  stranger_status | "Stranger status"
+  warning         | "Warning"
 }
 
-fn conversations_in(
+fn Column.cell(self, row: VolunteerRow) -> Text {
+  match self {
+    :foursome => "{row.foursome}"
+    :volunteer => plain(row.name)
+    :email => row.email
+    :age => "{row.age}"
+    :friend => plain(row.friend)
+    :friend_age => "{row.friend_age}"
+    :stranger => plain(row.stranger)
+    :stranger_age => "{row.stranger_age}"
+    :gap => "{row.gap}"
+    :confirmed => "{time.date(row.confirmed_at)}"
+    :order => row.order.label
+    :friend_start => row.friend_start
+    :friend_status => row.friend_status.label
+    :stranger_start => row.stranger_start
+    :stranger_status => row.stranger_status.label
+    :warning => row.warning
+  }
+}
+
+fn all_rows(db: State, accounts: Members, staff: Staff) -> List<VolunteerRow> {
+  access.all_foursomes(db, staff)
+    .filter(((_, it)) => it.status is :confirmed)
+    .flat_map(((number, it)) => rows_in(db, accounts, staff, number, it))
+}
+
+fn rows_in(
   db: State,
   accounts: Members,
   staff: Staff,
   number: Int,
   it: Foursome,
-) -> List<Conversations> {
+) -> List<VolunteerRow> {
   proved require db.foursomes.row(number) == it and it.status is :confirmed
 
   proof state.all_four_have_ages(db, number)
@@ -122,7 +138,7 @@ fn conversations_in(
     profile = access.any_profile(db, staff, person.id) else panic("they've just been described")
     with_friend = appointments.of(:friend, times.booking_for(seat, :friend))
     with_stranger = appointments.of(:stranger, times.booking_for(seat, :stranger))
-    Conversations {
+    VolunteerRow {
       id: person.id,
       foursome: number,
       name: person.name,

@@ -58,7 +58,8 @@ test "only a coordinator gets the spreadsheet, and a name in it can't run as a f
     say_unknown([ann, bo, cy, di])
     kim.send(Server.proposals.confirm(1))
 
-    expect kim.get("/foursomes.csv").body.lines()[1..] == [
+    expect kim.get("/foursomes.csv").body.lines() == [
+      "Foursome,Volunteer,Email,Age,Friend,Friend's age,Stranger,Stranger's age,Age gap,Confirmed (UTC),Order,Friend start,Friend status,Stranger start,Stranger status,Warning",
       `"1","Ann","ann@example.com","20","'=A1+1","40","Di","41","1","2027-03-01","Friend first","","Not booked","","Not booked",""`,
       `"1","'=A1+1","bo@example.com","40","Ann","20","Cy","22","2","2027-03-01","Friend first","","Not booked","","Not booked",""`,
       `"1","Di","di@example.com","41","Cy","22","Ann","20","2","2027-03-01","Friend first","","Not booked","","Not booked",""`,

@@ -31,7 +31,8 @@ test "from London, a start is entered and shown in New York time, and a refusal 
     (_, tab, since) = (one_confirmed(), tab_in_london("lee"), checkpoint())
     tab.click("Schedule")
     enter_start(tab, "Book Ann and Bo", "09:00")
-    expect ["hgroup", "dialog"].all(it => tab.has_text(css(it), "America/New York time"))
+    explained = "A conversation lasts 60 minutes, and starts are in America/New York time."
+    expect ["hgroup", "dialog"].all(it => tab.has_text(css(it), explained))
     tab.click("Book it")
     expect mail_since(since).map(it => it.lines[0].contains("09:00 (America/New York time)"))
       == [true, true]

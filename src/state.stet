@@ -11,12 +11,12 @@ import server/private_rows
 import server/private_rows { Private }
 import server/saved_state
 import server/store
-import ../share/conversations { Order, Pairing }
+import ../share/conversations { Order, Pairing, length }
 import ../share/seats { Four, Seat }
 import ./addresses
 import ./foursome { Foursome, all_unknown, no_answers }
 import ./roles { Role }
-import ./timetable { Timetable, length }
+import ./timetable { Timetable }
 
 // A form shows the message that follows each `where`.
 pub type UserName = Text

@@ -1,9 +1,7 @@
 // When a confirmed foursome has its conversations, and the rules that are about those four alone.
 import server/store
-import ../share/conversations { Kind, Order, Pairing, pairing_for }
+import ../share/conversations { Kind, Order, Pairing, length, pairing_for }
 import ../share/seats { Seat }
-
-pub const length = 60m
 
 pub type Booking = not_booked | booked(Moment) | done(Moment)
 

@@ -6,11 +6,11 @@ import widgets/dialog
 import widgets/toasts
 import ../../../share/names { shown }
 import ../../../src/proposals
-import ../../../src/records { CalledOff, Conversations }
+import ../../../src/records { CalledOff, VolunteerRow }
 import ../crossing_diagram { years }
 
 // Has a row for each volunteer. `warned` has the numbers of the foursomes that have a warning.
-pub view ConfirmedTable(rows: List<Conversations>, warned: Set<Int>, edit only_warned: Bool) {
+pub view ConfirmedTable(rows: List<VolunteerRow>, warned: Set<Int>, edit only_warned: Bool) {
   live columns = [
     column("foursome", "Foursome"),
     column("name", "Volunteer", also_shows: ["email"]),
