@@ -1,8 +1,6 @@
 // Joining, signing in, and a user's own account.
-import calls
 import server/backend { Password, Session, User }
 import server/members { Members }
-import ../share/joining { anyone_may_join }
 import ./account_mail
 import ./addresses
 import ./roles { Role }
@@ -23,8 +21,7 @@ export query is_admin(user: User) -> Bool { user.role >= Role.admin.rank() }
 
 // The page calls this twice: the first call mails a code, and the second brings it. Without that, a
 // stranger could take someone's address, and be given their records by staff who go by it. The
-// function that's passed last runs in the transaction that adds the user. It can refuse them or
-// save rows.
+// function that's passed last runs in the transaction that adds the user.
 export mutation join(
   edit session: Session,
   name: UserName,
@@ -34,7 +31,6 @@ export mutation join(
 ) by anyone {
   safe to repeat
 
-  if not anyone_may_join { fail calls.forbidden("You need an invitation to join.") }
   account_mail.check_can_send()
   address = addresses.for_account(database.members(), email)
   backend.sign_up_with_code(edit session, address, password, code, database, (draft, user) => {

@@ -2,7 +2,6 @@
 import calls
 import test_tabs { BrowserTab, open_blank_tab }
 import server/scenarios { Reply, TestClient, anonymous, as_user, checkpoint }
-import ../../share/joining { anyone_may_join }
 import ../account
 import ../people
 import ../profiles { Details }
@@ -14,7 +13,6 @@ import ./mail { mailed_code }
 // `Server.FILE.NAME(…)` makes the call that the page would. A client's `send` sends it and returns
 // the result, or fails as it would on the page. `post_call` returns the whole reply.
 pub fn joined(name: Str) -> TestClient {
-  if not anyone_may_join { return invited(name).0 }
   since = checkpoint()
   _ = post_join(name, none)
   as_user(name).with_login(post_join(name, mailed_code(since, name)))
@@ -74,11 +72,6 @@ pub fn enrolled_at(address: Str) -> TestClient {
 // ## Through the page
 
 pub fn join_by_form(tab: BrowserTab, name: Str) {
-  if not anyone_may_join {
-    _ = invited(name)
-    return sign_in_by_form(tab, name, "a-password")
-  }
-
   tab.click("Create an account")
   tab.type("Email", "{name}@example.com")
   tab.type("Name", name)
