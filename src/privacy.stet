@@ -8,6 +8,7 @@ import zone { Zone }
 import server/backend { Tx, User }
 import ../share/conversations { Pairing }
 import ../share/seats { Four, Seat }
+import ./access
 import ./account
 import ./appointments
 import ./foursome { Foursome }
@@ -128,161 +129,116 @@ pub fn my_conversations(user: User, one: State, other: State, center: Zone) -> P
 }
 
 // ## Mutations
-// The studies also have to go on looking alike, or a later call could tell them apart.
 
-pub fn enrolling(
-  user: User,
-  edit one: State,
-  edit other: State,
-  edit tx: Tx,
-  edit other_tx: Tx,
-  details: Details,
-) -> ProofOnly<Bool> fails nothing {
-  claim if old look_alike(one, other, user.id) and old identical(tx, other_tx) { result }
-  claim if old look_alike(one, other, user.id) and old identical(tx, other_tx) {
-    share_what_is_seen(one, other, user.id)
-  }
+// Two studies, each with the transaction in which the call is made.
+pub data Studies { one: State, other: State, tx: Tx, other_tx: Tx }
 
-  first = outcome(() => profiles.enroll(user, edit one, edit tx, details))
-  agree(first, outcome(() => profiles.enroll(user, edit other, edit other_tx, details)))
+spec fn Studies.start_alike(self, id: Text) -> Bool {
+  look_alike(@one, @other, id) and identical(@tx, @other_tx)
 }
 
-pub fn updating(
-  user: User,
-  edit one: State,
-  edit other: State,
-  change: Edit<Details>,
-) -> ProofOnly<Bool> fails nothing {
-  claim if old look_alike(one, other, user.id) { result }
-  claim if old look_alike(one, other, user.id) { share_what_is_seen(one, other, user.id) }
-
-  first = outcome(() => profiles.update(user, edit one, change))
-  agree(first, outcome(() => profiles.update(user, edit other, change)))
+// Makes a call in both, and says whether the replies agree. The studies also have to go on looking
+// alike, or a later call could tell them apart.
+inline fn Studies.stay_alike<T, E>(
+  edit self,
+  id: Text,
+  call: fn(edit State, edit Tx) -> T fails E,
+) -> ProofOnly<Bool> {
+  first = outcome(() => call(edit @one, edit @tx))
+  second = outcome(() => call(edit @other, edit @other_tx))
+  proof_only(identical(first, second) and share_what_is_seen(@one, @other, id))
 }
 
-pub fn asking(
-  user: User,
-  edit one: State,
-  edit other: State,
-  edit tx: Tx,
-  edit other_tx: Tx,
-  friend_email: Text,
-) -> ProofOnly<Bool> fails nothing {
-  claim if old look_alike(one, other, user.id) and old identical(tx, other_tx) { result }
-  claim if old look_alike(one, other, user.id) and old identical(tx, other_tx) {
-    share_what_is_seen(one, other, user.id)
-  }
-
-  first = outcome(() => friends.ask(user, edit one, edit tx, friend_email))
-  agree(first, outcome(() => friends.ask(user, edit other, edit other_tx, friend_email)))
-}
-
-pub fn stopping(user: User, edit one: State, edit other: State) -> ProofOnly<Bool> fails nothing {
-  claim if old look_alike(one, other, user.id) { result }
-  claim if old look_alike(one, other, user.id) { share_what_is_seen(one, other, user.id) }
-
-  first = outcome(() => friends.stop_asking(user, edit one))
-  agree(first, outcome(() => friends.stop_asking(user, edit other)))
-}
-
-pub fn confirming(
-  user: User,
-  edit one: State,
-  edit other: State,
-  edit tx: Tx,
-  edit other_tx: Tx,
-  asker_id: Text,
-) -> ProofOnly<Bool> fails nothing {
-  claim if old look_alike(one, other, user.id) and old identical(tx, other_tx) { result }
-  claim if old look_alike(one, other, user.id) and old identical(tx, other_tx) {
-    share_what_is_seen(one, other, user.id)
-  }
-
-  first = outcome(() => friends.confirm(user, edit one, edit tx, asker_id))
-  agree(first, outcome(() => friends.confirm(user, edit other, edit other_tx, asker_id)))
-}
-
-pub fn declining(user: User, edit one: State, edit other: State, asker_id: Text) -> ProofOnly<Bool>
+pub fn enrolling(user: User, edit studies: Studies, details: Details) -> ProofOnly<Bool>
     fails nothing {
-  claim if old look_alike(one, other, user.id) { result }
-  claim if old look_alike(one, other, user.id) { share_what_is_seen(one, other, user.id) }
+  claim if old studies.start_alike(user.id) { result }
 
-  first = outcome(() => friends.decline(user, edit one, asker_id))
-  agree(first, outcome(() => friends.decline(user, edit other, asker_id)))
+  studies.stay_alike(user.id, (db, tx) => profiles.enroll(user, edit db, edit tx, details))
 }
 
-pub fn ending_pair(
-  user: User,
-  edit one: State,
-  edit other: State,
-  edit tx: Tx,
-  edit other_tx: Tx,
-  pair_id: Text,
-) -> ProofOnly<Bool> fails nothing {
-  claim if old look_alike(one, other, user.id) and old identical(tx, other_tx) { result }
-  claim if old look_alike(one, other, user.id) and old identical(tx, other_tx) {
-    share_what_is_seen(one, other, user.id)
-  }
+pub fn updating(user: User, edit studies: Studies, change: Edit<Details>) -> ProofOnly<Bool>
+    fails nothing {
+  claim if old studies.start_alike(user.id) { result }
 
-  proof state.friends_are_seated_together(one, pair_id)
-  proof state.friends_are_seated_together(other, pair_id)
-  first = outcome(() => leaving.end_pair(user, edit one, edit tx, pair_id))
-  agree(first, outcome(() => leaving.end_pair(user, edit other, edit other_tx, pair_id)))
+  studies.stay_alike(user.id, (db, _) => profiles.update(user, edit db, change))
 }
 
-pub fn leaving_study(
-  user: User,
-  edit one: State,
-  edit other: State,
-  edit tx: Tx,
-  edit other_tx: Tx,
-) -> ProofOnly<Bool> fails nothing {
-  claim if old look_alike(one, other, user.id) and old identical(tx, other_tx) { result }
-  claim if old look_alike(one, other, user.id) and old identical(tx, other_tx) {
-    share_what_is_seen(one, other, user.id)
+pub fn asking(user: User, edit studies: Studies, friend_email: Text) -> ProofOnly<Bool>
+    fails nothing {
+  claim if old studies.start_alike(user.id) { result }
+
+  // The same people are asking, so the call pairs them with the same one, or with nobody.
+  prove if studies.start_alike(user.id) {
+    identical(access.requests_to(studies.one, user), access.requests_to(studies.other, user))
   }
 
-  if one.pair_of(user.id) is some((pair_id, _)) {
-    proof state.friends_are_seated_together(one, pair_id)
-    proof state.friends_are_seated_together(other, pair_id)
+  studies.stay_alike(user.id, (db, tx) => friends.ask(user, edit db, edit tx, friend_email))
+}
+
+pub fn stopping(user: User, edit studies: Studies) -> ProofOnly<Bool> fails nothing {
+  claim if old studies.start_alike(user.id) { result }
+
+  studies.stay_alike(user.id, (db, _) => friends.stop_asking(user, edit db))
+}
+
+pub fn confirming(user: User, edit studies: Studies, asker_id: Text) -> ProofOnly<Bool>
+    fails nothing {
+  claim if old studies.start_alike(user.id) { result }
+
+  studies.stay_alike(user.id, (db, tx) => friends.confirm(user, edit db, edit tx, asker_id))
+}
+
+pub fn declining(user: User, edit studies: Studies, asker_id: Text) -> ProofOnly<Bool>
+    fails nothing {
+  claim if old studies.start_alike(user.id) { result }
+
+  studies.stay_alike(user.id, (db, _) => friends.decline(user, edit db, asker_id))
+}
+
+pub fn ending_pair(user: User, edit studies: Studies, pair_id: Text) -> ProofOnly<Bool>
+    fails nothing {
+  claim if old studies.start_alike(user.id) { result }
+
+  proof state.friends_are_seated_together(studies.one, pair_id)
+  proof state.friends_are_seated_together(studies.other, pair_id)
+  studies.stay_alike(user.id, (db, tx) => leaving.end_pair(user, edit db, edit tx, pair_id))
+}
+
+pub fn leaving_study(user: User, edit studies: Studies) -> ProofOnly<Bool> fails nothing {
+  claim if old studies.start_alike(user.id) { result }
+
+  if studies.one.pair_of(user.id) is some((pair_id, _)) {
+    proof state.friends_are_seated_together(studies.one, pair_id)
+    proof state.friends_are_seated_together(studies.other, pair_id)
   }
 
-  first = outcome(() => leaving.leave(user, edit one, edit tx))
-  agree(first, outcome(() => leaving.leave(user, edit other, edit other_tx)))
+  studies.stay_alike(user.id, (db, tx) => leaving.leave(user, edit db, edit tx))
 }
 
 pub fn pausing_pair(
   user: User,
-  edit one: State,
-  edit other: State,
-  edit tx: Tx,
-  edit other_tx: Tx,
+  edit studies: Studies,
   pair_id: Text,
   is_paused: Bool,
 ) -> ProofOnly<Bool> fails nothing {
-  claim if old look_alike(one, other, user.id) { result }
-  claim if old look_alike(one, other, user.id) { share_what_is_seen(one, other, user.id) }
+  // This one holds even if the two transactions differ.
+  claim if old look_alike(studies.one, studies.other, user.id) { result }
 
-  proof state.friends_are_seated_together(one, pair_id)
-  proof state.friends_are_seated_together(other, pair_id)
-  first = outcome(() => pausing.set_own(user, edit one, edit tx, pair_id, is_paused))
-  agree(first, outcome(() => pausing.set_own(user, edit other, edit other_tx, pair_id, is_paused)))
+  proof state.friends_are_seated_together(studies.one, pair_id)
+  proof state.friends_are_seated_together(studies.other, pair_id)
+  studies.stay_alike(
+    user.id,
+    (db, tx) => pausing.set_own(user, edit db, edit tx, pair_id, is_paused),
+  )
 }
 
 pub fn answering(
   user: User,
-  edit one: State,
-  edit other: State,
-  edit tx: Tx,
-  edit other_tx: Tx,
+  edit studies: Studies,
   seen: Seen<Introduction>,
   is_known: Bool,
 ) -> ProofOnly<Bool> fails nothing {
-  claim if old look_alike(one, other, user.id) and old identical(tx, other_tx) { result }
-  claim if old look_alike(one, other, user.id) and old identical(tx, other_tx) {
-    share_what_is_seen(one, other, user.id)
-  }
+  claim if old studies.start_alike(user.id) { result }
 
-  first = outcome(() => strangers.answer(user, edit one, edit tx, seen, is_known))
-  agree(first, outcome(() => strangers.answer(user, edit other, edit other_tx, seen, is_known)))
+  studies.stay_alike(user.id, (db, tx) => strangers.answer(user, edit db, edit tx, seen, is_known))
 }
